@@ -1,0 +1,147 @@
+// A row of plugs, and the line for them. Each car takes a numbered ticket as it arrives. The plugs
+// and the line hold the cars themselves, so a plug has room for just one.
+import ./battery
+import ./car { Car }
+import ./clock { tick_seconds, ticks_per_minute }
+
+pub const most_plugs = 8
+
+// Parking, plugging in and paying. This is what makes many short stops a bad bargain.
+pub const hookup_ticks = 5 * ticks_per_minute
+
+// `goal` is the level that the driver wants to leave with.
+pub data Guest { ticket: Size, car: Car, goal: Size, hookup_left: Size = hookup_ticks }
+
+pub type Charger {
+  pub readonly plugs: List<Guest?>,
+  pub readonly line: List<Guest> = [],
+  pub readonly tickets_issued: Size = 0,
+  pub readonly tickets_called: Size = 0,
+}
+  claim 1 <= @plugs.size <= most_plugs
+  // The line has every ticket that hasn't been called yet, in order.
+  claim @line.size == @tickets_issued - @tickets_called
+  claim every place in 0..@line.size { @line[place].ticket == @tickets_called + place }
+  // Whoever has a plug came before everyone who's still waiting.
+  claim every plug in 0..@plugs.size {
+    if @plugs[plug] is some(guest) { guest.ticket < @tickets_called }
+  }
+  // Nobody has two plugs.
+  claim every plug in 0..@plugs.size {
+    every other in 0..plug {
+      if @plugs[plug] is some(guest) and @plugs[other] is some(neighbor) {
+        guest.ticket != neighbor.ticket
+      }
+    }
+  }
+  // Nobody waits while a plug is free.
+  claim @line.is_empty() or every plug in 0..@plugs.size { @plugs[plug] is not none }
+
+pub fn Charger.new() -> Charger { Charger { plugs: [none] } }
+
+pub fn Charger.headcount(self) -> Int { @line.size + @plugs.count(plug => plug is not none) }
+
+pub fn Charger.arrive(edit self, take car: Car, goal: Size) {
+  spec newcomer = Guest { ticket: old @tickets_issued, car: old car, goal }
+  claim @headcount() == (old self).headcount() + 1
+
+  // The newcomer takes a free plug if there is one, and otherwise goes to the back.
+  claim if (old @plugs).has(none) {
+    any plug in 0..@plugs.size { identical(@plugs[plug], some(newcomer)) }
+  } else {
+    identical(@line, old @line + [newcomer])
+  }
+
+  claim every plug in 0..@plugs.size {
+    (old @plugs)[plug] is none or identical(@plugs[plug], (old @plugs)[plug])
+  }
+
+  guest = Guest { ticket: @tickets_issued, car, goal }
+  @tickets_issued += 1
+  if @plugs.find_where(plug => plug is none) is some(free) {
+    @plugs[free] = guest
+    @tickets_called += 1
+  } else {
+    @line.push(guest)
+  }
+}
+
+// Lets a plug's car go, and gives the plug to whoever has waited longest.
+pub fn Charger.release(edit self, plug: Size) {
+  require plug < @plugs.size
+  claim identical(@plugs[plug], (old @line).first())
+  claim identical(@line[..], (old @line)[min(1, old @line.size)..])
+  claim every other in 0..@plugs.size {
+    other == plug or identical(@plugs[other], (old @plugs)[other])
+  }
+
+  if @line.is_empty() {
+    @plugs[plug] = none
+  } else {
+    @plugs[plug] = @line.remove(0)
+    @tickets_called += 1
+  }
+}
+
+// Returns false if there's no room for another.
+pub fn Charger.add_plug(edit self) -> Bool {
+  claim result == (old @plugs.size < most_plugs)
+  claim if result {
+    identical(@plugs, old @plugs + [(old @line).first()])
+  } else {
+    identical(self, old self)
+  }
+
+  if @plugs.size == most_plugs { return false }
+  if @line.is_empty() {
+    @plugs.push(none)
+  } else {
+    @plugs.push(@line.remove(0))
+    @tickets_called += 1
+  }
+
+  true
+}
+
+// Runs a plug for one tick, and returns whether it has a car that's ready to leave.
+pub fn Charger.serve(edit self, plug: Size) -> Bool {
+  require plug < @plugs.size
+
+  // The charge goes to that plug's car alone.
+  claim identical(@line, old @line) and @plugs.size == old @plugs.size
+  claim every other in 0..@plugs.size {
+    other == plug or identical(@plugs[other], (old @plugs)[other])
+  }
+
+  claim @plugs[plug]?.ticket == (old @plugs)[plug]?.ticket
+
+  if edit @plugs[plug] is some(guest) { guest.attend() } else { false }
+}
+
+fn Guest.attend(edit self) -> Bool {
+  if @hookup_left > 0 {
+    @hookup_left -= 1
+    return false
+  }
+
+  if @car.battery.level >= min(@goal, @car.battery.capacity) { return true }
+  @car.charge()
+  false
+}
+
+// The wait for a car that arrived now, in seconds. Each car in line takes the first plug to come
+// free.
+pub fn Charger.posted_wait(self) -> Int {
+  var free_at: List<Int> = @plugs.map(plug => plug?.seconds_left() else 0)
+  for guest in @line {
+    free_at.sort()
+    free_at[0] += guest.seconds_left()
+  }
+
+  free_at.min() else panic("a charger has a plug")
+}
+
+fn Guest.seconds_left(self) -> Int {
+  (capacity, level) = (@car.battery.capacity, @car.battery.level)
+  @hookup_left * tick_seconds + battery.seconds_to_charge(capacity, level, min(@goal, capacity))
+}
