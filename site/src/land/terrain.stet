@@ -1,6 +1,6 @@
 // The shape of the land. Places are in kilometers from the map's top left corner, and heights are
 // in meters. The cars and the shaders both use this, so a hill that you can see has to be climbed.
-import shading { Vec2, abs, noise, saturate, smoothstep, vec2 }
+import shading { Vec2, noise, saturate, smoothstep, vec2 }
 
 // The part of the desert that can be built on.
 pub const map_size = vec2(520, 350)
@@ -14,19 +14,22 @@ pub fn nearest_on_segment(at: Vec2, from: Vec2, to: Vec2) -> Vec2 {
   from + span * saturate((at - from).dot(span) / max(span.length_squared(), 0.0001))
 }
 
-pub fn elevation(at: Vec2) -> F32 {
-  basin = smoothstep(30, 95, (at - salt_flat).length())
-  plain = 150 + basin * (150 + noise(at * 0.014) * 420)
-  plain + mountains(at) * (700 + crags(at) * 2300)
+pub fn elevation(at: Vec2) -> F32 { plain(at) + rock(at) }
+
+pub fn plain(at: Vec2) -> F32 {
+  150 + smoothstep(30, 95, (at - salt_flat).length()) * (150 + noise(at * 0.014) * 420)
 }
 
+// How far the mountains stand above the plain.
+pub fn rock(at: Vec2) -> F32 { max(ranges(at) * 2100 + (crags(at) - 0.75) * 1150, 0) }
+
 // This runs from 0 on the plain to about 1 along the crest of a range.
-pub fn mountains(at: Vec2) -> F32 {
-  bent = at + (vec2(noise(at * 0.02 + 3), noise(at * 0.02 + 17)) - 0.5) * 36
-  west = range(bent, vec2(165, -60), vec2(188, 150), 50)
-  east = range(bent, vec2(362, 175), vec2(335, 420), 46) * 0.9
-  north = range(bent, vec2(365, -30), vec2(410, 38), 42) * 0.7
-  south = range(bent, vec2(112, 250), vec2(158, 268), 34) * 0.5
+fn ranges(at: Vec2) -> F32 {
+  bent = at + (vec2(noise(at * 0.02 + 3), noise(at * 0.02 + 17)) - 0.5) * 44
+  west = range(bent, vec2(160, -60), vec2(188, 138), 66)
+  east = range(bent, vec2(362, 196), vec2(335, 420), 56) * 0.9
+  north = range(bent, vec2(365, -30), vec2(410, 38), 58) * 0.75
+  south = range(bent, vec2(112, 250), vec2(150, 272), 44) * 0.6
   beyond = smoothstep(10, 110, (bent - clamp_to_map(bent)).length()) * noise(at * 0.011 + 9)
   max(max(west, east), max(max(north, south), beyond))
 }
@@ -35,16 +38,14 @@ fn range(at: Vec2, from: Vec2, to: Vec2, width: F32) -> F32 {
   smoothstep(width, -0.15 * width, (at - nearest_on_segment(at, from, to)).length())
 }
 
-// Folding noise about its middle makes sharp ridges. Each layer is turned, to hide the noise's
-// grid.
+// Each layer of noise is turned, to hide its grid.
 fn crags(at: Vec2) -> F32 {
-  var place = at * 0.034, weight: F32 = 0.55, total: F32 = 0
+  var place = at * 0.04, weight: F32 = 0.52, total: F32 = 0
   for _ in 0..4 {
     place = place.rotate(vec2(0.8, 0.6))
-    ridge = 1 - abs(noise(place) * 2 - 1)
-    total += ridge * ridge * weight
+    total += noise(place) * weight
     place = place * 2.1 + 5
-    weight *= 0.42
+    weight *= 0.5
   }
 
   total

@@ -1,0 +1,86 @@
+import shading { vec2 }
+
+fn are_connected(roads: Roads, one: Vec2, other: Vec2) -> Bool {
+  start = roads.nearest(one, road_reach) else return false
+  end = roads.nearest(other, road_reach) else return false
+  var seen = Set.of([start]), frontier: List<NodeId> = [start]
+  while frontier.pop() is some(node) {
+    for neighbor in roads.nodes[node].neighbors {
+      if not seen.has(neighbor) {
+        seen.add(neighbor)
+        frontier.push(neighbor)
+      }
+    }
+  }
+
+  seen.has(end)
+}
+
+const west = vec2(120, 160)
+const east = vec2(400, 160)
+
+fn one_highway() -> Roads {
+  var roads = Roads()
+  roads.draw([west, east])
+  roads
+}
+
+test "a road that crosses another at any angle makes a junction" (shift: u8, turn: u8) {
+  var roads = one_highway()
+  crossing = vec2(250 + F32(shift) / 20, 160)
+  arm = shading.direction(0.2 + F32(turn) / 255 * 2.7) * (70 + F32(shift % 7) * 0.7)
+  roads.draw([crossing - arm, crossing + arm])
+  expect are_connected(roads, crossing - arm, west) and are_connected(roads, crossing + arm, east)
+}
+
+test "roads that stay apart aren't joined, but one that stops just short is" {
+  var roads = one_highway()
+  roads.draw([vec2(200, 100), vec2(200, 145)])
+  roads.draw([vec2(300, 99), vec2(300, 155)])
+  expect not are_connected(roads, vec2(200, 100), west)
+  expect are_connected(roads, vec2(300, 99), west)
+}
+
+test "a road that grazes a town goes through its middle" {
+  var roads = Roads()
+  roads.draw([vec2(200, 50), vec2(380, 50)])
+  expect roads.nodes[node_of(:juniper)].neighbors.size == 2
+}
+
+test "tracing over a road adds nothing" {
+  var roads = one_highway()
+  roads.draw([east + vec2(0, 2), west - vec2(0, 2)])
+  expect roads.link_count == one_highway().link_count
+}
+
+test "erasing cuts a road in two, and closes the paths that used it" {
+  var roads = one_highway()
+  path: List<NodeId> = List.filled_by(40, k => Town.all.size + k)
+  expect roads.along(path)?.size == 39
+  roads.erase(vec2(250, 100), vec2(250, 200), 6)
+  expect not are_connected(roads, west, east)
+  expect roads.along(path) is none
+}
+
+data Stroke { points: List<(u8, u8)>, erases: Bool }
+
+test "any scribble leaves short two-way links on the map" (strokes: List<Stroke>) {
+  var roads = Roads()
+  for stroke in strokes {
+    points = stroke.points.map(((x, y)) => vec2(F32(x) * 2.4 - 40, F32(y) * 1.7 - 40))
+    if stroke.erases and points is [from, to, ..] {
+      roads.erase(from, to, 6)
+    } else {
+      roads.draw(points)
+    }
+  }
+
+  expect roads.links().size == roads.link_count <= most_links + 3
+  for id, node in roads.nodes {
+    expect (terrain.clamp_to_map(node.spot.at) - node.spot.at).length() < 0.01
+    for neighbor in node.neighbors {
+      expect roads.nodes[neighbor].neighbors.count(other => other == id) == 1
+      expect roads.stretch(id, neighbor).meters() <= 5100
+    }
+  }
+}

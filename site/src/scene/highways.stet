@@ -1,0 +1,47 @@
+// Draws the roads.
+import gpu
+import graphics { RenderPass }
+import shading { Quad, Rgb, abs, srgb }
+import ../land/stretch { Stretch }
+import ./shapes { cover, distance_to_segment }
+
+pub const half_width: F32 = 3.1
+
+const gravel = srgb(0xf3dcb4)
+const asphalt = srgb(0x46404a)
+const paint = srgb(0xd9c08a)
+
+// Each layer is drawn for all of the links before the next, so that junctions have no seams.
+pub fn draw(edit pass: RenderPass, links: gpu.Buffer<Stretch>, pixel_size: F32) {
+  draw_band(edit pass, links, half_width + 0.7, gravel, pixel_size)
+  draw_band(edit pass, links, half_width, asphalt, pixel_size)
+  pass.draw_quads(
+    links,
+    :alpha,
+    link => Quad.stroke(link.from.at, link.to.at, 1),
+    (pixel, link) => {
+      (from, to) = (link.from.at.mix(link.to.at, 0.3), link.from.at.mix(link.to.at, 0.7))
+      paint.with_alpha(
+        cover(distance_to_segment(pixel.position_2d(), from, to) - 0.13, pixel_size) * 0.7
+      )
+    },
+  )
+}
+
+fn draw_band(
+  edit pass: RenderPass,
+  links: gpu.Buffer<Stretch>,
+  radius: F32,
+  color: Rgb,
+  pixel_size: F32,
+) {
+  pass.draw_quads(
+    links,
+    :alpha,
+    link => Quad.stroke(link.from.at, link.to.at, radius + pixel_size),
+    (pixel, link) => {
+      distance = distance_to_segment(pixel.position_2d(), link.from.at, link.to.at)
+      color.with_alpha(cover(distance - radius, pixel_size))
+    },
+  )
+}

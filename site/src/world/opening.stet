@@ -1,0 +1,36 @@
+// The desert as the user first finds it. It's unfinished on purpose: Last Chance has no road.
+import shading { Vec2, vec2 }
+import ../land/roads { Roads }
+
+const highways: List<List<(F32, F32)>> = [
+  [(38, 180), (100, 172), (165, 212), (232, 196), (300, 160), (385, 122), (430, 130), (478, 108)],
+  [(72, 48), (125, 78), (160, 62), (190, 92), (240, 78), (290, 42)],
+  [(290, 42), (322, 78), (308, 115), (328, 148)],
+  [(72, 48), (48, 90), (58, 132), (38, 180)],
+  [(176, 206), (192, 240), (200, 285), (236, 308)],
+  [(236, 308), (290, 316), (325, 278), (365, 296), (405, 276), (462, 292)],
+  [(478, 108), (494, 165), (466, 225), (462, 292)],
+]
+
+pub fn lay_roads() -> Roads {
+  var network = Roads()
+  for corners in highways {
+    var points: List<Vec2> = corners.map(((x, y)) => vec2(x, y))
+    for _ in 0..4 { points = cut_corners(points) }
+    network.draw(points)
+  }
+
+  network
+}
+
+// Doing this a few times turns corners into curves. The two ends stay where they are.
+fn cut_corners(points: [Vec2]) -> List<Vec2> {
+  var cut: List<Vec2> = [points[0]]
+  for k in 1..points.size {
+    cut.push(points[k - 1].mix(points[k], 0.25))
+    cut.push(points[k - 1].mix(points[k], 0.75))
+  }
+
+  cut.push(points[points.size - 1])
+  cut
+}
