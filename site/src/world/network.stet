@@ -1,0 +1,112 @@
+// All that the user builds: the roads, the oases and the wind. Every change comes through here, so
+// that no driver plans by an atlas that's out of date.
+import shading { Vec2 }
+import ../land/roads { NodeId, Pen, Roads }
+import ../land/terrain
+import ../land/towns { Town }
+import ../land/wind { Wind }
+import ../rules/charger { Charger }
+import ./atlas { Atlas }
+import ./oasis { Oasis }
+import ./planner { Plan, Request, Step }
+
+pub const eraser_radius: F32 = 7
+
+// `revision` goes up whenever a road or an oasis comes or goes.
+pub type Network {
+  pub readonly roads: Roads = Roads(),
+  pub readonly wind: Wind = Wind(),
+  pub readonly oases: List<Oasis> = [],
+  pub readonly revision: Int = 0,
+  atlas: Atlas? = none,
+}
+
+pub type Refusal = no_site | too_many_oases | too_many_plugs
+
+pub fn Network.new() -> Network { Network {} }
+
+pub fn Network.oasis_at(self, node: NodeId) -> Size? {
+  @oases.find_where(it => it.site.node == node)
+}
+
+pub fn Network.oasis_under(self, at: Vec2) -> Size? {
+  @oases.find_where(it => (it.site.center - at).length() < oasis.radius + 3)
+}
+
+pub fn Network.charger(self, index: Size) -> edit Charger { @oases[index].charger }
+
+// Plans by the waits that are posted at this moment.
+pub fn Network.plan(edit self, request: Request, step: Step = 5) -> Plan? {
+  if @atlas is none {
+    @atlas = Atlas(@roads, @wind, Town.all.map(roads.node_of) + @oases.map(it => it.site.node))
+  }
+
+  edit current = @atlas else panic("it was just made")
+  current.include(request.from)
+  waits = Map.of(@oases, it => (it.site.node, it.charger.posted_wait()))
+  planner.quickest(current, waits, request, step: step)
+}
+
+// ## Building
+
+fn Network.note_change(edit self) {
+  @atlas = none
+  @revision += 1
+}
+
+pub fn Network.put_pen_down(edit self, at: Vec2) -> Pen { @roads.put_pen_down(at) }
+
+pub fn Network.draw_toward(edit self, edit pen: Pen, at: Vec2) {
+  @roads.draw_toward(edit pen, at)
+  @note_change()
+}
+
+pub fn Network.lift_pen(edit self, edit pen: Pen) {
+  @roads.lift_pen(edit pen)
+  @note_change()
+}
+
+pub fn Network.draw_highway(edit self, points: [Vec2]) {
+  @roads.draw(points)
+  @note_change()
+}
+
+// Adds a plug to the oasis that's there, or else founds an oasis that has one plug.
+pub fn Network.add_plug(edit self, at: Vec2) {
+  if @oasis_under(at) is some(index) {
+    if not @oases[index].charger.add_plug() { fail Refusal.too_many_plugs }
+    return
+  }
+
+  site = oasis.find_site(at, @roads, @oases) else fail Refusal.no_site
+  name = oasis.names.first_where(name => @oases.all(it => it.name != name))
+    else fail Refusal.too_many_oases
+  @oases.push(Oasis { name, site })
+  @note_change()
+}
+
+pub fn Network.paint_wind(edit self, from: Vec2, to: Vec2) {
+  @wind.paint(from, to)
+  @atlas = none
+}
+
+pub fn Network.calm_wind(edit self, from: Vec2, to: Vec2) {
+  @wind.calm(from, to)
+  @atlas = none
+}
+
+// Returns the oases that were rubbed out or lost their road, with their cars still in them.
+pub fn Network.erase(edit self, from: Vec2, to: Vec2) -> List<Oasis> {
+  @roads.erase(from, to, eraser_radius)
+  var removed = List<Oasis>()
+  for index in reverse 0..@oases.size {
+    site = @oases[index].site
+    distance = (terrain.nearest_on_segment(site.center, from, to) - site.center).length()
+    if distance < oasis.radius or @roads.nodes[site.node].neighbors.is_empty() {
+      removed.push(@oases.remove(index))
+    }
+  }
+
+  @note_change()
+  removed
+}

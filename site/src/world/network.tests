@@ -1,0 +1,71 @@
+import shading { vec2 }
+
+// A road of 230 km across the plain, from Lucky Palms to Lake Mirage.
+pub fn one_road() -> Network {
+  var network = Network()
+  network.draw_highway([vec2(478, 108), vec2(420, 140), vec2(430, 260), vec2(462, 292)])
+  network
+}
+
+pub const roadside = vec2(440, 200)
+
+const crossing = Request {
+  model: :hatchback,
+  level: 30_000_000,
+  from: roads.node_of(:lucky_palms),
+  to: roads.node_of(:lake_mirage),
+}
+
+test "an oasis goes on the side of the road that was clicked, and a second click adds a plug" {
+  var network = one_road()
+  network.add_plug(roadside)
+  network.add_plug(roadside)
+  [built] = network.oases else panic("one oasis")
+  expect built.charger.plugs.size == 2 and built.site.away.x > 0.9
+  expect (built.site.center - roadside).length() < 4
+}
+
+test "an oasis needs a road, and room" {
+  var network = one_road()
+  expect network.add_plug(vec2(200, 200)) fails Refusal.no_site
+  expect network.add_plug(vec2(480, 106)) fails Refusal.no_site
+  for _ in 0..8 { network.add_plug(roadside) }
+  expect network.add_plug(roadside) fails Refusal.too_many_plugs
+}
+
+test "there are as many oases as names, and an erased one frees its name" {
+  var network = Network()
+  for y in [100, 160, 220] { network.draw_highway([vec2(90, F32(y)), vec2(450, F32(y))]) }
+  for k in 0..24 {
+    network.add_plug(vec2(F32(110 + k % 8 * 45), F32(113 + k / 8 * 60)))
+  }
+
+  expect network.add_plug(vec2(222, 87)) fails Refusal.too_many_oases
+  _ = network.erase(vec2(110, 113), vec2(110, 113))
+  network.add_plug(vec2(222, 87))
+  expect network.oases.last()?.name == "Coyote Wells"
+}
+
+test "plans follow each change at once" {
+  var network = one_road()
+  expect network.plan(crossing) is none
+  network.add_plug(roadside)
+  expect network.plan(crossing)?.stages.size == 2
+
+  network.paint_wind(vec2(430, 260), vec2(420, 120))
+  expect network.plan(crossing) is none
+  network.calm_wind(vec2(430, 260), vec2(420, 120))
+  expect network.plan(crossing) is not none
+
+  expect network.erase(vec2(400, 240), vec2(460, 240)).is_empty()
+  expect network.plan(crossing) is none
+  network.draw_highway([vec2(427, 225), vec2(430, 255)])
+  expect network.plan(crossing) is not none
+}
+
+test "an oasis goes when it's erased, or when its road is" {
+  var network = one_road()
+  network.add_plug(roadside)
+  at = each(roadside, vec2(425, 200))
+  expect network.erase(at, at).size == 1 and network.oases.is_empty()
+}
