@@ -1,4 +1,5 @@
 // The cars, and what sets one model apart from another.
+import ../world/trip { Trip }
 import ./battery { Battery, Capacity, Percent, kilowatt_hour }
 import ./clock { tick_seconds }
 
@@ -25,11 +26,16 @@ pub fn Model.ticks_to_drive(self, meters: Size) -> Size {
 }
 
 // Other modules can't swap a car's battery, so its account covers the whole of its trip.
-pub type Car { pub readonly id: Int, pub readonly model: Model, pub readonly battery: Battery }
+pub type Car {
+  pub readonly id: Int,
+  pub readonly model: Model,
+  pub readonly battery: Battery,
+  pub trip: Trip,
+}
   claim @battery.capacity == @model.capacity
 
-pub fn Car.new(id: Int, model: Model, percent: Percent) -> Car {
-  Car { id, model, battery: Battery(model.capacity, percent) }
+pub fn Car.new(id: Int, model: Model, percent: Percent, take trip: Trip) -> Car {
+  Car { id, model, battery: Battery(model.capacity, percent), trip }
 }
 
 pub fn Car.charge(edit self) { @battery.charge() }

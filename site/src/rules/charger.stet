@@ -1,5 +1,6 @@
 // A row of plugs, and the line for them. Each car takes a numbered ticket as it arrives. The plugs
 // and the line hold the cars themselves, so a plug has room for just one.
+import ../world/trip { Trip }
 import ./battery
 import ./car { Car }
 import ./clock { tick_seconds, ticks_per_minute }
@@ -40,6 +41,11 @@ pub type Charger {
 pub fn Charger.new() -> Charger { Charger { plugs: [none] } }
 
 pub fn Charger.headcount(self) -> Int { @line.size + @plugs.count(plug => plug is not none) }
+
+// Everyone who's here, in the order that they came.
+pub fn Charger.guests(self) -> List<Guest> {
+  (@plugs.filter_map(plug => plug) + @line).sorted_by(guest => guest.ticket)
+}
 
 pub fn Charger.arrive(edit self, take car: Car, goal: Size) {
   spec newcomer = Guest { ticket: old @tickets_issued, car: old car, goal }
@@ -127,6 +133,15 @@ fn Guest.attend(edit self) -> Bool {
   if @car.battery.level >= min(@goal, @car.battery.capacity) { return true }
   @car.charge()
   false
+}
+
+pub fn Charger.change_plans(edit self, plug: Size, take trip: Trip, goal: Size) {
+  require plug < @plugs.size
+
+  if edit @plugs[plug] is some(guest) {
+    guest.car.trip = trip
+    guest.goal = goal
+  }
 }
 
 // The wait for a car that arrived now, in seconds. Each car in line takes the first plug to come

@@ -1,7 +1,8 @@
 import ./battery { Battery, Percent }
+import ./car { sedan }
 
 fn arrive(edit charger: Charger, id: Int, from: Percent, to: Percent) {
-  charger.arrive(Car(id, :sedan, from), Battery(64_000_000, to).level)
+  charger.arrive(sedan(from, id: id), Battery(64_000_000, to).level)
 }
 
 // Runs every plug for a tick, and lets go of the cars that are ready.

@@ -46,6 +46,8 @@ fn Site.is_clear(self, roads: Roads, others: [Oasis]) -> Bool {
   terrain.clamp_to_map(@center) == @center
     and Town.all.all(town => (town.at() - @center).length() > town.radius() + radius)
     and @node >= Town.all.size
-    and others.all(other => other.site.node != @node and (other.site.center - @center).length() > radius * 3)
+    and others.all(
+      other => other.site.node != @node and (other.site.center - @center).length() > radius * 3
+    )
     and roads.nearest(@center, radius + 1) is none
 }

@@ -1,0 +1,40 @@
+// What a driver does at a stop. Drivers keep to the plan that they made at home, however the lines
+// have grown since, and think again only if it can't be done.
+import ../land/roads { NodeId }
+import ../rules/car { Car }
+import ../rules/leg { Leg }
+import ./network { Network }
+import ./planner { Request }
+
+pub type Move = drive(Leg) | charge(goal: Size) | give_up
+
+pub fn next_move(edit car: Car, node: NodeId, edit network: Network, now: Size) -> Move {
+  if planned_move(car, node, network) is some(move) { return move }
+
+  request = Request {
+    model: car.model,
+    level: car.battery.level,
+    from: node,
+    to: roads.node_of(car.trip.to),
+    is_plugged_in: network.oasis_at(node) is not none,
+  }
+
+  car.trip.replan(network.plan(request) else return :give_up, now)
+  planned_move(car, node, network) else panic("a new plan can be begun")
+}
+
+// This is none if a road or a charger in the plan has gone, or the wind has risen too far.
+fn planned_move(car: Car, node: NodeId, network: Network) -> Move? {
+  for stage in car.trip.stages_left() {
+    is_last = stage.route.to == roads.node_of(car.trip.to)
+    if not is_last and network.oasis_at(stage.route.to) is none { return none }
+    if network.roads.along(stage.route.path) is none { return none }
+  }
+
+  next = try car.trip.stages_left().first()
+  if car.battery.level < next.leave_with and network.oasis_at(node) is not none {
+    return :charge(next.leave_with)
+  }
+
+  :drive(try Leg.begin(car, try network.roads.along(next.route.path), network.wind))
+}

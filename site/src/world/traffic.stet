@@ -1,0 +1,107 @@
+// Moves the cars from home, through the oases, to where they're going.
+import shading { Vec2 }
+import ../land/roads { NodeId }
+import ../rules/car { Car }
+import ../rules/clock { ticks_per_hour }
+import ../rules/leg { Leg }
+import ./driver
+import ./network { Network }
+import ./oasis { Oasis }
+
+// A car that ran flat, or found no way to go on. It waits for a tow truck.
+pub data Breakdown { car: Car, at: Vec2, heading: Vec2, towed_at: Size }
+
+const ticks_to_tow = ticks_per_hour
+
+// The cars that are at an oasis are kept by its charger.
+pub type Traffic {
+  pub readonly legs: List<Leg> = [],
+  pub readonly breakdowns: List<Breakdown> = [],
+  pub readonly set_out: Size = 0,
+  pub readonly arrived: Size = 0,
+  pub readonly stranded: Size = 0,
+}
+
+pub fn Traffic.new() -> Traffic { Traffic {} }
+
+pub fn Traffic.depart(edit self, take car: Car, edit network: Network, now: Size) {
+  @set_out += 1
+  @move_on(car, roads.node_of(car.trip.from), edit network, now)
+}
+
+pub fn Traffic.step(edit self, edit network: Network, now: Size) {
+  @breakdowns.retain(breakdown => now < breakdown.towed_at)
+  @drive(edit network, now)
+  for index in 0..network.oases.size {
+    for plug in 0..network.oases[index].charger.plugs.size {
+      if network.charger(index).serve(plug) { @finish_charging(index, plug, edit network, now) }
+    }
+  }
+}
+
+// Cars that reach an oasis in the same tick get their tickets in the order that their legs began.
+fn Traffic.drive(edit self, edit network: Network, now: Size) {
+  var index = 0
+  while index < @legs.size {
+    match @legs[index].drive(network.wind) {
+      :driving => index += 1
+      :arrived => @reach_stop(@legs.remove(index).car, edit network, now)
+      :stranded => {
+        leg = @legs.remove(index)
+        (at, heading) = leg.whereabouts() else panic("it ran flat on some stretch")
+        @strand(leg.car, at, heading, now)
+      }
+    }
+  }
+}
+
+fn Traffic.reach_stop(edit self, take car: Car, edit network: Network, now: Size) {
+  node = car.trip.stages_left()[0].route.to
+  car.trip.stage += 1
+  if car.trip.stages_left().is_empty() {
+    @arrived += 1
+  } else {
+    @move_on(car, node, edit network, now)
+  }
+}
+
+// For a car that's at a node, and has no plug.
+fn Traffic.move_on(edit self, take car: Car, node: NodeId, edit network: Network, now: Size) {
+  match driver.next_move(edit car, node, edit network, now) {
+    :drive(leg) => @legs.push(leg)
+    :charge(goal) => {
+      index = network.oasis_at(node) else panic("drivers only charge at an oasis")
+      network.charger(index).arrive(car, goal)
+    }
+    :give_up => @strand_at(car, network.roads.at(node), now)
+  }
+}
+
+// A driver who turns out to need more keeps the plug.
+fn Traffic.finish_charging(edit self, index: Size, plug: Size, edit network: Network, now: Size) {
+  site = network.oases[index].site
+  var car = network.oases[index].charger.plugs[plug]?.car else panic("a car is ready here")
+  match driver.next_move(edit car, site.node, edit network, now) {
+    :charge(goal) => return network.charger(index).change_plans(plug, car.trip, goal)
+    :drive(leg) => @legs.push(leg)
+    :give_up => @strand_at(car, network.roads.at(site.node), now)
+  }
+
+  network.charger(index).release(plug)
+}
+
+// The cars at an oasis that has been erased go on if they can.
+pub fn Traffic.evict(edit self, oasis: Oasis, edit network: Network, now: Size) {
+  for guest in oasis.charger.guests() { @move_on(guest.car, oasis.site.node, edit network, now) }
+}
+
+// Several cars may give up at one node, so they pull off in different directions.
+fn Traffic.strand_at(edit self, take car: Car, node_at: Vec2, now: Size) {
+  heading = shading.direction(F32(car.id % 100) * 2.4)
+  @strand(car, node_at + heading * F32(3 + car.id % 7), heading, now)
+}
+
+fn Traffic.strand(edit self, take car: Car, at: Vec2, heading: Vec2, now: Size) {
+  @stranded += 1
+  @breakdowns.push(Breakdown { car, at, heading, towed_at: now + ticks_to_tow })
+}

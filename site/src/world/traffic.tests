@@ -1,0 +1,103 @@
+import shading { vec2 }
+import ../rules/battery { Percent }
+import ./network { one_road, roadside }
+import ./planner { Request }
+import ./trip { Trip }
+
+type Outing { network: Network, traffic: Traffic = Traffic(), now: Size = 0 }
+
+fn with_one_oasis() -> Outing {
+  var network = one_road()
+  network.add_plug(roadside)
+  Outing { network }
+}
+
+// Sends a hatchback from Lucky Palms to Lake Mirage.
+fn Outing.send(edit self, percent: Percent = 72) {
+  (from, to) = (roads.node_of(:lucky_palms), roads.node_of(:lake_mirage))
+  request = Request { model: :hatchback, level: 420_000 * percent, from, to }
+  plan = @network.plan(request) else panic("the trip can be made")
+  trip = Trip { from: :lucky_palms, to: :lake_mirage, plan, planned_at: @now }
+  @traffic.depart(Car(@traffic.set_out, :hatchback, percent, trip), edit @network, @now)
+}
+
+fn Outing.run_until(edit self, is_done: fn(Outing) -> Bool) {
+  while not is_done(self) {
+    @now += 1
+    @traffic.step(edit @network, @now)
+    expect @now < 12 * ticks_per_hour
+  }
+}
+
+fn Outing.is_over(self) -> Bool { @traffic.arrived + @traffic.stranded == @traffic.set_out }
+
+fn Outing.headcount(self) -> Int { @network.oases.sum(it => it.charger.headcount()) }
+
+fn Outing.erase(edit self, at: Vec2) {
+  for removed in @network.erase(at, at) { @traffic.evict(removed, edit @network, @now) }
+}
+
+test "a lone car arrives within two minutes of its plan" {
+  var outing = with_one_oasis()
+  outing.send()
+  planned = outing.traffic.legs[0].car.trip.plan.seconds
+  outing.run_until(it => it.is_over())
+  expect outing.traffic.arrived == 1 and (outing.now * 6 - planned).abs() < 120
+}
+
+test "cars that come at the same moment take the one plug in turn" {
+  var outing = with_one_oasis(), order = List<Int>()
+  for _ in 0..4 { outing.send() }
+  outing.run_until(it => it.headcount() == 4)
+  for left in reverse 0..4 {
+    order.push(outing.network.oases[0].charger.plugs[0]?.car.id else -1)
+    outing.run_until(it => it.headcount() == left)
+  }
+
+  expect order == [0, 1, 2, 3]
+}
+
+test "a driver who sees a headwind rise keeps the plug, and takes more" {
+  var outing = with_one_oasis()
+  outing.send()
+  outing.send()
+  outing.run_until(it => it.headcount() == 2)
+  planned = outing.network.oases[0].charger.plugs[0]?.goal else 0
+  outing.network.paint_wind(vec2(432, 270), vec2(428, 235))
+  outing.run_until(it => it.headcount() == 1)
+  [leg] = outing.traffic.legs else panic("one car has left")
+  expect leg.car.id == 0 and leg.starting_level > planned + 2_000_000
+  outing.run_until(it => it.is_over())
+  expect outing.traffic.arrived == 2
+}
+
+test "a gale that rises on the way strands a car, which is towed an hour later" {
+  var outing = with_one_oasis()
+  outing.send()
+  outing.network.paint_wind(vec2(428, 230), vec2(420, 135))
+  outing.network.paint_wind(vec2(415, 143), vec2(490, 100))
+  outing.run_until(it => it.is_over())
+  expect outing.traffic.breakdowns.map(it => it.car.battery.level) == [0]
+  stranded_at = outing.now
+  outing.run_until(it => it.traffic.breakdowns.is_empty())
+  expect outing.now - stranded_at == 600
+}
+
+test "when their oasis is erased, cars make for another that's in reach" {
+  var outing = with_one_oasis()
+  for _ in 0..3 { outing.send(percent: 95) }
+  outing.run_until(it => it.headcount() == 3)
+  outing.network.add_plug(vec2(415, 235))
+  outing.erase(roadside)
+  outing.run_until(it => it.is_over())
+  expect outing.traffic.arrived == 3 and outing.network.oases[0].charger.tickets_issued == 3
+}
+
+test "with the road ahead erased, a driver gives up without starting down it" {
+  var outing = with_one_oasis()
+  outing.send()
+  outing.erase(vec2(429, 245))
+  outing.run_until(it => it.is_over())
+  [stuck] = outing.traffic.breakdowns else panic("one car is stuck")
+  expect (stuck.at - vec2(425, 200)).length() < 12 and stuck.car.battery.level > 0
+}

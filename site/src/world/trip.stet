@@ -1,0 +1,13 @@
+// Where a car is going, and how its driver means to get there.
+import ../land/towns { Town }
+import ./planner { Plan, Stage }
+
+// `stage` is the one that's being driven, or that comes next if the car has stopped. The plan was
+// made at the tick `planned_at`.
+pub data Trip { from: Town, to: Town, plan: Plan, planned_at: Size, stage: Size = 0 }
+
+pub fn Trip.stages_left(self) -> [Stage] { @plan.stages[@stage..] }
+
+pub fn Trip.replan(edit self, take plan: Plan, now: Size) {
+  (@plan, @planned_at, @stage) = (plan, now, 0)
+}
