@@ -27,7 +27,7 @@ task find_gpu {
 task play {
   run while @has_gpu == true and @screen is some(canvas)
 
-  roads = opening.lay_roads()
+  roads = opening.build().roads
   var scene = Scene(), now = 16 * clock.ticks_per_hour
   loop {
     _ = await Window.next_frame()

@@ -75,7 +75,7 @@ fn trace_back(visits: [Visit?], to: NodeId) -> Route {
   Route { to, path: Frozen.of(path.reversed()), meters, effort }
 }
 
-// An atlas of made-up routes, for trying the planner without a map.
+// An atlas of just these routes, with no map behind it.
 pub fn Atlas.of(routes: Map<NodeId, List<Route>>) -> Atlas {
   Atlas { links: [], places: [], routes }
 }

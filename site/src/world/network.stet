@@ -18,7 +18,8 @@ pub type Network {
   pub readonly wind: Wind = Wind(),
   pub readonly oases: List<Oasis> = [],
   pub readonly revision: Int = 0,
-  atlas: Atlas? = none,
+  atlas: Atlas = Atlas.of(Map()),
+  is_atlas_stale: Bool = true,
 }
 
 pub type Refusal = no_site | too_many_oases | too_many_plugs
@@ -37,20 +38,29 @@ pub fn Network.charger(self, index: Size) -> edit Charger { @oases[index].charge
 
 // Plans by the waits that are posted at this moment.
 pub fn Network.plan(edit self, request: Request, step: Step = 5) -> Plan? {
-  if @atlas is none {
+  @look_up(request.from)
+  waits = Map.of(@oases, it => (it.site.node, it.charger.posted_wait()))
+  planner.quickest(@atlas, waits, request, step: step)
+}
+
+pub fn Network.has_road(edit self, from: NodeId, to: NodeId) -> Bool {
+  @look_up(from)
+  @atlas.routes_from(from).any(route => route.to == to)
+}
+
+// The atlas is made again only when it's needed, since a drag changes the map on every frame.
+fn Network.look_up(edit self, start: NodeId) {
+  if replace(edit @is_atlas_stale, false) {
     @atlas = Atlas(@roads, @wind, Town.all.map(roads.node_of) + @oases.map(it => it.site.node))
   }
 
-  edit current = @atlas else panic("it was just made")
-  current.include(request.from)
-  waits = Map.of(@oases, it => (it.site.node, it.charger.posted_wait()))
-  planner.quickest(current, waits, request, step: step)
+  @atlas.include(start)
 }
 
 // ## Building
 
 fn Network.note_change(edit self) {
-  @atlas = none
+  @is_atlas_stale = true
   @revision += 1
 }
 
@@ -87,12 +97,12 @@ pub fn Network.add_plug(edit self, at: Vec2) {
 
 pub fn Network.paint_wind(edit self, from: Vec2, to: Vec2) {
   @wind.paint(from, to)
-  @atlas = none
+  @is_atlas_stale = true
 }
 
 pub fn Network.calm_wind(edit self, from: Vec2, to: Vec2) {
   @wind.calm(from, to)
-  @atlas = none
+  @is_atlas_stale = true
 }
 
 // Returns the oases that were rubbed out or lost their road, with their cars still in them.

@@ -1,6 +1,8 @@
 // The desert as the user first finds it. It's unfinished on purpose: Last Chance has no road.
 import shading { Vec2, vec2 }
-import ../land/roads { Roads }
+import ../rules/clock { ticks_per_hour }
+import ./desert { Desert }
+import ./network { Network }
 
 const highways: List<List<(F32, F32)>> = [
   [(38, 180), (100, 172), (165, 212), (232, 196), (300, 160), (385, 122), (430, 130), (478, 108)],
@@ -12,15 +14,35 @@ const highways: List<List<(F32, F32)>> = [
   [(478, 108), (494, 165), (466, 225), (462, 292)],
 ]
 
-pub fn lay_roads() -> Roads {
-  var network = Roads()
+// Where each oasis is, and how many plugs it has.
+const oases: List<(F32, F32, Int)> = [
+  (120, 198, 5), (224, 214, 6), (352, 122, 7), (212, 262, 4), (252, 86, 5), (112, 86, 4),
+  (398, 294, 3), (292, 178, 3), (292, 318, 2),
+]
+
+// The first picture is of a Friday afternoon, with the day's traffic already on the road.
+pub fn holiday_under_way(seed: Int) -> Desert {
+  var desert = Desert(build(), 9 * ticks_per_hour, seed)
+  desert.run(6 * ticks_per_hour)
+  desert
+}
+
+pub fn build() -> Network {
+  var built = Network()
   for corners in highways {
     var points: List<Vec2> = corners.map(((x, y)) => vec2(x, y))
     for _ in 0..4 { points = cut_corners(points) }
-    network.draw(points)
+    built.draw_highway(points)
   }
 
-  network
+  for (x, y, plugs) in oases {
+    for _ in 0..plugs {
+      built.add_plug(vec2(x, y)) catch _ { panic("every opening site is clear") }
+    }
+  }
+
+  built.paint_wind(vec2(485, 170), vec2(462, 250))
+  built
 }
 
 // Doing this a few times turns corners into curves. The two ends stay where they are.

@@ -1,0 +1,72 @@
+import shading { vec2 }
+import ../land/towns { Town }
+import ../rules/clock { ticks_per_hour }
+import ./network { one_road, roadside }
+import ./opening
+
+fn wish(to: Town, patience: Int = 3600) -> Wish {
+  Wish { from: :lucky_palms, to, model: :hatchback, percent: 72, patience }
+}
+
+test "each trip that isn't begun is regretted for the right reason" {
+  var desert = Desert(one_road(), 0, 1)
+  desert.crowds = 0
+  desert.consider(wish(:juniper))
+  desert.consider(wish(:lake_mirage))
+  desert.network.add_plug(roadside)
+  for _ in 0..4 { desert.consider(wish(:lake_mirage, patience: 0)) }
+
+  // The four are now at the plug, and the sign says so.
+  desert.run(ticks_per_hour * 4 / 3)
+  desert.consider(wish(:lake_mirage, patience: 30 * 60))
+  desert.consider(wish(:lake_mirage, patience: 180 * 60))
+  expect desert.regrets.recent.map(it => it.reason) == [:no_road, :out_of_range, :long_lines]
+  expect desert.traffic.set_out == 5
+}
+
+fn Desert.cars(self) -> List<Car> {
+  @traffic.legs.map(leg => leg.car)
+    + @network.oases.flat_map(it => it.charger.guests().map(guest => guest.car))
+}
+
+fn expect_every_car_once(desert: Desert) {
+  ids = desert.cars().map(car => car.id)
+  expect Set.of(ids).size == ids.size
+  expect desert.traffic.set_out == ids.size + desert.traffic.arrived + desert.traffic.stranded
+}
+
+test "left alone for three days, the desert stays busy and strands nobody" {
+  var desert = opening.holiday_under_way(1)
+  for _ in 0..72 {
+    desert.run(ticks_per_hour)
+    expect_every_car_once(desert)
+    expect 40 < desert.cars().size < 400
+    expect desert.traffic.legs.all(leg => leg.car.battery.level >= leg.car.model.reserve())
+  }
+
+  expect desert.traffic.stranded == 0
+  expect desert.traffic.arrived > desert.regrets.total > 0
+}
+
+type Act = pave | plug | blow | calm | erase
+data Meddling { act: Act, from: (u8, u8), to: (u8, u8), ticks: u8 }
+
+fn on_map(place: (u8, u8)) -> Vec2 { vec2(F32(place.0) * 2.1, F32(place.1) * 1.4) }
+
+test "however the user meddles, no car is lost or doubled" (meddlings: [Meddling; 8]) {
+  set_time_limit(120s)
+  var desert = opening.holiday_under_way(2)
+  for meddling in meddlings {
+    (from, to) = (on_map(meddling.from), on_map(meddling.to))
+    match meddling.act {
+      :pave => desert.network.draw_highway([from, to])
+      :plug => desert.network.add_plug(from) catch _ {}
+      :blow => desert.network.paint_wind(from, to)
+      :calm => desert.network.calm_wind(from, to)
+      :erase => desert.erase(from, to)
+    }
+
+    desert.run(Int(meddling.ticks))
+    expect_every_car_once(desert)
+  }
+}
