@@ -4,8 +4,8 @@ import gpu
 import graphics
 import shading { vec2 }
 import ./page/camera { Camera }
-import ./rules/clock
-import ./scene/scene { Scene }
+import ./scene/fleet { Fleet }
+import ./scene/scene { Scene, Subject }
 import ./world/opening
 
 var screen: HTMLCanvasElement? = none
@@ -27,17 +27,18 @@ task find_gpu {
 task play {
   run while @has_gpu == true and @screen is some(canvas)
 
-  roads = opening.build().roads
-  var scene = Scene(), now = 16 * clock.ticks_per_hour
+  var desert = opening.holiday_under_way(1), fleet = Fleet(), scene = Scene()
+  fleet.follow(desert, 100)
   loop {
-    _ = await Window.next_frame()
-    now += 1
+    now = await Window.next_frame()
+    desert.run(1)
+    fleet.follow(desert, 1)
     graphics.resize_to_display(canvas)
     camera = Camera {
       window: vec2(F32(max(canvas.client_width, 1)), F32(max(canvas.client_height, 1))),
     }
 
-    scene.draw(canvas, camera.view(), roads, now)
+    scene.draw(canvas, Subject { desert, fleet, camera: camera.view(), seconds: F32(now / 1000) })
   }
 }
 

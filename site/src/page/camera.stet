@@ -13,3 +13,8 @@ pub fn Camera.view(self) -> Camera2d {
   size = @window / @pixels_per_kilometer()
   Camera2d { top_left: @center - size / 2, size }
 }
+
+// Where a place in the desert is on the canvas, in CSS pixels.
+pub fn Camera.to_window(self, at: Vec2) -> Vec2 {
+  (at - @center) * @pixels_per_kilometer() + @window / 2
+}

@@ -25,14 +25,14 @@ const exaggeration: F32 = 0.0075
 pub type Ground { pub readonly colors: Texture, relief: Texture, camera: Camera2d? = none }
 
 pub fn Ground.new(width: Extent, height: Extent) -> Ground {
-  Ground { colors: blank_texture(width, height), relief: blank_texture(width, height) }
+  Ground {
+    colors: graphics.create_writable_texture(width, height),
+    relief: graphics.create_writable_texture(width, height),
+  }
 }
 
-fn blank_texture(width: Extent, height: Extent) -> Texture {
-  graphics.create_writable_texture(width, height)
-}
-
-pub fn Ground.look_through(edit self, camera: Camera2d) {
+pub fn Ground.look_through(edit self, camera: Camera2d, width: Extent, height: Extent) {
+  if (@colors.width, @colors.height) != (width, height) { self = Ground(width, height) }
   if @camera == camera { return }
   @camera = camera
   pixel_size = camera.size.y / F32(@colors.height)

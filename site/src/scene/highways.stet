@@ -1,9 +1,10 @@
 // Draws the roads.
 import gpu
 import graphics { RenderPass }
-import shading { Quad, Rgb, abs, srgb }
+import shading { Quad, Rgb, srgb }
 import ../land/stretch { Stretch }
-import ./shapes { cover, distance_to_segment }
+import ./shapes { distance_to_segment }
+import ./shot { Shot }
 
 pub const half_width: F32 = 3.1
 
@@ -12,18 +13,16 @@ const asphalt = srgb(0x46404a)
 const paint = srgb(0xd9c08a)
 
 // Each layer is drawn for all of the links before the next, so that junctions have no seams.
-pub fn draw(edit pass: RenderPass, links: gpu.Buffer<Stretch>, pixel_size: F32) {
-  draw_band(edit pass, links, half_width + 0.7, gravel, pixel_size)
-  draw_band(edit pass, links, half_width, asphalt, pixel_size)
+pub fn draw(edit pass: RenderPass, links: gpu.Buffer<Stretch>, shot: Shot) {
+  draw_band(edit pass, links, half_width + 0.7, gravel, shot)
+  draw_band(edit pass, links, half_width, asphalt, shot)
   pass.draw_quads(
     links,
     :alpha,
     link => Quad.stroke(link.from.at, link.to.at, 1),
     (pixel, link) => {
       (from, to) = (link.from.at.mix(link.to.at, 0.3), link.from.at.mix(link.to.at, 0.7))
-      paint.with_alpha(
-        cover(distance_to_segment(pixel.position_2d(), from, to) - 0.13, pixel_size) * 0.7
-      )
+      paint.with_alpha(shot.cover(distance_to_segment(pixel.position_2d(), from, to) - 0.13) * 0.6)
     },
   )
 }
@@ -33,15 +32,15 @@ fn draw_band(
   links: gpu.Buffer<Stretch>,
   radius: F32,
   color: Rgb,
-  pixel_size: F32,
+  shot: Shot,
 ) {
   pass.draw_quads(
     links,
     :alpha,
-    link => Quad.stroke(link.from.at, link.to.at, radius + pixel_size),
+    link => Quad.stroke(link.from.at, link.to.at, radius + shot.pixel_size),
     (pixel, link) => {
       distance = distance_to_segment(pixel.position_2d(), link.from.at, link.to.at)
-      color.with_alpha(cover(distance - radius, pixel_size))
+      color.with_alpha(shot.cover(distance - radius))
     },
   )
 }
