@@ -27,7 +27,7 @@ task find_gpu {
 task play {
   run while @has_gpu == true and @screen is some(canvas)
 
-  var desert = opening.holiday_under_way(1), fleet = Fleet(), scene = Scene()
+  var desert = opening.holiday_under_way(1), fleet = Fleet(), scene = Scene(desert.network)
   fleet.follow(desert, 100)
   loop {
     now = await Window.next_frame()

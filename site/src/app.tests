@@ -2,6 +2,7 @@ import shading { Vec2 }
 import test_tabs { BrowserTab, TestColor, css, open_blank_tab, wait }
 import ./scene/cars
 import ./scene/forecourt
+import ./scene/scenery
 
 with test_tabs
 
@@ -59,8 +60,14 @@ test "the first picture has the land, the roads, the oases and the cars where th
   highways = opening.build().roads
   expect is_asphalt(color_of(tab, highways.at(highways.nearest(vec2(485, 160), 10) else 0)))
 
+  last_chance =
+    scenery.lay_out(opening.build()).filter(it => (it.pose.at - vec2(52, 306)).length() < 20)
+  expect last_chance.any(it => it.kind == :pool and is_blue(color_of(tab, it.pose.at)))
+  expect last_chance.any(it => it.kind == :palm and color_of(tab, it.pose.at).r < 70)
+  expect last_chance.count(it => it.kind == :house and color_of(tab, it.pose.at).g < 110) > 3
+
   for oasis in opening.holiday_under_way(1).network.oases {
-    expect is_blue(color_of(tab, oasis.site.center))
+    expect is_blue(color_of(tab, oasis.site.center + oasis.site.away))
     plugs = oasis.charger.plugs
     if plugs.find_last_where(plug => plug is none) is some(free) {
       expect is_blue(color_of(tab, forecourt.bay(oasis.site, free, plugs.size).at))

@@ -3,13 +3,18 @@
 import browser
 import gpu
 import graphics { Frame, RenderPass }
-import shading { Camera2d, black, transparent }
+import shading { Camera2d, Rgb, black, gray, transparent }
+import ../land/stretch { Stretch }
 import ../world/desert { Desert }
+import ../world/network { Network }
 import ./cars
 import ./fleet { Fleet }
 import ./ground { Ground }
 import ./highways
+import ./lamps
 import ./oases
+import ./props { Prop }
+import ./scenery
 import ./shot { Shot }
 import ./sky { Sky }
 
@@ -17,37 +22,70 @@ import ./sky { Sky }
 pub data Subject { desert: read Desert, fleet: read Fleet, camera: Camera2d, seconds: F32 }
 
 // All that's kept on the GPU from one frame to the next.
-pub type Scene { ground: Ground }
+pub type Scene { ground: Ground, fixtures: Fixtures }
 
-pub fn Scene.new() -> Scene { Scene { ground: Ground(1, 1) } }
+// What changes only when the user builds, as of one revision of the network.
+data Fixtures { revision: Int, links: gpu.Buffer<Stretch>, props: List<Prop> }
+
+fn Fixtures.new(network: Network) -> Fixtures {
+  Fixtures {
+    revision: network.revision,
+    links: gpu.Buffer.of(network.roads.links()),
+    props: scenery.lay_out(network),
+  }
+}
+
+pub fn Scene.new(network: Network) -> Scene {
+  Scene { ground: Ground(1, 1), fixtures: Fixtures(network) }
+}
 
 pub fn Scene.draw(edit self, canvas: HTMLCanvasElement, subject: Subject) {
   var frame = Frame.new(canvas)
-  camera = subject.camera
+  (camera, network) = (subject.camera, subject.desert.network)
   @ground.look_through(camera, frame.width, frame.height)
+  if @fixtures.revision != network.revision { @fixtures = Fixtures(network) }
+
   shot = Shot {
     sky: Sky(subject.desert.now),
     pixel_size: camera.size.y / F32(frame.height),
     seconds: subject.seconds,
   }
 
+  figures = subject.fleet.figures()
   unlit = frame.render_to_texture(frame.width, frame.height, transparent, (edit pass) => {
     pass.camera = camera
-    @draw_land(edit pass, subject.desert, shot)
+    @draw_land(edit pass, network, shot)
+  })
+
+  (half_width, half_height) = (frame.width.ceil_div(2), frame.height.ceil_div(2))
+  lamplight = frame.render_to_texture(half_width, half_height, transparent, (edit pass) => {
+    pass.camera = camera
+    lamps.draw(edit pass, @fixtures.props, network.oases, figures, shot)
   })
 
   frame.render_to_screen(black, (edit pass) => {
     pass.camera = camera
-    pass.fill(
-      pixel => unlit.sample(pixel.uv).rgb() * @ground.light_at(pixel, shot.sky, camera.size)
-    )
-    cars.draw(edit pass, gpu.Buffer.of(subject.fleet.figures()), shot)
+    pass.fill(pixel => {
+      skylight = @ground.light_at(pixel, shot.sky, camera.size)
+      shine_on(unlit.sample(pixel.uv).rgb(), skylight, lamplight.sample(pixel.uv).rgb(), shot.sky)
+    })
+
+    cars.draw(edit pass, gpu.Buffer.of(figures), shot)
   })
 }
 
-fn Scene.draw_land(self, edit pass: RenderPass, desert: Desert, shot: Shot) {
+fn Scene.draw_land(self, edit pass: RenderPass, network: Network, shot: Shot) {
   pass.fill(pixel => @ground.colors.sample(pixel.uv).rgb())
-  oases.draw_grass(edit pass, desert.network.oases, shot)
-  highways.draw(edit pass, gpu.Buffer.of(desert.network.roads.links()), shot)
-  oases.draw_forecourts(edit pass, desert.network.oases, shot)
+  props.draw_town_grounds(edit pass, shot)
+  oases.draw_grass(edit pass, network.oases, shot)
+  highways.draw(edit pass, @fixtures.links, shot)
+  oases.draw_forecourts(edit pass, network.oases, shot)
+  props.draw(edit pass, gpu.Buffer.of(@fixtures.props), shot)
+}
+
+// Moonlight shows little color, which keeps the sand from turning muddy. Lamps also light the dust
+// in the air, so that they show even over dark asphalt.
+fn shine_on(color: Rgb, skylight: Rgb, lamplight: Rgb, sky: Sky) -> Rgb {
+  faded = color.mix(gray((color.r + color.g + color.b) / 3), sky.night * 0.8)
+  faded * skylight + (color + 0.08) * lamplight
 }

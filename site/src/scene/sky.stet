@@ -25,11 +25,11 @@ pub fn Sky.new(now: Size) -> Sky {
   height = sin(progress * pi)
   sunlight = rgb(0.95, 0.44, 0.17).mix(rgb(0.92, 0.84, 0.7), smoothstep(0.15, 0.8, height))
   daylight = if is_day { height } else { -height }
-  twilight = rgb(0.05, 0.07, 0.17).mix(rgb(0.2, 0.15, 0.27), smoothstep(-0.4, 0.05, daylight))
+  twilight = rgb(0.035, 0.048, 0.15).mix(rgb(0.2, 0.15, 0.27), smoothstep(-0.4, 0.05, daylight))
   Sky {
     bearing: vec2(cos(progress * pi), -0.25 - height * 0.6).normalize_or_zero(),
     pitch: 0.16 + height * height * 0.75,
-    direct: (if is_day { sunlight } else { rgb(0.05, 0.085, 0.16) }) * smoothstep(0, 0.22, height),
+    direct: (if is_day { sunlight } else { rgb(0.04, 0.075, 0.15) }) * smoothstep(0, 0.22, height),
     ambient: twilight.mix(rgb(0.29, 0.28, 0.42), smoothstep(0, 0.6, daylight)),
     night: smoothstep(0.3, -0.1, daylight),
   }
