@@ -1,20 +1,50 @@
-import shading { Vec2 }
+import shading { Vec2, vec2 }
 import test_tabs { BrowserTab, TestColor, css, open_blank_tab, wait }
+import ./page/camera { Camera }
 import ./scene/cars
+import ./scene/fleet { Fleet }
 import ./scene/forecourt
 import ./scene/scenery
+import ./world/opening
 
 with test_tabs
 
 const canvas = css("canvas")
 
+// The desert is paused before its first tick. Drawing in software is slow, so it's left off except
+// for `take_a_look`.
 fn open_desert() -> BrowserTab {
   tab = open_blank_tab()
   tab.add_gpu()
-  tab.resize(1040, 700)
+  tab.resize(1336, 700)
+  tab.set_frame_rate(4)
   tab.visit("/")
-  wait(50ms)
+  tab.set_gpu_drawing(false)
+  tab.click("Pause")
+  wait(1s)
   tab
+}
+
+// The ground is drawn only when the camera or the window has changed, so this nudges the window.
+fn take_a_look(tab: BrowserTab) {
+  tab.resize(1336, 699)
+  wait(250ms)
+  tab.set_gpu_drawing(true)
+  tab.resize(1336, 700)
+  wait(250ms)
+  tab.set_gpu_drawing(false)
+}
+
+fn run_for(tab: BrowserTab, hours: Int) {
+  tab.click("Fast")
+  wait(2500ms * hours)
+  tab.click("Pause")
+  wait(1s)
+}
+
+fn count_of(tab: BrowserTab, label: Str) -> Int {
+  index = tab.texts(css(".tally dt")).find(label) else panic("there's no such count")
+  tab.texts(css(".tally dd"))[index].to_int() else panic("a count is a number")
 }
 
 // Where a place is on the canvas, while the whole map is in view.
@@ -44,15 +74,14 @@ fn first_figures() -> List<cars.Figure> {
   fleet.figures()
 }
 
-// A car that's driving has moved a little by the time that the picture is read.
 fn roof_of(figure: cars.Figure) -> Vec2 {
-  moved: F32 = if figure.doing == :driving { 0.3 } else { 0 }
-  figure.pose.at + figure.pose.heading * ((figure.roof.x + figure.roof.y) / 2 + moved)
+  figure.pose.at + figure.pose.heading * ((figure.roof.x + figure.roof.y) / 2)
 }
 
 test "the first picture has the land, the roads, the oases and the cars where they should be" {
   set_time_limit(120s)
   tab = open_desert()
+  take_a_look(tab)
   sand = color_of(tab, vec2(420, 170))
   expect sand.r > 200 and sand.r > sand.g > sand.b
   expect color_of(tab, vec2(132, 262)).g < sand.g - 40  // This is red rock.
@@ -80,4 +109,77 @@ test "the first picture has the land, the roads, the oases and the cars where th
   // One car may be passing another, and so hide it.
   fresh = first_figures().filter(it => it.doing == :driving and it.charge > 0.7)
   expect fresh.count(it => is_green(color_of(tab, roof_of(it)))) * 3 > fresh.size * 2 > 0
+}
+
+test "the panel and the signs say what's in the desert" {
+  set_time_limit(120s)
+  (tab, desert) = (open_desert(), opening.holiday_under_way(1))
+  expect tab.texts(css("time")) == ["Friday 15:00"]
+  expect count_of(tab, "Driving") == first_figures().count(it => it.doing == :driving)
+  expect count_of(tab, "Charging") == first_figures().count(it => it.doing == :charging)
+  expect count_of(tab, "In line") == first_figures().count(it => it.doing == :waiting)
+  expect count_of(tab, "Arrived") == desert.traffic.arrived
+  expect count_of(tab, "Stayed home") == desert.regrets.total
+  expect count_of(tab, "Stranded") == 0
+  expect tab.texts(css(".sign.jammed")) == ["Sweetwater 2 h 05"]
+  expect tab.texts(css(".sign.clear")).has("Coyote Wells no wait")
+
+  // A label is centered on a point that's a little way from what it names.
+  for (label, at) in [
+    (css(".jammed"), vec2(292, 318)),
+    (css(".town", text: "Juniper"), vec2(290, 42)),
+  ] {
+    (box, (x, y)) = (tab.bounding_box(label), pixel_of(tab, at))
+    expect (box.x + box.width / 2 - x).abs() < 30 and 30 < y - (box.y + box.height / 2) < 70
+  }
+}
+
+test "at night the sand is dark, and the towns, oases and headlights shine" {
+  set_time_limit(120s)
+  tab = open_desert()
+  run_for(tab, 9)
+  take_a_look(tab)
+  expect tab.texts(css("time")) == ["Saturday 0:00"]
+  sand = color_of(tab, vec2(420, 170))
+  expect sand.r < 80 and sand.b > sand.r
+  houses = scenery.lay_out(opening.build()).filter(it => it.kind == :house)
+  expect houses[..20].count(it => color_of(tab, it.pose.at).r > sand.r + 60) > 15
+  expect color_of(tab, vec2(112, 102)).g > sand.g + 30
+
+  var desert = opening.holiday_under_way(1)
+  desert.run(9 * 600)
+  ahead = desert.traffic.legs
+    .filter_map(leg => leg.whereabouts())
+    .map(((at, heading)) => at + heading * 6)
+  expect ahead[..20].count(at => color_of(tab, at).r > 75) >= 18
+}
+
+test "with no crowds the roads empty" {
+  set_time_limit(120s)
+  tab = open_desert()
+  tab.type("Crowds", "0")
+  run_for(tab, 14)
+  expect count_of(tab, "Driving") + count_of(tab, "Charging") + count_of(tab, "In line") == 0
+}
+
+test "the wheel zooms in on what's under the pointer" {
+  set_time_limit(120s)
+  tab = open_desert()
+  before = tab.bounding_box(css(".jammed")).y
+  tab.scroll_by(canvas, 0, -300)
+  take_a_look(tab)
+  expect tab.bounding_box(css(".jammed")).y > before + 50
+  expect color_of(tab, vec2(275, 225)).b > 200  // The salt flat has spread this far.
+}
+
+test "the desert outlasts the loss of the GPU, and is drawn again" {
+  set_time_limit(120s)
+  tab = open_desert()
+  run_for(tab, 1)
+  tab.lose_gpu()
+  wait(3s)
+  expect tab.is_visible("This page needs WebGPU to draw the desert.")
+  wait(6s)
+  take_a_look(tab)
+  expect tab.texts(css("time")) == ["Friday 16:00"] and color_of(tab, vec2(420, 170)).r > 200
 }

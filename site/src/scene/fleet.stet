@@ -9,6 +9,7 @@ import ./forecourt
 import ./shapes { Pose }
 
 const lane_offset: F32 = 1.55
+const shore_radius: F32 = 5.2
 
 // In kilometers a tick. It's a few times as fast as any car drives, so a figure always catches up.
 const top_speed: F32 = 0.75
@@ -41,6 +42,7 @@ pub fn Fleet.follow(edit self, desert: Desert, ticks: F32) {
   for _, edit figure in @figures {
     change = ticks / 20 * (if figure.doing == :leaving { -1 } else { 1 })
     figure.opacity = shading.saturate(figure.opacity + change)
+    for oasis in desert.network.oases { figure.pose.at = keep_dry(figure.pose.at, oasis.site.center) }
   }
 
   @figures.retain((_, figure) => figure.doing != :leaving or figure.opacity > 0)
@@ -75,4 +77,10 @@ fn glide(pose: Pose, goal: Pose, ticks: F32) -> Pose {
     at: pose.at + toward * min(gap.length() * share, top_speed * ticks),
     heading: pose.heading.rotate(shading.direction(turn * share)).normalize_or_zero(),
   }
+}
+
+// A glide that would cross a pond slides around its shore.
+fn keep_dry(at: Vec2, pond: Vec2) -> Vec2 {
+  if (at - pond).length() >= shore_radius { return at }
+  pond + (at - pond).normalize_or_zero() * shore_radius
 }

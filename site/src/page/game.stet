@@ -1,0 +1,90 @@
+// The page's state, and the loop that runs the desert and draws it. The desert itself belongs to
+// that loop, and the views see only its reports.
+import browser
+import gpu
+import graphics
+import shading { vec2 }
+import extra/gestures { Motion }
+import ../scene/scene { Scene, Subject }
+import ../world/opening
+import ./camera { Camera }
+import ./report { Report }
+import ./session { Pace, Session }
+
+const milliseconds_between_reports = 200.0
+
+// A hidden tab gets no frames, and the desert shouldn't race to catch up when it's shown again.
+const longest_frame_seconds = 0.25
+
+pub var has_gpu: Bool? = none
+pub var camera = Camera {}
+pub var pace = Pace.normal
+pub var crowds = 100
+pub var report = Report {}
+
+var screen: HTMLCanvasElement? = none
+
+// A browser may take its GPU away, as after a long sleep. The scene goes with it, but not the
+// desert.
+var scene: Scene? = none
+
+pub fn draw_on(canvas: HTMLCanvasElement) { @screen = canvas }
+
+pub fn move_camera(motion: Motion) { @camera.follow(motion) }
+
+pub fn set_pace(chosen: Pace) { @pace = chosen }
+
+pub fn set_crowds(percent: Int) { @crowds = percent }
+
+task find_gpu {
+  loop {
+    @has_gpu = await gpu.start()
+    if @has_gpu == true {
+      await gpu.lost()
+      (@has_gpu, @scene) = (none, none)
+    }
+
+    await sleep(2s)
+  }
+}
+
+task play {
+  run while @screen is some(canvas)
+
+  var session = Session(opening.holiday_under_way(1))
+  var last_frame = await Window.next_frame(), next_report = 0.0
+  loop {
+    now = await Window.next_frame()
+    session.desert.crowds = @crowds
+    session.pass(min((now - last_frame) / 1000, longest_frame_seconds), @pace)
+    last_frame = now
+    if now >= next_report {
+      @report = Report(session.desert)
+      next_report = now + milliseconds_between_reports
+    }
+
+    fit_camera(canvas)
+    if @has_gpu == true { draw(canvas, session, now) }
+  }
+}
+
+fn fit_camera(canvas: HTMLCanvasElement) {
+  size = vec2(F32(max(canvas.client_width, 1)), F32(max(canvas.client_height, 1)))
+  if @camera.window != size { @camera.window = size }
+}
+
+fn draw(canvas: HTMLCanvasElement, session: Session, now: F64) {
+  graphics.resize_to_display(canvas)
+  if @scene is none { @scene = Scene(session.desert.network) }
+
+  // An F32 has few digits, so the shaders' clock starts again every hour.
+  seconds = F32((now / 1000).floor_mod(3600))
+  subject = Subject {
+    desert: session.desert,
+    fleet: session.fleet,
+    camera: @camera.view(),
+    seconds,
+  }
+
+  if edit @scene is some(ready) { ready.draw(canvas, subject) }
+}

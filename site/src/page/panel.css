@@ -1,0 +1,21 @@
+.panel {
+  grid-area: panel;
+  display: flex;
+  flex-direction: column;
+  gap: 14px;
+  padding: 16px;
+  overflow-y: auto;
+}
+
+h1 { margin: 0; font-size: 18px; line-height: 1.2; color: #f6bd7c; }
+
+.clock { display: flex; align-items: center; justify-content: space-between; }
+time { font-size: 15px; font-weight: 600; font-variant-numeric: tabular-nums; }
+
+.tally { display: grid; grid-template-columns: repeat(3, 1fr); gap: 4px; margin: 0; }
+.tally div { padding: 5px 0; border-radius: 6px; text-align: center; background: var(--raised); }
+dt { font-size: 11px; font-weight: normal; color: var(--faint); }
+dd { margin: 0; font-size: 18px; font-weight: 600; font-variant-numeric: tabular-nums; }
+
+.crowds { display: flex; align-items: center; gap: 12px; }
+.crowds input { flex: 1; min-width: 0; }

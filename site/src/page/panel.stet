@@ -1,0 +1,64 @@
+// The panel beside the map: the time, its pace, and how the holiday is going.
+import icons { Icon }
+import ./game
+import ./session { Pace }
+
+table icon_for(pace: Pace) -> icons.Drawing {
+  :paused  => icons.pause
+  :normal  => icons.play
+  :fast    => icons.fast_forward
+  :fastest => icons.rabbit
+}
+
+pub view Panel() {
+  <aside class="panel">
+    <h1>"Chargers Across the Desert"</h1>
+    <Clock/>
+    <Tally/>
+    <label class="crowds">
+      "Crowds"
+      <input
+        type="range"
+        min="0"
+        max="300"
+        step="10"
+        value={game.crowds}
+        on.input={game.set_crowds(value)}
+      />
+    </label>
+  </aside>
+}
+
+view Clock() {
+  <div class="clock">
+    <time>{game.report.time}</time>
+    <div class="segmented" role="group" aria-label="Pace">
+      for pace in Pace.all {
+        <button
+          class="icon small"
+          aria-label={pace.title}
+          data-tip={pace.title}
+          aria-pressed={pace == game.pace}
+          on.click={game.set_pace(pace)}
+        >
+          <Icon name={icon_for(pace)}/>
+        </button>
+      }
+    </div>
+  </div>
+}
+
+view Tally() {
+  <dl class="tally">
+    <Count label="Driving" count={game.report.driving}/>
+    <Count label="Charging" count={game.report.charging}/>
+    <Count label="In line" count={game.report.waiting}/>
+    <Count label="Arrived" count={game.report.arrived}/>
+    <Count label="Stayed home" count={game.report.stayed_home}/>
+    <Count label="Stranded" count={game.report.stranded}/>
+  </dl>
+}
+
+view Count(label: Str, count: Int) {
+  <div><dt>{label}</dt><dd>{count.with_commas()}</dd></div>
+}

@@ -1,0 +1,55 @@
+// What the page says about the desert. It's taken a few times a second, so that the views don't
+// have to look at every car on every frame.
+import shading { Vec2 }
+import ../world/desert { Desert }
+import ../world/holiday
+import ../world/oasis { Oasis }
+import ./words
+
+pub data Report {
+  time: Text = "",
+  driving: Int = 0,
+  charging: Int = 0,
+  waiting: Int = 0,
+  arrived: Int = 0,
+  stayed_home: Int = 0,
+  stranded: Int = 0,
+  signs: List<Sign> = [],
+}
+
+pub type Crowding = clear | busy | jammed
+
+// The wait that's posted at an oasis.
+pub data Sign { key name: Text, at: Vec2, wait: Text, crowding: Crowding }
+
+pub fn Report.new(desert: Desert) -> Report {
+  oases = desert.network.oases
+  waiting = oases.sum(it => it.charger.line.size)
+  Report {
+    time: "{holiday.day_of(desert.now).title} {words.time_of_day(desert.now)}",
+    driving: desert.traffic.legs.size,
+    charging: oases.sum(it => it.charger.headcount()) - waiting,
+    waiting,
+    arrived: desert.traffic.arrived,
+    stayed_home: desert.regrets.total,
+    stranded: desert.traffic.stranded,
+    signs: oases.map(sign_for),
+  }
+}
+
+// The sign stands across the road, where the line won't reach it.
+fn sign_for(oasis: Oasis) -> Sign {
+  seconds = oasis.charger.posted_wait()
+  Sign {
+    name: oasis.name,
+    at: oasis.site.center - oasis.site.away * shading.vec2(34, 27),
+    wait: if seconds == 0 { "no wait" } else { words.duration(seconds) },
+    crowding: if seconds <= 10 * 60 {
+      :clear
+    } else if seconds <= 45 * 60 {
+      :busy
+    } else {
+      :jammed
+    },
+  }
+}
