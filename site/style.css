@@ -27,3 +27,6 @@ main {
 @media (max-aspect-ratio: 1) {
   main { height: 100dvh; grid-template: "map" minmax(0, 3fr) "panel" minmax(0, 2fr) / 100%; }
 }
+
+/* A toast stays over the panel, where it is never in the way of a tool. */
+.toasts { max-width: 272px; }

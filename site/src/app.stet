@@ -1,4 +1,5 @@
 // The page: the map, and the panel beside it.
+import widgets/toasts
 import widgets/tooltips
 import ./page/map { DesertMap }
 import ./page/panel { Panel }
@@ -7,6 +8,7 @@ view Page() {
   <main class="dark">
     <DesertMap/>
     <Panel/>
+    <toasts.ToastList/>
     <tooltips.Tooltips/>
   </main>
 }

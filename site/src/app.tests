@@ -183,3 +183,61 @@ test "the desert outlasts the loss of the GPU, and is drawn again" {
   take_a_look(tab)
   expect tab.texts(css("time")) == ["Friday 16:00"] and color_of(tab, vec2(420, 170)).r > 200
 }
+
+fn point_to(tab: BrowserTab, at: Vec2) {
+  (x, y) = pixel_of(tab, at)
+  tab.point_at(canvas, x, y)
+}
+
+// With one point, this is a click.
+fn use_tool(tab: BrowserTab, tool: Str, points: [Vec2]) {
+  tab.click(tool)
+  point_to(tab, points[0])
+  tab.pointer_down()
+  for point in points[1..] { point_to(tab, point) }
+  tab.pointer_up()
+  wait(500ms)
+}
+
+test "a highway and an oasis appear where they're put, and go when they're erased" {
+  set_time_limit(120s)
+  (tab, pond) = (open_desert(), vec2(120, 323.5))
+  use_tool(tab, "Charger", [pond])
+  expect tab.is_visible("An oasis needs a clear spot beside a road.")
+
+  use_tool(tab, "Highway", [vec2(90, 310), vec2(130, 310), vec2(170, 310)])
+  use_tool(tab, "Charger", [pond])
+  take_a_look(tab)
+  expect is_asphalt(color_of(tab, vec2(150, 311.5))) and is_blue(color_of(tab, pond + vec2(0, 1)))
+  expect is_blue(color_of(tab, pond + vec2(11.5, 0)))  // This is the cursor.
+  expect tab.texts(css(".sign")).last() == "Jackrabbit no wait"
+
+  use_tool(tab, "Erase", [vec2(110, 310), vec2(165, 310)])
+  take_a_look(tab)
+  roadbed = color_of(tab, vec2(145, 311))
+  expect not is_asphalt(roadbed) and roadbed.r < color_of(tab, vec2(145, 316)).r - 10
+  expect not is_blue(color_of(tab, pond + vec2(0, 1))) and tab.count(css(".sign")) == 9
+}
+
+test "a painted headwind shows, strands the cars that didn't expect it, and can be calmed" {
+  set_time_limit(120s)
+  (tab, stroke) = (open_desert(), [vec2(470, 115), vec2(250, 185)])
+  sand = vec2(410, 145)
+  use_tool(tab, "Wind", stroke)
+  run_for(tab, 1)
+  take_a_look(tab)
+  across = List.filled_by(40, k => color_of(tab, sand + vec2(0, F32(k) * -0.25)))
+  expect across.all(color => color.b > 165) and across.any(color => color.g > 215)
+
+  var desert = opening.holiday_under_way(1), fleet = Fleet()
+  desert.network.paint_wind(stroke[0], stroke[1])
+  desert.run(600)
+  fleet.follow(desert, 100)
+  expect count_of(tab, "Stranded") == desert.traffic.stranded > 3
+  stuck = fleet.figures().first_where(it => it.doing == :stranded) else panic("someone is stuck")
+  expect is_red(color_of(tab, stuck.pose.at + vec2(0, 4.2)))
+
+  use_tool(tab, "Calm", stroke)
+  take_a_look(tab)
+  expect color_of(tab, sand).b < 165
+}

@@ -20,8 +20,13 @@ const town_reach: F32 = 12
 
 pub data Node { spot: Spot, neighbors: List<NodeId> = [] }
 
-// The first nodes are the towns.
-pub type Roads { pub readonly nodes: List<Node>, pub readonly link_count: Size = 0 }
+// The first nodes are the towns. `ruins` are the latest links to be erased, whose beds are left for
+// the cars that were already on their way.
+pub type Roads {
+  pub readonly nodes: List<Node>,
+  pub readonly link_count: Size = 0,
+  pub readonly ruins: List<Stretch> = [],
+}
 
 // A highway that's being drawn. Its own nodes are those from `first_new` on.
 pub type Pen { tip: NodeId, first_new: NodeId, last_town: Town? }
@@ -155,6 +160,9 @@ pub fn Roads.erase(edit self, from: Vec2, to: Vec2, reach: F32) {
     for neighbor in replace(edit @nodes[id].neighbors, []) {
       @nodes[neighbor].neighbors.retain(other => other != id)
       @link_count -= 1
+      @ruins.push(@stretch(id, neighbor))
     }
   }
+
+  @ruins.remove_range(0, max(@ruins.size - most_links, 0))
 }

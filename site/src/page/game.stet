@@ -5,11 +5,13 @@ import gpu
 import graphics
 import shading { vec2 }
 import extra/gestures { Motion }
+import widgets/toasts
 import ../scene/scene { Scene, Subject }
 import ../world/opening
 import ./camera { Camera }
 import ./report { Report }
-import ./session { Pace, Session }
+import ./session { Order, Pace, Session }
+import ./tools { Tool }
 
 const milliseconds_between_reports = 200.0
 
@@ -19,9 +21,14 @@ const longest_frame_seconds = 0.25
 pub var has_gpu: Bool? = none
 pub var camera = Camera {}
 pub var pace = Pace.normal
+pub var tool = Tool.highway
 pub var crowds = 100
 pub var report = Report {}
 
+var orders: List<Order> = []
+
+// Where a mouse is resting on the canvas, in CSS pixels.
+var hover: (F64, F64)? = none
 var screen: HTMLCanvasElement? = none
 
 // A browser may take its GPU away, as after a long sleep. The scene goes with it, but not the
@@ -31,6 +38,12 @@ var scene: Scene? = none
 pub fn draw_on(canvas: HTMLCanvasElement) { @screen = canvas }
 
 pub fn move_camera(motion: Motion) { @camera.follow(motion) }
+
+pub fn give(order: Order) { @orders.push(order) }
+
+pub fn hover_at(pixel: (F64, F64)?) { @hover = pixel }
+
+pub fn set_tool(chosen: Tool) { @tool = chosen }
 
 pub fn set_pace(chosen: Pace) { @pace = chosen }
 
@@ -55,6 +68,10 @@ task play {
   var last_frame = await Window.next_frame(), next_report = 0.0
   loop {
     now = await Window.next_frame()
+    for order in replace(edit @orders, []) {
+      session.obey(order) catch refusal { toasts.show(refusal.message) }
+    }
+
     session.desert.crowds = @crowds
     session.pass(min((now - last_frame) / 1000, longest_frame_seconds), @pace)
     last_frame = now
@@ -79,10 +96,17 @@ fn draw(canvas: HTMLCanvasElement, session: Session, now: F64) {
 
   // An F32 has few digits, so the shaders' clock starts again every hour.
   seconds = F32((now / 1000).floor_mod(3600))
+  cursor = if @hover is some((x, y)) {
+    @tool.cursor(@camera.to_desert(x, y), session.desert.network)
+  } else {
+    none
+  }
+
   subject = Subject {
     desert: session.desert,
     fleet: session.fleet,
     camera: @camera.view(),
+    cursor,
     seconds,
   }
 

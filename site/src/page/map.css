@@ -1,5 +1,7 @@
 .map { grid-area: map; position: relative; overflow: hidden; user-select: none; }
 canvas { position: absolute; inset: 0; width: 100%; height: 100%; touch-action: none; }
+canvas { cursor: crosshair; }
+canvas.look { cursor: grab; }
 .alert { position: absolute; inset: 1rem 1rem auto; }
 
 .pinned { position: absolute; translate: -50% -50%; width: max-content; pointer-events: none; }

@@ -8,14 +8,40 @@ import ./game
 pub view DesertMap() {
   var pointers = gestures.Pointers.new()
 
+  // One finger or the main button uses the tool. Any other button, or a second finger, moves the
+  // map.
+  var is_using_tool = false
+
+  fn press(event: PointerEvent) {
+    @pointers.press(event)
+    @is_using_tool = event.button == 0 and @pointers.count() == 1
+    game.give(:lift)
+  }
+
+  fn move(event: PointerEvent) {
+    game.hover_at(if event.touch { none } else { (event.x, event.y) })
+    motion = @pointers.move(event) else return
+    if not (@is_using_tool and game.tool.draws()) { return game.move_camera(motion) }
+    from = game.camera.to_desert(motion.x - motion.dx, motion.y - motion.dy)
+    game.give(:drag(game.tool, from, game.camera.to_desert(motion.x, motion.y)))
+  }
+
+  fn lift(event: PointerEvent) {
+    is_tap = @pointers.lift(event) and @is_using_tool
+    game.give(if is_tap { :tap(game.tool, game.camera.to_desert(event.x, event.y)) } else { :lift })
+  }
+
   <div class="map" class.far={game.camera.pixels_per_kilometer() < 1.5}>
     <canvas
+      class={game.tool.name}
       role="img"
       aria-label="A desert with towns, highways, oases and electric cars"
       on.mount={game.draw_on(element)}
-      on.pointerdown={@pointers.press(event)}
-      on.pointermove={if @pointers.move(event) is some(motion) { game.move_camera(motion) }}
-      on.pointerup={@pointers.lift(event)}
+      on.pointerdown={press(event)}
+      on.pointermove={move(event)}
+      on.pointerup={lift(event)}
+      on.pointerleave={game.hover_at(none)}
+      on.contextmenu.prevent={}
       on.pointercancel={@pointers.cancel(event)}
       on.wheel.prevent={game.move_camera(gestures.wheel(event, always_zooms: true))}
     ></canvas>

@@ -2,6 +2,7 @@
 import icons { Icon }
 import ./game
 import ./session { Pace }
+import ./toolbox { Toolbox }
 
 table icon_for(pace: Pace) -> icons.Drawing {
   :paused  => icons.pause
@@ -14,6 +15,7 @@ pub view Panel() {
   <aside class="panel">
     <h1>"Chargers Across the Desert"</h1>
     <Clock/>
+    <Toolbox/>
     <Tally/>
     <label class="crowds">
       "Crowds"

@@ -1,6 +1,10 @@
-// A desert that someone is watching: it turns real time into ticks.
+// A desert that someone is watching: it turns real time into ticks, and gestures into changes.
+import shading { Vec2 }
+import ../land/roads { Pen }
 import ../scene/fleet { Fleet }
 import ../world/desert { Desert }
+import ../world/network { Refusal }
+import ./tools { Tool }
 
 pub table Pace | title: Str     | ticks_a_second: F64 {
   paused       | "Pause"        | 0
@@ -9,9 +13,16 @@ pub table Pace | title: Str     | ticks_a_second: F64 {
   fastest      | "Fastest"      | 720
 }
 
+pub type Order = tap(Tool, Vec2) | drag(Tool, from: Vec2, to: Vec2) | lift
+
 // `unspent` is the part of a tick that's due. It starts at a half, so that on a 60 Hz screen a
 // frame that's a little early or late still gets exactly one tick.
-pub type Session { pub desert: Desert, pub readonly fleet: Fleet, unspent: F64 = 0.5 }
+pub type Session {
+  pub desert: Desert,
+  pub readonly fleet: Fleet,
+  pen: Pen? = none,
+  unspent: F64 = 0.5,
+}
 
 pub fn Session.new(take desert: Desert) -> Session {
   var fleet = Fleet()
@@ -27,4 +38,29 @@ pub fn Session.pass(edit self, seconds: F64, pace: Pace) {
 
   // Cars finish gliding to their places even while time stands still.
   @fleet.follow(@desert, F32(seconds * max(pace.ticks_a_second, Pace.normal.ticks_a_second)))
+}
+
+pub fn Session.obey(edit self, order: Order) fails Refusal {
+  match order {
+    :tap(:charger, at) => @desert.network.add_plug(at)
+    :tap(:erase, at) => @desert.erase(at, at)
+    :drag(:highway, from, to) => @draw_highway(from, to)
+    :drag(:wind, from, to) => @desert.network.paint_wind(from, to)
+    :drag(:calm, from, to) => @desert.network.calm_wind(from, to)
+    :drag(:erase, from, to) => @desert.erase(from, to)
+    :tap(_, _) | :drag(_, _, _) => {}
+    :lift => @lift_pen()
+  }
+}
+
+fn Session.draw_highway(edit self, from: Vec2, to: Vec2) {
+  var pen = @pen.take() else @desert.network.put_pen_down(from)
+  @desert.network.draw_toward(edit pen, to)
+  @pen = pen
+}
+
+fn Session.lift_pen(edit self) {
+  var pen = @pen.take() else return
+  @desert.network.lift_pen(edit pen)
+  if @desert.network.roads.is_full() { fail Refusal.too_many_roads }
 }

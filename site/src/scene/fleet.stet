@@ -42,7 +42,9 @@ pub fn Fleet.follow(edit self, desert: Desert, ticks: F32) {
   for _, edit figure in @figures {
     change = ticks / 20 * (if figure.doing == :leaving { -1 } else { 1 })
     figure.opacity = shading.saturate(figure.opacity + change)
-    for oasis in desert.network.oases { figure.pose.at = keep_dry(figure.pose.at, oasis.site.center) }
+    for oasis in desert.network.oases {
+      figure.pose.at = keep_dry(figure.pose.at, oasis.site.center)
+    }
   }
 
   @figures.retain((_, figure) => figure.doing != :leaving or figure.opacity > 0)

@@ -10,6 +10,7 @@ pub const half_width: F32 = 3.1
 
 const gravel = srgb(0xf3dcb4)
 const asphalt = srgb(0x46404a)
+const old_roadbed = srgb(0xd6b68e)
 const paint = srgb(0xd9c08a)
 
 // Each layer is drawn for all of the links before the next, so that junctions have no seams.
@@ -25,6 +26,10 @@ pub fn draw(edit pass: RenderPass, links: gpu.Buffer<Stretch>, shot: Shot) {
       paint.with_alpha(shot.cover(distance_to_segment(pixel.position_2d(), from, to) - 0.13) * 0.6)
     },
   )
+}
+
+pub fn draw_ruins(edit pass: RenderPass, ruins: gpu.Buffer<Stretch>, shot: Shot) {
+  draw_band(edit pass, ruins, half_width - 0.6, old_roadbed, shot)
 }
 
 fn draw_band(

@@ -8,10 +8,12 @@ import ../land/stretch { Stretch }
 import ../world/desert { Desert }
 import ../world/network { Network }
 import ./cars
+import ./dust
 import ./fleet { Fleet }
 import ./ground { Ground }
 import ./highways
 import ./lamps
+import ./marks { Ring }
 import ./oases
 import ./props { Prop }
 import ./scenery
@@ -19,18 +21,30 @@ import ./shot { Shot }
 import ./sky { Sky }
 
 // What there is to draw. `seconds` is real time.
-pub data Subject { desert: read Desert, fleet: read Fleet, camera: Camera2d, seconds: F32 }
+pub data Subject {
+  desert: read Desert,
+  fleet: read Fleet,
+  camera: Camera2d,
+  cursor: Ring?,
+  seconds: F32,
+}
 
 // All that's kept on the GPU from one frame to the next.
 pub type Scene { ground: Ground, fixtures: Fixtures }
 
 // What changes only when the user builds, as of one revision of the network.
-data Fixtures { revision: Int, links: gpu.Buffer<Stretch>, props: List<Prop> }
+data Fixtures {
+  revision: Int,
+  links: gpu.Buffer<Stretch>,
+  ruins: gpu.Buffer<Stretch>,
+  props: List<Prop>,
+}
 
 fn Fixtures.new(network: Network) -> Fixtures {
   Fixtures {
     revision: network.revision,
     links: gpu.Buffer.of(network.roads.links()),
+    ruins: gpu.Buffer.of(network.roads.ruins),
     props: scenery.lay_out(network),
   }
 }
@@ -70,14 +84,22 @@ pub fn Scene.draw(edit self, canvas: HTMLCanvasElement, subject: Subject) {
       shine_on(unlit.sample(pixel.uv).rgb(), skylight, lamplight.sample(pixel.uv).rgb(), shot.sky)
     })
 
+    dust.draw_streaks(edit pass, network.wind, shot)
     cars.draw(edit pass, gpu.Buffer.of(figures), shot)
+    marks.draw_rings(
+      edit pass,
+      marks.distress_calls(figures, shot) + [subject.cursor].filter_map(it => it),
+      shot,
+    )
   })
 }
 
 fn Scene.draw_land(self, edit pass: RenderPass, network: Network, shot: Shot) {
   pass.fill(pixel => @ground.colors.sample(pixel.uv).rgb())
+  dust.draw_haze(edit pass, network.wind, shot)
   props.draw_town_grounds(edit pass, shot)
   oases.draw_grass(edit pass, network.oases, shot)
+  highways.draw_ruins(edit pass, @fixtures.ruins, shot)
   highways.draw(edit pass, @fixtures.links, shot)
   oases.draw_forecourts(edit pass, network.oases, shot)
   props.draw(edit pass, gpu.Buffer.of(@fixtures.props), shot)

@@ -22,7 +22,12 @@ pub type Network {
   is_atlas_stale: Bool = true,
 }
 
-pub type Refusal = no_site | too_many_oases | too_many_plugs
+pub table Refusal | message: Str {
+  no_site         | "An oasis needs a clear spot beside a road."
+  too_many_oases  | "The desert has water for only 24 oases."
+  too_many_plugs  | "An oasis has room for only eight plugs."
+  too_many_roads  | "The asphalt has run out. Erase a road to draw another."
+}
 
 pub fn Network.new() -> Network { Network {} }
 

@@ -1,0 +1,18 @@
+.tools { display: grid; grid-template-columns: repeat(3, 1fr); gap: 4px; }
+
+button {
+  display: flex;
+  align-items: center;
+  justify-content: center;
+  gap: 5px;
+  padding: 9px 0;
+  border-radius: 6px;
+  font-size: 13px;
+  background: var(--raised);
+}
+
+button :global(svg) { flex: none; width: 16px; height: 16px; }
+button:hover { background: #43364a; }
+button[aria-pressed="true"] { font-weight: 600; color: var(--night); background: #f6bd7c; }
+
+.hint { min-height: 2.7em; margin: -6px 0 -4px; font-size: 12px; line-height: 1.35; color: var(--faint); }
