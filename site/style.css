@@ -30,3 +30,6 @@ main {
 
 /* A toast stays over the panel, where it is never in the way of a tool. */
 .toasts { max-width: 272px; }
+
+h2 { margin: 0 0 8px; font: 600 14px var(--font-sans); }
+h2 small { font-size: 11px; font-weight: normal; color: var(--faint); }

@@ -4,6 +4,7 @@ import ./page/camera { Camera }
 import ./scene/cars
 import ./scene/fleet { Fleet }
 import ./scene/forecourt
+import ./scene/ghosts
 import ./scene/scenery
 import ./world/opening
 
@@ -160,6 +161,7 @@ test "with no crowds the roads empty" {
   tab.type("Crowds", "0")
   run_for(tab, 14)
   expect count_of(tab, "Driving") + count_of(tab, "Charging") + count_of(tab, "In line") == 0
+  expect tab.is_visible("Everyone who wanted to go has gone.")
 }
 
 test "the wheel zooms in on what's under the pointer" {
@@ -240,4 +242,26 @@ test "a painted headwind shows, strands the cars that didn't expect it, and can 
   use_tool(tab, "Calm", stroke)
   take_a_look(tab)
   expect color_of(tab, sand).b < 165
+}
+
+test "the trips that nobody dared are drawn and listed, until a road mends them" {
+  set_time_limit(120s)
+  (tab, desert) = (open_desert(), opening.holiday_under_way(1))
+  take_a_look(tab)
+  worst = desert.regrets.gaps().first_where(it => it.reason == :no_road) else panic("there's one")
+  expect tab.texts(css("li.no_road"))[0]
+    == "Last Chance – {worst.other.title} no road {worst.count}"
+
+  // In the open desert, only a ghost or its arc is bluer than it's green.
+  floating =
+    desert.regrets.recent.map(it => ghosts.ghost_of(it, desert.now)).filter(it => it.opacity > 0.9)
+  dots = ghosts.dots(desert.regrets, desert.now).filter(it => it.opacity > 0.8)
+  for places in [floating.map(it => it.pose.at + it.pose.heading * 0.8), dots.map(it => it.at)] {
+    colors = List.filled_by(12, k => color_of(tab, places[k * places.size / 12]))
+    expect colors.count(color => color.b > color.g + 10) >= 10
+  }
+
+  use_tool(tab, "Highway", [vec2(52, 306), vec2(38, 180)])
+  run_for(tab, 5)
+  expect tab.count(css("li.no_road")) == 0
 }

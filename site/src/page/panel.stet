@@ -3,6 +3,7 @@ import icons { Icon }
 import ./game
 import ./session { Pace }
 import ./toolbox { Toolbox }
+import ./undared { Undared }
 
 table icon_for(pace: Pace) -> icons.Drawing {
   :paused  => icons.pause
@@ -28,6 +29,7 @@ pub view Panel() {
         on.input={game.set_crowds(value)}
       />
     </label>
+    <Undared/>
   </aside>
 }
 

@@ -4,7 +4,10 @@ import shading { Vec2 }
 import ../world/desert { Desert }
 import ../world/holiday
 import ../world/oasis { Oasis }
+import ../world/regrets { Gap }
 import ./words
+
+const most_gaps = 5
 
 pub data Report {
   time: Text = "",
@@ -15,6 +18,7 @@ pub data Report {
   stayed_home: Int = 0,
   stranded: Int = 0,
   signs: List<Sign> = [],
+  gaps: List<Gap> = [],
 }
 
 pub type Crowding = clear | busy | jammed
@@ -25,6 +29,8 @@ pub data Sign { key name: Text, at: Vec2, wait: Text, crowding: Crowding }
 pub fn Report.new(desert: Desert) -> Report {
   oases = desert.network.oases
   waiting = oases.sum(it => it.charger.line.size)
+  var gaps = desert.regrets.gaps()
+  gaps.truncate(most_gaps)
   Report {
     time: "{holiday.day_of(desert.now).title} {words.time_of_day(desert.now)}",
     driving: desert.traffic.legs.size,
@@ -34,6 +40,7 @@ pub fn Report.new(desert: Desert) -> Report {
     stayed_home: desert.regrets.total,
     stranded: desert.traffic.stranded,
     signs: oases.map(sign_for),
+    gaps,
   }
 }
 

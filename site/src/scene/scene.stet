@@ -10,6 +10,7 @@ import ../world/network { Network }
 import ./cars
 import ./dust
 import ./fleet { Fleet }
+import ./ghosts
 import ./ground { Ground }
 import ./highways
 import ./lamps
@@ -85,6 +86,7 @@ pub fn Scene.draw(edit self, canvas: HTMLCanvasElement, subject: Subject) {
     })
 
     dust.draw_streaks(edit pass, network.wind, shot)
+    ghosts.draw(edit pass, subject.desert.regrets, subject.desert.now, shot)
     cars.draw(edit pass, gpu.Buffer.of(figures), shot)
     marks.draw_rings(
       edit pass,

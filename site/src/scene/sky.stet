@@ -25,7 +25,7 @@ pub fn Sky.new(now: Size) -> Sky {
   height = sin(progress * pi)
   sunlight = rgb(0.95, 0.44, 0.17).mix(rgb(0.92, 0.84, 0.7), smoothstep(0.15, 0.8, height))
   daylight = if is_day { height } else { -height }
-  twilight = rgb(0.035, 0.048, 0.15).mix(rgb(0.2, 0.15, 0.27), smoothstep(-0.4, 0.05, daylight))
+  twilight = rgb(0.035, 0.048, 0.15).mix(rgb(0.16, 0.115, 0.33), smoothstep(-0.4, 0.05, daylight))
   Sky {
     bearing: vec2(cos(progress * pi), -0.25 - height * 0.6).normalize_or_zero(),
     pitch: 0.16 + height * height * 0.75,
