@@ -265,3 +265,12 @@ test "the trips that nobody dared are drawn and listed, until a road mends them"
   run_for(tab, 5)
   expect tab.count(css("li.no_road")) == 0
 }
+
+test "drivers turn back when Lucky Palms is cut off" {
+  set_time_limit(120s)
+  tab = open_desert()
+  use_tool(tab, "Erase", [vec2(450, 100), vec2(450, 150), vec2(510, 150)])
+  expect count_of(tab, "Turned back") == 0
+  run_for(tab, 6)
+  expect count_of(tab, "Turned back") > 10 and count_of(tab, "Stranded") == 0
+}

@@ -59,6 +59,7 @@ view Tally() {
     <Count label="In line" count={game.report.waiting}/>
     <Count label="Arrived" count={game.report.arrived}/>
     <Count label="Stayed home" count={game.report.stayed_home}/>
+    <Count label="Turned back" count={game.report.turned_back}/>
     <Count label="Stranded" count={game.report.stranded}/>
   </dl>
 }

@@ -16,6 +16,7 @@ pub data Report {
   waiting: Int = 0,
   arrived: Int = 0,
   stayed_home: Int = 0,
+  turned_back: Int = 0,
   stranded: Int = 0,
   signs: List<Sign> = [],
   gaps: List<Gap> = [],
@@ -38,6 +39,7 @@ pub fn Report.new(desert: Desert) -> Report {
     waiting,
     arrived: desert.traffic.arrived,
     stayed_home: desert.regrets.total,
+    turned_back: desert.traffic.turned_back,
     stranded: desert.traffic.stranded,
     signs: oases.map(sign_for),
     gaps,

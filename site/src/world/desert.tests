@@ -32,7 +32,8 @@ fn Desert.cars(self) -> List<Car> {
 fn expect_every_car_once(desert: Desert) {
   ids = desert.cars().map(car => car.id)
   expect Set.of(ids).size == ids.size
-  expect desert.traffic.set_out == ids.size + desert.traffic.arrived + desert.traffic.stranded
+  ended = desert.traffic.arrived + desert.traffic.turned_back + desert.traffic.stranded
+  expect desert.traffic.set_out == ids.size + ended
 }
 
 test "left alone for three days, the desert stays busy and strands nobody" {
@@ -44,7 +45,7 @@ test "left alone for three days, the desert stays busy and strands nobody" {
     expect desert.traffic.legs.all(leg => leg.car.battery.level >= leg.car.model.reserve())
   }
 
-  expect desert.traffic.stranded == 0
+  expect desert.traffic.stranded == 0 and desert.traffic.turned_back == 0
   expect desert.traffic.arrived > desert.regrets.total > 0
 }
 

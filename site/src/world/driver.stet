@@ -1,5 +1,6 @@
 // What a driver does at a stop. Drivers keep to the plan that they made at home, however the lines
-// have grown since, and think again only if it can't be done.
+// have grown since, and think again only if it can't be done. If there's no way on they turn back,
+// and if there's no way home either, they give up.
 import ../land/roads { NodeId }
 import ../rules/car { Car }
 import ../rules/leg { Leg }
@@ -11,22 +12,33 @@ pub type Move = drive(Leg) | charge(goal: Size) | give_up
 pub fn next_move(edit car: Car, node: NodeId, edit network: Network, now: Size) -> Move {
   if planned_move(car, node, network) is some(move) { return move }
 
+  if not think_again(edit car, node, edit network, now) {
+    car.trip.has_turned_back = true
+    if not think_again(edit car, node, edit network, now) { return :give_up }
+  }
+
+  planned_move(car, node, network) else panic("a new plan can be begun")
+}
+
+// Returns whether there's still a way.
+fn think_again(edit car: Car, node: NodeId, edit network: Network, now: Size) -> Bool {
   request = Request {
     model: car.model,
     level: car.battery.level,
     from: node,
-    to: roads.node_of(car.trip.to),
+    to: roads.node_of(car.trip.destination()),
     is_plugged_in: network.oasis_at(node) is not none,
   }
 
-  car.trip.replan(network.plan(request) else return :give_up, now)
-  planned_move(car, node, network) else panic("a new plan can be begun")
+  plan = network.plan(request) else return false
+  car.trip.replan(plan, now)
+  true
 }
 
 // This is none if a road or a charger in the plan has gone, or the wind has risen too far.
 fn planned_move(car: Car, node: NodeId, network: Network) -> Move? {
   for stage in car.trip.stages_left() {
-    is_last = stage.route.to == roads.node_of(car.trip.to)
+    is_last = stage.route.to == roads.node_of(car.trip.destination())
     if not is_last and network.oasis_at(stage.route.to) is none { return none }
     if network.roads.along(stage.route.path) is none { return none }
   }

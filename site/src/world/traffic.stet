@@ -8,7 +8,7 @@ import ./driver
 import ./network { Network }
 import ./oasis { Oasis }
 
-// A car that ran flat, or found no way to go on. It waits for a tow truck.
+// A car that ran flat, or found no way on and no way home. It waits for a tow truck.
 pub data Breakdown { car: Car, at: Vec2, heading: Vec2, towed_at: Size }
 
 const ticks_to_tow = ticks_per_hour
@@ -19,6 +19,7 @@ pub type Traffic {
   pub readonly breakdowns: List<Breakdown> = [],
   pub readonly set_out: Size = 0,
   pub readonly arrived: Size = 0,
+  pub readonly turned_back: Size = 0,
   pub readonly stranded: Size = 0,
 }
 
@@ -58,11 +59,8 @@ fn Traffic.drive(edit self, edit network: Network, now: Size) {
 fn Traffic.reach_stop(edit self, take car: Car, edit network: Network, now: Size) {
   node = car.trip.stages_left()[0].route.to
   car.trip.stage += 1
-  if car.trip.stages_left().is_empty() {
-    @arrived += 1
-  } else {
-    @move_on(car, node, edit network, now)
-  }
+  if not car.trip.stages_left().is_empty() { return @move_on(car, node, edit network, now) }
+  if car.trip.has_turned_back { @turned_back += 1 } else { @arrived += 1 }
 }
 
 // For a car that's at a node, and has no plug.

@@ -29,7 +29,9 @@ fn Outing.run_until(edit self, is_done: fn(Outing) -> Bool) {
   }
 }
 
-fn Outing.is_over(self) -> Bool { @traffic.arrived + @traffic.stranded == @traffic.set_out }
+fn Outing.is_over(self) -> Bool {
+  @traffic.arrived + @traffic.turned_back + @traffic.stranded == @traffic.set_out
+}
 
 fn Outing.headcount(self) -> Int { @network.oases.sum(it => it.charger.headcount()) }
 
@@ -93,9 +95,18 @@ test "when their oasis is erased, cars make for another that's in reach" {
   expect outing.traffic.arrived == 3 and outing.network.oases[0].charger.tickets_issued == 3
 }
 
-test "with the road ahead erased, a driver gives up without starting down it" {
+test "with the road ahead erased, a driver charges up and goes home" {
   var outing = with_one_oasis()
   outing.send()
+  outing.erase(vec2(429, 245))
+  outing.run_until(it => it.is_over())
+  expect outing.traffic.turned_back == 1 and outing.network.oases[0].charger.tickets_issued == 1
+}
+
+test "with the road erased both ways, a driver gives up without starting down either" {
+  var outing = with_one_oasis()
+  outing.send()
+  outing.erase(vec2(422, 160))
   outing.erase(vec2(429, 245))
   outing.run_until(it => it.is_over())
   [stuck] = outing.traffic.breakdowns else panic("one car is stuck")

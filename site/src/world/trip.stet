@@ -4,7 +4,9 @@ import ./planner { Plan, Stage }
 
 // `stage` is the one that's being driven, or that comes next if the car has stopped. The plan was
 // made at the tick `planned_at`.
-pub data Trip { from: Town, to: Town, plan: Plan, planned_at: Size, stage: Size = 0 }
+pub data Trip { from: Town, to: Town, plan: Plan, planned_at: Size, stage: Size = 0, has_turned_back: Bool = false }
+
+pub fn Trip.destination(self) -> Town { if @has_turned_back { @from } else { @to } }
 
 pub fn Trip.stages_left(self) -> [Stage] { @plan.stages[@stage..] }
 
