@@ -3,13 +3,14 @@ import ../land/towns { Town }
 import ./planner { Plan, Stage }
 
 // `stage` is the one that's being driven, or that comes next if the car has stopped. The plan was
-// made at the tick `planned_at`.
-pub data Trip { from: Town, to: Town, plan: Plan, planned_at: Size, stage: Size = 0, has_turned_back: Bool = false }
+// made at the tick `planned_at`. One that was made at home has `seconds_saved`, as against the best
+// plan that fills right up at every stop.
+pub data Trip { from: Town, to: Town, plan: Plan, planned_at: Size, stage: Size = 0, has_turned_back: Bool = false, seconds_saved: Int? = none }
 
 pub fn Trip.destination(self) -> Town { if @has_turned_back { @from } else { @to } }
 
 pub fn Trip.stages_left(self) -> [Stage] { @plan.stages[@stage..] }
 
 pub fn Trip.replan(edit self, take plan: Plan, now: Size) {
-  (@plan, @planned_at, @stage) = (plan, now, 0)
+  (@plan, @planned_at, @stage, @seconds_saved) = (plan, now, 0, none)
 }

@@ -1,0 +1,59 @@
+import ../world/holiday { Wish }
+import ../world/network { one_road, roadside }
+
+fn two_hatchbacks() -> Desert {
+  var desert = Desert(one_road(), 0, 1)
+  desert.crowds = 0
+  desert.network.add_plug(roadside)
+  for _ in 0..2 {
+    desert.consider(Wish {
+      from: :lucky_palms,
+      to: :lake_mirage,
+      model: :hatchback,
+      percent: 72,
+      patience: 0,
+    })
+  }
+
+  desert
+}
+
+test "the story follows a car through the line and the plug to its end" {
+  var desert = two_hatchbacks(), statuses = List<Text>()
+  while tell(desert, 1) is some(story) {
+    if statuses.last() != story.status { statuses.push(story.status) }
+    desert.run(1)
+  }
+
+  expect statuses == [
+    "A hatchback, driving to Coyote Wells",
+    "A hatchback, number 1 in line at Coyote Wells",
+    "A hatchback, charging at Coyote Wells",
+    "A hatchback, driving to Lake Mirage",
+  ]
+  desert.run(20)
+  expect desert.diaries.of(1).is_empty()
+}
+
+test "a story gives the plan, and the battery's account" {
+  var desert = two_hatchbacks()
+  desert.run(1200)
+  story = tell(desert, 0) else panic("it's on its way")
+  expect story.title == "Lucky Palms → Lake Mirage"
+  expect story.stops == [Stop { text: "Coyote Wells: 16 → 60%, no line", is_done: true }]
+  expect story.account == "30.2 at the start + 18.4 gained − 32.6 spent = 16.0 kWh"
+  expect story.percent == 38
+
+  // From 60% it takes about 12 minutes to reach 80, and 25 more to reach 100.
+  expect story.bargain == "That beats filling right up by 38 min."
+}
+
+test "with no line and no change of wind, a car lives its plan" {
+  var desert = two_hatchbacks()
+  desert.run(1400)
+  story = tell(desert, 0) else panic("it's on its way")
+  for point in story.planned.filter(it => it.seconds < 1400 * 6) {
+    nearby = story.lived.filter(it => (it.seconds - point.seconds).abs() <= 150)
+    expect nearby.any(it => (it.percent - point.percent).abs() <= 3)
+  }
+}
