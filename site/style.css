@@ -11,6 +11,7 @@
   --faint: #bfaeb0;
   --green: #5be588;
   --yellow: #ffd426;
+  --followed: #4fe3ff;
   --red: #ff6a5c;
 }
 
@@ -25,7 +26,7 @@ main {
 
 /* On a phone that's upright, the panel goes below the map. */
 @media (max-aspect-ratio: 1) {
-  main { height: 100dvh; grid-template: "map" minmax(0, 3fr) "panel" minmax(0, 2fr) / 100%; }
+  main { height: 100dvh; grid-template: "map" min(100vw, 62dvh) "panel" minmax(0, 1fr) / 100%; }
 }
 
 /* A toast stays over the panel, where it is never in the way of a tool. */

@@ -1,6 +1,7 @@
 import shading { Vec2, vec2 }
 import test_tabs { BrowserTab, TestColor, css, open_blank_tab, wait }
 import ./page/camera { Camera }
+import ./page/story
 import ./scene/cars
 import ./scene/fleet { Fleet }
 import ./scene/forecourt
@@ -273,4 +274,37 @@ test "drivers turn back when Lucky Palms is cut off" {
   expect count_of(tab, "Turned back") == 0
   run_for(tab, 6)
   expect count_of(tab, "Turned back") > 10 and count_of(tab, "Stranded") == 0
+}
+
+fn is_spotlit(color: TestColor) -> Bool { color.r < 150 and color.g > 180 and color.b > 200 }
+
+test "a click on a car shows its story, and picks out its way" {
+  set_time_limit(120s)
+  (tab, desert) = (open_desert(), opening.holiday_under_way(1))
+  oasis = desert.network.oases.last() else panic("there are oases")
+  told = story.tell(desert, oasis.charger.line[2].car.id) else panic("it's in line")
+  spot = forecourt.place_in_line(oasis.site, 2).at
+  use_tool(tab, "Look", [spot])
+  take_a_look(tab)
+  expect told.status.ends_with("number 3 in line at Sweetwater")
+  expect tab.texts(css(".story h2")) == [told.title]
+  expect tab.texts(css(".story p")).first() == "{told.status} {told.percent}%"
+  expect tab.texts(css(".story li")) == told.stops.map(stop => stop.text)
+  expect tab.texts(css(".account")) == [told.account]
+  expect tab.attribute(css("polyline.lived"), "points")?.words().list().size == told.lived.size
+  expect is_spotlit(color_of(tab, spot + vec2(0, 5)))
+
+  path = oasis.charger.line[2].car.trip.stages_left()[0].route.path
+  figures = first_figures()
+  in_the_clear = path[4..20]
+    .map(node => desert.network.roads.at(node))
+    .filter(at => figures.all(car => (car.pose.at - at).length() > 5))
+  expect in_the_clear.size > 3 and in_the_clear.all(at => is_spotlit(color_of(tab, at)))
+
+  tab.click("Stop following")
+  take_a_look(tab)
+  expect not is_spotlit(color_of(tab, spot + vec2(0, 5)))
+  tab.click("Follow a driver, or click any car")
+  wait(500ms)
+  expect tab.count(css(".story li")) >= 2
 }

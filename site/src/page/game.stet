@@ -70,13 +70,14 @@ task play {
     now = await Window.next_frame()
     for order in replace(edit @orders, []) {
       session.obey(order) catch refusal { toasts.show(refusal.message) }
+      next_report = now
     }
 
     session.desert.crowds = @crowds
     session.pass(min((now - last_frame) / 1000, longest_frame_seconds), @pace)
     last_frame = now
     if now >= next_report {
-      @report = Report(session.desert)
+      @report = Report(session.desert, session.followed)
       next_report = now + milliseconds_between_reports
     }
 
@@ -106,6 +107,7 @@ fn draw(canvas: HTMLCanvasElement, session: Session, now: F64) {
     desert: session.desert,
     fleet: session.fleet,
     camera: @camera.view(),
+    followed: session.followed,
     cursor,
     seconds,
   }

@@ -20,3 +20,5 @@ dd { margin: 0; font-size: 18px; font-weight: 600; font-variant-numeric: tabular
 
 .crowds { display: flex; align-items: center; gap: 12px; }
 .crowds input { flex: 1; min-width: 0; }
+
+.panel > :global(*) { flex: none; }

@@ -1,5 +1,6 @@
 // The panel beside the map: the time, its pace, and how the holiday is going.
 import icons { Icon }
+import ./card { Card }
 import ./game
 import ./session { Pace }
 import ./toolbox { Toolbox }
@@ -29,6 +30,7 @@ pub view Panel() {
         on.input={game.set_crowds(value)}
       />
     </label>
+    <Card/>
     <Undared/>
   </aside>
 }

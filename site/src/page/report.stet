@@ -5,6 +5,7 @@ import ../world/desert { Desert }
 import ../world/holiday
 import ../world/oasis { Oasis }
 import ../world/regrets { Gap }
+import ./story { Story }
 import ./words
 
 const most_gaps = 5
@@ -20,6 +21,7 @@ pub data Report {
   stranded: Int = 0,
   signs: List<Sign> = [],
   gaps: List<Gap> = [],
+  story: Story? = none,
 }
 
 pub type Crowding = clear | busy | jammed
@@ -27,7 +29,7 @@ pub type Crowding = clear | busy | jammed
 // The wait that's posted at an oasis.
 pub data Sign { key name: Text, at: Vec2, wait: Text, crowding: Crowding }
 
-pub fn Report.new(desert: Desert) -> Report {
+pub fn Report.new(desert: Desert, followed: Int?) -> Report {
   oases = desert.network.oases
   waiting = oases.sum(it => it.charger.line.size)
   var gaps = desert.regrets.gaps()
@@ -43,6 +45,7 @@ pub fn Report.new(desert: Desert) -> Report {
     stranded: desert.traffic.stranded,
     signs: oases.map(sign_for),
     gaps,
+    story: if followed is some(id) { story.tell(desert, id) } else { none },
   }
 }
 

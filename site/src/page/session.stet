@@ -13,13 +13,22 @@ pub table Pace | title: Str     | ticks_a_second: F64 {
   fastest      | "Fastest"      | 720
 }
 
-pub type Order = tap(Tool, Vec2) | drag(Tool, from: Vec2, to: Vec2) | lift
+// How far from a car a click may land, in kilometers.
+const click_reach: F32 = 10
+
+pub type Order =
+  | tap(Tool, Vec2)
+  | drag(Tool, from: Vec2, to: Vec2)
+  | lift
+  | follow_anyone
+  | stop_following
 
 // `unspent` is the part of a tick that's due. It starts at a half, so that on a 60 Hz screen a
 // frame that's a little early or late still gets exactly one tick.
 pub type Session {
   pub desert: Desert,
   pub readonly fleet: Fleet,
+  pub readonly followed: Int? = none,
   pen: Pen? = none,
   unspent: F64 = 0.5,
 }
@@ -44,12 +53,15 @@ pub fn Session.obey(edit self, order: Order) fails Refusal {
   match order {
     :tap(:charger, at) => @desert.network.add_plug(at)
     :tap(:erase, at) => @desert.erase(at, at)
+    :tap(_, at) => @followed = @fleet.nearest(at, click_reach)
     :drag(:highway, from, to) => @draw_highway(from, to)
     :drag(:wind, from, to) => @desert.network.paint_wind(from, to)
     :drag(:calm, from, to) => @desert.network.calm_wind(from, to)
     :drag(:erase, from, to) => @desert.erase(from, to)
-    :tap(_, _) | :drag(_, _, _) => {}
+    :drag(_, _, _) => {}
     :lift => @lift_pen()
+    :follow_anyone => @followed = @most_promising_car()
+    :stop_following => @followed = none
   }
 }
 
@@ -63,4 +75,9 @@ fn Session.lift_pen(edit self) {
   var pen = @pen.take() else return
   @desert.network.lift_pen(edit pen)
   if @desert.network.roads.is_full() { fail Refusal.too_many_roads }
+}
+
+// The latest car to leave among those with the most stops still to make.
+fn Session.most_promising_car(self) -> Int? {
+  @desert.traffic.legs.max_by(leg => (min(leg.car.trip.stages_left().size, 3), leg.car.id))?.car.id
 }

@@ -68,7 +68,7 @@ fn account_of(pack: Battery) -> Text {
   (start, level) = (tenths(pack.starting_level), tenths(pack.level))
   gained = tenths(pack.starting_level + pack.gained) - start
   spent = start + gained - level
-  "{decimal(start)} at the start + {decimal(gained)} gained − {decimal(spent)} spent = {decimal(level)} kWh"
+  "{decimal(start)} + {decimal(gained)} gained − {decimal(spent)} spent = {decimal(level)} kWh"
 }
 
 fn tenths(energy: Size) -> Int {
@@ -82,7 +82,12 @@ fn stops_of(car: Car, status: Status, desert: Desert) -> List<Stop> {
   List.filled_by(stages.size - 1, k => {
     (to_here, onward) = (stages[k], stages[k + 1])
     levels = "{percent_of(level_after(to_here, car), car)} → {percent_of(onward.leave_with, car)}%"
-    line = if to_here.wait == 0 { "no line" } else { "{words.duration(to_here.wait)} in line" }
+    line = if to_here.wait == 0 {
+      "no wait posted"
+    } else {
+      "{words.duration(to_here.wait)} posted"
+    }
+
     has_left = car.trip.stage > k + 1 or (car.trip.stage == k + 1 and status == :driving)
     Stop { text: "{name_of(to_here.route.to, desert)}: {levels}, {line}", is_done: has_left }
   })

@@ -40,8 +40,8 @@ test "a story gives the plan, and the battery's account" {
   desert.run(1200)
   story = tell(desert, 0) else panic("it's on its way")
   expect story.title == "Lucky Palms → Lake Mirage"
-  expect story.stops == [Stop { text: "Coyote Wells: 16 → 60%, no line", is_done: true }]
-  expect story.account == "30.2 at the start + 18.4 gained − 32.6 spent = 16.0 kWh"
+  expect story.stops == [Stop { text: "Coyote Wells: 16 → 60%, no wait posted", is_done: true }]
+  expect story.account == "30.2 + 18.4 gained − 32.6 spent = 16.0 kWh"
   expect story.percent == 38
 
   // From 60% it takes about 12 minutes to reach 80, and 25 more to reach 100.

@@ -20,6 +20,19 @@ pub fn Fleet.new() -> Fleet { Fleet {} }
 
 pub fn Fleet.figures(self) -> List<Figure> { @figures.values() }
 
+pub fn Fleet.figure_of(self, id: Int) -> Figure? { @figures.get(id) }
+
+// The id of the car that's shown nearest to a place.
+pub fn Fleet.nearest(self, at: Vec2, reach: F32) -> Int? {
+  var best: Int? = none, least = reach
+  for id, figure in @figures {
+    distance = (figure.pose.at - at).length()
+    if distance < least and figure.doing != :leaving { (best, least) = (id, distance) }
+  }
+
+  best
+}
+
 // `ticks` is how much time has passed since the last call.
 pub fn Fleet.follow(edit self, desert: Desert, ticks: F32) {
   for _, edit figure in @figures { figure.doing = :leaving }

@@ -80,9 +80,8 @@ pub fn draw(edit pass: RenderPass, regrets: Regrets, now: Size, shot: Shot) {
     gpu.Buffer.of(dots(regrets, now)),
     :alpha,
     dot => Quad.square(dot.at, dot.radius + shot.pixel_size),
-    (pixel, dot) => legible(dot.color, shot).with_alpha(
-      shot.cover((pixel.position_2d() - dot.at).length() - dot.radius) * dot.opacity
-    ),
+    (pixel, dot) => legible(dot.color, shot)
+      .with_alpha(shot.cover((pixel.position_2d() - dot.at).length() - dot.radius) * dot.opacity),
   )
   pass.draw_quads(
     gpu.Buffer.of(regrets.recent.map(regret => ghost_of(regret, now))),
@@ -94,7 +93,8 @@ pub fn draw(edit pass: RenderPass, regrets: Regrets, now: Size, shot: Shot) {
       outline =
         shot.cover(min(abs(edge) - 0.28, distance_to_box(at - vec2(0.8, 0), vec2(0.22, 0.8), 0.2)))
       opacity = max(outline, shot.cover(edge) * (0.45 - shot.sky.night * 0.3))
-      white.mix(legible(ghost.color, shot), 0.25 + outline * 0.75).with_alpha(opacity * ghost.opacity)
+      white.mix(legible(ghost.color, shot), 0.25 + outline * 0.75)
+        .with_alpha(opacity * ghost.opacity)
     },
   )
 }

@@ -32,7 +32,7 @@ pub fn draw_ruins(edit pass: RenderPass, ruins: gpu.Buffer<Stretch>, shot: Shot)
   draw_band(edit pass, ruins, half_width - 0.6, old_roadbed, shot)
 }
 
-fn draw_band(
+pub fn draw_band(
   edit pass: RenderPass,
   links: gpu.Buffer<Stretch>,
   radius: F32,

@@ -7,7 +7,7 @@ import shading { Camera2d, Rgb, black, gray, transparent }
 import ../land/stretch { Stretch }
 import ../world/desert { Desert }
 import ../world/network { Network }
-import ./cars
+import ./cars { Figure }
 import ./dust
 import ./fleet { Fleet }
 import ./ghosts
@@ -20,12 +20,14 @@ import ./props { Prop }
 import ./scenery
 import ./shot { Shot }
 import ./sky { Sky }
+import ./spotlight
 
 // What there is to draw. `seconds` is real time.
 pub data Subject {
   desert: read Desert,
   fleet: read Fleet,
   camera: Camera2d,
+  followed: Int?,
   cursor: Ring?,
   seconds: F32,
 }
@@ -85,15 +87,25 @@ pub fn Scene.draw(edit self, canvas: HTMLCanvasElement, subject: Subject) {
       shine_on(unlit.sample(pixel.uv).rgb(), skylight, lamplight.sample(pixel.uv).rgb(), shot.sky)
     })
 
-    dust.draw_streaks(edit pass, network.wind, shot)
-    ghosts.draw(edit pass, subject.desert.regrets, subject.desert.now, shot)
-    cars.draw(edit pass, gpu.Buffer.of(figures), shot)
-    marks.draw_rings(
-      edit pass,
-      marks.distress_calls(figures, shot) + [subject.cursor].filter_map(it => it),
-      shot,
-    )
+    draw_overlay(edit pass, subject, figures, shot)
   })
+}
+
+fn draw_overlay(edit pass: RenderPass, subject: Subject, figures: [Figure], shot: Shot) {
+  desert = subject.desert
+  var rings = marks.distress_calls(figures, shot)
+  if subject.cursor is some(cursor) { rings.push(cursor) }
+  if subject.followed is some(id)
+      and desert.find_car(id) is some((car, _))
+      and subject.fleet.figure_of(id) is some(figure) {
+    spotlight.draw_route(edit pass, car, desert.network, shot)
+    rings.append(spotlight.rings(car, figure, desert.network))
+  }
+
+  dust.draw_streaks(edit pass, desert.network.wind, shot)
+  ghosts.draw(edit pass, desert.regrets, desert.now, shot)
+  cars.draw(edit pass, gpu.Buffer.of(figures), shot)
+  marks.draw_rings(edit pass, rings, shot)
 }
 
 fn Scene.draw_land(self, edit pass: RenderPass, network: Network, shot: Shot) {

@@ -5,9 +5,19 @@ import ./planner { Plan, Stage }
 // `stage` is the one that's being driven, or that comes next if the car has stopped. The plan was
 // made at the tick `planned_at`. One that was made at home has `seconds_saved`, as against the best
 // plan that fills right up at every stop.
-pub data Trip { from: Town, to: Town, plan: Plan, planned_at: Size, stage: Size = 0, has_turned_back: Bool = false, seconds_saved: Int? = none }
+pub data Trip {
+  from: Town,
+  to: Town,
+  plan: Plan,
+  planned_at: Size,
+  stage: Size = 0,
+  has_turned_back: Bool = false,
+  seconds_saved: Int? = none,
+}
 
-pub fn Trip.destination(self) -> Town { if @has_turned_back { @from } else { @to } }
+pub fn Trip.destination(self) -> Town {
+  if @has_turned_back { @from } else { @to }
+}
 
 pub fn Trip.stages_left(self) -> [Stage] { @plan.stages[@stage..] }
 
