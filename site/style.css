@@ -34,3 +34,5 @@ main {
 
 h2 { margin: 0 0 8px; font: 600 14px var(--font-sans); }
 h2 small { font-size: 11px; font-weight: normal; color: var(--faint); }
+
+dl.shortcuts { display: block; columns: 2; }

@@ -1,13 +1,22 @@
 // The page: the map, and the panel beside it.
+import widgets/shortcuts
 import widgets/toasts
 import widgets/tooltips
+import ./page/commands
+import ./page/help { Help }
 import ./page/map { DesertMap }
 import ./page/panel { Panel }
 
 view Page() {
-  <main class="dark">
+  var keys = shortcuts.Listener()
+
+  <main
+    class="dark"
+    on.keydown={if @keys.press(event, commands.all) is some(chosen) { commands.run(chosen) }}
+  >
     <DesertMap/>
     <Panel/>
+    if commands.shows_help { <Help/> }
     <toasts.ToastList/>
     <tooltips.Tooltips/>
   </main>

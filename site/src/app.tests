@@ -308,3 +308,50 @@ test "a click on a car shows its story, and picks out its way" {
   wait(500ms)
   expect tab.count(css(".story li")) >= 2
 }
+
+test "keys choose the tool and the pace, and the desert can begin again" {
+  set_time_limit(120s)
+  tab = open_desert()
+  tab.press("3")
+  tab.press("p")
+  tab.press(".")
+  expect tab.texts(css(".tools [aria-pressed=true]")) == ["Wind"]
+  expect tab.attribute("Fast", "aria-pressed") == "true"
+  tab.press("p")
+
+  tab.press("?")
+  tab.click("Start with no roads")
+  wait(1s)
+  take_a_look(tab)
+  expect tab.texts(css("time")) == ["Friday 7:00"] and count_of(tab, "Driving") == 0
+  expect tab.count(css(".sign")) == 0 and color_of(tab, vec2(266, 177)).r > 200
+
+  tab.click("How it works")
+  tab.click("Start over")
+  wait(1s)
+  expect tab.count(css(".sign")) == 9 and count_of(tab, "Driving") > 50
+}
+
+test "on a phone, two fingers zoom the map and draw nothing" {
+  set_time_limit(120s)
+  tab = open_desert()
+  tab.resize(390, 800)
+  wait(500ms)
+  expect not tab.overflows_horizontally(css("html")) and tab.count(css(".map.far")) == 1
+  tab.finger_down(canvas, 170, 195, finger: 1)
+  tab.finger_down(canvas, 220, 195, finger: 2)
+  tab.finger_move(canvas, 100, 195, finger: 1)
+  tab.finger_move(canvas, 290, 195, finger: 2)
+  tab.finger_up(finger: 1)
+  tab.finger_up(finger: 2)
+  wait(500ms)
+  expect tab.count(css(".map.far")) == 0
+
+  tab.scroll_by(canvas, 0, 5000)
+  tab.scroll_by(canvas, 0, 5000)
+  tab.scroll_by(canvas, 0, 5000)
+  take_a_look(tab)
+  expect List
+    .filled_by(8, k => color_of(tab, vec2(F32(150 + k * 8), 175)))
+    .all(it => not is_asphalt(it))
+}

@@ -18,12 +18,18 @@ const milliseconds_between_reports = 200.0
 // A hidden tab gets no frames, and the desert shouldn't race to catch up when it's shown again.
 const longest_frame_seconds = 0.25
 
+pub type Beginning = holiday | bare_desert
+
 pub var has_gpu: Bool? = none
 pub var camera = Camera {}
 pub var pace = Pace.normal
 pub var tool = Tool.highway
 pub var crowds = 100
 pub var report = Report {}
+
+// The first visit's seed is always the same, and each new beginning takes the next.
+var beginning = Beginning.holiday
+var seed = 1
 
 var orders: List<Order> = []
 
@@ -38,6 +44,11 @@ var scene: Scene? = none
 pub fn draw_on(canvas: HTMLCanvasElement) { @screen = canvas }
 
 pub fn move_camera(motion: Motion) { @camera.follow(motion) }
+
+pub fn begin_again(chosen: Beginning) {
+  (@beginning, @scene) = (chosen, none)
+  @seed += 1
+}
 
 pub fn give(order: Order) { @orders.push(order) }
 
@@ -63,8 +74,12 @@ task find_gpu {
 
 task play {
   run while @screen is some(canvas)
+  restart on @seed
 
-  var session = Session(opening.holiday_under_way(1))
+  var session = Session(match @beginning {
+    :holiday => opening.holiday_under_way(@seed)
+    :bare_desert => opening.bare_desert(@seed)
+  })
   var last_frame = await Window.next_frame(), next_report = 0.0
   loop {
     now = await Window.next_frame()

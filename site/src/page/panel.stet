@@ -1,6 +1,7 @@
 // The panel beside the map: the time, its pace, and how the holiday is going.
 import icons { Icon }
 import ./card { Card }
+import ./commands
 import ./game
 import ./session { Pace }
 import ./toolbox { Toolbox }
@@ -15,7 +16,12 @@ table icon_for(pace: Pace) -> icons.Drawing {
 
 pub view Panel() {
   <aside class="panel">
-    <h1>"Chargers Across the Desert"</h1>
+    <header>
+      <h1>"Chargers Across the Desert"</h1>
+      <button class="ghost icon small" aria-label="How it works" data-tip="How it works" data-tip-keys="?" on.click={commands.run(:help)}>
+        <Icon name={icons.circle_question_mark}/>
+      </button>
+    </header>
     <Clock/>
     <Toolbox/>
     <Tally/>

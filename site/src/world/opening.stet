@@ -27,6 +27,8 @@ pub fn holiday_under_way(seed: Int) -> Desert {
   desert
 }
 
+pub fn bare_desert(seed: Int) -> Desert { Desert(Network(), 7 * ticks_per_hour, seed) }
+
 pub fn build() -> Network {
   var built = Network()
   for corners in highways {

@@ -1,0 +1,32 @@
+// How the desert works, and the ways to begin again.
+import widgets/dialog
+import widgets/shortcuts
+import ./commands
+import ./game { Beginning }
+
+pub view Help() {
+  fn begin(beginning: Beginning) {
+    game.begin_again(beginning)
+    commands.close_help()
+  }
+
+  <dialog.Dialog aria-label="How it works" on.close={commands.close_help()}>
+    <h2>"How it works"</h2>
+    <p>
+      "A battery fills quickly when it's low, and slowly when it's nearly full. So each driver weighs "
+      "a long charge against an extra stop, by the waits that are posted as they leave home. When "
+      "everyone reads the same short wait, it doesn't stay short."
+    </p>
+    <p>
+      "Cars fade from green to red as they drain. Hills and headwinds drain them faster. Nobody sets "
+      "out without the forecast and a tenth of a battery to spare, and the ghosts that drift between "
+      "the towns are those who stayed home. Can you lay them all to rest?"
+    </p>
+    <shortcuts.Sheet commands={commands.all}/>
+    <footer class="row">
+      <button on.click={begin(:holiday)}>"Start over"</button>
+      <button on.click={begin(:bare_desert)}>"Start with no roads"</button>
+      <button class="primary end" autofocus on.click={commands.close_help()}>"Back to the desert"</button>
+    </footer>
+  </dialog.Dialog>
+}
