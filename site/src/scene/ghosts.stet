@@ -12,10 +12,14 @@ const dot_gap: F32 = 3.6
 const ghost_size = vec2(2.7, 1.45)
 
 // The panel's style sheet has the same colors.
+const violet = srgb(0x8a4dff)
+const blue = srgb(0x1f78ff)
+const pink = srgb(0xf03cb4)
+
 table color_for(reason: Reason) -> Rgb {
-  :no_road      => srgb(0x8a4dff)
-  :out_of_range => srgb(0x1f78ff)
-  :long_lines   => srgb(0xf03cb4)
+  :no_road      => violet
+  :out_of_range => blue
+  :long_lines   => pink
 }
 
 // Each reason bows by its own amount, so that two towns' arcs don't hide each other.
