@@ -6,15 +6,18 @@ import ./tools { Tool }
 
 pub type Action = choose(Tool) | toggle_pause | slower | faster | follow | help
 
-pub const all: List<Command<Action>> = Tool.all.map(
-  tool => Command { id: Action.choose(tool), label: tool.title, keys: "{Int(tool) + 1}" }
-) + [
-  Command { id: Action.toggle_pause, label: "Pause or go on", keys: "p" },
-  Command { id: Action.slower, label: "Slower", keys: "," },
-  Command { id: Action.faster, label: "Faster", keys: "." },
-  Command { id: Action.follow, label: "Follow a driver", keys: "f" },
-  Command { id: Action.help, label: "How it works", keys: "?" },
-]
+pub const all: List<Command<Action>> = Tool.all.map(tool => Command {
+  id: Action.choose(tool),
+  label: tool.title,
+  keys: "{Int(tool) + 1}",
+})
+  + [
+    Command { id: Action.toggle_pause, label: "Pause or go on", keys: "p" },
+    Command { id: Action.slower, label: "Slower", keys: "," },
+    Command { id: Action.faster, label: "Faster", keys: "." },
+    Command { id: Action.follow, label: "Follow a driver", keys: "f" },
+    Command { id: Action.help, label: "How it works", keys: "?" },
+  ]
 
 pub var shows_help = false
 

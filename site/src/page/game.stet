@@ -80,6 +80,7 @@ task play {
     :holiday => opening.holiday_under_way(@seed)
     :bare_desert => opening.bare_desert(@seed)
   })
+
   var last_frame = await Window.next_frame(), next_report = 0.0
   loop {
     now = await Window.next_frame()

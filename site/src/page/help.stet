@@ -26,7 +26,9 @@ pub view Help() {
     <footer class="row">
       <button on.click={begin(:holiday)}>"Start over"</button>
       <button on.click={begin(:bare_desert)}>"Start with no roads"</button>
-      <button class="primary end" autofocus on.click={commands.close_help()}>"Back to the desert"</button>
+      <button class="primary end" autofocus on.click={commands.close_help()}>
+        "Back to the desert"
+      </button>
     </footer>
   </dialog.Dialog>
 }

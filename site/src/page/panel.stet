@@ -18,7 +18,13 @@ pub view Panel() {
   <aside class="panel">
     <header>
       <h1>"Chargers Across the Desert"</h1>
-      <button class="ghost icon small" aria-label="How it works" data-tip="How it works" data-tip-keys="?" on.click={commands.run(:help)}>
+      <button
+        class="ghost icon small"
+        aria-label="How it works"
+        data-tip="How it works"
+        data-tip-keys="?"
+        on.click={commands.run(:help)}
+      >
         <Icon name={icons.circle_question_mark}/>
       </button>
     </header>

@@ -5,10 +5,10 @@ import ./clock { tick_seconds }
 
 // `appetite` is in watt-hours a kilometer, which is also milliwatt-hours for each meter of effort.
 // `speed` is in meters a second.
-pub table Model | title: Str  | capacity: Capacity | appetite: Int | speed: Int {
-  hatchback     | "Hatchback" | 42 * kilowatt_hour | 185           | 29
-  sedan         | "Sedan"     | 64 * kilowatt_hour | 205           | 33
-  camper        | "Camper"    | 82 * kilowatt_hour | 335           | 26
+pub table Model | capacity: Capacity | appetite: Int | speed: Int {
+  hatchback     | 42 * kilowatt_hour | 185           | 29
+  sedan         | 64 * kilowatt_hour | 205           | 33
+  camper        | 82 * kilowatt_hour | 335           | 26
 }
 
 // What a driver keeps in hand for surprises.

@@ -94,6 +94,7 @@ pub fn Charger.add_plug(edit self) -> Bool {
   claim result == (old @plugs.size < most_plugs)
   claim if result {
     identical(@plugs, old @plugs + [(old @line).first()])
+      and identical(@line[..], (old @line)[min(1, old @line.size)..])
   } else {
     identical(self, old self)
   }
@@ -113,13 +114,7 @@ pub fn Charger.add_plug(edit self) -> Bool {
 pub fn Charger.serve(edit self, plug: Size) -> Bool {
   require plug < @plugs.size
 
-  // The charge goes to that plug's car alone.
-  claim identical(@line, old @line) and @plugs.size == old @plugs.size
-  claim every other in 0..@plugs.size {
-    other == plug or identical(@plugs[other], (old @plugs)[other])
-  }
-
-  claim @plugs[plug]?.ticket == (old @plugs)[plug]?.ticket
+  claim touches_only(plug, old self, self)
 
   if edit @plugs[plug] is some(guest) { guest.attend() } else { false }
 }
@@ -137,11 +132,23 @@ fn Guest.attend(edit self) -> Bool {
 
 pub fn Charger.change_plans(edit self, plug: Size, take trip: Trip, goal: Size) {
   require plug < @plugs.size
+  claim touches_only(plug, old self, self)
 
   if edit @plugs[plug] is some(guest) {
     guest.car.trip = trip
     guest.goal = goal
   }
+}
+
+// The plug has the same car as before, and nothing at all has happened to anyone else.
+spec fn touches_only(plug: Size, before: Charger, after: Charger) -> Bool {
+  identical(after.line, before.line)
+    and plug < after.plugs.size == before.plugs.size
+    and after.plugs[plug]?.ticket == before.plugs[plug]?.ticket
+    and after.plugs[plug]?.car.id == before.plugs[plug]?.car.id
+    and every other in 0..after.plugs.size {
+      other == plug or identical(after.plugs[other], before.plugs[other])
+    }
 }
 
 // The wait for a car that arrived now, in seconds. Each car in line takes the first plug to come

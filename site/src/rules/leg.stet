@@ -27,6 +27,8 @@ pub type Leg {
   claim @starting_level >= @forecasts.sum() + @car.model.reserve()
   // It has paid for every stretch so far, and for nothing else.
   claim @starting_level - @car.battery.level + @owed == @forecasts[..@entered].sum() + @surprise
+  // So the reserve is untouched, unless the road has cost more than was forecast.
+  claim if @surprise <= 0 { @car.battery.level >= @car.model.reserve() }
 
 // The least that a car has to have in its battery to set out, in the wind that's blowing now.
 pub fn charge_needed(model: Model, stretches: [Stretch], wind: Wind) -> Int {
