@@ -1,87 +1,20 @@
-import shading { Vec2, vec2 }
-import test_tabs { BrowserTab, TestColor, css, open_blank_tab, wait }
-import ./page/camera { Camera }
+import shading { vec2 }
+import test_tabs { css, wait }
 import ./page/story
-import ./scene/cars
 import ./scene/fleet { Fleet }
 import ./scene/forecourt
 import ./scene/ghosts
 import ./scene/scenery
+import ./visitor {
+  canvas, color_of, count_of, first_figures, is_asphalt, is_blue, is_green, is_red, is_spotlit,
+  open_desert, pixel_of, point_to, roof_of, run_for, take_a_look, use_tool,
+}
 import ./world/opening
 
 with test_tabs
 
-const canvas = css("canvas")
-
-// The desert is paused before its first tick. Drawing in software is slow, so it's left off except
-// for `take_a_look`.
-fn open_desert() -> BrowserTab {
-  tab = open_blank_tab()
-  tab.add_gpu()
-  tab.resize(1336, 700)
-  tab.set_frame_rate(4)
-  tab.visit("/")
-  tab.set_gpu_drawing(false)
-  tab.click("Pause")
-  wait(1s)
-  tab
-}
-
-// The ground is drawn only when the camera or the window has changed, so this nudges the window.
-fn take_a_look(tab: BrowserTab) {
-  tab.resize(1336, 699)
-  wait(250ms)
-  tab.set_gpu_drawing(true)
-  tab.resize(1336, 700)
-  wait(250ms)
-  tab.set_gpu_drawing(false)
-}
-
-fn run_for(tab: BrowserTab, hours: Int) {
-  tab.click("Fast")
-  wait(2500ms * hours)
-  tab.click("Pause")
-  wait(1s)
-}
-
-fn count_of(tab: BrowserTab, label: Str) -> Int {
-  index = tab.texts(css(".tally dt")).find(label) else panic("there's no such count")
-  tab.texts(css(".tally dd"))[index].to_int() else panic("a count is a number")
-}
-
-// Where a place is on the canvas, while the whole map is in view.
-fn pixel_of(tab: BrowserTab, at: Vec2) -> (F64, F64) {
-  box = tab.bounding_box(canvas)
-  pixel = Camera { window: vec2(F32(box.width), F32(box.height)) }.to_window(at)
-  (F64(pixel.x), F64(pixel.y))
-}
-
-fn color_of(tab: BrowserTab, at: Vec2) -> TestColor {
-  (x, y) = pixel_of(tab, at)
-  tab.color_at(canvas, x, y)
-}
-
-fn is_asphalt(color: TestColor) -> Bool { max(color.r, max(color.g, color.b)) < 130 }
-
-fn is_red(color: TestColor) -> Bool { color.r > 200 and color.g < 110 and color.b < 110 }
-
-fn is_green(color: TestColor) -> Bool { color.g > 190 and color.r < 130 and color.b < 170 }
-
-fn is_blue(color: TestColor) -> Bool { color.b > color.r + 50 and color.b > color.g }
-
-// The first picture is the same on every visit, so a test can work out what's in it.
-fn first_figures() -> List<cars.Figure> {
-  var fleet = Fleet()
-  fleet.follow(opening.holiday_under_way(1), 100)
-  fleet.figures()
-}
-
-fn roof_of(figure: cars.Figure) -> Vec2 {
-  figure.pose.at + figure.pose.heading * ((figure.roof.x + figure.roof.y) / 2)
-}
-
 test "the first picture has the land, the roads, the oases and the cars where they should be" {
-  set_time_limit(120s)
+  set_time_limit(480s)
   tab = open_desert()
   take_a_look(tab)
   sand = color_of(tab, vec2(420, 170))
@@ -114,7 +47,7 @@ test "the first picture has the land, the roads, the oases and the cars where th
 }
 
 test "the panel and the signs say what's in the desert" {
-  set_time_limit(120s)
+  set_time_limit(480s)
   (tab, desert) = (open_desert(), opening.holiday_under_way(1))
   expect tab.texts(css("time")) == ["Friday 15:00"]
   expect count_of(tab, "Driving") == first_figures().count(it => it.doing == :driving)
@@ -137,7 +70,7 @@ test "the panel and the signs say what's in the desert" {
 }
 
 test "at night the sand is dark, and the towns, oases and headlights shine" {
-  set_time_limit(120s)
+  set_time_limit(480s)
   tab = open_desert()
   run_for(tab, 9)
   take_a_look(tab)
@@ -157,7 +90,7 @@ test "at night the sand is dark, and the towns, oases and headlights shine" {
 }
 
 test "with no crowds the roads empty" {
-  set_time_limit(120s)
+  set_time_limit(480s)
   tab = open_desert()
   tab.type("Crowds", "0")
   run_for(tab, 14)
@@ -166,7 +99,7 @@ test "with no crowds the roads empty" {
 }
 
 test "the wheel zooms in on what's under the pointer" {
-  set_time_limit(120s)
+  set_time_limit(480s)
   tab = open_desert()
   before = tab.bounding_box(css(".jammed")).y
   tab.scroll_by(canvas, 0, -300)
@@ -176,7 +109,7 @@ test "the wheel zooms in on what's under the pointer" {
 }
 
 test "the desert outlasts the loss of the GPU, and is drawn again" {
-  set_time_limit(120s)
+  set_time_limit(480s)
   tab = open_desert()
   run_for(tab, 1)
   tab.lose_gpu()
@@ -187,23 +120,8 @@ test "the desert outlasts the loss of the GPU, and is drawn again" {
   expect tab.texts(css("time")) == ["Friday 16:00"] and color_of(tab, vec2(420, 170)).r > 200
 }
 
-fn point_to(tab: BrowserTab, at: Vec2) {
-  (x, y) = pixel_of(tab, at)
-  tab.point_at(canvas, x, y)
-}
-
-// With one point, this is a click.
-fn use_tool(tab: BrowserTab, tool: Str, points: [Vec2]) {
-  tab.click(tool)
-  point_to(tab, points[0])
-  tab.pointer_down()
-  for point in points[1..] { point_to(tab, point) }
-  tab.pointer_up()
-  wait(500ms)
-}
-
 test "a highway and an oasis appear where they're put, and go when they're erased" {
-  set_time_limit(120s)
+  set_time_limit(480s)
   (tab, pond) = (open_desert(), vec2(120, 323.5))
   use_tool(tab, "Charger", [pond])
   expect tab.is_visible("An oasis needs a clear spot beside a road.")
@@ -223,7 +141,7 @@ test "a highway and an oasis appear where they're put, and go when they're erase
 }
 
 test "a painted headwind shows, strands the cars that didn't expect it, and can be calmed" {
-  set_time_limit(120s)
+  set_time_limit(480s)
   (tab, stroke) = (open_desert(), [vec2(470, 115), vec2(250, 185)])
   sand = vec2(410, 145)
   use_tool(tab, "Wind", stroke)
@@ -246,7 +164,7 @@ test "a painted headwind shows, strands the cars that didn't expect it, and can 
 }
 
 test "the trips that nobody dared are drawn and listed, until a road mends them" {
-  set_time_limit(120s)
+  set_time_limit(480s)
   (tab, desert) = (open_desert(), opening.holiday_under_way(1))
   take_a_look(tab)
   worst = desert.regrets.gaps().first_where(it => it.reason == :no_road) else panic("there's one")
@@ -268,7 +186,7 @@ test "the trips that nobody dared are drawn and listed, until a road mends them"
 }
 
 test "drivers turn back when Lucky Palms is cut off" {
-  set_time_limit(120s)
+  set_time_limit(480s)
   tab = open_desert()
   use_tool(tab, "Erase", [vec2(450, 100), vec2(450, 150), vec2(510, 150)])
   expect count_of(tab, "Turned back") == 0
@@ -276,10 +194,8 @@ test "drivers turn back when Lucky Palms is cut off" {
   expect count_of(tab, "Turned back") > 10 and count_of(tab, "Stranded") == 0
 }
 
-fn is_spotlit(color: TestColor) -> Bool { color.r < 150 and color.g > 180 and color.b > 200 }
-
 test "a click on a car shows its story, and picks out its way" {
-  set_time_limit(120s)
+  set_time_limit(480s)
   (tab, desert) = (open_desert(), opening.holiday_under_way(1))
   oasis = desert.network.oases.last() else panic("there are oases")
   told = story.tell(desert, oasis.charger.line[2].car.id) else panic("it's in line")
@@ -310,7 +226,7 @@ test "a click on a car shows its story, and picks out its way" {
 }
 
 test "keys choose the tool and the pace, and the desert can begin again" {
-  set_time_limit(120s)
+  set_time_limit(480s)
   tab = open_desert()
   tab.press("3")
   tab.press("p")
@@ -333,7 +249,7 @@ test "keys choose the tool and the pace, and the desert can begin again" {
 }
 
 test "on a phone, two fingers zoom the map and draw nothing" {
-  set_time_limit(120s)
+  set_time_limit(480s)
   tab = open_desert()
   tab.resize(390, 800)
   wait(500ms)

@@ -1,0 +1,93 @@
+// Helpers for the page's tests, which use the desert and look at it as a visitor would.
+import shading { Vec2, vec2 }
+import test_tabs { BrowserTab, TestColor, css, open_blank_tab, wait }
+import ./page/camera { Camera }
+import ./scene/cars
+import ./scene/fleet { Fleet }
+import ./world/opening
+
+pub const canvas = css("canvas")
+
+// The desert is paused before its first tick. Drawing in software is slow, so it's left off except
+// for `take_a_look`.
+pub fn open_desert() -> BrowserTab {
+  tab = open_blank_tab()
+  tab.add_gpu()
+  tab.resize(1336, 700)
+  tab.set_frame_rate(4)
+  tab.set_gpu_drawing(false)
+  tab.visit("/")
+  tab.click("Pause")
+  wait(1s)
+  tab
+}
+
+// The ground is drawn only when the camera or the window has changed, so this nudges the window.
+pub fn take_a_look(tab: BrowserTab) {
+  tab.resize(1336, 699)
+  wait(250ms)
+  tab.set_gpu_drawing(true)
+  tab.resize(1336, 700)
+  wait(250ms)
+  tab.set_gpu_drawing(false)
+}
+
+pub fn run_for(tab: BrowserTab, hours: Int) {
+  tab.click("Fast")
+  wait(2500ms * hours)
+  tab.click("Pause")
+  wait(1s)
+}
+
+pub fn count_of(tab: BrowserTab, label: Str) -> Int {
+  index = tab.texts(css(".tally dt")).find(label) else panic("there's no such count")
+  tab.texts(css(".tally dd"))[index].to_int() else panic("a count is a number")
+}
+
+// Where a place is on the canvas, while the whole map is in view.
+pub fn pixel_of(tab: BrowserTab, at: Vec2) -> (F64, F64) {
+  box = tab.bounding_box(canvas)
+  pixel = Camera { window: vec2(F32(box.width), F32(box.height)) }.to_window(at)
+  (F64(pixel.x), F64(pixel.y))
+}
+
+pub fn color_of(tab: BrowserTab, at: Vec2) -> TestColor {
+  (x, y) = pixel_of(tab, at)
+  tab.color_at(canvas, x, y)
+}
+
+pub fn is_asphalt(color: TestColor) -> Bool { max(color.r, max(color.g, color.b)) < 130 }
+
+pub fn is_red(color: TestColor) -> Bool { color.r > 200 and color.g < 110 and color.b < 110 }
+
+pub fn is_green(color: TestColor) -> Bool { color.g > 190 and color.r < 130 and color.b < 170 }
+
+pub fn is_blue(color: TestColor) -> Bool { color.b > color.r + 50 and color.b > color.g }
+
+// The first picture is the same on every visit, so a test can work out what's in it.
+pub fn first_figures() -> List<cars.Figure> {
+  var fleet = Fleet()
+  fleet.follow(opening.holiday_under_way(1), 100)
+  fleet.figures()
+}
+
+pub fn roof_of(figure: cars.Figure) -> Vec2 {
+  figure.pose.at + figure.pose.heading * ((figure.roof.x + figure.roof.y) / 2)
+}
+
+pub fn point_to(tab: BrowserTab, at: Vec2) {
+  (x, y) = pixel_of(tab, at)
+  tab.point_at(canvas, x, y)
+}
+
+// With one point, this is a click.
+pub fn use_tool(tab: BrowserTab, tool: Str, points: [Vec2]) {
+  tab.click(tool)
+  point_to(tab, points[0])
+  tab.pointer_down()
+  for point in points[1..] { point_to(tab, point) }
+  tab.pointer_up()
+  wait(500ms)
+}
+
+pub fn is_spotlit(color: TestColor) -> Bool { color.r < 150 and color.g > 180 and color.b > 200 }
