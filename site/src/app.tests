@@ -1,5 +1,6 @@
 import shading { vec2 }
 import test_tabs { css, wait }
+import ./land/terrain
 import ./page/story
 import ./scene/fleet { Fleet }
 import ./scene/forecourt
@@ -44,6 +45,18 @@ test "the first picture has the land, the roads, the oases and the cars where th
   // One car may be passing another, and so hide it.
   fresh = first_figures().filter(it => it.doing == :driving and it.charge > 0.7)
   expect fresh.count(it => is_green(color_of(tab, roof_of(it)))) * 3 > fresh.size * 2 > 0
+}
+
+test "in the afternoon, the western side of a range is brighter than its eastern side" {
+  set_time_limit(480s)
+  tab = open_desert()
+  take_a_look(tab)
+  across = List.filled_by(40, k => vec2(F32(125 + k * 3), 115))
+  facing_west = across.filter(at => terrain.rock(at + vec2(1, 0)) > terrain.rock(at) + 35)
+  facing_east = across.filter(at => terrain.rock(at + vec2(1, 0)) < terrain.rock(at) - 35)
+  west = facing_west.sum(at => color_of(tab, at).r) / facing_west.size
+  east = facing_east.sum(at => color_of(tab, at).r) / facing_east.size
+  expect west > east + 20
 }
 
 test "the panel and the signs say what's in the desert" {
