@@ -8,7 +8,7 @@ import ./scene/ghosts
 import ./scene/scenery
 import ./visitor {
   canvas, color_of, count_of, first_figures, is_asphalt, is_blue, is_green, is_red, is_spotlit,
-  open_desert, pixel_of, point_to, roof_of, run_for, take_a_look, use_tool,
+  open_desert, pixel_of, roof_of, run_for, take_a_look, use_tool,
 }
 import ./world/opening
 

@@ -2,7 +2,7 @@
 // hour.
 import gpu
 import graphics { RenderPass }
-import shading { Rgb, Rgba, Vec2, abs, black, fract, saturate, smoothstep, srgb, vec2, white }
+import shading { Rgb, Rgba, Vec2, abs, fract, saturate, smoothstep, srgb, vec2, white }
 import ../rules/car { Model }
 import ./shapes { Pose, distance_to_box }
 import ./shot { Shot }

@@ -1,6 +1,6 @@
 // The sand, rock and salt. Working these out takes a lot of noise, so they're kept in textures and
 // drawn again only when the camera moves.
-import graphics { Extent, Fragment, Output, Sampler, Texture }
+import graphics { Extent, Fragment, Output, Texture }
 import shading {
   Camera2d, Rgb, Vec2, abs, floor, fract, noise, rgba, saturate, smoothstep, srgb, vec2, vec3,
 }
