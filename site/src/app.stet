@@ -6,6 +6,13 @@ import ./page/commands
 import ./page/help { Help }
 import ./page/map { DesertMap }
 import ./page/panel { Panel }
+import ./rules/battery { Battery }
+import ./rules/charger { Charger }
+import ./rules/leg { Leg }
+
+// Whatever the page does, charge comes only from a plug, and goes only on the road.
+claim never uses Battery.charge except [Charger.serve]
+claim never uses Battery.spend except [Leg.drive]
 
 view Page() {
   var keys = shortcuts.Listener()

@@ -44,6 +44,10 @@ pub fn Battery.charge(edit self) {
   claim @gained - old @gained == @level - old @level
   claim identical(self, Battery { ..old self, level: @level, gained: @gained })
 
+  // It fills at the curve's speed for the level that it had.
+  spec hourly = (old @capacity) * charging_speed((old self).percent())
+  claim @level == min(old @level + hourly / (100 * ticks_per_hour), @capacity)
+
   // However slow the last few percent are, the battery gets there.
   claim @level > old @level or @level == @capacity
 

@@ -38,6 +38,20 @@ pub fn Car.new(id: Int, model: Model, percent: Percent, take trip: Trip) -> Car 
   Car { id, model, battery: Battery(model.capacity, percent), trip }
 }
 
+// Whether this is the same car, on the account that it began with.
+pub spec fn Car.continues(self, earlier: Car) -> Bool {
+  @id == earlier.id
+    and @model == earlier.model
+    and @battery.starting_level == earlier.battery.starting_level
+    and @battery.gained >= earlier.battery.gained
+    and @battery.spent >= earlier.battery.spent
+}
+
+// Whether nothing but its driver's plans has changed.
+pub spec fn Car.is_untouched_since(self, earlier: Car) -> Bool {
+  @id == earlier.id and @model == earlier.model and @battery == earlier.battery
+}
+
 pub fn Car.charge(edit self) { @battery.charge() }
 
 pub fn Car.spend(edit self, amount: Size) { @battery.spend(amount) }

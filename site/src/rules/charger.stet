@@ -116,6 +116,19 @@ pub fn Charger.serve(edit self, plug: Size) -> Bool {
 
   claim touches_only(plug, old self, self)
 
+  // Nothing is spent at a plug. A car that's hooked up gains until it has what it came for, and
+  // only then is it ready.
+  claim if (old @plugs)[plug] is some(was) and @plugs[plug] is some(guest) {
+    (before, after) = (was.car.battery, guest.car.battery)
+    wants_more = before.level < min(was.goal, before.capacity)
+    guest.car.continues(was.car)
+      and after.spent == before.spent
+      and (after.gained > before.gained) == (was.hookup_left == 0 and wants_more)
+      and result == (was.hookup_left == 0 and not wants_more)
+  } else {
+    not result
+  }
+
   if edit @plugs[plug] is some(guest) { guest.attend() } else { false }
 }
 
@@ -133,6 +146,9 @@ fn Guest.attend(edit self) -> Bool {
 pub fn Charger.change_plans(edit self, plug: Size, take trip: Trip, goal: Size) {
   require plug < @plugs.size
   claim touches_only(plug, old self, self)
+  claim if (old @plugs)[plug] is some(was) and @plugs[plug] is some(guest) {
+    guest.car.is_untouched_since(was.car)
+  }
 
   if edit @plugs[plug] is some(guest) {
     guest.car.trip = trip

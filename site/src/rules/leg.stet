@@ -47,6 +47,8 @@ pub fn Leg.begin(car: Car, stretches: [Stretch], wind: Wind) -> Leg? {
   claim if result is some(leg) {
     identical(leg.car, car)
       and identical(leg.stretches[..], stretches)
+      and leg.starting_level == car.battery.level
+      and leg.entered == 0
       and leg.surprise == 0
       and leg.was_forecast_in(wind)
   }
@@ -67,8 +69,12 @@ pub fn Leg.drive(edit self, wind: Wind) -> Progress {
   claim if result == :stranded { @surprise > @car.model.reserve() }
   claim if (old self).was_forecast_in(wind) { @surprise == old @surprise }
   claim @forecasts == old @forecasts and identical(@stretches, old @stretches)
-  claim @car.id == old @car.id and @car.model == old @car.model
   claim if result == :arrived { @entered == @stretches.size and @owed == 0 }
+  claim if result == :stranded { @car.battery.level == 0 }
+
+  // Nothing is gained on the road.
+  claim @car.continues(old @car) and @car.battery.gained == old @car.battery.gained
+  claim @starting_level == old @starting_level
 
   if @ticks_left == 0 {
     if @entered == @stretches.size { return :arrived }
