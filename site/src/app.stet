@@ -9,10 +9,14 @@ import ./page/panel { Panel }
 import ./rules/battery { Battery }
 import ./rules/charger { Charger }
 import ./rules/leg { Leg }
+import ./world/desert { Desert }
 
 // Whatever the page does, charge comes only from a plug, and goes only on the road.
 claim never uses Battery.charge except [Charger.serve]
 claim never uses Battery.spend except [Leg.drive]
+
+// A battery's account is opened only at home.
+claim never uses Battery.new except [Desert.consider]
 
 view Page() {
   var keys = shortcuts.Listener()

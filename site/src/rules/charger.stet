@@ -42,6 +42,14 @@ pub fn Charger.new() -> Charger { Charger { plugs: [none] } }
 
 pub fn Charger.headcount(self) -> Int { @line.size + @plugs.count(plug => plug is not none) }
 
+pub spec fn Charger.guest_count(self) -> Int { @line.size + @plugs.count(plug => plug is not none) }
+
+// How many of the cars here could go on to become `later`.
+pub spec fn Charger.count_becoming(self, later: Car) -> Int {
+  @line.count(guest => later.continues(guest.car))
+    + @plugs.count(plug => plug is some(guest) and later.continues(guest.car))
+}
+
 // Everyone who's here, in the order that they came.
 pub fn Charger.guests(self) -> List<Guest> {
   (@plugs.filter_map(plug => plug) + @line).sorted_by(guest => guest.ticket)

@@ -58,7 +58,7 @@ pub fn Leg.begin(car: Car, stretches: [Stretch], wind: Wind) -> Leg? {
   Leg { car, stretches, starting_level: car.battery.level, forecasts }
 }
 
-spec fn Leg.was_forecast_in(self, wind: Wind) -> Bool {
+pub spec fn Leg.was_forecast_in(self, wind: Wind) -> Bool {
   every i in 0..@stretches.size { @forecasts[i] == cost_of(@stretches[i], @car.model, wind) }
 }
 

@@ -10,6 +10,12 @@ import ./planner { Request }
 pub type Move = drive(Leg) | charge(goal: Size) | give_up
 
 pub fn next_move(edit car: Car, node: NodeId, edit network: Network, now: Size) -> Move {
+  // Deciding changes nothing but the driver's plans.
+  claim car.is_untouched_since(old car) and network.is_unchanged_since(old network)
+
+  // A leg is for this car, along the road in its plan, and is forecast in the wind that's blowing.
+  claim if result is :drive(leg) { is_next_leg(leg, car, network) }
+
   if planned_move(car, node, network) is some(move) { return move }
 
   if not think_again(edit car, node, edit network, now) {
@@ -18,6 +24,13 @@ pub fn next_move(edit car: Car, node: NodeId, edit network: Network, now: Size) 
   }
 
   planned_move(car, node, network) else panic("a new plan can be begun")
+}
+
+spec fn is_next_leg(leg: Leg, car: Car, network: Network) -> Bool {
+  identical(leg.car, car)
+    and leg.was_forecast_in(network.wind)
+    and car.trip.plan.stages.get(car.trip.stage) is some(stage)
+    and identical(network.roads.along(stage.route.path), some(leg.stretches))
 }
 
 // Returns whether there's still a way.

@@ -41,8 +41,15 @@ pub fn Network.oasis_under(self, at: Vec2) -> Size? {
 
 pub fn Network.charger(self, index: Size) -> edit Charger { @oases[index].charger }
 
+// The atlas doesn't count, since it's only a cache.
+pub spec fn Network.is_unchanged_since(self, earlier: Network) -> Bool {
+  identical(self, Network { ..earlier, atlas: @atlas, is_atlas_stale: @is_atlas_stale })
+}
+
 // Plans by the waits that are posted at this moment.
 pub fn Network.plan(edit self, request: Request, step: Step = 5) -> Plan? {
+  claim @is_unchanged_since(old self)
+
   @look_up(request.from)
   waits = Map.of(@oases, it => (it.site.node, it.charger.posted_wait()))
   planner.quickest(@atlas, waits, request, step: step)

@@ -2,8 +2,10 @@
 import shading { Vec2 }
 import ../land/roads { NodeId }
 import ../rules/car { Car }
+import ../rules/charger { Charger }
 import ../rules/clock { ticks_per_hour }
 import ../rules/leg { Leg }
+import ./census
 import ./driver
 import ./network { Network }
 import ./oasis { Oasis }
@@ -22,19 +24,32 @@ pub type Traffic {
   pub readonly turned_back: Size = 0,
   pub readonly stranded: Size = 0,
 }
+  claim every method except [depart] { @set_out == old @set_out }
 
 pub fn Traffic.new() -> Traffic { Traffic {} }
 
 pub fn Traffic.depart(edit self, take car: Car, edit network: Network, now: Size) {
+  claim census.gains(car, self, network, old self, old network)
+  claim @set_out == old @set_out + 1
+
   @set_out += 1
   @move_on(car, roads.node_of(car.trip.from), edit network, now)
 }
 
 pub fn Traffic.step(edit self, edit network: Network, now: Size) {
+  claim census.is_kept(self, network, old self, old network)
+
+  // Every car drives in the wind that's blowing.
+  claim before Leg.drive(_, wind) { identical(wind, old network.wind) }
+
   @breakdowns.retain(breakdown => now < breakdown.towed_at)
   @drive(edit network, now)
   for index in 0..network.oases.size {
+    invariant census.is_kept(self, network, old self, old network)
+
     for plug in 0..network.oases[index].charger.plugs.size {
+      invariant census.is_kept(self, network, old self, old network)
+
       if network.charger(index).serve(plug) { @finish_charging(index, plug, edit network, now) }
     }
   }
@@ -42,6 +57,8 @@ pub fn Traffic.step(edit self, edit network: Network, now: Size) {
 
 // Cars that reach an oasis in the same tick get their tickets in the order that their legs began.
 fn Traffic.drive(edit self, edit network: Network, now: Size) {
+  claim census.is_kept(self, network, old self, old network)
+
   var index = 0
   while index < @legs.size {
     match @legs[index].drive(network.wind) {
@@ -57,6 +74,8 @@ fn Traffic.drive(edit self, edit network: Network, now: Size) {
 }
 
 fn Traffic.reach_stop(edit self, take car: Car, edit network: Network, now: Size) {
+  claim census.gains(car, self, network, old self, old network)
+
   node = car.trip.stages_left()[0].route.to
   car.trip.stage += 1
   if not car.trip.stages_left().is_empty() { return @move_on(car, node, edit network, now) }
@@ -65,6 +84,15 @@ fn Traffic.reach_stop(edit self, take car: Car, edit network: Network, now: Size
 
 // For a car that's at a node, and has no plug.
 fn Traffic.move_on(edit self, take car: Car, node: NodeId, edit network: Network, now: Size) {
+  claim census.gains(car, self, network, old self, old network)
+
+  // A charger or the road gets the very car that came, with its whole account.
+  claim before Charger.arrive(_, guest, _) { guest.is_untouched_since(car) }
+  claim identical(@legs, old @legs)
+    or (@legs.last() is some(leg)
+      and leg.car.is_untouched_since(car)
+      and identical(@legs, old @legs + [leg]))
+
   match driver.next_move(edit car, node, edit network, now) {
     :drive(leg) => @legs.push(leg)
     :charge(goal) => {
@@ -77,6 +105,8 @@ fn Traffic.move_on(edit self, take car: Car, node: NodeId, edit network: Network
 
 // A driver who turns out to need more keeps the plug.
 fn Traffic.finish_charging(edit self, index: Size, plug: Size, edit network: Network, now: Size) {
+  claim census.is_kept(self, network, old self, old network)
+
   site = network.oases[index].site
   var car = network.oases[index].charger.plugs[plug]?.car else panic("a car is ready here")
   match driver.next_move(edit car, site.node, edit network, now) {
