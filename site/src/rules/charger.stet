@@ -52,6 +52,11 @@ pub spec fn Charger.count_becoming(self, later: Car) -> Int {
 
 // Everyone who's here, in the order that they came.
 pub fn Charger.guests(self) -> List<Guest> {
+  claim result.size == @guest_count()
+  claim every later: Car { result.count(guest => later.continues(guest.car)) == @count_becoming(later) }
+  claim is_permutation(result, @plugs.filter_map(plug => plug) + @line)
+  claim every place in 1..result.size { result[place - 1].ticket <= result[place].ticket }
+
   (@plugs.filter_map(plug => plug) + @line).sorted_by(guest => guest.ticket)
 }
 

@@ -120,7 +120,29 @@ fn Traffic.finish_charging(edit self, index: Size, plug: Size, edit network: Net
 
 // The cars at an oasis that has been erased go on if they can.
 pub fn Traffic.evict(edit self, oasis: Oasis, edit network: Network, now: Size) {
-  for guest in oasis.charger.guests() { @move_on(guest.car, oasis.site.node, edit network, now) }
+  claim census.total(self, network)
+    == census.total(old self, old network) + oasis.charger.guest_count()
+  claim every later: Car {
+    census.becoming(later, self, network)
+      <= census.becoming(later, old self, old network) + oasis.charger.count_becoming(later)
+  }
+
+  // They're sent on just as they were, and in the order that they came.
+  claim before Traffic.move_on(_, car, _, _, _) {
+    identical(oasis.charger.guests().get(Traffic.move_on.calls.size)?.car, some(car))
+  }
+
+  guests = oasis.charger.guests()
+  for sent, guest in guests {
+    invariant census.total(self, network) == census.total(old self, old network) + sent
+    invariant every later: Car {
+      census.becoming(later, self, network)
+        <= census.becoming(later, old self, old network)
+          + guests[..sent].count(it => later.continues(it.car))
+    }
+
+    @move_on(guest.car, oasis.site.node, edit network, now)
+  }
 }
 
 // Several cars may give up at one node, so they pull off in different directions.

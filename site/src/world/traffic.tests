@@ -95,6 +95,24 @@ test "when their oasis is erased, cars make for another that's in reach" {
   expect outing.traffic.arrived == 3 and outing.network.oases[0].charger.tickets_issued == 3
 }
 
+test "a line keeps its order when its oasis is erased, whichever plugs its first cars had" {
+  var outing = with_one_oasis()
+  outing.network.add_plug(roadside)
+  outing.send(percent: 100)
+  for _ in 0..4 { outing.send(percent: 95) }
+  outing.run_until(it => it.headcount() == 5)
+  outing.run_until(it => it.headcount() == 4)
+  expect outing.network.oases[0].charger.plugs.filter_map(plug => plug?.car.id) == [2, 1]
+
+  outing.network.add_plug(vec2(415, 235))
+  outing.erase(roadside)
+  expect outing.traffic.legs.map(leg => leg.car.id) == [0, 1, 2, 3, 4]
+
+  outing.run_until(it => it.headcount() > 0)
+  next = outing.network.oases[0].charger
+  expect next.plugs[0]?.car.id == 1 and next.line.map(guest => guest.car.id) == [2, 3, 4]
+}
+
 test "with the road ahead erased, a driver charges up and goes home" {
   var outing = with_one_oasis()
   outing.send()
