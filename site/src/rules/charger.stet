@@ -53,7 +53,10 @@ pub spec fn Charger.count_becoming(self, later: Car) -> Int {
 // Everyone who's here, in the order that they came.
 pub fn Charger.guests(self) -> List<Guest> {
   claim result.size == @guest_count()
-  claim every later: Car { result.count(guest => later.continues(guest.car)) == @count_becoming(later) }
+  claim every later: Car {
+    result.count(guest => later.continues(guest.car)) == @count_becoming(later)
+  }
+
   claim is_permutation(result, @plugs.filter_map(plug => plug) + @line)
   claim every place in 1..result.size { result[place - 1].ticket <= result[place].ticket }
 
@@ -128,6 +131,7 @@ pub fn Charger.serve(edit self, plug: Size) -> Bool {
   require plug < @plugs.size
 
   claim touches_only(plug, old self, self)
+  claim every later: Car { @count_becoming(later) <= (old self).count_becoming(later) }
 
   // Nothing is spent at a plug. A car that's hooked up gains until it has what it came for, and
   // only then is it ready.

@@ -1,12 +1,15 @@
 // Counts the cars, wherever they are, for the claims about how they're handed on. It never runs.
 import ../rules/car { Car }
 import ./network { Network }
+import ./oasis { Oasis }
 import ./traffic { Traffic }
+
+pub spec fn guests(oases: [Oasis]) -> Int { oases.sum(it => it.charger.guest_count()) }
 
 // The cars that are on the road or at an oasis, and the trips that have ended.
 pub spec fn total(moving: Traffic, built: Network) -> Int {
   ended = moving.arrived + moving.turned_back + moving.stranded
-  moving.legs.size + built.oases.sum(it => it.charger.guest_count()) + ended
+  moving.legs.size + guests(built.oases) + ended
 }
 
 // How many of the cars could go on to become `later`. For some `later` this would rise if a car

@@ -3,6 +3,7 @@ import random { Rng }
 import shading { Vec2 }
 import ../land/roads { NodeId }
 import ../rules/car { Car }
+import ./census
 import ./diaries { Diaries }
 import ./holiday { Wish }
 import ./network { Network }
@@ -24,11 +25,18 @@ pub type Desert {
 
 pub type Status = driving | waiting(at: NodeId, ahead: Size) | charging(at: NodeId) | stranded
 
+// The cars that set out, and are neither on their way nor counted as having ended their trips.
+spec fn Desert.lost(self) -> Int { @traffic.set_out - census.total(@traffic, @network) }
+
 pub fn Desert.new(take network: Network, now: Size, seed: Int) -> Desert {
+  claim if census.guests(network.oases) == 0 { result.lost() == 0 }
+
   Desert { network, now, rng: random.new(seed) }
 }
 
 pub fn Desert.run(edit self, ticks: Int) {
+  claim @lost() == (old self).lost()
+
   for _ in 0..ticks {
     @now += 1
     @traffic.step(edit @network, @now)
@@ -41,6 +49,17 @@ pub fn Desert.run(edit self, ticks: Int) {
 
 // Sends someone on their way, unless they don't dare.
 pub fn Desert.consider(edit self, wish: Wish) {
+  claim @lost() == (old self).lost()
+
+  // A car leaves home with the next id, and with a new account of the charge that it has.
+  claim before Traffic.depart(_, car, _, _) {
+    car.id == old @traffic.set_out
+      and car.model == wish.model
+      and car.battery.level == wish.model.capacity * wish.percent / 100
+      and car.battery.gained == 0
+      and car.battery.spent == 0
+  }
+
   (from, to) = (roads.node_of(wish.from), roads.node_of(wish.to))
   request = Request { model: wish.model, level: wish.model.capacity * wish.percent / 100, from, to }
   plan = @network.plan(request)
@@ -60,7 +79,14 @@ fn Desert.stay_home(edit self, wish: Wish, reason: Reason) {
 }
 
 pub fn Desert.erase(edit self, from: Vec2, to: Vec2) {
-  for removed in @network.erase(from, to) { @traffic.evict(removed, edit @network, @now) }
+  claim @lost() == (old self).lost()
+
+  removed = @network.erase(from, to)
+  for emptied, oasis in removed {
+    invariant @lost() == (old self).lost() + census.guests(removed[emptied..])
+
+    @traffic.evict(oasis, edit @network, @now)
+  }
 }
 
 pub fn Desert.find_car(self, id: Int) -> (Car, Status)? {

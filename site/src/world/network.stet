@@ -7,6 +7,7 @@ import ../land/towns { Town }
 import ../land/wind { Wind }
 import ../rules/charger { Charger }
 import ./atlas { Atlas }
+import ./census
 import ./oasis { Oasis }
 import ./planner { Plan, Request, Step }
 
@@ -21,6 +22,8 @@ pub type Network {
   atlas: Atlas = Atlas.of(Map()),
   is_atlas_stale: Bool = true,
 }
+  // Planning, drawing and painting leave every line and every plug alone.
+  claim every method except [charger, add_plug, erase] { identical(@oases, old @oases) }
 
 pub table Refusal | message: Str {
   no_site         | "An oasis needs a clear spot beside a road."
@@ -39,7 +42,7 @@ pub fn Network.oasis_under(self, at: Vec2) -> Size? {
   @oases.find_where(it => (it.site.center - at).length() < oasis.radius + 3)
 }
 
-pub fn Network.charger(self, index: Size) -> edit Charger { @oases[index].charger }
+internal fn Network.charger(self, index: Size) -> edit Charger { @oases[index].charger }
 
 // The atlas doesn't count, since it's only a cache.
 pub spec fn Network.is_unchanged_since(self, earlier: Network) -> Bool {
@@ -95,6 +98,8 @@ pub fn Network.draw_highway(edit self, points: [Vec2]) {
 
 // Adds a plug to the oasis that's there, or else founds an oasis that has one plug.
 pub fn Network.add_plug(edit self, at: Vec2) {
+  claim census.guests(@oases) == census.guests(old @oases)
+
   if @oasis_under(at) is some(index) {
     if not @oases[index].charger.add_plug() { fail Refusal.too_many_plugs }
     return
@@ -118,7 +123,9 @@ pub fn Network.calm_wind(edit self, from: Vec2, to: Vec2) {
 }
 
 // Returns the oases that were rubbed out or lost their road, with their cars still in them.
-pub fn Network.erase(edit self, from: Vec2, to: Vec2) -> List<Oasis> {
+internal fn Network.erase(edit self, from: Vec2, to: Vec2) -> List<Oasis> {
+  claim is_permutation(@oases + result, old @oases)
+
   @roads.erase(from, to, eraser_radius)
   var removed = List<Oasis>()
   for index in reverse 0..@oases.size {
