@@ -71,3 +71,16 @@ test "however the user meddles, no car is lost or doubled" (meddlings: [Meddling
     expect_every_car_once(desert)
   }
 }
+
+test "a driver will stand the posted wait up to the last second of their patience" {
+  var desert = Desert(one_road(), 0, 1)
+  desert.crowds = 0
+  desert.network.add_plug(roadside)
+  for _ in 0..4 { desert.consider(wish(:lake_mirage)) }
+  desert.run(ticks_per_hour * 4 / 3)
+  posted = desert.network.oases[0].charger.posted_wait()
+  desert.consider(wish(:lake_mirage, patience: posted - 1))
+  expect desert.traffic.set_out == 4
+  desert.consider(wish(:lake_mirage, patience: posted))
+  expect desert.traffic.set_out == 5
+}

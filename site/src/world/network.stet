@@ -24,6 +24,13 @@ pub type Network {
 }
   // Planning, drawing and painting leave every line and every plug alone.
   claim every method except [charger, add_plug, erase] { identical(@oases, old @oases) }
+  // Any change to the map puts the atlas out of date. A pen that's put down lays no road yet.
+  claim every method except [charger, put_pen_down] {
+    @is_atlas_stale
+      or (identical(@roads, old @roads)
+        and identical(@wind, old @wind)
+        and @oases.size == old @oases.size)
+  }
 
 pub table Refusal | message: Str {
   no_site         | "An oasis needs a clear spot beside a road."
@@ -52,6 +59,19 @@ pub spec fn Network.is_unchanged_since(self, earlier: Network) -> Bool {
 // Plans by the waits that are posted at this moment.
 pub fn Network.plan(edit self, request: Request, step: Step = 5) -> Plan? {
   claim @is_unchanged_since(old self)
+
+  // The planner is told of every oasis and of no other, each with the wait on its sign.
+  claim before planner.quickest(_, waits, asked, _) {
+    asked == request
+      and every built in old @oases { waits.has(built.site.node) }
+      and every node, wait in waits {
+        any built in old @oases {
+          built.site.node == node and wait == built.charger.posted_wait()
+        }
+      }
+  }
+
+  claim last planner.quickest returned found and identical(found, result)
 
   @look_up(request.from)
   waits = Map.of(@oases, it => (it.site.node, it.charger.posted_wait()))

@@ -1,4 +1,5 @@
 import shading { vec2 }
+import ../rules/car { sedan }
 
 // A road of 230 km across the plain, from Lucky Palms to Lake Mirage.
 pub fn one_road() -> Network {
@@ -8,6 +9,11 @@ pub fn one_road() -> Network {
 }
 
 pub const roadside = vec2(440, 200)
+
+// Each of these takes five minutes to hook up, and six to charge from 10% to 30%.
+fn Network.line_up(edit self, index: Size, cars: Int) {
+  for id in 0..cars { @charger(index).arrive(sedan(10, id: id), 19_200_000) }
+}
 
 const crossing = Request {
   model: :hatchback,
@@ -68,4 +74,28 @@ test "an oasis goes when it's erased, or when its road is" {
   network.add_plug(roadside)
   at = each(roadside, vec2(425, 200))
   expect network.erase(at, at).size == 1 and network.oases.is_empty()
+}
+
+test "a plan allows for just the wait that's posted" {
+  var network = one_road()
+  network.add_plug(roadside)
+  with_no_line = network.plan(crossing) else panic("the trip can be made")
+  network.line_up(0, 3)
+  plan = network.plan(crossing) else panic("the trip can be made")
+  expect plan.stages.map(stage => stage.wait) == [33 * 60, 0]
+  expect plan.seconds == with_no_line.seconds + 33 * 60
+
+  network.add_plug(roadside)
+  expect network.plan(crossing)?.waiting() == 11 * 60
+}
+
+test "of two oases, a driver picks the one whose sign has the shorter wait" {
+  var network = one_road()
+  network.add_plug(roadside)
+  network.add_plug(vec2(410, 175))
+  quieter = each(0, 1)
+  network.line_up(quieter, 1)
+  network.line_up(1 - quieter, 2)
+  plan = network.plan(crossing) else panic("the trip can be made")
+  expect plan.stages.map(stage => stage.route.to) == [network.oases[quieter].site.node, crossing.to]
 }
