@@ -54,7 +54,8 @@ only tested, and so is all of this:
 - A driver stays home if there's no road, if the plugs are too far apart, or if that plan has more
   waiting than they'll stand, which is from 40 minutes to 3 hours.
 - Drivers keep to their plans however the lines grow. They think again, at a stop, only if a road or
-  a charger has gone or the wind has risen too far. With no way on they turn back.
+  a charger has gone or the wind has risen too far. The new plan goes by the waits that are posted
+  then, including that stop's own if they have no plug yet. With no way on they turn back.
 - A wind that's painted after a car has left isn't in its forecast, and can strand it. So can having
   no way on or back. A stranded car is towed away after an hour.
 - A car that's under way finishes its leg on the bed of a road that's been erased.

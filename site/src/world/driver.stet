@@ -9,7 +9,13 @@ import ./planner { Request }
 
 pub type Move = drive(Leg) | charge(goal: Size) | give_up
 
-pub fn next_move(edit car: Car, node: NodeId, edit network: Network, now: Size) -> Move {
+pub fn next_move(
+  edit car: Car,
+  node: NodeId,
+  edit network: Network,
+  now: Size,
+  is_plugged_in: Bool = false,
+) -> Move {
   // Deciding changes nothing but the driver's plans.
   claim car.is_untouched_since(old car) and network.is_unchanged_since(old network)
 
@@ -18,9 +24,9 @@ pub fn next_move(edit car: Car, node: NodeId, edit network: Network, now: Size) 
 
   if planned_move(car, node, network) is some(move) { return move }
 
-  if not think_again(edit car, node, edit network, now) {
+  if not think_again(edit car, node, edit network, now, is_plugged_in) {
     car.trip.has_turned_back = true
-    if not think_again(edit car, node, edit network, now) { return :give_up }
+    if not think_again(edit car, node, edit network, now, is_plugged_in) { return :give_up }
   }
 
   planned_move(car, node, network) else panic("a new plan can be begun")
@@ -34,13 +40,19 @@ spec fn is_next_leg(leg: Leg, car: Car, network: Network) -> Bool {
 }
 
 // Returns whether there's still a way.
-fn think_again(edit car: Car, node: NodeId, edit network: Network, now: Size) -> Bool {
+fn think_again(
+  edit car: Car,
+  node: NodeId,
+  edit network: Network,
+  now: Size,
+  is_plugged_in: Bool,
+) -> Bool {
   request = Request {
     model: car.model,
     level: car.battery.level,
     from: node,
     to: roads.node_of(car.trip.destination()),
-    is_plugged_in: network.oasis_at(node) is not none,
+    is_plugged_in,
   }
 
   plan = network.plan(request) else return false

@@ -7,7 +7,8 @@ import ../rules/charger { hookup_ticks }
 import ../rules/clock { tick_seconds }
 import ./atlas { Atlas, Route }
 
-// A car that `is_plugged_in` can take more before it leaves, without waiting.
+// A car that `is_plugged_in` can take more before it leaves, without waiting. Any other that
+// starts at a charger has to join its line first.
 pub data Request {
   model: Model,
   level: Size,
@@ -49,7 +50,14 @@ pub fn quickest(atlas: Atlas, waits: Waits, request: Request, step: Step = 5) ->
   while search.take_earliest() is some(index) {
     option = search.options[index]
     if option.node == request.to { return search.trace_back(atlas, waits, index) }
-    if option.came_by is not none or request.is_plugged_in { search.offer_more_charge(option) }
+
+    // Every option but the first is of a car that has a plug.
+    if index > 0 or request.is_plugged_in {
+      search.offer_more_charge(option)
+    } else {
+      search.offer_stop(waits, option)
+    }
+
     search.offer_drives(atlas, waits, index)
   }
 
@@ -63,15 +71,15 @@ fn Search.offer_drives(edit self, atlas: Atlas, waits: Waits, index: Size) {
     if level < model.reserve() { continue }
     seconds = start.seconds + route.meters / model.speed
     arrival = Option { node: route.to, level, seconds, came_by: (index, choice) }
-    if route.to == @request.to {
-      @offer(arrival)
-    } else if waits.get(route.to) is some(wait) {
-      @offer_more_charge(Option {
-        ..arrival,
-        seconds: seconds + wait + hookup_ticks * tick_seconds,
-      })
-    }
+    if route.to == @request.to { @offer(arrival) } else { @offer_stop(waits, arrival) }
   }
+}
+
+// If there's a charger here, this offers to wait for a plug, hook up and take the first step.
+fn Search.offer_stop(edit self, waits: Waits, arrival: Option) {
+  wait = waits.get(arrival.node) else return
+  seconds = arrival.seconds + wait + hookup_ticks * tick_seconds
+  @offer_more_charge(Option { ..arrival, seconds })
 }
 
 // Offers to stay plugged in until the next step.

@@ -51,11 +51,18 @@ test "there's no plan across a gap that would eat into the reserve" {
   expect stops([0, 157, 300], [0]) is none
 }
 
-test "only a car that's plugged in can take more before it leaves" {
+test "away from any line, only a car that's plugged in can take more before it leaves" {
   request = trip(:sedan, 20, [0, 150])
   expect quickest(highway([0, 150]), Map(), request) is none
   plan = quickest(highway([0, 150]), Map(), Request { ..request, is_plugged_in: true })
   expect plan?.stages.map(stage => stage.leave_with) == [38_400_000]
+}
+
+test "a car that starts at a charger allows for its line and the hookup, unless it has a plug" {
+  (request, waits) = (trip(:sedan, 20, [0, 150]), Map.of([0], node => (NodeId(node), 40 * 60)))
+  plugged_in = quickest(highway([0, 150]), waits, Request { ..request, is_plugged_in: true })
+    else panic("it can charge")
+  expect quickest(highway([0, 150]), waits, request)?.seconds == plugged_in.seconds + 45 * 60
 }
 
 // Tries every choice of stops and levels along the road, in steps of 20%.

@@ -109,7 +109,7 @@ fn Traffic.finish_charging(edit self, index: Size, plug: Size, edit network: Net
 
   site = network.oases[index].site
   var car = network.oases[index].charger.plugs[plug]?.car else panic("a car is ready here")
-  match driver.next_move(edit car, site.node, edit network, now) {
+  match driver.next_move(edit car, site.node, edit network, now, is_plugged_in: true) {
     :charge(goal) => return network.charger(index).change_plans(plug, car.trip, goal)
     :drive(leg) => @legs.push(leg)
     :give_up => @strand_at(car, network.roads.at(site.node), now)

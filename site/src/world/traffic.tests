@@ -69,6 +69,10 @@ test "a driver who sees a headwind rise keeps the plug, and takes more" {
   outing.run_until(it => it.headcount() == 1)
   [leg] = outing.traffic.legs else panic("one car has left")
   expect leg.car.id == 0 and leg.starting_level > planned + 2_000_000
+
+  // The new plan doesn't count the line behind the driver.
+  trip = leg.car.trip
+  expect ((outing.now - trip.planned_at) * 6 - trip.plan.stages[0].leaves_at).abs() <= 18
   outing.run_until(it => it.is_over())
   expect outing.traffic.arrived == 2
 }
@@ -111,6 +115,36 @@ test "a line keeps its order when its oasis is erased, whichever plugs its first
   outing.run_until(it => it.headcount() > 0)
   next = outing.network.oases[0].charger
   expect next.plugs[0]?.car.id == 1 and next.line.map(guest => guest.car.id) == [2, 3, 4]
+}
+
+// Car 5 is two minutes behind the others. As they reach the oasis, the road beyond it is laid
+// again, so that every driver has to think again.
+fn latecomer_behind_a_line() -> Outing {
+  var outing = with_one_oasis()
+  for _ in 0..5 { outing.send(percent: 95) }
+  outing.run_until(it => it.now == 20)
+  outing.send(percent: 95)
+  outing.run_until(it => it.headcount() == 5)
+  outing.erase(vec2(429, 252))
+  outing.network.draw_highway([vec2(428, 240), vec2(432, 264)])
+  outing
+}
+
+test "a driver who has to think again on reaching a long line drives on to a free plug" {
+  var outing = latecomer_behind_a_line()
+  outing.network.add_plug(vec2(415, 235))
+  outing.run_until(it => it.is_over())
+  expect outing.network.oases.map(it => it.charger.tickets_issued) == [5, 1]
+  expect outing.traffic.arrived == 6
+}
+
+test "with nowhere else to go, that driver's new plan allows for the line" {
+  var outing = latecomer_behind_a_line()
+  outing.run_until(it => it.headcount() == 6)
+  trip = copy outing.network.oases[0].charger.line[4].car.trip
+  expect trip.planned_at == outing.now
+  outing.run_until(it => it.is_over())
+  expect ((outing.now - trip.planned_at) * 6 - trip.plan.seconds).abs() < 120
 }
 
 test "with the road ahead erased, a driver charges up and goes home" {
