@@ -1,6 +1,7 @@
 import shading { vec2 }
 import ../land/towns { Town }
 import ../rules/clock { ticks_per_hour }
+import ./inspector { Event, Inspector }
 import ./network { one_road, roadside }
 import ./opening
 
@@ -83,4 +84,49 @@ test "a driver will stand the posted wait up to the last second of their patienc
   expect desert.traffic.set_out == 4
   desert.consider(wish(:lake_mirage, patience: posted))
   expect desert.traffic.set_out == 5
+}
+
+// A stroke at random mostly hits sand, so this one starts at an oasis, or at a place on a road.
+fn Desert.meddle_where_it_matters(edit self, act: Act, edit rng: Rng) {
+  spots: List<Vec2> = @network.roads.nodes.map(node => node.spot.at)
+  ponds: List<Vec2> = @network.oases.map(it => it.site.center)
+  from = rng.choice(if rng.chance(0.5) and not ponds.is_empty() { ponds } else { spots })
+    else panic("the towns are always there")
+  to = spots[rng.below(spots.size)]
+  match act {
+    :pave => @network.draw_highway([from, to])
+    :plug => @network.add_plug(from) catch _ {}
+    :blow => @network.paint_wind(from, to)
+    :calm => @network.calm_wind(from, to)
+    :erase => @erase(from, from)
+  }
+}
+
+// Returns what the inspector saw.
+fn inspect_meddling(seed: Int, acts: [Act]) -> Set<Event> {
+  var desert = Desert(opening.build(), 9 * ticks_per_hour, seed), rng = random.stream(seed, 1)
+  var watcher = Inspector(desert)
+  desert.crowds = 200
+  watcher.watch(edit desert, 2 * ticks_per_hour)
+  for act in acts {
+    desert.meddle_where_it_matters(act, edit rng)
+    watcher.watch(edit desert, if rng.chance(0.25) { 0 } else { rng.below(200) })
+    expect_every_car_once(desert)
+  }
+
+  watcher.events
+}
+
+test "however the user meddles, the traffic keeps the three rules at every tick" (
+  seed: u16,
+  acts: [Act; 8],
+) {
+  set_time_limit(480s)
+  expect inspect_meddling(seed, acts).has(:charged)
+}
+
+test "the rules hold through hours of meddling in which everything happens" {
+  set_time_limit(120s)
+  seen = inspect_meddling(1, List.filled_by(60, k => Act.all[k % Act.all.size]))
+  expect Event.all.filter(event => not seen.has(event)) == []
 }
