@@ -1,5 +1,7 @@
+import random
 import shading { vec2 }
 import ../rules/leg
+import ./survey
 
 const fort = roads.node_of(:fort_ochre)
 const juniper = roads.node_of(:juniper)
@@ -37,5 +39,23 @@ test "a route's effort is what the leg along it is forecast to take" {
   for route in Atlas(over_and_around(), gale, [fort, juniper]).routes_from(juniper) {
     stretches = over_and_around().along(route.path) else panic("the road is open")
     expect leg.charge_needed(:sedan, stretches, gale) == route.effort * 205 + 6_400_000
+  }
+}
+
+test "on any map, it has the shortest and the thriftiest way to each place" (seed: u32) {
+  set_time_limit(120s)
+  var rng = random.new(seed)
+  built = survey.any_network(edit rng)
+  places = survey.places(built)
+  drawn = Atlas(built.roads, built.wind, places)
+  for start in rng.sample(places, 4) {
+    meters = survey.least_costs(built, start, stretch => stretch.meters())
+    efforts = survey.least_costs(built, start, stretch => stretch.effort(built.wind))
+    for route in drawn.routes_from(start) { survey.expect_a_true_route(built, start, route) }
+    for place in places.filter(it => it != start) {
+      routes = drawn.routes_from(start).filter(route => route.to == place)
+      expect routes.map(route => route.meters).min() == meters[place]
+      expect routes.map(route => route.effort).min() == efforts[place]
+    }
   }
 }

@@ -1,5 +1,7 @@
+import random { Rng }
 import shading { vec2 }
-import ../rules/car { sedan }
+import ../rules/car { Model, sedan }
+import ./survey
 
 // A road of 230 km across the plain, from Lucky Palms to Lake Mirage.
 pub fn one_road() -> Network {
@@ -98,4 +100,57 @@ test "of two oases, a driver picks the one whose sign has the shorter wait" {
   network.line_up(1 - quieter, 2)
   plan = network.plan(crossing) else panic("the trip can be made")
   expect plan.stages.map(stage => stage.route.to) == [network.oases[quieter].site.node, crossing.to]
+}
+
+// A driver who's at home, at an oasis with or without a plug, or where an oasis used to be.
+fn any_request(built: Network, edit rng: Rng) -> Request {
+  model = Model.all[rng.below(Model.all.size)]
+  places = survey.places(built)
+  from = if rng.chance(0.8) {
+    places[rng.below(places.size)]
+  } else {
+    rng.below(built.roads.nodes.size)
+  }
+
+  to = rng.choice(Town.all.map(roads.node_of).filter(it => it != from))
+    else panic("there are other towns")
+  level = model.capacity * rng.between(5, 100) / 100 - rng.below(2) * rng.below(100_000)
+  Request {
+    model,
+    level,
+    from,
+    to,
+    is_plugged_in: built.oasis_at(from) is not none and rng.chance(0.5),
+  }
+}
+
+// Plans some trips on a map that changes between them, and returns the plans.
+fn compare_with_every_plan(seed: Int, trips: Int) -> List<Plan?> {
+  var rng = random.new(seed), plans = List<Plan?>()
+  var built = survey.any_network(edit rng)
+  for _ in 0..trips {
+    request = any_request(built, edit rng)
+    plan = built.plan(request)
+    expect plan?.seconds == survey.least_seconds(built, request)
+    if plan is some(found) { survey.expect_a_true_plan(built, request, found) }
+    plans.push(plan)
+    survey.disturb(edit built, edit rng)
+  }
+
+  plans
+}
+
+test "over hills, in wind and with lines, a plan can be done and is the quickest there is" (
+  seed: u32,
+) {
+  set_time_limit(240s)
+  _ = compare_with_every_plan(seed, 8)
+}
+
+test "that goes for trips with no way, with no stop, and with several stops and waits" {
+  set_time_limit(120s)
+  plans = [1, 2, 3, 4].flat_map(seed => compare_with_every_plan(seed, 15))
+  expect plans.has(none)
+  for stages in 1..=4 { expect plans.any(plan => plan?.stages.size == stages) }
+  expect plans.any(plan => plan is some(found) and found.stages.count(it => it.wait > 0) > 1)
 }
