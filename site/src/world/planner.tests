@@ -41,6 +41,11 @@ test "a line at the second charger makes the slow full charge worth it" {
   expect stops([0, 150, 290, 430], [0, 40]) == [(150, 100)]
 }
 
+test "a plan's waiting is that of all its stops together" {
+  posts = [0, 150, 400, 600]
+  expect quickest(highway(posts), posted([7, 11]), trip(:sedan, 60, posts))?.waiting() == 18 * 60
+}
+
 test "a driver stops early to miss a line" {
   expect stops([0, 100, 150, 280], [0, 20]) == [(100, 70)]
 }

@@ -117,6 +117,28 @@ test "a line keeps its order when its oasis is erased, whichever plugs its first
   expect next.plugs[0]?.car.id == 1 and next.line.map(guest => guest.car.id) == [2, 3, 4]
 }
 
+test "a driver keeps to the plan however the line has grown" {
+  var outing = with_one_oasis()
+  for _ in 0..6 { outing.send(percent: 95) }
+  outing.network.add_plug(vec2(415, 235))
+  outing.run_until(it => it.is_over())
+  expect outing.network.oases.map(it => it.charger.tickets_issued) == [6, 0]
+}
+
+test "a driver doesn't set out for a charger that has gone" {
+  var outing = Outing { network: one_road() }
+  outing.network.add_plug(vec2(408, 150))
+  outing.network.add_plug(vec2(415, 235))
+  outing.network.paint_wind(vec2(470, 300), vec2(425, 200))
+  outing.send(percent: 55)
+  expect outing.traffic.legs[0].car.trip.plan.stages.size == 3
+
+  // The road stays, but it's now too far between plugs.
+  outing.erase(outing.network.oases[1].site.center)
+  outing.run_until(it => it.is_over())
+  expect outing.traffic.turned_back == 1
+}
+
 // Car 5 is two minutes behind the others. As they reach the oasis, the road beyond it is laid
 // again, so that every driver has to think again.
 fn latecomer_behind_a_line() -> Outing {
