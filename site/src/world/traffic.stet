@@ -48,8 +48,6 @@ pub fn Traffic.step(edit self, edit network: Network, now: Size) {
     invariant census.is_kept(self, network, old self, old network)
 
     for plug in 0..network.oases[index].charger.plugs.size {
-      invariant census.is_kept(self, network, old self, old network)
-
       if network.charger(index).serve(plug) { @finish_charging(index, plug, edit network, now) }
     }
   }
