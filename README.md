@@ -21,30 +21,56 @@ minutes.
 The panel lists the trips that are most often given up, and why. Last Chance has no road yet.
 
 ## The rules
-These are proved, in site/src/rules:
-
+### Proved
 - **No driver starts a leg without enough charge for its forecast cost plus a reserve.** The
-  forecast is for that road in the wind of that moment, and the reserve is a tenth of the battery. A
-  car that has that much is never refused. What the hills and the wind make a road cost is only
-  tested.
+  forecast is for that car, on the road in its plan, in the wind of that moment, and the reserve is
+  a tenth of the battery. A leg is never refused to a car that has that much. What the hills and the
+  wind make a road cost is only tested, and so is looking up a plan's road on the map.
 - **A car runs flat only if its leg has cost more than its whole reserve over the forecast.** While
   the wind stays as it was, the leg costs just what was forecast, and the reserve isn't touched.
+  What it costs in a wind that has changed is only tested.
 - **A battery's level always equals its starting charge plus what it gained minus what it spent,**
-  and is never below empty or above full. Each tick of charging adds something until it's full, and
-  the charging curve never rises as the battery fills.
+  and is never below empty or above full. A car leaves home with a new account, and no tick of the
+  traffic begins that again or winds it back, nor does erasing its oasis. Nothing is gained on the
+  road or spent at a plug. A tick of charging adds what the curve says, which is something until the
+  battery is full, and the curve never rises as it fills. That each plug is run just once a tick is
+  only tested.
 - **Each plug serves one car, in arrival order.** A car takes a ticket as it arrives, and no ticket
   has two plugs. A plug that's freed or added goes to the front of the line, nobody waits while a
-  plug is free, and running a plug changes no other car.
+  plug is free, and running a plug changes no other car. The cars at an erased oasis are sent on in
+  the order of their tickets. The order of cars that arrive in the same tick is only tested, and so
+  is that a car keeps its plug until it's done.
+- **No car is lost or doubled.** As many cars have set out as are on the road, at an oasis, or
+  counted as arrived, turned back or stranded, and no tick, building or erasing upsets that. No tick
+  of the traffic copies a car or makes one up. That a trip is counted as over only in the right
+  town is only tested.
+- **The planner is given just the waits that are posted,** for every oasis. What it makes of them is
+  only tested.
 
-Other modules can't write the fields of a `Battery`, a `Leg` or a `Charger`, so no later change to
-the traffic can break those rules. That the traffic gives them the right car and the right wind is
-only tested, and so is all of this:
+The claims are in site/src/rules and site/src/world. They don't say that the code never panics, or
+that a trip ever ends.
 
-- Cars get where they're going, and none is lost or doubled, however the user meddles.
+### Checked by the compiler
+Nothing that the page does can charge a battery except by running a plug, drain one except by
+driving a leg, or make one except as a trip begins. Those three claims are in site/src/app.stet.
+Other modules can't write the fields of a `Battery`, a `Leg` or a `Charger`, and only world/ can
+change an oasis's charger. The page could still replace a desert's whole network, cars and all,
+though it never does.
+
+### Checked at run time
+The program panics if a driver can't begin a plan that's just been made, or tries to charge where
+there's no oasis. No test has reached either.
+
+### Only tested
+- The traffic as a whole keeps the brief's three rules while the user meddles. An inspector with its
+  own books and lines (world/inspector.tests) looks at every car after every tick.
 - Left alone for three days, the desert strands nobody.
-- A plan is the quickest there is. That's compared with trying every plan, along one road and with
-  charges in steps of 20%.
+- A plan can be done, takes the time that it says, and is the quickest of those that a driver would
+  consider (see below). That's compared with trying them all, in steps of 5%, on generated maps with
+  hills, wind and lines (world/survey.tests). The shortest and thriftiest roads are compared with a
+  plain search.
 - A posted wait is within a few ticks, for each car ahead, of the real wait of a car that joins then.
+- Drivers stay home, keep to their plans, think again and turn back as the next section says.
 - Roads that cross are joined.
 - The picture has each kind of thing where it should be, and the panel's words and figures are right.
 
@@ -71,6 +97,7 @@ It's all in site/src. Start with world/desert.stet.
 - rules/ has the battery, the leg and the charger, in whole numbers.
 - land/ has the hills, the wind, the towns and the roads.
 - world/ has the planner, the drivers and the traffic, with nothing about how they're drawn.
+  census.stet counts the cars, for the traffic's claims.
 - scene/ draws it. There are no images, since each shape is cut out of a quad by its shader.
 - page/ has the loop, the tools and the panel. app.tests opens the page and looks at its picture.
 
