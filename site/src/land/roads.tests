@@ -47,6 +47,35 @@ test "a road that grazes a town goes through its middle" {
   expect roads.nodes[node_of(:juniper)].neighbors.size == 2
 }
 
+test "a road that ends among a town's houses is joined to it" {
+  var roads = Roads()
+  roads.draw([Town.santa_brisa.at(), Town.last_chance.at() - vec2(0, F32(each(8..15)))])
+  expect are_connected(roads, Town.santa_brisa.at(), Town.last_chance.at())
+}
+
+test "a road that was erased inside a town can be mended" {
+  var roads = Roads()
+  (town, outside) = (Town.santa_brisa.at(), Town.santa_brisa.at() + vec2(101, 0))
+  roads.draw([town, outside])
+  roads.erase(town, town, 7)
+  roads.draw([town + vec2(9.5, 0), town])
+  expect are_connected(roads, town, outside)
+}
+
+test "the smallest gap that the eraser leaves can be mended" {
+  var roads = one_highway()
+  roads.erase(vec2(250, 166), vec2(250, 166), 7)
+  roads.draw([vec2(245, 160), vec2(254, 160)])
+  expect are_connected(roads, west, east)
+}
+
+test "a road that's drawn over a dead end is joined to it" {
+  var roads = Roads()
+  roads.draw([vec2(302.5, 97), vec2(302.5, 158)])
+  roads.draw([west, east])
+  expect are_connected(roads, vec2(302.5, 97), west)
+}
+
 test "tracing over a road adds nothing" {
   var roads = one_highway()
   roads.draw([east + vec2(0, 2), west - vec2(0, 2)])
