@@ -113,3 +113,79 @@ test "any scribble leaves short two-way links on the map" (strokes: List<Stroke>
     }
   }
 }
+
+// Whether the road from one node to another is less than 45 km longer than a straight line.
+fn is_a_short_drive(roads: Roads, from: NodeId, to: NodeId) -> Bool {
+  limit = roads.stretch(from, to).meters() + 45_000
+  var meters = Map<NodeId, Int>(), frontier: List<NodeId> = [from]
+  meters[from] = 0
+  while frontier.pop() is some(node) {
+    for neighbor in roads.nodes[node].neighbors {
+      total = meters[node] + roads.stretch(node, neighbor).meters()
+      if total < (meters.get(neighbor) else limit) {
+        meters[neighbor] = total
+        frontier.push(neighbor)
+      }
+    }
+  }
+
+  meters.has(to)
+}
+
+// A road is drawn 6.2 km wide, so the asphalt of two nodes that are nearer than this runs together.
+const road_width: F32 = 6.2
+
+// Draws a highway, and expects all that it's seen to meet to be a short drive from it.
+fn draw_and_check_joins(edit roads: Roads, points: [Vec2]) {
+  was = copy roads
+  roads.draw(points)
+  paved = List
+    .filled_by(roads.nodes.size, id => id)
+    .filter(id => not roads.nodes[id].neighbors.is_empty())
+
+  for id in paved.filter(id => id >= was.nodes.size) {
+    for town in Town.all {
+      if (roads.at(id) - town.at()).length() < town.radius() {
+        expect is_a_short_drive(roads, id, node_of(town))
+      }
+    }
+
+    for other in paved.filter(other => (roads.at(other) - roads.at(id)).length() < road_width) {
+      if roads.nodes[id].neighbors.size == 1 or roads.nodes[other].neighbors.size == 1 {
+        expect is_a_short_drive(roads, id, other)
+      }
+    }
+  }
+
+  // Whatever was under the pointer, as it was pressed or let go, is joined to the roads around it.
+  for end in [points[0], points[points.size - 1]] {
+    under = paved.filter(id => (roads.at(id) - end).length() < road_width)
+    towns_there = Town.all.filter(town => (town.at() - end).length() < town.radius())
+    for id in under {
+      expect (under + towns_there.map(node_of)).all(other => is_a_short_drive(roads, id, other))
+    }
+  }
+}
+
+data Doodle { from: (u8, u8), moves: List<(i8, i8)>, erases: Bool }
+
+test "a highway joins the towns and dead ends that it meets, and the roads at its ends" (
+  town: Town,
+  doodles: [Doodle; 8],
+) {
+  var roads = Roads()
+  for doodle in doodles {
+    // These all start within 40 km of one town, so that they often meet.
+    offset = vec2(F32(doodle.from.0), F32(doodle.from.1)) / 3.2 - 40
+    var points: List<Vec2> = [terrain.clamp_to_map(town.at() + offset)]
+    for (x, y) in doodle.moves[..min(doodle.moves.size, 4)] {
+      points.push(terrain.clamp_to_map(points[points.size - 1] + vec2(F32(x), F32(y)) / 3))
+    }
+
+    if doodle.erases {
+      roads.erase(points[0], points[0], 7)
+    } else {
+      draw_and_check_joins(edit roads, points)
+    }
+  }
+}
