@@ -71,7 +71,8 @@ there's no oasis. No test has reached either.
   plain search.
 - A posted wait is within a few ticks, for each car ahead, of the real wait of a car that joins then.
 - Drivers stay home, keep to their plans, think again and turn back as the next section says.
-- Roads that cross are joined.
+- A highway joins the roads that it crosses, starts on or ends on, and the dead ends and towns that
+  it meets.
 - The picture has each kind of thing where it should be, and the panel's words and figures are right.
 
 ## What the brief left open
@@ -84,6 +85,7 @@ there's no oasis. No test has reached either.
   then, including that stop's own if they have no plug yet. With no way on they turn back.
 - A wind that's painted after a car has left isn't in its forecast, and can strand it. So can having
   no way on or back. A stranded car is towed away after an hour.
+- A highway that passes among a town's houses gets a side road to its middle, when you let go.
 - A car that's under way finishes its leg on the bed of a road that's been erased.
 - Going downhill saves charge, but never gains any. Cars pass through each other on the road.
 - A tick is six seconds. Cars that reach an oasis in the same tick line up in the order that their

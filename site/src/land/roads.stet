@@ -14,8 +14,11 @@ const spacing: F32 = 5
 // much pull every crossing becomes a junction.
 const pull = spacing * 0.76
 
-// How near a road has to start or end to another road or a town, to be joined to it.
+// How near a road has to start or end to another, to be joined to it.
 const road_reach: F32 = 8
+
+// A road that comes this near to a town's middle goes through it. One that's farther out, but still
+// among the houses, gets a side road.
 const town_reach: F32 = 12
 
 pub data Node { spot: Spot, neighbors: List<NodeId> = [] }
@@ -28,8 +31,8 @@ pub type Roads {
   pub readonly ruins: List<Stretch> = [],
 }
 
-// A highway that's being drawn. Its own nodes are those from `first_new` on.
-pub type Pen { tip: NodeId, first_new: NodeId, last_town: Town? }
+// A highway that's being drawn. `trail` has every node that the tip has been at.
+pub type Pen { tip: NodeId, trail: List<NodeId>, pressed_at: Vec2, pointer: Vec2, last_town: Town? }
 
 pub fn Roads.new() -> Roads {
   Roads { nodes: Town.all.map(town => Node { spot: Spot(town.at()) }) }
@@ -66,14 +69,12 @@ pub fn Roads.along(self, path: [NodeId]) -> List<Stretch>? {
   stretches
 }
 
-// The nearest node that has a road, among those that are older than `before`.
-pub fn Roads.nearest(self, at: Vec2, reach: F32, before: Int = Int.max_value()) -> NodeId? {
+// The nearest node that has a road.
+pub fn Roads.nearest(self, at: Vec2, reach: F32) -> NodeId? {
   var best: NodeId? = none, least = reach
   for id, node in @nodes {
     distance = (node.spot.at - at).length()
-    if distance < least and id < before and not node.neighbors.is_empty() {
-      (best, least) = (id, distance)
-    }
+    if distance < least and not node.neighbors.is_empty() { (best, least) = (id, distance) }
   }
 
   best
@@ -83,18 +84,17 @@ pub fn Roads.is_full(self) -> Bool { @link_count >= most_links }
 
 // ## Drawing
 
-pub fn Roads.put_pen_down(edit self, at: Vec2) -> Pen {
-  first_new = @nodes.size
+pub fn Roads.put_pen_down(edit self, pointer: Vec2) -> Pen {
+  at = terrain.clamp_to_map(pointer)
   town = towns.near(at, town_reach)
-  start = town.map(node_of) else @nearest(at, road_reach) else @add_node(terrain.clamp_to_map(at))
-  Pen { tip: start, first_new, last_town: town }
+  start = town.map(node_of) else @nearest(at, road_reach) else @add_node(at)
+  Pen { tip: start, trail: [start], pressed_at: at, pointer: at, last_town: town }
 }
 
 // The pen trails a link behind the pointer, which smooths out a shaky hand.
 pub fn Roads.draw_toward(edit self, edit pen: Pen, pointer: Vec2) {
-  target = terrain.clamp_to_map(pointer)
-  while (target - @at(pen.tip)).length() >= spacing and not @is_full() {
-    ahead = @at(pen.tip) + (target - @at(pen.tip)).normalize_or_zero() * spacing
+  pen.pointer = terrain.clamp_to_map(pointer)
+  while @step_from(pen.tip, pen.pointer) is some(ahead) {
     if towns.near(ahead, town_reach) is some(town) and pen.last_town != town {
       pen.last_town = town
       @pave(edit pen, node_of(town))
@@ -104,11 +104,16 @@ pub fn Roads.draw_toward(edit self, edit pen: Pen, pointer: Vec2) {
   }
 }
 
+// Crossings are joined as they're drawn. This joins all else that the highway has met, and then
+// all that those side roads have.
 pub fn Roads.lift_pen(edit self, edit pen: Pen) {
-  if @is_full() or pen.tip < pen.first_new or @nodes[pen.tip].neighbors.is_empty() { return }
-  if @nodes[pen.tip].neighbors.any(neighbor => neighbor < pen.first_new) { return }
-  if @nearest(@at(pen.tip), road_reach, before: pen.first_new) is some(node) {
-    @pave(edit pen, node)
+  ends = [(pen.trail[0], pen.pressed_at), (pen.tip, pen.pointer)]
+  loop {
+    links_before = @link_count
+    @join_towns(edit pen)
+    for (end, pointer) in ends { @join_end(edit pen, end, pointer) }
+    @join_dead_ends(edit pen)
+    if @link_count == links_before { return }
   }
 }
 
@@ -117,6 +122,13 @@ pub fn Roads.draw(edit self, points: [Vec2]) {
   var pen = @put_pen_down(points.first() else return)
   for point in points { @draw_toward(edit pen, point) }
   @lift_pen(edit pen)
+}
+
+// The place that's one link nearer to `target`, unless that's less than a link away or the asphalt
+// has run out.
+fn Roads.step_from(self, node: NodeId, target: Vec2) -> Vec2? {
+  if @distance(node, target) < spacing or @is_full() { return none }
+  @at(node) + (target - @at(node)).normalize_or_zero() * spacing
 }
 
 // A pen that's tracing a road follows its links, and so doesn't lay a second road on top.
@@ -138,17 +150,86 @@ fn Roads.pave(edit self, edit pen: Pen, end: NodeId) {
     for piece in 1..=pieces {
       next = if piece == pieces { end } else { @add_node(from.mix(to, F32(piece) / F32(pieces))) }
       @link(pen.tip, next)
-      pen.tip = next
+      pen.move_to(next)
     }
+  } else {
+    pen.move_to(end)
   }
+}
 
-  pen.tip = end
+fn Pen.move_to(edit self, node: NodeId) {
+  @tip = node
+  @trail.push(node)
 }
 
 fn Roads.link(edit self, one: NodeId, other: NodeId) {
   @nodes[one].neighbors.push(other)
   @nodes[other].neighbors.push(one)
   @link_count += 1
+}
+
+// ## Joining
+
+fn Roads.distance(self, node: NodeId, at: Vec2) -> F32 { (@at(node) - at).length() }
+
+// A key that sorts the nearest nodes first.
+fn Roads.nearness(self, node: NodeId, at: Vec2) -> Int {
+  (@distance(node, at) * 1000).to_int_clamped()
+}
+
+// The nearest node comes first, here and below, since joining that mostly joins the others too.
+fn Roads.join_towns(edit self, edit pen: Pen) {
+  for town in Town.all {
+    in_town = pen.trail.filter(node => town.covers(@at(node)))
+    for node in in_town.sorted_by(node => @nearness(node, town.at())) {
+      @join(edit pen, node, node_of(town))
+    }
+  }
+}
+
+// Joins a road's end to the roads and the town that are at `at`, where it was meant to end.
+fn Roads.join_end(edit self, edit pen: Pen, end: NodeId, at: Vec2) {
+  near = List
+    .filled_by(@nodes.size, id => NodeId(id))
+    .filter(id => @distance(id, at) < road_reach and not @nodes[id].neighbors.is_empty())
+  for other in near.sorted_by(id => @nearness(id, @at(end))) { @join(edit pen, end, other) }
+  for town in Town.all.filter(town => town.covers(at)) { @join(edit pen, end, node_of(town)) }
+}
+
+fn Roads.join_dead_ends(edit self, edit pen: Pen) {
+  for node in 0..@nodes.size {
+    is_dead_end = @nodes[node].neighbors.size == 1
+    if is_dead_end and pen.trail.any(passed => @distance(passed, @at(node)) < road_reach) {
+      @join_end(edit pen, node, @at(node))
+    }
+  }
+}
+
+// Lays a road between two nodes, unless there's a fairly direct one already.
+fn Roads.join(edit self, edit pen: Pen, from: NodeId, to: NodeId) {
+  if @are_joined_directly(from, to) { return }
+  pen.tip = from
+  while @step_from(pen.tip, @at(to)) is some(ahead) { @pave(edit pen, @node_for(ahead, pen.tip)) }
+
+  if not @is_full() { @pave(edit pen, to) }
+}
+
+// Whether there's a way that's not much longer than a straight line.
+fn Roads.are_joined_directly(self, from: NodeId, to: NodeId) -> Bool {
+  limit = @distance(from, @at(to)) * 1.5 + spacing
+  var driven = Map<NodeId, F32>(), frontier: List<NodeId> = [from]
+  driven[from] = 0
+  while frontier.pop() is some(node) {
+    for next in @nodes[node].neighbors {
+      total = driven[node] + @distance(node, @at(next))
+      if total < (driven.get(next) else limit) {
+        driven[next] = total
+        frontier.push(next)
+      }
+    }
+  }
+
+  driven.has(to)
 }
 
 // ## Erasing

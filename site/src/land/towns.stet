@@ -17,6 +17,8 @@ pub fn Town.at(self) -> Vec2 { vec2(@x, @y) }
 // How far its houses reach, in kilometers.
 pub fn Town.radius(self) -> F32 { 13 + F32(@people + @appeal) * 0.8 }
 
+pub fn Town.covers(self, at: Vec2) -> Bool { (@at() - at).length() < @radius() }
+
 pub fn near(at: Vec2, reach: F32) -> Town? {
   Town.all.first_where(town => (town.at() - at).length() < reach)
 }

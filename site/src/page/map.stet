@@ -31,6 +31,11 @@ pub view DesertMap() {
     game.give(if is_tap { :tap(game.tool, game.camera.to_desert(event.x, event.y)) } else { :lift })
   }
 
+  fn cancel(event: PointerEvent) {
+    @pointers.cancel(event)
+    game.give(:lift)
+  }
+
   <div class="map" class.far={game.camera.pixels_per_kilometer() < 1.5}>
     <canvas
       class={game.tool.name}
@@ -42,7 +47,7 @@ pub view DesertMap() {
       on.pointerup={lift(event)}
       on.pointerleave={game.hover_at(none)}
       on.contextmenu.prevent={}
-      on.pointercancel={@pointers.cancel(event)}
+      on.pointercancel={cancel(event)}
       on.wheel.prevent={game.move_camera(gestures.wheel(event, always_zooms: true))}
     ></canvas>
     if game.has_gpu == false {
