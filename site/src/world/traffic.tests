@@ -186,3 +186,26 @@ test "with the road erased both ways, a driver gives up without starting down ei
   [stuck] = outing.traffic.breakdowns else panic("one car is stuck")
   expect (stuck.at - vec2(425, 200)).length() < 12 and stuck.car.battery.level > 0
 }
+
+test "a driver carries on when the road and the oasis ahead are erased and put back" {
+  var outing = with_one_oasis()
+  outing.send()
+  outing.erase(vec2(425, 200))
+  outing.network.draw_highway([vec2(424, 183), vec2(426.5, 217)])
+  outing.network.add_plug(roadside)
+  outing.run_until(it => it.is_over())
+  expect outing.traffic.arrived == 1
+}
+
+test "a driver who has turned back goes on after all, if that's now the only way" {
+  var outing = with_one_oasis()
+  outing.send()
+  outing.erase(vec2(429, 245))
+  outing.run_until(it => it.headcount() == 1)
+  expect outing.network.oases[0].charger.plugs[0]?.car.trip.has_turned_back == true
+
+  outing.network.draw_highway([vec2(428, 232), vec2(430, 258)])
+  outing.erase(vec2(422, 160))
+  outing.run_until(it => it.is_over())
+  expect outing.traffic.arrived == 1
+}
