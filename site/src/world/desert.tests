@@ -1,5 +1,6 @@
 import shading { vec2 }
 import ../land/towns { Town }
+import ../rules/car { Model }
 import ../rules/clock { ticks_per_hour }
 import ./inspector { Event, Inspector }
 import ./network { one_road, roadside }
@@ -129,4 +130,49 @@ test "the rules hold through hours of meddling in which everything happens" {
   set_time_limit(120s)
   seen = inspect_meddling(1, List.filled_by(60, k => Act.all[k % Act.all.size]))
   expect Event.all.filter(event => not seen.has(event)) == []
+}
+
+pub type Roadwork = cut(place: u8) | repave(shift: i8) | rebuild | blow(is_northward: Bool)
+
+// Works on the road from Lucky Palms to Lake Mirage while cars come both ways, and calls `watch` to
+// let each while pass.
+pub fn do_roadworks(works: [(Roadwork, u8)], watch: fn(edit Desert, Int)) {
+  var desert = Desert(one_road(), 0, 1)
+  desert.crowds = 0
+  ponds = [vec2(408, 160), roadside, vec2(415, 240)]
+  for pond in ponds { desert.network.add_plug(pond) }
+  for (work, minutes) in works {
+    for model in Model.all {
+      southward = Wish { ..wish(:lake_mirage), model }
+      desert.consider(southward)
+      desert.consider(Wish { ..southward, from: :lake_mirage, to: :lucky_palms })
+    }
+
+    watch(edit desert, Int(minutes) * 3)
+    (north, south) = (vec2(420, 140), vec2(430, 260))
+    match work {
+      :cut(place) => {
+        at = north.mix(south, F32(place) / 255)
+        desert.erase(at, at)
+      }
+      :repave(shift) => desert.network.draw_highway([north, south + vec2(F32(shift) / 40, 0)])
+      :rebuild => for pond in ponds {
+        desert.network.add_plug(pond) catch _ {}
+      }
+      :blow(true) => desert.network.paint_wind(south, north)
+      :blow(false) => desert.network.paint_wind(north, south)
+    }
+
+    watch(edit desert, 0)
+  }
+
+  watch(edit desert, 2 * ticks_per_hour)
+}
+
+test "while a road is cut, mended and blown on, nobody gives up who has a way out" (
+  works: [(Roadwork, u8); 8],
+) {
+  set_time_limit(240s)
+  var watcher = Inspector(Desert(one_road(), 0, 1))
+  do_roadworks(works, (edit desert, ticks) => watcher.watch(edit desert, ticks))
 }

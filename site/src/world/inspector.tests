@@ -1,11 +1,12 @@
 // An inspector who looks at every car after every tick, and holds the traffic to the three rules.
 // It keeps its own books and its own lines, so it goes by neither a car's account nor its ticket.
-import shading { Vec2 }
 import ../land/roads { NodeId }
 import ../rules/car { Car, Model }
 import ../rules/leg { Leg }
 import ./desert { Desert }
+import ./network { Network }
 import ./oasis { Oasis }
+import ./survey
 
 // What it has seen at least once, so that a test can tell that it wasn't all quiet.
 pub type Event =
@@ -38,8 +39,8 @@ data Record {
   gained: Int = 0,
   spent: Int = 0,
   place: Place = :home,
-  stop: Vec2,
-  goal: Vec2,
+  stop: NodeId,
+  goal: NodeId,
 }
 
 pub type Inspector {
@@ -100,8 +101,8 @@ fn Inspector.book(edit self, car: Car) -> Int {
   edit record = @records.get_or_insert(car.id, Record {
     model: car.model,
     start: pack.level,
-    stop: car.trip.from.at(),
-    goal: car.trip.to.at(),
+    stop: roads.node_of(car.trip.from),
+    goal: roads.node_of(car.trip.to),
   })
 
   change = pack.level - (record.start + record.gained - record.spent)
@@ -131,7 +132,7 @@ fn Inspector.see_guest(edit self, car: Car, node: NodeId, has_plug: Bool, desert
     return
   }
 
-  expect change == 0 and record.stop == desert.network.roads.at(node)
+  expect change == 0 and record.stop == node
   record.check_leg_is_over()
   record.place = if has_plug { :plug(node, desert.now) } else { :line(node) }
 }
@@ -153,10 +154,31 @@ fn Inspector.see_breakdown(edit self, car: Car, desert: Desert) {
     expect change == 0
     if record.place is :roadside(_) { return }
     record.check_leg_is_over()
+    expect_no_way_out(car, record.stop, desert.network)
     @events.add(:gave_up)
   }
 
   record.place = :roadside(desert.now)
+}
+
+// Any place on a highway's asphalt is within this many kilometers of one of its nodes.
+const on_the_road: F32 = 4
+
+// A driver gives up only if neither town can be reached, from the road or an oasis where they are.
+fn expect_no_way_out(car: Car, stop: NodeId, built: Network) {
+  (at, has_road) = (built.roads.at(stop), not built.roads.nodes[stop].neighbors.is_empty())
+  var starts: List<NodeId> = [built.roads.nearest(at, on_the_road) else return]
+  if has_road {
+    starts = [stop]
+  } else {
+    sites = built.oases.map(it => it.site.node)
+    starts.extend(sites.filter(node => (built.roads.at(node) - at).length() < on_the_road))
+  }
+
+  for start in starts {
+    reached = survey.within_range(built, car, start)
+    expect [car.trip.from, car.trip.to].all(town => not reached.has(roads.node_of(town)))
+  }
 }
 
 // If it was on the road, it has driven all of its leg, and paid just what that cost.
@@ -196,7 +218,7 @@ fn Inspector.see_start(edit self, leg: Leg, desert: Desert) {
   // It sets out from where it was, along roads that are still there.
   path = leg.car.trip.stages_left()[0].route.path
   highways = desert.network.roads
-  expect highways.at(path[0]) == record.stop and leg.stretches.size == path.size - 1
+  expect path[0] == record.stop and leg.stretches.size == path.size - 1
   var forecast = 0
   for k, stretch in leg.stretches {
     expect highways.nodes[path[k]].neighbors.has(path[k + 1])
@@ -213,7 +235,7 @@ fn Inspector.see_start(edit self, leg: Leg, desert: Desert) {
     stretches_left: leg.stretches.size,
   })
 
-  (record.stop, record.goal) = (highways.at(path[path.size - 1]), leg.car.trip.destination().at())
+  (record.stop, record.goal) = (path[path.size - 1], roads.node_of(leg.car.trip.destination()))
   @legs_begun += 1
 }
 

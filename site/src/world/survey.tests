@@ -5,7 +5,7 @@ import ../land/roads { NodeId }
 import ../land/stretch { Stretch }
 import ../land/towns { Town }
 import ../rules/battery
-import ../rules/car { sedan }
+import ../rules/car { Car, sedan }
 import ./atlas { Atlas, Route }
 import ./network { Network }
 import ./opening
@@ -59,6 +59,22 @@ pub fn least_costs(built: Network, start: NodeId, cost_of: fn(Stretch) -> Int) -
   }
 
   least
+}
+
+// Every node that a car could get to with its reserve, by filling up at each oasis that it can.
+pub fn within_range(built: Network, car: Car, from: NodeId) -> Set<NodeId> {
+  var reached = Set<NodeId>(), starts: List<(NodeId, Int)> = [(from, car.battery.level)]
+  while starts.pop() is some((start, level)) {
+    costs = least_costs(built, start, stretch => stretch.effort(built.wind) * car.model.appetite)
+    for node, cost in costs {
+      has_enough = cost is some(spent) and (level - spent) * 10 >= car.model.capacity
+      if reached.has(node) or not (has_enough or node == start) { continue }
+      reached.add(node)
+      if built.oasis_at(node) is not none { starts.push((node, car.model.capacity)) }
+    }
+  }
+
+  reached
 }
 
 // Tries every route from every stop, and every charge in steps of 5%, until nothing gets quicker.
