@@ -70,7 +70,8 @@ there's no oasis. No test has reached either.
   hills, wind and lines (world/survey.tests). The shortest and thriftiest roads are compared with a
   plain search.
 - A posted wait is within a few ticks, for each car ahead, of the real wait of a car that joins then.
-- Drivers stay home, keep to their plans, think again and turn back as the next section says.
+- Drivers stay home, keep to their plans, think again and turn back as the next section says. They
+  give up only when neither town is in range.
 - A highway joins the roads that it crosses, starts on or ends on, and the dead ends and towns that
   it meets.
 - The picture has each kind of thing where it should be, and the panel's words and figures are right.
@@ -82,11 +83,13 @@ there's no oasis. No test has reached either.
   waiting than they'll stand, which is from 40 minutes to 3 hours.
 - Drivers keep to their plans however the lines grow. They think again, at a stop, only if a road or
   a charger has gone or the wind has risen too far. The new plan goes by the waits that are posted
-  then, including that stop's own if they have no plug yet. With no way on they turn back.
+  then, including that stop's own if they have no plug yet. With no way on they turn back,
+  and they turn again if the way home is then cut but the way on is open.
 - A wind that's painted after a car has left isn't in its forecast, and can strand it. So can having
   no way on or back. A stranded car is towed away after an hour.
 - A highway that passes among a town's houses gets a side road to its middle, when you let go.
-- A car that's under way finishes its leg on the bed of a road that's been erased.
+- A car that's under way finishes its leg on the bed of a road that's been erased. If a new
+  highway lies over the end of that leg, it goes on by that.
 - Going downhill saves charge, but never gains any. Cars pass through each other on the road.
 - A tick is six seconds. Cars that reach an oasis in the same tick line up in the order that their
   legs began.

@@ -1,6 +1,6 @@
 // What a driver does at a stop. Drivers keep to the plan that they made at home, however the lines
-// have grown since, and think again only if it can't be done. If there's no way on they turn back,
-// and if there's no way home either, they give up.
+// have grown since, and think again only if it can't be done. If there's no way on they turn
+// around, even for a second time, and if there's no way to either town, they give up.
 import ../land/roads { NodeId }
 import ../rules/car { Car }
 import ../rules/leg { Leg }
@@ -25,7 +25,7 @@ pub fn next_move(
   if planned_move(car, node, network) is some(move) { return move }
 
   if not think_again(edit car, node, edit network, now, is_plugged_in) {
-    car.trip.has_turned_back = true
+    car.trip.has_turned_back = not car.trip.has_turned_back
     if not think_again(edit car, node, edit network, now, is_plugged_in) { return :give_up }
   }
 

@@ -132,8 +132,9 @@ fn Inspector.see_guest(edit self, car: Car, node: NodeId, has_plug: Bool, desert
     return
   }
 
-  expect change == 0 and record.stop == node
+  expect change == 0 and record.is_at(node, desert.network)
   record.check_leg_is_over()
+  record.stop = node
   record.place = if has_plug { :plug(node, desert.now) } else { :line(node) }
 }
 
@@ -163,6 +164,13 @@ fn Inspector.see_breakdown(edit self, car: Car, desert: Desert) {
 
 // Any place on a highway's asphalt is within this many kilometers of one of its nodes.
 const on_the_road: F32 = 4
+
+// A car is where it stopped, or if the road there has gone, on one that's been laid over it.
+fn Record.is_at(self, node: NodeId, built: Network) -> Bool {
+  node == @stop
+    or (built.roads.nodes[@stop].neighbors.is_empty()
+      and (built.roads.at(node) - built.roads.at(@stop)).length() < on_the_road)
+}
 
 // A driver gives up only if neither town can be reached, from the road or an oasis where they are.
 fn expect_no_way_out(car: Car, stop: NodeId, built: Network) {
@@ -218,7 +226,7 @@ fn Inspector.see_start(edit self, leg: Leg, desert: Desert) {
   // It sets out from where it was, along roads that are still there.
   path = leg.car.trip.stages_left()[0].route.path
   highways = desert.network.roads
-  expect path[0] == record.stop and leg.stretches.size == path.size - 1
+  expect record.is_at(path[0], desert.network) and leg.stretches.size == path.size - 1
   var forecast = 0
   for k, stretch in leg.stretches {
     expect highways.nodes[path[k]].neighbors.has(path[k + 1])

@@ -13,6 +13,9 @@ import ./planner { Plan, Request, Step }
 
 pub const eraser_radius: F32 = 7
 
+// Any place on a highway's asphalt is this near to one of its nodes.
+const asphalt_reach: F32 = 4
+
 // `revision` goes up whenever a road or an oasis comes or goes.
 pub type Network {
   pub readonly roads: Roads = Roads(),
@@ -47,6 +50,16 @@ pub fn Network.oasis_at(self, node: NodeId) -> Size? {
 
 pub fn Network.oasis_under(self, at: Vec2) -> Size? {
   @oases.find_where(it => (it.site.center - at).length() < oasis.radius + 3)
+}
+
+// Where a car that's at `node` can go on from. If that node's road has been erased and another laid
+// over it, the car is on the new one, and at its oasis if it has one here.
+pub fn Network.place_on_road(self, node: NodeId) -> NodeId {
+  if not @roads.nodes[node].neighbors.is_empty() { return node }
+  at = @roads.at(node)
+  @oases.first_where(it => (@roads.at(it.site.node) - at).length() < asphalt_reach)?.site.node
+    else @roads.nearest(at, asphalt_reach)
+    else node
 }
 
 internal fn Network.charger(self, index: Size) -> edit Charger { @oases[index].charger }
