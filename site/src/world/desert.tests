@@ -132,7 +132,12 @@ test "the rules hold through hours of meddling in which everything happens" {
   expect Event.all.filter(event => not seen.has(event)) == []
 }
 
-pub type Roadwork = cut(place: u8) | repave(shift: i8) | rebuild | blow(is_northward: Bool)
+pub type Roadwork =
+  | cut(place: u8)
+  | repave(shift: i8)
+  | rebuild
+  | move_gap(is_north: Bool)
+  | blow(is_northward: Bool)
 
 // Works on the road from Lucky Palms to Lake Mirage while cars come both ways, and calls `watch` to
 // let each while pass.
@@ -158,6 +163,11 @@ pub fn do_roadworks(works: [(Roadwork, u8)], watch: fn(edit Desert, Int)) {
       :repave(shift) => desert.network.draw_highway([north, south + vec2(F32(shift) / 40, 0)])
       :rebuild => for pond in ponds {
         desert.network.add_plug(pond) catch _ {}
+      }
+      :move_gap(is_north) => {
+        desert.network.draw_highway([north, south])
+        at = north.mix(south, if is_north { 0.32 } else { 0.68 })
+        desert.erase(at, at)
       }
       :blow(true) => desert.network.paint_wind(south, north)
       :blow(false) => desert.network.paint_wind(north, south)
