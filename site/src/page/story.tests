@@ -1,4 +1,5 @@
 import shading { vec2 }
+import ../world/desert { Roadwork, do_roadworks }
 import ../world/holiday { Wish }
 import ../world/network { one_road, roadside }
 
@@ -75,4 +76,41 @@ test "a stop is still done when the car has run flat beyond it" {
   desert.network.paint_wind(vec2(462, 292), vec2(425, 200))
   while desert.traffic.stranded == 0 { desert.run(1) }
   expect tell(desert, 0)?.stops.map(stop => stop.is_done) == [true]
+}
+
+// The stops to come are the oasis where the car is, if any, and the end of each leg but the last.
+fn expect_true_cards(desert: Desert) {
+  flat = desert.traffic.breakdowns.map(it => it.car).filter(car => car.battery.level == 0)
+  for car in desert.traffic.legs.map(leg => leg.car) + flat {
+    story = tell(desert, car.id) else panic("it's on the road")
+    expect story.stops.count(stop => not stop.is_done) == car.trip.stages_left().size - 1
+  }
+
+  for oasis in desert.network.oases {
+    for guest in oasis.charger.guests() {
+      story = tell(desert, guest.car.id) else panic("it's at an oasis")
+      to_come = story.stops.filter(stop => not stop.is_done)
+      goal = guest.goal * 100 / guest.car.model.capacity
+      expect to_come.size == guest.car.trip.stages_left().size
+      expect to_come[0].text.starts_with("{oasis.name}: ")
+        and to_come[0].text.contains(" → {goal}%")
+
+      // The chart of the plan has already begun, and has the charge that's being taken.
+      expect story.planned[0].seconds <= story.lived[story.lived.size - 1].seconds + 120
+      expect story.planned.any(point => point.percent < goal)
+    }
+  }
+}
+
+test "whatever befalls a car, its card lists just the stops that it has still to make" (
+  works: [(Roadwork, u8); 6],
+) {
+  set_time_limit(240s)
+  do_roadworks(
+    works,
+    (edit desert, ticks) => for _ in 0..=ticks / 100 {
+      desert.run(min(ticks, 100))
+      expect_true_cards(desert)
+    },
+  )
 }
