@@ -3,10 +3,8 @@ import ../land/roads { NodeId }
 import ../land/towns { Town }
 import ../rules/battery { Battery }
 import ../rules/car { Car }
-import ../rules/charger { hookup_ticks }
 import ../rules/clock { tick_seconds }
 import ../world/desert { Desert, Status }
-import ../world/planner { Stage }
 import ./words
 
 pub data Story {
@@ -78,19 +76,25 @@ fn tenths(energy: Size) -> Int {
 fn decimal(count: Int) -> Text { "{count / 10}.{count % 10}" }
 
 fn stops_of(car: Car, status: Status, desert: Desert) -> List<Stop> {
-  stages = car.trip.plan.stages
-  List.filled_by(stages.size - 1, k => {
-    (to_here, onward) = (stages[k], stages[k + 1])
-    levels = "{percent_of(level_after(to_here, car), car)} → {percent_of(onward.leave_with, car)}%"
-    line = if to_here.wait == 0 {
-      "no wait posted"
-    } else {
-      "{words.duration(to_here.wait)} posted"
+  // A car that's stranded with some charge gave up at a stop, and one with none had left it.
+  has_left = status == :driving or (status == :stranded and car.battery.level == 0)
+  var stops = List<Stop>()
+  for k, stage in car.trip.plan.stages {
+    if not stage.has_stop() { continue }
+    levels = "{percent_of(stage.starts_with, car)} → {percent_of(stage.leave_with, car)}%"
+    line = match stage.wait {
+      none => "already plugged in"
+      some(0) => "no wait posted"
+      some(seconds) => "{words.duration(seconds)} posted"
     }
 
-    has_left = car.trip.stage > k + 1 or (car.trip.stage == k + 1 and status == :driving)
-    Stop { text: "{name_of(to_here.route.to, desert)}: {levels}, {line}", is_done: has_left }
-  })
+    stops.push(Stop {
+      text: "{name_of(stage.route.path[0], desert)}: {levels}, {line}",
+      is_done: k < car.trip.stage or (k == car.trip.stage and has_left),
+    })
+  }
+
+  stops
 }
 
 // This is about the plan that was made at home, so it's dropped if the driver thinks again.
@@ -101,29 +105,23 @@ fn bargain_of(car: Car) -> Text? {
   "That beats filling right up by {words.duration(saved)}."
 }
 
-fn level_after(stage: Stage, car: Car) -> Int {
-  stage.leave_with - stage.route.effort * car.model.appetite
-}
-
 fn percent_of(level: Int, car: Car) -> Int { level * 100 / car.model.capacity }
 
 // The plan was made `start` seconds into the trip.
 fn chart_plan(car: Car, start: Int) -> List<Point> {
-  var points = List<Point>()
-  for k, stage in car.trip.plan.stages {
-    (leaves, level) = (start + stage.leaves_at, level_after(stage, car))
-    arrives = leaves + stage.route.meters / car.model.speed
-    points.push(Point { seconds: leaves, percent: percent_of(stage.leave_with, car) })
-    points.push(Point { seconds: arrives, percent: percent_of(level, car) })
-
-    onward = car.trip.plan.stages.get(k + 1) else continue
-    plugged_in = arrives + stage.wait + hookup_ticks * tick_seconds
-    for eighth in 0..8 {
-      filled = level + (onward.leave_with - level) * eighth / 8
-      seconds = plugged_in + battery.seconds_to_charge(car.model.capacity, level, filled)
+  var points = List<Point>(), arrives = start
+  for stage in car.trip.plan.stages {
+    leaves = start + stage.leaves_at
+    points.push(Point { seconds: arrives, percent: percent_of(stage.starts_with, car) })
+    for eighth in 0..=8 {
+      filled = stage.starts_with + (stage.leave_with - stage.starts_with) * eighth / 8
+      seconds = leaves - battery.seconds_to_charge(car.model.capacity, filled, stage.leave_with)
       points.push(Point { seconds, percent: percent_of(filled, car) })
     }
+
+    arrives = leaves + stage.route.meters / car.model.speed
   }
 
-  points
+  last = car.trip.plan.stages.last() else panic("a trip has a leg")
+  points + [Point { seconds: arrives, percent: percent_of(last.ends_with(car.model), car) }]
 }

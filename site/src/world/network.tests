@@ -84,7 +84,7 @@ test "a plan allows for just the wait that's posted" {
   with_no_line = network.plan(crossing) else panic("the trip can be made")
   network.line_up(0, 3)
   plan = network.plan(crossing) else panic("the trip can be made")
-  expect plan.stages.map(stage => stage.wait) == [33 * 60, 0]
+  expect plan.stages.map(stage => stage.wait) == [none, 33 * 60]
   expect plan.seconds == with_no_line.seconds + 33 * 60
 
   network.add_plug(roadside)
@@ -152,5 +152,7 @@ test "that goes for trips with no way, with no stop, and with several stops and 
   plans = [1, 2, 3, 4].flat_map(seed => compare_with_every_plan(seed, 15))
   expect plans.has(none)
   for stages in 1..=4 { expect plans.any(plan => plan?.stages.size == stages) }
-  expect plans.any(plan => plan is some(found) and found.stages.count(it => it.wait > 0) > 1)
+  expect plans.any(
+    plan => plan is some(found) and found.stages.count(it => (it.wait else 0) > 0) > 1
+  )
 }

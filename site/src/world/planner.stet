@@ -17,9 +17,15 @@ pub data Request {
   is_plugged_in: Bool = false,
 }
 
-// One leg of a plan: leave with this much, drive the route, and expect `wait` at its end. Times are
-// in seconds from when the plan was made.
-pub data Stage { leave_with: Size, leaves_at: Int, route: Route, wait: Int }
+// One leg of a plan, with the stop before it: charge from `starts_with` to `leave_with`, and drive
+// the route. `wait` is what was posted there, or none if there's no line to join. Times are in
+// seconds from when the plan was made.
+pub data Stage { starts_with: Size, wait: Int?, leave_with: Size, leaves_at: Int, route: Route }
+
+// Only a plan's first stage can have no stop.
+pub fn Stage.has_stop(self) -> Bool { @leave_with > @starts_with }
+
+pub fn Stage.ends_with(self, model: Model) -> Int { @leave_with - @route.effort * model.appetite }
 
 pub data Plan { stages: List<Stage>, seconds: Int }
 
@@ -28,7 +34,7 @@ pub type Waits = Map<NodeId, Int>
 
 pub type Step = Int where 1 <= it <= 100 and 100 % it == 0
 
-pub fn Plan.waiting(self) -> Int { @stages.sum(stage => stage.wait) }
+pub fn Plan.waiting(self) -> Int { @stages.sum(stage => stage.wait else 0) }
 
 // A car that's ready to leave `node` with `level`. It came from an earlier option, by one of the
 // routes from there.
@@ -113,14 +119,25 @@ fn Search.take_earliest(edit self) -> Size? {
 }
 
 fn Search.trace_back(self, atlas: Atlas, waits: Waits, last: Size) -> Plan {
-  var stages = List<Stage>(), index = last
+  var drives = List<(Size, Size)>(), index = last
   while @options[index].came_by is some((earlier, choice)) {
-    start = @options[earlier]
-    route = atlas.routes_from(start.node)[choice]
-    wait = if index == last { 0 } else { waits.get(route.to) else panic("a stop has a charger") }
-    stages.push(Stage { leave_with: start.level, leaves_at: start.seconds, route, wait })
+    drives.push((earlier, choice))
     index = earlier
   }
 
-  Plan { stages: stages.reversed(), seconds: @options[last].seconds }
+  var stages = List<Stage>()
+  for (earlier, choice) in drives.reversed() {
+    start = @options[earlier]
+    starts_with = stages.last()?.ends_with(@request.model) else @request.level
+    has_plug = stages.is_empty() and @request.is_plugged_in
+    stages.push(Stage {
+      starts_with,
+      wait: if start.level > starts_with and not has_plug { waits[start.node] } else { none },
+      leave_with: start.level,
+      leaves_at: start.seconds,
+      route: atlas.routes_from(start.node)[choice],
+    })
+  }
+
+  Plan { stages, seconds: @options[last].seconds }
 }

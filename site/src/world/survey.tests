@@ -145,21 +145,22 @@ pub fn expect_a_true_plan(built: Network, request: Request, plan: Plan) {
   model = request.model
   var node = request.from, level: Int = request.level, seconds = 0
   for k, stage in plan.stages {
+    var stood: Int? = none
+    expect stage.starts_with == level
     if k > 0 or stage.leave_with != level {
       expect level < stage.leave_with <= model.capacity
         and stage.leave_with * 20 % model.capacity == 0
       wait = posted_at(built, node) else panic("a car charges at an oasis")
-      if k > 0 { expect plan.stages[k - 1].wait == wait }
-      if k > 0 or not request.is_plugged_in { seconds += wait + 300 }
+      if k > 0 or not request.is_plugged_in { (stood, seconds) = (wait, seconds + wait + 300) }
       seconds += battery.seconds_to_charge(model.capacity, level, stage.leave_with)
     }
 
-    expect stage.leaves_at == seconds
+    expect stage.wait == stood and stage.leaves_at == seconds
     expect_a_true_route(built, node, stage.route)
     (node, level) = (stage.route.to, stage.leave_with - stage.route.effort * model.appetite)
     seconds += stage.route.meters / model.speed
     expect level * 10 >= model.capacity
   }
 
-  expect node == request.to and seconds == plan.seconds and plan.stages.last()?.wait == 0
+  expect node == request.to and seconds == plan.seconds
 }
