@@ -8,7 +8,7 @@ import ./scene/ghosts
 import ./scene/scenery
 import ./visitor {
   canvas, color_of, count_of, first_figures, is_asphalt, is_blue, is_green, is_red, is_spotlit,
-  open_desert, pixel_of, roof_of, run_for, take_a_look, use_tool,
+  open_desert, pixel_of, press_times, roof_of, run_for, take_a_look, use_tool,
 }
 import ./world/opening
 
@@ -259,6 +259,32 @@ test "keys choose the tool and the pace, and the desert can begin again" {
   tab.click("Start over")
   wait(1s)
   expect tab.count(css(".sign")) == 9 and count_of(tab, "Driving") > 50
+}
+
+test "keys alone can draw a highway, build an oasis, and zoom in on it" {
+  set_time_limit(480s)
+  tab = open_desert()
+
+  // The marker starts in the middle of the map, and each arrow moves it 5 km.
+  tab.focus(canvas)
+  press_times(tab, "up", 8)
+  press_times(tab, "shift+left", 10)
+  press_times(tab, "right", 5)
+  press_times(tab, "up", 3)
+  tab.press("2")
+  tab.press("enter")
+  wait(500ms)
+  take_a_look(tab)
+  expect is_asphalt(color_of(tab, vec2(250, 136.5))) and is_blue(color_of(tab, vec2(235, 122.5)))
+  expect tab.texts(css(".sign")).last() == "Jackrabbit no wait"
+
+  before = tab.bounding_box(css(".jammed")).y
+  press_times(tab, "+", 3)
+  expect tab.bounding_box(css(".jammed")).y > before + 50
+
+  // The map follows the marker, which never leaves the canvas.
+  press_times(tab, "down", 80)
+  expect tab.bounding_box(css(".jammed")).y < 700 and tab.bounding_box(css(".marker")).y < 700
 }
 
 test "on a phone, two fingers zoom the map and draw nothing" {

@@ -91,3 +91,7 @@ pub fn use_tool(tab: BrowserTab, tool: Str, points: [Vec2]) {
 }
 
 pub fn is_spotlit(color: TestColor) -> Bool { color.r < 150 and color.g > 180 and color.b > 200 }
+
+pub fn press_times(tab: BrowserTab, key: Str, times: Int) {
+  for _ in 0..times { tab.press(key) }
+}
