@@ -2,6 +2,7 @@ import shading { vec2 }
 import test_tabs { css, wait }
 import ./land/terrain
 import ./page/story
+import ./page/tools { Tool }
 import ./scene/fleet { Fleet }
 import ./scene/forecourt
 import ./scene/ghosts
@@ -285,6 +286,29 @@ test "keys alone can draw a highway, build an oasis, and zoom in on it" {
   // The map follows the marker, which never leaves the canvas.
   press_times(tab, "down", 80)
   expect tab.bounding_box(css(".jammed")).y < 700 and tab.bounding_box(css(".marker")).y < 700
+}
+
+test "every tool does just the same by keys as by a mouse" {
+  set_time_limit(480s)
+  (by_mouse, by_keys) = (open_desert(), open_desert())
+  stroke = List.filled_by(10, k => vec2(260, F32(135 + k * 5)))
+  by_keys.focus(canvas)
+  by_keys.press("down")
+  for tool in Tool.all {
+    for points in [stroke[..1], stroke[..], stroke[9..]] { use_tool(by_mouse, tool.title, points) }
+
+    by_keys.press("{Int(tool) + 1}")
+    by_keys.focus(canvas)
+    press_times(by_keys, "up", 9)
+    by_keys.press("enter")
+    press_times(by_keys, "shift+down", 9)
+    by_keys.press("space")
+
+    for tab in [by_mouse, by_keys] { run_for(tab, 1) }
+    expect by_keys.texts(css(".sign, .panel")) == by_mouse.texts(css(".sign, .panel"))
+  }
+
+  expect count_of(by_keys, "Turned back") > 0 and by_keys.count(css(".sign")) != 9
 }
 
 test "on a phone, two fingers zoom the map and draw nothing" {
