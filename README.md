@@ -17,6 +17,7 @@ minutes.
 - **Paint a wind,** which is a headwind one way and a tailwind the other. It blows until you calm it.
 - **Click a car** for its plan, its battery's account, and a chart of its charge against that plan.
 - Erase, pan, zoom, change the pace or the crowds, or start with no roads. `?` lists the keys.
+- With no mouse, tab to the map. The arrows move a marker, Shift drags it, and Enter clicks.
 
 The panel lists the trips that are most often given up, and why. Last Chance has no road yet.
 

@@ -268,6 +268,13 @@ test "keys alone can draw a highway, build an oasis, and zoom in on it" {
 
   // The marker starts in the middle of the map, and each arrow moves it 5 km.
   tab.focus(canvas)
+  tab.press("2")
+  tab.press("space")
+  wait(500ms)
+  expect tab.count(css(".marker")) == 1 and tab.count(css(".sign")) == 9
+  expect not tab.is_visible("An oasis needs a clear spot beside a road.")
+
+  tab.press("1")
   press_times(tab, "up", 8)
   press_times(tab, "shift+left", 10)
   press_times(tab, "right", 5)
@@ -280,7 +287,7 @@ test "keys alone can draw a highway, build an oasis, and zoom in on it" {
   expect tab.texts(css(".sign")).last() == "Jackrabbit no wait"
 
   before = tab.bounding_box(css(".jammed")).y
-  press_times(tab, "+", 3)
+  tab.press("+")
   expect tab.bounding_box(css(".jammed")).y > before + 50
 
   // The map follows the marker, which never leaves the canvas.

@@ -22,6 +22,10 @@ pub view Help() {
       "out without the forecast and a tenth of a battery to spare, and the ghosts that drift between "
       "the towns are those who stayed home. Can you lay them all to rest?"
     </p>
+    <p>
+      "With no mouse, tab to the map. The arrows move a marker, Shift and an arrow drags it, and "
+      "Enter clicks. Zoom with + and −."
+    </p>
     <shortcuts.Sheet commands={commands.all}/>
     <footer class="row">
       <button on.click={begin(:holiday)}>"Start over"</button>

@@ -1,9 +1,10 @@
 // The canvas, with the names and signs that float over it.
 import browser
 import shading { Vec2, vec2 }
-import extra/gestures
+import extra/gestures { Motion }
 import ../land/towns { Town }
 import ./game
+import ./marker
 
 pub view DesertMap() {
   var pointers = gestures.Pointers.new()
@@ -12,7 +13,12 @@ pub view DesertMap() {
   // map.
   var is_using_tool = false
 
+  // Where the keys are pointing. It's shown only while they're in use.
+  var aim: Vec2? = none
+  var is_aiming = false
+
   fn press(event: PointerEvent) {
+    (@aim, @is_aiming) = (none, false)
     @pointers.press(event)
     @is_using_tool = event.button == 0 and @pointers.count() == 1
     game.give(:lift)
@@ -36,10 +42,47 @@ pub view DesertMap() {
     game.give(:lift)
   }
 
+  // An arrow moves the marker, and drags it while Shift is held.
+  fn press_key(event: KeyEvent) {
+    if event.ctrl or event.alt or event.meta { return }
+    from = @aim else game.camera.center
+    window = game.camera.window
+    if marker.step(from, event.key, game.camera) is some(to) {
+      game.give(if event.shift { :drag(game.tool, from, to) } else { :lift })
+      aim_at(to)
+    } else if event.key is "Enter" | " " {
+      // If the marker is hidden this only shows it, so that a stray key erases nothing.
+      game.give(:lift)
+      if @is_aiming { game.give(:tap(game.tool, from)) }
+      aim_at(from)
+    } else {
+      zoom = gestures.key(event, F64(window.x), F64(window.y)) else return
+      pixel = game.camera.to_window(from)
+      game.move_camera(Motion { ..zoom, x: F64(pixel.x), y: F64(pixel.y) })
+      aim_at(from)
+    }
+
+    event.prevent_default()
+  }
+
+  fn aim_at(at: Vec2) {
+    (@aim, @is_aiming) = (at, true)
+    game.move_camera(marker.pan_to_show(at, game.camera))
+    pixel = game.camera.to_window(at)
+    game.hover_at((F64(pixel.x), F64(pixel.y)))
+  }
+
+  fn lose_focus() {
+    if @is_aiming { game.hover_at(none) }
+    @is_aiming = false
+    game.give(:lift)
+  }
+
   <div class="map" class.far={game.camera.pixels_per_kilometer() < 1.5}>
     <canvas
       class={game.tool.name}
-      role="img"
+      role="application"
+      tabindex="0"
       aria-label="A desert with towns, highways, oases and electric cars"
       on.mount={game.draw_on(element)}
       on.pointerdown={press(event)}
@@ -48,12 +91,16 @@ pub view DesertMap() {
       on.pointerleave={game.hover_at(none)}
       on.contextmenu.prevent={}
       on.pointercancel={cancel(event)}
+      on.keydown={press_key(event)}
+      on.keyup={if event.key == "Shift" and @is_aiming { game.give(:lift) }}
+      on.blur={lose_focus()}
       on.wheel.prevent={game.move_camera(gestures.wheel(event, always_zooms: true))}
     ></canvas>
     if game.has_gpu == false {
       <p class="alert">"This page needs WebGPU to draw the desert."</p>
     } else {
       <Labels/>
+      if @is_aiming and @aim is some(at) { <Pinned at={at}><div class="marker"></div></Pinned> }
     }
   </div>
 }
