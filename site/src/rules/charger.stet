@@ -3,7 +3,7 @@
 import ../world/trip { Trip }
 import ./battery
 import ./car { Car }
-import ./clock { tick_seconds, ticks_per_minute }
+import ./clock { tick_seconds, ticks_per_hour, ticks_per_minute }
 
 pub const most_plugs = 8
 
@@ -144,6 +144,14 @@ pub fn Charger.serve(edit self, plug: Size) -> Bool {
       and result == (was.hookup_left == 0 and not wants_more)
   } else {
     not result
+  }
+
+  // A car that gains anything gains one tick's worth, by the curve.
+  claim if (old @plugs)[plug] is some(was) and @plugs[plug] is some(guest) {
+    (before, after) = (was.car.battery, guest.car.battery)
+    hourly = before.capacity * battery.charging_speed(before.percent())
+    after.level == before.level
+      or after.level == min(before.level + hourly / (100 * ticks_per_hour), before.capacity)
   }
 
   if edit @plugs[plug] is some(guest) { guest.attend() } else { false }
