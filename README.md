@@ -11,6 +11,16 @@ minutes.
     stet prove   # proves the rules
     stet test    # runs the tests, of which the page's need Chromium
 
+## Questions for the owner
+- **Should the map be saved?** A reload loses all that's been built. So does "Start over", without
+  asking, and the eraser has no undo.
+- **May a driver spend the reserve to reach a plug?** The brief says no, so a car that finds its
+  oasis erased, with about a tenth left, is towed even if another is 10 km away.
+- **Should a driver who meets a new headwind pull in early?** Today they pass any oasis that isn't
+  in their plan, and may run flat.
+- **Should a driver take a slower plan with less waiting?** Today they stay home if the quickest plan
+  has more waiting than they'll stand. About one in ten of those had another that they could bear.
+
 ## What you can do
 - **Draw highways** over the hills or around them. They join the roads and towns that they meet.
 - **Place chargers** beside a road, and click one again to add a plug.
@@ -25,8 +35,9 @@ The panel lists the trips that are most often given up, and why. Last Chance has
 ### Proved
 - **No driver starts a leg without enough charge for its forecast cost plus a reserve.** The
   forecast is for that car, on the road in its plan, in the wind of that moment, and the reserve is
-  a tenth of the battery. A leg is never refused to a car that has that much. What the hills and the
-  wind make a road cost is only tested, and so is looking up a plan's road on the map.
+  a tenth of the battery. The check never turns away a car that has that much. What the hills and
+  the wind make a road cost is only tested. So are looking up a plan's road on the map, that it
+  starts where the car is, and that a driver who could go does.
 - **A car runs flat only if its leg has cost more than its whole reserve over the forecast.** While
   the wind stays as it was, the leg costs just what was forecast, and the reserve isn't touched.
   What it costs in a wind that has changed is only tested.
@@ -76,6 +87,7 @@ there's no oasis. No test has reached either.
 - A highway joins the roads that it crosses, starts on or ends on, and the dead ends and towns that
   it meets.
 - The picture has each kind of thing where it should be, and the panel's words and figures are right.
+- Each tool does the same by keys as by a mouse.
 
 ## What the brief left open
 - A driver picks the quickest plan, charging to a multiple of 5%, by the shortest or the thriftiest
