@@ -11,16 +11,6 @@ minutes.
     stet prove   # proves the rules
     stet test    # runs the tests, of which the page's need Chromium
 
-## Questions for the owner
-- **Should the map be saved?** A reload loses all that's been built. So does "Start over", without
-  asking, and the eraser has no undo.
-- **May a driver spend the reserve to reach a plug?** The brief says no, so a car that finds its
-  oasis erased, with about a tenth left, is towed even if another is 10 km away.
-- **Should a driver who meets a new headwind pull in early?** Today they pass any oasis that isn't
-  in their plan, and may run flat.
-- **Should a driver take a slower plan with less waiting?** Today they stay home if the quickest plan
-  has more waiting than they'll stand. About one in ten of those had another that they could bear.
-
 ## What you can do
 - **Draw highways** over the hills or around them. They join the roads and towns that they meet.
 - **Place chargers** beside a road, and click one again to add a plug.
@@ -92,22 +82,32 @@ there's no oasis. No test has reached either.
 ## What the brief left open
 - A driver picks the quickest plan, charging to a multiple of 5%, by the shortest or the thriftiest
   road between stops. Each stop takes five minutes to hook up, on top of the line and the charge.
-- A driver stays home if there's no road, if the plugs are too far apart, or if that plan has more
-  waiting than they'll stand, which is from 40 minutes to 3 hours.
+- At home, that's the quickest of the plans whose posted waits add up to no more than they'll stand,
+  which is from 40 minutes to 3 hours. They stay home if there's no road, if the plugs are too far
+  apart, or if every plan has more waiting than that.
 - Drivers keep to their plans however the lines grow. They think again, at a stop, only if a road or
-  a charger has gone or the wind has risen too far. The new plan goes by the waits that are posted
-  then, including that stop's own if they have no plug yet. With no way on they turn back,
-  and they turn again if the way home is then cut but the way on is open.
-- A wind that's painted after a car has left isn't in its forecast, and can strand it. So can having
-  no way on or back. A stranded car is towed away after an hour.
+  a charger has gone or the wind has risen too far. The new plan is the quickest, whatever its
+  waiting, by the waits that are posted then, including that stop's own if they have no plug yet.
+  With no way on they turn back, and they turn again if the way home is then cut but the way on is
+  open.
+- A driver in trouble pulls in early. At the turning of any oasis they end the leg and think again,
+  if the rest of it would leave less than half their reserve in the wind that's blowing, or if the
+  oasis where it ends has been erased. They join the back of the line if the new plan charges there,
+  and otherwise begin a new leg. Their card says why.
+- Nobody starts a leg on the reserve, even to reach a plug.
+- A wind that's painted after a car has left isn't in its forecast, and can strand it before the
+  next oasis. So can having no way on or back. A stranded car is towed away after an hour.
 - A highway that passes among a town's houses gets a side road to its middle, when you let go.
-- A car that's under way finishes its leg on the bed of a road that's been erased. If a new
-  highway lies over the end of that leg, it goes on by that.
+- A car that's under way keeps to the bed of a road that's been erased. If it stops there, it can go
+  on by any highway within 4 km, and the way to that is forecast and paid for as part of the leg. An
+  oasis that's been put back within 4 km counts as being there, and pulling in to charge is free.
 - Going downhill saves charge, but never gains any. Cars pass through each other on the road.
 - A tick is six seconds. Cars that reach an oasis in the same tick line up in the order that their
   legs began.
 - There can be 24 oases of up to eight plugs, and 2,000 links of road, which is about 10,000 km.
-  Nothing is saved between visits.
+  Nothing is saved between visits, and there's no undo.
+- "Start over" and "Start with no roads" ask first if a road, an oasis, a plug or the wind has been
+  changed since the map began.
 
 ## The code
 It's all in site/src. Start with world/desert.stet.
