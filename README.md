@@ -43,21 +43,21 @@ The panel lists the trips that are most often given up, and why. Last Chance has
   the order of their tickets. The order of cars that arrive in the same tick is only tested, and so
   is that a car keeps its plug until it's done.
 - **No car is lost or doubled.** As many cars have set out as are on the road, at an oasis, or
-  counted as arrived, turned back or stranded, and no tick, building or erasing upsets that. No tick
-  of the traffic copies a car or makes one up. That a trip is counted as over only in the right
-  town is only tested.
+  counted as arrived, turned back or stranded. That holds of every desert, whatever code changes it,
+  and a session never swaps its desert for one in which fewer have set out. No tick of the traffic
+  copies a car or makes one up. That a trip is counted as over only in the right town is only tested.
 - **The planner is given just the waits that are posted,** for every oasis. What it makes of them is
   only tested.
 
-The claims are in site/src/rules and site/src/world. They don't say that the code never panics, or
-that a trip ever ends.
+The claims are in site/src/rules, site/src/world and site/src/page/session.stet. They don't say that
+the code never panics, or that a trip ever ends.
 
 ### Checked by the compiler
 Nothing that the page does can charge a battery except by running a plug, drain one except by
 driving a leg, or make one except as a trip begins. Those three claims are in site/src/app.stet.
 Other modules can't write the fields of a `Battery`, a `Leg` or a `Charger`, and only world/ can
-change an oasis's charger. The page could still replace a desert's whole network, cars and all,
-though it never does.
+change an oasis's charger. The page can change a desert's network only through the desert's own
+methods. Its loop can't copy its session, or make another session or desert.
 
 ### Checked at run time
 The program panics if a driver can't begin a plan that's just been made, or tries to charge where

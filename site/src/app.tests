@@ -165,7 +165,7 @@ test "a painted headwind shows, strands the cars that didn't expect it, and can 
   expect across.all(color => color.b > 165) and across.any(color => color.g > 215)
 
   var desert = opening.holiday_under_way(1), fleet = Fleet()
-  desert.network.paint_wind(stroke[0], stroke[1])
+  desert.paint_wind(stroke[0], stroke[1])
   desert.run(600)
   fleet.follow(desert, 100)
   expect count_of(tab, "Stranded") == desert.traffic.stranded > 3

@@ -7,6 +7,7 @@ import shading { vec2 }
 import extra/gestures { Motion }
 import widgets/toasts
 import ../scene/scene { Scene, Subject }
+import ../world/desert { Desert }
 import ../world/opening
 import ./camera { Camera }
 import ./report { Report }
@@ -76,10 +77,16 @@ task play {
   run while @screen is some(canvas)
   restart on @seed
 
-  var session = Session(match @beginning {
+  await keep_playing(canvas, Session(match @beginning {
     :holiday => opening.holiday_under_way(@seed)
     :bare_desert => opening.bare_desert(@seed)
-  })
+  }))
+}
+
+fn keep_playing(canvas: HTMLCanvasElement, take session: Session) {
+  // A session can't be copied, and no other is made to take the place of this one and its cars.
+  claim never uses Session.new
+  claim never uses Desert.new
 
   var last_frame = await Window.next_frame(), next_report = 0.0
   loop {
@@ -89,7 +96,7 @@ task play {
       next_report = now
     }
 
-    session.desert.crowds = @crowds
+    session.set_crowds(@crowds)
     session.pass(min((now - last_frame) / 1000, longest_frame_seconds), @pace)
     last_frame = now
     if now >= next_report {

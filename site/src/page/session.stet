@@ -25,19 +25,24 @@ pub type Order =
 
 // `unspent` is the part of a tick that's due. It starts at a half, so that on a 60 Hz screen a
 // frame that's a little early or late still gets exactly one tick.
-pub type Session {
-  pub desert: Desert,
+pub unique type Session {
+  pub readonly desert: Desert,
   pub readonly fleet: Fleet,
   pub readonly followed: Int? = none,
   pen: Pen? = none,
   unspent: F64 = 0.5,
 }
+  // A desert accounts for every car that has set out. So cars could be lost only by swapping it for
+  // a new one or an old copy, in which fewer had.
+  claim every method { @desert.traffic.set_out >= old @desert.traffic.set_out }
 
 pub fn Session.new(take desert: Desert) -> Session {
   var fleet = Fleet()
   fleet.follow(desert, 100)
   Session { desert, fleet }
 }
+
+pub fn Session.set_crowds(edit self, percent: Int) { @desert.crowds = percent }
 
 pub fn Session.pass(edit self, seconds: F64, pace: Pace) {
   @unspent += seconds * pace.ticks_a_second
@@ -51,12 +56,12 @@ pub fn Session.pass(edit self, seconds: F64, pace: Pace) {
 
 pub fn Session.obey(edit self, order: Order) fails Refusal {
   match order {
-    :tap(:charger, at) => @desert.network.add_plug(at)
+    :tap(:charger, at) => @desert.add_plug(at)
     :tap(:erase, at) => @desert.erase(at, at)
     :tap(_, at) => @followed = @fleet.nearest(at, click_reach)
     :drag(:highway, from, to) => @draw_highway(from, to)
-    :drag(:wind, from, to) => @desert.network.paint_wind(from, to)
-    :drag(:calm, from, to) => @desert.network.calm_wind(from, to)
+    :drag(:wind, from, to) => @desert.paint_wind(from, to)
+    :drag(:calm, from, to) => @desert.calm_wind(from, to)
     :drag(:erase, from, to) => @desert.erase(from, to)
     :drag(_, _, _) => {}
     :lift => @lift_pen()
@@ -66,14 +71,14 @@ pub fn Session.obey(edit self, order: Order) fails Refusal {
 }
 
 fn Session.draw_highway(edit self, from: Vec2, to: Vec2) {
-  var pen = @pen.take() else @desert.network.put_pen_down(from)
-  @desert.network.draw_toward(edit pen, to)
+  var pen = @pen.take() else @desert.put_pen_down(from)
+  @desert.draw_toward(edit pen, to)
   @pen = pen
 }
 
 fn Session.lift_pen(edit self) {
   var pen = @pen.take() else return
-  @desert.network.lift_pen(edit pen)
+  @desert.lift_pen(edit pen)
   if @desert.network.roads.is_full() { fail Refusal.too_many_roads }
 }
 

@@ -6,7 +6,7 @@ import ../world/network { one_road, roadside }
 fn two_hatchbacks() -> Desert {
   var desert = Desert(one_road(), 0, 1)
   desert.crowds = 0
-  desert.network.add_plug(roadside)
+  desert.add_plug(roadside)
   for _ in 0..2 {
     desert.consider(Wish {
       from: :lucky_palms,
@@ -63,7 +63,7 @@ test "with no line and no change of wind, a car lives its plan" {
 test "a driver who thinks again on reaching an oasis has that stop in the new plan" {
   var desert = two_hatchbacks()
   desert.erase(vec2(429, 252), vec2(429, 252))
-  desert.network.draw_highway([vec2(428, 240), vec2(432, 264)])
+  desert.draw_highway([vec2(428, 240), vec2(432, 264)])
   while desert.network.oases[0].charger.headcount() < 2 { desert.run(1) }
   story = tell(desert, 1) else panic("it's on its way")
   expect story.status == "A hatchback, number 1 in line at Coyote Wells"
@@ -73,7 +73,7 @@ test "a driver who thinks again on reaching an oasis has that stop in the new pl
 test "a stop is still done when the car has run flat beyond it" {
   var desert = two_hatchbacks()
   while desert.traffic.legs.all(leg => leg.car.trip.stage == 0) { desert.run(1) }
-  desert.network.paint_wind(vec2(462, 292), vec2(425, 200))
+  desert.paint_wind(vec2(462, 292), vec2(425, 200))
   while desert.traffic.stranded == 0 { desert.run(1) }
   expect tell(desert, 0)?.stops.map(stop => stop.is_done) == [true]
 }

@@ -1,7 +1,7 @@
 // The whole world, with nothing about how it's drawn.
 import random { Rng }
 import shading { Vec2 }
-import ../land/roads { NodeId }
+import ../land/roads { NodeId, Pen }
 import ../rules/car { Car }
 import ./census
 import ./diaries { Diaries }
@@ -14,7 +14,7 @@ import ./trip { Trip }
 
 // `crowds` scales the traffic, in percent.
 pub type Desert {
-  pub network: Network,
+  pub readonly network: Network,
   pub crowds: Int = 100,
   pub readonly traffic: Traffic = Traffic(),
   pub readonly regrets: Regrets = Regrets(),
@@ -22,21 +22,19 @@ pub type Desert {
   pub readonly now: Size,
   rng: Rng,
 }
+  // Every car that has set out is on its way, or is counted as having ended its trip.
+  claim @traffic.set_out == census.total(@traffic, @network)
+  claim every method { @traffic.set_out >= old @traffic.set_out }
 
 pub type Status = driving | waiting(at: NodeId, ahead: Size) | charging(at: NodeId) | stranded
 
-// The cars that set out, and are neither on their way nor counted as having ended their trips.
-spec fn Desert.lost(self) -> Int { @traffic.set_out - census.total(@traffic, @network) }
-
 pub fn Desert.new(take network: Network, now: Size, seed: Int) -> Desert {
-  claim if census.guests(network.oases) == 0 { result.lost() == 0 }
+  proved require census.guests(network.oases) == 0
 
   Desert { network, now, rng: random.new(seed) }
 }
 
 pub fn Desert.run(edit self, ticks: Int) {
-  claim @lost() == (old self).lost()
-
   for _ in 0..ticks {
     @now += 1
     @traffic.step(edit @network, @now)
@@ -49,8 +47,6 @@ pub fn Desert.run(edit self, ticks: Int) {
 
 // Sends someone on their way, unless they don't dare.
 pub fn Desert.consider(edit self, wish: Wish) {
-  claim @lost() == (old self).lost()
-
   // A car leaves home with the next id, and with a new account of the charge that it has.
   claim before Traffic.depart(_, car, _, _) {
     car.id == old @traffic.set_out
@@ -78,16 +74,33 @@ fn Desert.stay_home(edit self, wish: Wish, reason: Reason) {
   @regrets.add(Regret { from: wish.from, to: wish.to, reason, at: @now })
 }
 
-pub fn Desert.erase(edit self, from: Vec2, to: Vec2) {
-  claim @lost() == (old self).lost()
+// ## Building
 
+pub fn Desert.put_pen_down(edit self, at: Vec2) -> Pen { @network.put_pen_down(at) }
+
+pub fn Desert.draw_toward(edit self, edit pen: Pen, at: Vec2) { @network.draw_toward(edit pen, at) }
+
+pub fn Desert.lift_pen(edit self, edit pen: Pen) { @network.lift_pen(edit pen) }
+
+pub fn Desert.draw_highway(edit self, points: [Vec2]) { @network.draw_highway(points) }
+
+pub fn Desert.add_plug(edit self, at: Vec2) { @network.add_plug(at) }
+
+pub fn Desert.paint_wind(edit self, from: Vec2, to: Vec2) { @network.paint_wind(from, to) }
+
+pub fn Desert.calm_wind(edit self, from: Vec2, to: Vec2) { @network.calm_wind(from, to) }
+
+pub fn Desert.erase(edit self, from: Vec2, to: Vec2) {
   removed = @network.erase(from, to)
   for emptied, oasis in removed {
-    invariant @lost() == (old self).lost() + census.guests(removed[emptied..])
+    invariant @traffic.set_out
+      == census.total(@traffic, @network) + census.guests(removed[emptied..])
 
     @traffic.evict(oasis, edit @network, @now)
   }
 }
+
+// ## Looking for cars
 
 pub fn Desert.find_car(self, id: Int) -> (Car, Status)? {
   var found: (Car, Status)? = none

@@ -15,7 +15,7 @@ test "each trip that isn't begun is regretted for the right reason" {
   desert.crowds = 0
   desert.consider(wish(:juniper))
   desert.consider(wish(:lake_mirage))
-  desert.network.add_plug(roadside)
+  desert.add_plug(roadside)
   for _ in 0..4 { desert.consider(wish(:lake_mirage, patience: 0)) }
 
   // The four are now at the plug, and the sign says so.
@@ -62,10 +62,10 @@ test "however the user meddles, no car is lost or doubled" (meddlings: [Meddling
   for meddling in meddlings {
     (from, to) = (on_map(meddling.from), on_map(meddling.to))
     match meddling.act {
-      :pave => desert.network.draw_highway([from, to])
-      :plug => desert.network.add_plug(from) catch _ {}
-      :blow => desert.network.paint_wind(from, to)
-      :calm => desert.network.calm_wind(from, to)
+      :pave => desert.draw_highway([from, to])
+      :plug => desert.add_plug(from) catch _ {}
+      :blow => desert.paint_wind(from, to)
+      :calm => desert.calm_wind(from, to)
       :erase => desert.erase(from, to)
     }
 
@@ -77,7 +77,7 @@ test "however the user meddles, no car is lost or doubled" (meddlings: [Meddling
 test "a driver will stand the posted wait up to the last second of their patience" {
   var desert = Desert(one_road(), 0, 1)
   desert.crowds = 0
-  desert.network.add_plug(roadside)
+  desert.add_plug(roadside)
   for _ in 0..4 { desert.consider(wish(:lake_mirage)) }
   desert.run(ticks_per_hour * 4 / 3)
   posted = desert.network.oases[0].charger.posted_wait()
@@ -145,7 +145,7 @@ pub fn do_roadworks(works: [(Roadwork, u8)], watch: fn(edit Desert, Int)) {
   var desert = Desert(one_road(), 0, 1)
   desert.crowds = 0
   ponds = [vec2(408, 160), roadside, vec2(415, 240)]
-  for pond in ponds { desert.network.add_plug(pond) }
+  for pond in ponds { desert.add_plug(pond) }
   for (work, minutes) in works {
     for model in Model.all {
       southward = Wish { ..wish(:lake_mirage), model }
@@ -160,17 +160,17 @@ pub fn do_roadworks(works: [(Roadwork, u8)], watch: fn(edit Desert, Int)) {
         at = north.mix(south, F32(place) / 255)
         desert.erase(at, at)
       }
-      :repave(shift) => desert.network.draw_highway([north, south + vec2(F32(shift) / 40, 0)])
+      :repave(shift) => desert.draw_highway([north, south + vec2(F32(shift) / 40, 0)])
       :rebuild => for pond in ponds {
-        desert.network.add_plug(pond) catch _ {}
+        desert.add_plug(pond) catch _ {}
       }
       :move_gap(is_north) => {
-        desert.network.draw_highway([north, south])
+        desert.draw_highway([north, south])
         at = north.mix(south, if is_north { 0.32 } else { 0.68 })
         desert.erase(at, at)
       }
-      :blow(true) => desert.network.paint_wind(south, north)
-      :blow(false) => desert.network.paint_wind(north, south)
+      :blow(true) => desert.paint_wind(south, north)
+      :blow(false) => desert.paint_wind(north, south)
     }
 
     watch(edit desert, 0)

@@ -1,6 +1,7 @@
 // The desert as the user first finds it. It's unfinished on purpose: Last Chance has no road.
 import shading { Vec2, vec2 }
 import ../rules/clock { ticks_per_hour }
+import ./census
 import ./desert { Desert }
 import ./network { Network }
 
@@ -30,6 +31,8 @@ pub fn holiday_under_way(seed: Int) -> Desert {
 pub fn bare_desert(seed: Int) -> Desert { Desert(Network(), 7 * ticks_per_hour, seed) }
 
 pub fn build() -> Network {
+  claim census.guests(result.oases) == 0
+
   var built = Network()
   for corners in highways {
     var points: List<Vec2> = corners.map(((x, y)) => vec2(x, y))
