@@ -186,3 +186,53 @@ test "while a road is cut, mended and blown on, nobody gives up who has a way ou
   var watcher = Inspector(Desert(one_road(), 0, 1))
   do_roadworks(works, (edit desert, ticks) => watcher.watch(edit desert, ticks))
 }
+
+// The only car on the opening map is a full sedan, which has just left Santa Brisa for Lucky Palms.
+pub fn lone_sedan() -> Desert {
+  var desert = Desert(opening.build(), 0, 1)
+  desert.crowds = 0
+  desert.consider(Wish {
+    from: :santa_brisa,
+    to: :lucky_palms,
+    model: :sedan,
+    percent: 100,
+    patience: 3600,
+  })
+
+  desert
+}
+
+// Runs until the only car's trip is over, and returns the oases where it charged.
+fn Desert.finish_trip(edit self) -> List<Text> {
+  var stops = List<Text>()
+  while @find_car(0) is some((_, status)) and status != :stranded {
+    if status is :charging(node) and @network.oasis_at(node) is some(index) {
+      if stops.last() != @network.oases[index].name { stops.push(@network.oases[index].name) }
+    }
+
+    @run(1)
+  }
+
+  stops
+}
+
+test "a car whose stop has lost its road drives to the new one, and pays for that" {
+  var desert = lone_sedan()
+  desert.run(2 * ticks_per_hour)
+  desert.erase(vec2(288.7, 166.3), vec2(288.7, 166.3))
+  desert.draw_highway([vec2(275, 173), vec2(287.5, 163), vec2(302, 160)])
+  desert.add_plug(vec2(305, 172))
+  while desert.traffic.legs[0].car.trip.planned_at == 0 { desert.run(1) }
+
+  leg = copy desert.traffic.legs[0]
+  expect leg.starting_level * 100 / leg.car.model.capacity == 16
+  expect (leg.stretches[0].from.at - vec2(288.7, 166.3)).length() < 0.1
+  expect leg.stretches[0].meters() > 3000
+
+  cost = leg.stretches.sum(stretch => stretch.effort(desert.network.wind) * 205)
+  expect leg.car.trip.plan.stages[0].ends_with(:sedan) == leg.starting_level - cost
+  while not desert.traffic.legs.is_empty() { desert.run(1) }
+  expect desert.find_car(0)?.0.battery.level == leg.starting_level - cost
+  expect desert.finish_trip().first() == desert.network.oases.last()?.name
+  expect desert.traffic.arrived == 1
+}
