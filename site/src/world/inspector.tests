@@ -132,7 +132,7 @@ fn Inspector.see_guest(edit self, car: Car, node: NodeId, has_plug: Bool, desert
     return
   }
 
-  expect change == 0 and record.is_at(node, desert.network)
+  expect change == 0 and (node == record.stop or is_beside(record.stop, node, desert.network))
   record.check_leg_is_over()
   record.stop = node
   record.place = if has_plug { :plug(node, desert.now) } else { :line(node) }
@@ -165,11 +165,11 @@ fn Inspector.see_breakdown(edit self, car: Car, desert: Desert) {
 // Any place on a highway's asphalt is within this many kilometers of one of its nodes.
 const on_the_road: F32 = 4
 
-// A car is where it stopped, or if the road there has gone, on one that's been laid over it.
-fn Record.is_at(self, node: NodeId, built: Network) -> Bool {
-  node == @stop
-    or (built.roads.nodes[@stop].neighbors.is_empty()
-      and (built.roads.at(node) - built.roads.at(@stop)).length() < on_the_road)
+// Whether the road at `stop` has gone, and `node` is on one that lies over it.
+fn is_beside(stop: NodeId, node: NodeId, built: Network) -> Bool {
+  built.roads.nodes[stop].neighbors.is_empty()
+    and not built.roads.nodes[node].neighbors.is_empty()
+    and (built.roads.at(node) - built.roads.at(stop)).length() < on_the_road
 }
 
 // A driver gives up only if neither town can be reached, from the road or an oasis where they are.
@@ -223,13 +223,15 @@ fn Inspector.see_start(edit self, leg: Leg, desert: Desert) {
   record.check_leg_is_over()
   if record.place is :road(_) { @events.add(:drove_past) }
 
-  // It sets out from where it was, along roads that are still there.
+  // It sets out from where it stands, along roads that are still there. If it stands on none, its
+  // first stretch is the way to one.
   path = leg.car.trip.stages_left()[0].route.path
   highways = desert.network.roads
-  expect record.is_at(path[0], desert.network) and leg.stretches.size == path.size - 1
+  expect path[0] == record.stop and leg.stretches.size == path.size - 1
   var forecast = 0
   for k, stretch in leg.stretches {
     expect highways.nodes[path[k]].neighbors.has(path[k + 1])
+      or (k == 0 and is_beside(path[0], path[1], desert.network))
     expect stretch == highways.stretch(path[k], path[k + 1])
     forecast += stretch.effort(desert.network.wind) * record.model.appetite
   }
