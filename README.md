@@ -24,10 +24,10 @@ The panel lists the trips that are most often given up, and why. Last Chance has
 ## The rules
 ### Proved
 - **No driver starts a leg without enough charge for its forecast cost plus a reserve.** The
-  forecast is for that car, on the road in its plan, in the wind of that moment, and the reserve is
-  a tenth of the battery. The check never turns away a car that has that much. What the hills and
-  the wind make a road cost is only tested. So are looking up a plan's road on the map, that it
-  starts where the car is, and that a driver who could go does.
+  forecast is for that car, from its stop along the road in its plan, in the wind of that moment.
+  The reserve is a tenth of the battery, and the check never turns away a car that has that much.
+  What the hills and the wind make a road cost is only tested. So are looking up a plan's road on
+  the map, keeping track of where a car has stopped, and that a driver who could go does.
 - **A car runs flat only if its leg has cost more than its whole reserve over the forecast.** While
   the wind stays as it was, the leg costs just what was forecast, and the reserve isn't touched.
   What it costs in a wind that has changed is only tested.

@@ -21,6 +21,9 @@ const road_reach: F32 = 8
 // among the houses, gets a side road.
 const town_reach: F32 = 12
 
+// Any place on a highway's asphalt is this near to one of its nodes.
+const asphalt_reach: F32 = 4
+
 pub data Node { spot: Spot, neighbors: List<NodeId> = [] }
 
 // The first nodes are the towns. `ruins` are the latest links to be erased, whose beds are left for
@@ -58,12 +61,21 @@ pub fn Roads.links(self) -> List<Stretch> {
   links
 }
 
-// The stretches along a path, or none if part of it has been erased.
+pub fn Roads.has_road_at(self, node: NodeId) -> Bool { not @nodes[node].neighbors.is_empty() }
+
+// Whether the road at `bed` has been erased, and `node` is on one that lies over it.
+pub fn Roads.lies_over(self, node: NodeId, bed: NodeId) -> Bool {
+  not @has_road_at(bed) and @has_road_at(node) and @distance(node, @at(bed)) < asphalt_reach
+}
+
+// The stretches along a path, or none if part of it has been erased. The first may lead from the
+// bed of an erased road to one that lies over it.
 pub fn Roads.along(self, path: [NodeId]) -> List<Stretch>? {
   var stretches = List<Stretch>()
   for k in 1..path.size {
-    if not @nodes[path[k - 1]].neighbors.has(path[k]) { return none }
-    stretches.push(@stretch(path[k - 1], path[k]))
+    (from, to) = (path[k - 1], path[k])
+    if not (@nodes[from].neighbors.has(to) or (k == 1 and @lies_over(to, from))) { return none }
+    stretches.push(@stretch(from, to))
   }
 
   stretches

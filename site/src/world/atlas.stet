@@ -15,20 +15,34 @@ pub type Atlas {
 
 data Link { to: NodeId, meters: Int, effort: Int }
 
+fn Link.new(from: NodeId, to: NodeId, roads: Roads, wind: Wind) -> Link {
+  stretch = roads.stretch(from, to)
+  Link { to, meters: stretch.meters(), effort: stretch.effort(wind) }
+}
+
 pub fn Atlas.new(roads: Roads, wind: Wind, places: [NodeId]) -> Atlas {
-  links = List.filled_by(roads.nodes.size, from => roads.nodes[from].neighbors.map(to => {
-    stretch = roads.stretch(from, to)
-    Link { to, meters: stretch.meters(), effort: stretch.effort(wind) }
-  }))
+  links = List.filled_by(
+    roads.nodes.size,
+    from => roads.nodes[from].neighbors.map(to => Link(from, to, roads, wind)),
+  )
 
   var atlas = Atlas { links, places: copy places }
-  for place in places { atlas.include(place) }
+  for place in places { atlas.find_routes(place) }
   atlas
 }
 
-// Adds the routes from one more node, as for a car whose charger has been taken away.
-pub fn Atlas.include(edit self, start: NodeId) {
+// Adds the routes from one more node, as for a car whose charger has been taken away. If its road
+// has gone too, they begin with the way to another. No route leads back over that.
+pub fn Atlas.include(edit self, start: NodeId, roads: Roads, wind: Wind) {
   if @routes.has(start) { return }
+  for node in 0..roads.nodes.size {
+    if roads.lies_over(node, start) { @links[start].push(Link(start, node, roads, wind)) }
+  }
+
+  @find_routes(start)
+}
+
+fn Atlas.find_routes(edit self, start: NodeId) {
   var found = @best_routes(start, link => link.meters)
   for route in @best_routes(start, link => link.effort) {
     if not found.any(shortest => shortest.to == route.to and shortest.effort <= route.effort) {

@@ -19,10 +19,13 @@ pub fn next_move(
   // Deciding changes nothing but the driver's plans.
   claim car.is_untouched_since(old car) and network.is_unchanged_since(old network)
 
-  // A leg is for this car, along the road in its plan, and is forecast in the wind that's blowing.
-  claim if result is :drive(leg) { is_next_leg(leg, car, network) }
+  // A leg is for this car, from where it stands along the road in its plan, and is forecast in the
+  // wind that's blowing.
+  claim if result is :drive(leg) { is_next_leg(leg, car, node, network) }
 
-  if planned_move(car, node, network) is some(move) { return move }
+  if network.roads.has_road_at(node) and planned_move(car, node, network) is some(move) {
+    return move
+  }
 
   if not think_again(edit car, node, edit network, now, is_plugged_in) {
     car.trip.has_turned_back = not car.trip.has_turned_back
@@ -32,10 +35,11 @@ pub fn next_move(
   planned_move(car, node, network) else panic("a new plan can be begun")
 }
 
-spec fn is_next_leg(leg: Leg, car: Car, network: Network) -> Bool {
+spec fn is_next_leg(leg: Leg, car: Car, node: NodeId, network: Network) -> Bool {
   identical(leg.car, car)
     and leg.was_forecast_in(network.wind)
     and car.trip.plan.stages.get(car.trip.stage) is some(stage)
+    and stage.route.path.first() == node
     and identical(network.roads.along(stage.route.path), some(leg.stretches))
 }
 
@@ -52,6 +56,7 @@ fn think_again(
     level: car.battery.level,
     from: node,
     to: roads.node_of(car.trip.destination()),
+    charger_node: network.oasis_by(node).map(index => network.oases[index].site.node),
     is_plugged_in,
   }
 
@@ -69,9 +74,10 @@ fn planned_move(car: Car, node: NodeId, network: Network) -> Move? {
   }
 
   next = try car.trip.stages_left().first()
-  if car.battery.level < next.leave_with and network.oasis_at(node) is not none {
+  if car.battery.level < next.leave_with and network.oasis_by(node) is not none {
     return :charge(next.leave_with)
   }
 
+  if next.route.path.first() != node { return none }
   :drive(try Leg.begin(car, try network.roads.along(next.route.path), network.wind))
 }

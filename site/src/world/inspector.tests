@@ -132,7 +132,8 @@ fn Inspector.see_guest(edit self, car: Car, node: NodeId, has_plug: Bool, desert
     return
   }
 
-  expect change == 0 and (node == record.stop or is_beside(record.stop, node, desert.network))
+  expect change == 0
+    and (node == record.stop or survey.is_beside(record.stop, node, desert.network))
   record.check_leg_is_over()
   record.stop = node
   record.place = if has_plug { :plug(node, desert.now) } else { :line(node) }
@@ -162,31 +163,10 @@ fn Inspector.see_breakdown(edit self, car: Car, desert: Desert) {
   record.place = :roadside(desert.now)
 }
 
-// Any place on a highway's asphalt is within this many kilometers of one of its nodes.
-const on_the_road: F32 = 4
-
-// Whether the road at `stop` has gone, and `node` is on one that lies over it.
-fn is_beside(stop: NodeId, node: NodeId, built: Network) -> Bool {
-  built.roads.nodes[stop].neighbors.is_empty()
-    and not built.roads.nodes[node].neighbors.is_empty()
-    and (built.roads.at(node) - built.roads.at(stop)).length() < on_the_road
-}
-
-// A driver gives up only if neither town can be reached, from the road or an oasis where they are.
+// A driver gives up only if neither town can be reached from where they are.
 fn expect_no_way_out(car: Car, stop: NodeId, built: Network) {
-  (at, has_road) = (built.roads.at(stop), not built.roads.nodes[stop].neighbors.is_empty())
-  var starts: List<NodeId> = [built.roads.nearest(at, on_the_road) else return]
-  if has_road {
-    starts = [stop]
-  } else {
-    sites = built.oases.map(it => it.site.node)
-    starts.extend(sites.filter(node => (built.roads.at(node) - at).length() < on_the_road))
-  }
-
-  for start in starts {
-    reached = survey.within_range(built, car, start)
-    expect [car.trip.from, car.trip.to].all(town => not reached.has(roads.node_of(town)))
-  }
+  reached = survey.within_range(built, car, stop)
+  expect [car.trip.from, car.trip.to].all(town => not reached.has(roads.node_of(town)))
 }
 
 // If it was on the road, it has driven all of its leg, and paid just what that cost.
@@ -231,7 +211,7 @@ fn Inspector.see_start(edit self, leg: Leg, desert: Desert) {
   var forecast = 0
   for k, stretch in leg.stretches {
     expect highways.nodes[path[k]].neighbors.has(path[k + 1])
-      or (k == 0 and is_beside(path[0], path[1], desert.network))
+      or (k == 0 and survey.is_beside(path[0], path[1], desert.network))
     expect stretch == highways.stretch(path[k], path[k + 1])
     forecast += stretch.effort(desert.network.wind) * record.model.appetite
   }

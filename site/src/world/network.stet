@@ -13,9 +13,6 @@ import ./planner { Plan, Request, Step }
 
 pub const eraser_radius: F32 = 7
 
-// Any place on a highway's asphalt is this near to one of its nodes.
-const asphalt_reach: F32 = 4
-
 // `revision` goes up whenever a road or an oasis comes or goes.
 pub type Network {
   pub readonly roads: Roads = Roads(),
@@ -52,14 +49,9 @@ pub fn Network.oasis_under(self, at: Vec2) -> Size? {
   @oases.find_where(it => (it.site.center - at).length() < oasis.radius + 3)
 }
 
-// Where a car that's at `node` can go on from. If that node's road has been erased and another laid
-// over it, the car is on the new one, and at its oasis if it has one here.
-pub fn Network.place_on_road(self, node: NodeId) -> NodeId {
-  if not @roads.nodes[node].neighbors.is_empty() { return node }
-  at = @roads.at(node)
-  @oases.first_where(it => (@roads.at(it.site.node) - at).length() < asphalt_reach)?.site.node
-    else @roads.nearest(at, asphalt_reach)
-    else node
+// The oasis that a car at `node` can turn in at. It may have been put back on a new road.
+pub fn Network.oasis_by(self, node: NodeId) -> Size? {
+  @oases.find_where(it => it.site.node == node or @roads.lies_over(it.site.node, node))
 }
 
 internal fn Network.charger(self, index: Size) -> edit Charger { @oases[index].charger }
@@ -102,7 +94,7 @@ fn Network.look_up(edit self, start: NodeId) {
     @atlas = Atlas(@roads, @wind, Town.all.map(roads.node_of) + @oases.map(it => it.site.node))
   }
 
-  @atlas.include(start)
+  @atlas.include(start, @roads, @wind)
 }
 
 // ## Building

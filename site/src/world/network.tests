@@ -120,6 +120,7 @@ fn any_request(built: Network, edit rng: Rng) -> Request {
     level,
     from,
     to,
+    charger_node: survey.turning_at(built, from),
     is_plugged_in: built.oasis_at(from) is not none and rng.chance(0.5),
   }
 }
@@ -155,4 +156,25 @@ test "that goes for trips with no way, with no stop, and with several stops and 
   expect plans.any(
     plan => plan is some(found) and found.stages.count(it => (it.wait else 0) > 0) > 1
   )
+}
+
+test "from any place on the bed of a road that's been laid again, a plan is the quickest there is" {
+  var built = one_road(), kinds = Set<Bool>()
+  _ = built.erase(vec2(424, 185), vec2(426, 215))
+  built.draw_highway([vec2(423, 170), vec2(427, 200), vec2(427.5, 230)])
+  built.add_plug(roadside)
+  for from in Town.all.size..built.roads.nodes.size {
+    if built.roads.has_road_at(from) { continue }
+    for level in [8_000_000, 40_000_000] {
+      request = Request { ..crossing, level, from, charger_node: survey.turning_at(built, from) }
+      plan = built.plan(request)
+      expect plan?.seconds == survey.least_seconds(built, request)
+      found = plan else continue
+      survey.expect_a_true_plan(built, request, found)
+      kinds.add(found.stages[0].route.path[0] == from)
+    }
+  }
+
+  // Some turn in at the oasis first, and some set out from where they are.
+  expect kinds.size == 2
 }

@@ -8,12 +8,14 @@ import ../rules/clock { tick_seconds }
 import ./atlas { Atlas, Route }
 
 // A car that `is_plugged_in` can take more before it leaves, without waiting. Any other that
-// starts at a charger has to join its line first.
+// starts at a charger has to join its line first. That charger is at `from`, unless it's been put
+// back on a new road, at `charger_node`.
 pub data Request {
   model: Model,
   level: Size,
   from: NodeId,
   to: NodeId,
+  charger_node: NodeId? = none,
   is_plugged_in: Bool = false,
 }
 
@@ -61,7 +63,7 @@ pub fn quickest(atlas: Atlas, waits: Waits, request: Request, step: Step = 5) ->
     if index > 0 or request.is_plugged_in {
       search.offer_more_charge(option)
     } else {
-      search.offer_stop(waits, option)
+      search.offer_stop(waits, Option { ..option, node: request.charger_node else option.node })
     }
 
     search.offer_drives(atlas, waits, index)

@@ -39,12 +39,32 @@ pub fn places(built: Network) -> List<NodeId> {
   Town.all.map(roads.node_of) + built.oases.map(it => it.site.node)
 }
 
+// Whether the road at `stop` has gone, and `node` is on one that's within 4 km. Nobody stops in a
+// town on the way, and nobody leaves one that has no road.
+pub fn is_beside(stop: NodeId, node: NodeId, built: Network) -> Bool {
+  stop >= Town.all.size
+    and built.roads.nodes[stop].neighbors.is_empty()
+    and not built.roads.nodes[node].neighbors.is_empty()
+    and (built.roads.at(node) - built.roads.at(stop)).length() < 4
+}
+
+// The node of the oasis that a car at `stop` can turn in at for nothing.
+pub fn turning_at(built: Network, stop: NodeId) -> NodeId? {
+  built.oases
+    .map(it => it.site.node)
+    .first_where(node => node == stop or is_beside(stop, node, built))
+}
+
 // The least cost of getting to each node. It goes over every link until nothing gets cheaper.
 pub fn least_costs(built: Network, start: NodeId, cost_of: fn(Stretch) -> Int) -> List<Int?> {
   var links = List<(NodeId, NodeId, Int)>()
   for from, node in built.roads.nodes {
     for to in node.neighbors {
       links.push((from, to, cost_of(built.roads.stretch(from, to))))
+    }
+
+    if is_beside(start, from, built) {
+      links.push((start, from, cost_of(built.roads.stretch(start, from))))
     }
   }
 
@@ -64,6 +84,7 @@ pub fn least_costs(built: Network, start: NodeId, cost_of: fn(Stretch) -> Int) -
 // Every node that a car could get to with its reserve, by filling up at each oasis that it can.
 pub fn within_range(built: Network, car: Car, from: NodeId) -> Set<NodeId> {
   var reached = Set<NodeId>(), starts: List<(NodeId, Int)> = [(from, car.battery.level)]
+  if turning_at(built, from) is some(node) { starts.push((node, car.model.capacity)) }
   while starts.pop() is some((start, level)) {
     costs = least_costs(built, start, stretch => stretch.effort(built.wind) * car.model.appetite)
     for node, cost in costs {
@@ -80,7 +101,7 @@ pub fn within_range(built: Network, car: Car, from: NodeId) -> Set<NodeId> {
 // Tries every route from every stop, and every charge in steps of 5%, until nothing gets quicker.
 pub fn least_seconds(built: Network, request: Request) -> Int? {
   var fresh = Atlas(built.roads, built.wind, places(built))
-  fresh.include(request.from)
+  fresh.include(request.from, built.roads, built.wind)
   model = request.model
 
   // How soon the car could leave each node with each level.
@@ -88,8 +109,8 @@ pub fn least_seconds(built: Network, request: Request) -> Int? {
   ready[(request.from, request.level)] = 0
   if request.is_plugged_in {
     try_each_charge(edit ready, request, request.from, request.level, 0)
-  } else if posted_at(built, request.from) is some(wait) {
-    try_each_charge(edit ready, request, request.from, request.level, wait + 300)
+  } else if turning_at(built, request.from) is some(node) and posted_at(built, node) is some(wait) {
+    try_each_charge(edit ready, request, node, request.level, wait + 300)
   }
 
   waits = Map.of(places(built), node => (node, posted_at(built, node)))
@@ -150,6 +171,7 @@ pub fn expect_a_true_plan(built: Network, request: Request, plan: Plan) {
     if k > 0 or stage.leave_with != level {
       expect level < stage.leave_with <= model.capacity
         and stage.leave_with * 20 % model.capacity == 0
+      node = turning_at(built, node) else node
       wait = posted_at(built, node) else panic("a car charges at an oasis")
       if k > 0 or not request.is_plugged_in { (stood, seconds) = (wait, seconds + wait + 300) }
       seconds += battery.seconds_to_charge(model.capacity, level, stage.leave_with)

@@ -81,7 +81,7 @@ fn Traffic.reach_stop(edit self, take car: Car, edit network: Network, now: Size
 }
 
 // For a car that's at a node, and has no plug.
-fn Traffic.move_on(edit self, take car: Car, stop: NodeId, edit network: Network, now: Size) {
+fn Traffic.move_on(edit self, take car: Car, node: NodeId, edit network: Network, now: Size) {
   claim census.gains(car, self, network, old self, old network)
 
   // A charger or the road gets the very car that came, with its whole account.
@@ -91,11 +91,10 @@ fn Traffic.move_on(edit self, take car: Car, stop: NodeId, edit network: Network
       and leg.car.is_untouched_since(car)
       and identical(@legs, old @legs + [leg]))
 
-  node = network.place_on_road(stop)
   match driver.next_move(edit car, node, edit network, now) {
     :drive(leg) => @legs.push(leg)
     :charge(goal) => {
-      index = network.oasis_at(node) else panic("drivers only charge at an oasis")
+      index = network.oasis_by(node) else panic("drivers only charge at an oasis")
       network.charger(index).arrive(car, goal)
     }
     :give_up => @strand_at(car, network.roads.at(node), now)

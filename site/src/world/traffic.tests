@@ -1,7 +1,8 @@
 import shading { vec2 }
 import ../rules/battery { Percent }
+import ../rules/car { sedan }
 import ./network { one_road, roadside }
-import ./planner { Request }
+import ./planner { Request, Stage }
 import ./trip { Trip }
 
 type Outing { network: Network, traffic: Traffic = Traffic(), now: Size = 0 }
@@ -195,6 +196,36 @@ test "a driver carries on when the road and the oasis ahead are erased and put b
   outing.network.add_plug(roadside)
   outing.run_until(it => it.is_over())
   expect outing.traffic.arrived == 1
+}
+
+// While a car makes for the oasis, that and its road are put back a little to one side. This also
+// returns the leg that the car is on.
+fn with_the_oasis_moved() -> (Outing, Stage) {
+  var outing = with_one_oasis()
+  outing.send(percent: 95)
+  planned = copy outing.traffic.legs[0].car.trip.plan.stages[0]
+  outing.erase(vec2(425, 200))
+  outing.network.draw_highway([vec2(424, 183), vec2(427, 199), vec2(426.5, 217)])
+  outing.network.add_plug(roadside)
+  expect outing.network.roads.lies_over(outing.network.oases[0].site.node, planned.route.to)
+  (outing, planned)
+}
+
+test "turning in at an oasis that's been put back is free" {
+  var (outing, planned) = with_the_oasis_moved()
+  outing.run_until(it => it.headcount() == 1)
+  guest = outing.network.oases[0].charger.plugs[0] else panic("it has the plug")
+  expect guest.car.battery.level == planned.ends_with(:hatchback)
+}
+
+test "a driver who doesn't turn in there sets out from the old road" {
+  var (outing, planned) = with_the_oasis_moved()
+  outing.network.add_plug(vec2(415, 235))
+  for _ in 0..9 { outing.network.charger(0).arrive(sedan(10), 64_000_000) }
+  outing.run_until(
+    it => it.traffic.legs.any(leg => leg.car.id == 0 and leg.car.trip.planned_at > 0)
+  )
+  expect outing.traffic.legs[0].stretches[0].from.at == outing.network.roads.at(planned.route.to)
 }
 
 test "a driver who has turned back goes on after all, if that's now the only way" {
