@@ -51,6 +51,7 @@ pub fn Leg.begin(car: Car, stretches: [Stretch], wind: Wind) -> Leg? {
       and leg.entered == 0
       and leg.surprise == 0
       and leg.was_forecast_in(wind)
+      and leg.level_at_end(wind) >= car.battery.capacity / 10
   }
 
   if car.battery.level < charge_needed(car.model, stretches, wind) { return none }
@@ -62,6 +63,17 @@ pub spec fn Leg.was_forecast_in(self, wind: Wind) -> Bool {
   every i in 0..@stretches.size { @forecasts[i] == cost_of(@stretches[i], @car.model, wind) }
 }
 
+// What the car would have left at the end of the leg, if this wind kept blowing. It's less than
+// nothing for one that would run flat.
+pub fn Leg.level_at_end(self, wind: Wind) -> Int {
+  @car.battery.level - @owed - @stretches[@entered..].sum(it => cost_of(it, @car.model, wind))
+}
+
+// Whether the car has just finished one stretch, and has another ahead of it.
+pub fn Leg.is_between_stretches(self) -> Bool {
+  @ticks_left == 0 and 0 < @entered < @stretches.size
+}
+
 // Drives for one tick.
 pub fn Leg.drive(edit self, wind: Wind) -> Progress {
   // A car runs flat only if the road has cost it more than its whole reserve over the forecast, and
@@ -71,6 +83,10 @@ pub fn Leg.drive(edit self, wind: Wind) -> Progress {
   claim @forecasts == old @forecasts and identical(@stretches, old @stretches)
   claim if result == :arrived { @entered == @stretches.size and @owed == 0 }
   claim if result == :stranded { @car.battery.level == 0 }
+
+  // A driver who has looked ahead in this wind is right about how the leg will end.
+  claim @level_at_end(wind) == (old self).level_at_end(wind)
+  claim if result == :stranded { @level_at_end(wind) < 0 }
 
   // Nothing is gained on the road.
   claim @car.continues(old @car) and @car.battery.gained == old @car.battery.gained

@@ -236,3 +236,66 @@ test "a car whose stop has lost its road drives to the new one, and pays for tha
   expect desert.finish_trip().first() == desert.network.oases.last()?.name
   expect desert.traffic.arrived == 1
 }
+
+fn Desert.oasis_named(self, name: Str) -> Size {
+  @network.oases.find_where(it => it.name == name) else panic("there's no such oasis")
+}
+
+// Runs until the only car has a new plan, and returns that car.
+fn Desert.await_new_plan(edit self) -> Car {
+  loop {
+    (car, _) = @find_car(0) else panic("it arrived without thinking again")
+    if car.trip.planned_at > 0 { return car }
+    @run(1)
+  }
+}
+
+fn Desert.node_named(self, name: Str) -> NodeId { @network.oases[@oasis_named(name)].site.node }
+
+test "a driver who meets a headwind thinks again at the next oasis, and charges sooner" {
+  var desert = lone_sedan()
+  desert.run(100)
+  desert.paint_wind(vec2(330, 150), vec2(150, 210))
+  car = desert.await_new_plan()
+  first = car.trip.plan.stages[0]
+  expect first.route.path[0] == desert.node_named("Coyote Wells") and not first.has_stop()
+  expect car.battery.percent() == 71 and car.trip.trouble == :wind
+  expect desert.finish_trip().first() == "Salt Gate" and desert.traffic.arrived == 1
+}
+
+test "a driver who meets a tailwind keeps to the plan" {
+  var desert = lone_sedan()
+  desert.run(100)
+  desert.paint_wind(vec2(150, 210), vec2(330, 150))
+  expect desert.finish_trip() == ["Tamarisk", "Halfway"] and desert.traffic.arrived == 1
+}
+
+test "a driver whose oasis is erased thinks again at the next one" {
+  var desert = lone_sedan()
+  desert.run(100)
+  desert.erase(vec2(296, 181), vec2(296, 181))
+  car = desert.await_new_plan()
+  expect car.trip.plan.stages[0].route.path[0] == desert.node_named("Coyote Wells")
+  expect car.trip.trouble == :oasis_erased
+  expect desert.finish_trip() == ["Salt Gate", "Halfway"] and desert.traffic.arrived == 1
+}
+
+test "a driver whose oasis is erased and put back drives on to it" {
+  var desert = lone_sedan()
+  desert.run(100)
+  pond = desert.network.oases[desert.oasis_named("Tamarisk")].site.center
+  desert.erase(pond, pond)
+  desert.add_plug(pond)
+  desert.run(3 * ticks_per_hour)
+  expect desert.find_car(0)?.0.trip.planned_at == 0
+}
+
+test "a headwind along the main road runs nobody flat who had an oasis still to pass" {
+  set_time_limit(120s)
+  var desert = Desert(opening.build(), 9 * ticks_per_hour, 1)
+  var watcher = Inspector(desert)
+  watcher.watch(edit desert, 6 * ticks_per_hour)
+  desert.paint_wind(vec2(330, 150), vec2(150, 210))
+  watcher.watch(edit desert, 4 * ticks_per_hour)
+  expect watcher.events.has(:pulled_in_for_wind)
+}

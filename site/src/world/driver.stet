@@ -1,20 +1,43 @@
-// What a driver does at a stop. Drivers keep to the plan that they made at home, however the lines
-// have grown since, and think again only if it can't be done. If there's no way on they turn
-// around, even for a second time, and if there's no way to either town, they give up.
+// What a driver does at a stop, and when they make one early. Drivers keep to the plan that they
+// made at home, however the lines have grown since, and think again only if it's in trouble. If
+// there's no way on they turn around, even for a second time, and if there's no way to either town,
+// they give up.
 import ../land/roads { NodeId }
 import ../rules/car { Car }
 import ../rules/leg { Leg }
 import ./network { Network }
 import ./planner { Request }
+import ./trip { Trouble }
 
 pub type Move = drive(Leg) | charge(goal: Size) | give_up
 
+// The node that a car has just reached, if an oasis can be turned in at there, short of the leg's
+// end.
+pub fn turning_reached(leg: Leg, network: Network) -> NodeId? {
+  if not leg.is_between_stretches() { return none }
+  node = leg.car.trip.stages_left()[0].route.path[leg.entered]
+  if network.oasis_by(node) is none { none } else { node }
+}
+
+// Why a driver who's at a turning would end the leg there.
+pub fn trouble_ahead(leg: Leg, network: Network) -> Trouble? {
+  if has_lost_its_oasis(leg, network) { return :oasis_erased }
+  if leg.level_at_end(network.wind) * 2 < leg.car.model.reserve() { :wind } else { none }
+}
+
+fn has_lost_its_oasis(leg: Leg, network: Network) -> Bool {
+  stages = leg.car.trip.stages_left()
+  stages.size > 1 and network.oasis_by(stages[0].route.to) is none
+}
+
+// `trouble` is why the driver has pulled in, if they hadn't meant to stop here.
 pub fn next_move(
   edit car: Car,
   node: NodeId,
   edit network: Network,
   now: Size,
   is_plugged_in: Bool = false,
+  trouble: Trouble? = none,
 ) -> Move {
   // Deciding changes nothing but the driver's plans.
   claim car.is_untouched_since(old car) and network.is_unchanged_since(old network)
@@ -23,13 +46,14 @@ pub fn next_move(
   // wind that's blowing.
   claim if result is :drive(leg) { is_next_leg(leg, car, node, network) }
 
-  if network.roads.has_road_at(node) and planned_move(car, node, network) is some(move) {
-    return move
-  }
+  may_keep_plan = trouble is none and network.roads.has_road_at(node)
+  if may_keep_plan and planned_move(car, node, network) is some(move) { return move }
 
-  if not think_again(edit car, node, edit network, now, is_plugged_in) {
+  if not think_again(edit car, node, edit network, now, is_plugged_in, trouble) {
     car.trip.has_turned_back = not car.trip.has_turned_back
-    if not think_again(edit car, node, edit network, now, is_plugged_in) { return :give_up }
+    if not think_again(edit car, node, edit network, now, is_plugged_in, trouble) {
+      return :give_up
+    }
   }
 
   planned_move(car, node, network) else panic("a new plan can be begun")
@@ -50,6 +74,7 @@ fn think_again(
   edit network: Network,
   now: Size,
   is_plugged_in: Bool,
+  trouble: Trouble?,
 ) -> Bool {
   request = Request {
     model: car.model,
@@ -61,7 +86,7 @@ fn think_again(
   }
 
   plan = network.plan(request) else return false
-  car.trip.replan(plan, now)
+  car.trip.replan(plan, now, trouble)
   true
 }
 

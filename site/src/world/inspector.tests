@@ -1,12 +1,15 @@
 // An inspector who looks at every car after every tick, and holds the traffic to the three rules.
 // It keeps its own books and its own lines, so it goes by neither a car's account nor its ticket.
 import ../land/roads { NodeId }
+import ../land/stretch { Stretch }
+import ../land/wind { Wind }
 import ../rules/car { Car, Model }
 import ../rules/leg { Leg }
 import ./desert { Desert }
 import ./network { Network }
 import ./oasis { Oasis }
 import ./survey
+import ./trip { Trouble }
 
 // What it has seen at least once, so that a test can tell that it wasn't all quiet.
 pub type Event =
@@ -14,6 +17,8 @@ pub type Event =
   | tied
   | charged
   | drove_past
+  | pulled_in_for_wind
+  | pulled_in_for_oasis
   | evicted
   | ran_flat
   | gave_up
@@ -22,13 +27,19 @@ pub type Event =
 
 // A leg is known by when its plan was made, and by which stage of that it is. `began` puts the legs
 // in order. `bill` is the cost of the stretches that it has entered, each in the wind of that tick.
+// A driver `knows_the_wind` who has set out or passed an oasis since it last changed.
 data Drive {
   stage: (Size, Size),
   began: Int,
   spent_before: Int,
   bill: Int = 0,
-  stretches_left: Int,
+  path: List<NodeId>,
+  ahead: List<Stretch>,
+  knows_the_wind: Bool = true,
 }
+
+// The node that it has reached, or will at the end of this stretch.
+fn Drive.node(self) -> NodeId { @path[@path.size - 1 - @ahead.size] }
 
 type Place = home | road(Drive) | line(NodeId) | plug(NodeId, since: Int) | roadside(since: Int)
 
@@ -50,13 +61,23 @@ pub type Inspector {
   legs_begun: Int = 0,
   finished: Int = 0,
   now: Int,
+  wind: Wind,
 }
 
 // The desert must have no cars yet.
-pub fn Inspector.new(desert: Desert) -> Inspector { Inspector { now: desert.now } }
+pub fn Inspector.new(desert: Desert) -> Inspector {
+  Inspector { now: desert.now, wind: desert.network.wind }
+}
 
 pub fn Inspector.watch(edit self, edit desert: Desert, ticks: Int) {
-  @inspect(desert)  // This sees what the user has just done.
+  // This sees what the user has just done.
+  if replace(edit @wind, desert.network.wind) != desert.network.wind {
+    for _, edit record in @records {
+      if edit record.place is :road(drive) { drive.knows_the_wind = false }
+    }
+  }
+
+  @inspect(desert)
   for _ in 0..ticks {
     desert.run(1)
     @inspect(desert)
@@ -117,6 +138,7 @@ fn Inspector.book(edit self, car: Car) -> Int {
 
 fn Inspector.see_guest(edit self, car: Car, node: NodeId, has_plug: Bool, desert: Desert) {
   change = @book(car)
+  @see_end(car, desert)
   edit record = @records[car.id]
   if record.place is :plug(held, since) {
     expect has_plug and held == node
@@ -134,7 +156,6 @@ fn Inspector.see_guest(edit self, car: Car, node: NodeId, has_plug: Bool, desert
 
   expect change == 0
     and (node == record.stop or survey.is_beside(record.stop, node, desert.network))
-  record.check_leg_is_over()
   record.stop = node
   record.place = if has_plug { :plug(node, desert.now) } else { :line(node) }
 }
@@ -147,20 +168,21 @@ fn a_tick_of_charge(level: Int, capacity: Int) -> Int {
 
 fn Inspector.see_breakdown(edit self, car: Car, desert: Desert) {
   change = @book(car)
-  edit record = @records[car.id]
+  record = copy @records[car.id]
   if record.place is :road(drive)
-      and (drive.stretches_left > 0 or record.spent - drive.spent_before < drive.bill) {
-    expect change <= 0 and car.battery.level == 0
+      and car.battery.level == 0
+      and (drive.ahead.size > 0 or record.spent - drive.spent_before < drive.bill) {
+    expect change <= 0 and not drive.knows_the_wind
     @events.add(:ran_flat)
   } else {
     expect change == 0
     if record.place is :roadside(_) { return }
-    record.check_leg_is_over()
-    expect_no_way_out(car, record.stop, desert.network)
+    @see_end(car, desert)
+    expect_no_way_out(car, @records[car.id].stop, desert.network)
     @events.add(:gave_up)
   }
 
-  record.place = :roadside(desert.now)
+  @records[car.id].place = :roadside(desert.now)
 }
 
 // A driver gives up only if neither town can be reached from where they are.
@@ -169,11 +191,31 @@ fn expect_no_way_out(car: Car, stop: NodeId, built: Network) {
   expect [car.trip.from, car.trip.to].all(town => not reached.has(roads.node_of(town)))
 }
 
-// If it was on the road, it has driven all of its leg, and paid just what that cost.
-fn Record.check_leg_is_over(self) {
-  if @place is :road(drive) {
-    expect drive.stretches_left == 0 and @spent - drive.spent_before == drive.bill
-  }
+// ## A driver ends a leg early at an oasis if they're in trouble, and never otherwise
+
+// If it was on the road, it has paid just what the way that it drove cost.
+fn Inspector.see_end(edit self, car: Car, desert: Desert) {
+  edit record = @records[car.id]
+  :road(drive) = copy record.place else return
+  expect record.spent - drive.spent_before == drive.bill
+  if drive.ahead.is_empty() { return }
+
+  trouble = record.trouble_on(drive, desert.network)
+  expect drive.is_at_a_turning(desert.network) and trouble is not none
+  has_given_up = desert.traffic.breakdowns.any(it => it.car.id == car.id)
+  expect has_given_up or (car.trip.planned_at == desert.now and car.trip.trouble == trouble)
+  record.stop = drive.node()
+  @events.add(if trouble == :wind { :pulled_in_for_wind } else { :pulled_in_for_oasis })
+}
+
+fn Drive.is_at_a_turning(self, built: Network) -> Bool {
+  @ahead.size < @path.size - 1 and survey.turning_at(built, @node()) is not none
+}
+
+fn Record.trouble_on(self, drive: Drive, built: Network) -> Trouble? {
+  if @stop != @goal and survey.turning_at(built, @stop) is none { return :oasis_erased }
+  rest = drive.ahead.sum(stretch => stretch.effort(built.wind) * @model.appetite)
+  if (@start + @gained - @spent - rest) * 20 < @model.capacity { :wind } else { none }
 }
 
 // ## No driver starts a leg without enough charge for its forecast cost plus a reserve
@@ -185,22 +227,27 @@ fn Inspector.see_leg(edit self, leg: Leg, desert: Desert) {
     @see_start(leg, desert)
   }
 
+  edit record = @records[car.id]
+  while record.place is :road(seen) and leg.stretches.size - seen.ahead.size < leg.entered {
+    var drive = seen
+    if drive.is_at_a_turning(desert.network) {
+      expect record.trouble_on(drive, desert.network) is none
+      drive.knows_the_wind = true
+    }
+
+    drive.bill += drive.ahead.remove(0).effort(desert.network.wind) * car.model.appetite
+    record.place = :road(drive)
+  }
+
   change = @book(car)
   expect change == 0 or (change < 0 and desert.now > @now)
-  edit record = @records[car.id]
-  if edit record.place is :road(drive) {
-    for stretch in leg.stretches[leg.stretches.size - drive.stretches_left..leg.entered] {
-      drive.bill += stretch.effort(desert.network.wind) * car.model.appetite
-      drive.stretches_left -= 1
-    }
-  }
 }
 
 fn stage_of(car: Car) -> (Size, Size) { (car.trip.planned_at, car.trip.stage) }
 
 fn Inspector.see_start(edit self, leg: Leg, desert: Desert) {
+  @see_end(leg.car, desert)
   edit record = @records[leg.car.id]
-  record.check_leg_is_over()
   if record.place is :road(_) { @events.add(:drove_past) }
 
   // It sets out from where it stands, along roads that are still there. If it stands on none, its
@@ -222,7 +269,8 @@ fn Inspector.see_start(edit self, leg: Leg, desert: Desert) {
     stage: stage_of(leg.car),
     began: @legs_begun,
     spent_before: record.spent,
-    stretches_left: leg.stretches.size,
+    path: copy path[..],
+    ahead: leg.stretches,
   })
 
   (record.stop, record.goal) = (path[path.size - 1], roads.node_of(leg.car.trip.destination()))
@@ -272,8 +320,9 @@ fn Inspector.call_the_roll(edit self, ids: [Int], desert: Desert) {
       expect desert.now - since == 600
       @events.add(:towed)
     } else {
-      expect record.place is :road(_) and record.stop == record.goal
-      record.check_leg_is_over()
+      :road(drive) = record.place else panic("a trip ends on the road")
+      expect record.stop == record.goal and drive.ahead.is_empty()
+      expect record.spent - drive.spent_before == drive.bill
       @finished += 1
       @events.add(:finished)
     }

@@ -9,6 +9,7 @@ import ./census
 import ./driver
 import ./network { Network }
 import ./oasis { Oasis }
+import ./trip { Trouble }
 
 // A car that ran flat, or found no way on and no way home. It waits for a tow truck.
 pub data Breakdown { car: Car, at: Vec2, heading: Vec2, towed_at: Size }
@@ -59,16 +60,38 @@ fn Traffic.drive(edit self, edit network: Network, now: Size) {
 
   var index = 0
   while index < @legs.size {
-    match @legs[index].drive(network.wind) {
-      :driving => index += 1
-      :arrived => @reach_stop(@legs.remove(index).car, edit network, now)
-      :stranded => {
-        leg = @legs.remove(index)
-        (at, heading) = leg.whereabouts() else panic("it ran flat on some stretch")
-        @strand(leg.car, at, heading, now)
-      }
+    if @drive_leg(index, edit network, now) { index += 1 }
+  }
+}
+
+// Returns false if the leg has ended, and so left the list.
+fn Traffic.drive_leg(edit self, index: Size, edit network: Network, now: Size) -> Bool {
+  claim census.is_kept(self, network, old self, old network)
+
+  // Nobody drives past an oasis who'd be left with less than half their reserve.
+  claim before Leg.drive(leg, wind) {
+    if driver.turning_reached(leg, old network) is not none {
+      leg.level_at_end(wind) * 20 >= leg.car.battery.capacity
     }
   }
+
+  if driver.turning_reached(@legs[index], network) is some(node)
+      and driver.trouble_ahead(@legs[index], network) is some(trouble) {
+    @pull_in(@legs.remove(index).car, node, trouble, edit network, now)
+    return false
+  }
+
+  match @legs[index].drive(network.wind) {
+    :driving => return true
+    :arrived => @reach_stop(@legs.remove(index).car, edit network, now)
+    :stranded => {
+      leg = @legs.remove(index)
+      (at, heading) = leg.whereabouts() else panic("it ran flat on some stretch")
+      @strand(leg.car, at, heading, now)
+    }
+  }
+
+  false
 }
 
 fn Traffic.reach_stop(edit self, take car: Car, edit network: Network, now: Size) {
@@ -80,8 +103,29 @@ fn Traffic.reach_stop(edit self, take car: Car, edit network: Network, now: Size
   if car.trip.has_turned_back { @turned_back += 1 } else { @arrived += 1 }
 }
 
+fn Traffic.pull_in(
+  edit self,
+  take car: Car,
+  node: NodeId,
+  trouble: Trouble,
+  edit network: Network,
+  now: Size,
+) {
+  claim census.gains(car, self, network, old self, old network)
+
+  car.trip.stage += 1
+  @move_on(car, node, edit network, now, trouble: trouble)
+}
+
 // For a car that's at a node, and has no plug.
-fn Traffic.move_on(edit self, take car: Car, node: NodeId, edit network: Network, now: Size) {
+fn Traffic.move_on(
+  edit self,
+  take car: Car,
+  node: NodeId,
+  edit network: Network,
+  now: Size,
+  trouble: Trouble? = none,
+) {
   claim census.gains(car, self, network, old self, old network)
 
   // A charger or the road gets the very car that came, with its whole account.
@@ -91,7 +135,7 @@ fn Traffic.move_on(edit self, take car: Car, node: NodeId, edit network: Network
       and leg.car.is_untouched_since(car)
       and identical(@legs, old @legs + [leg]))
 
-  match driver.next_move(edit car, node, edit network, now) {
+  match driver.next_move(edit car, node, edit network, now, trouble: trouble) {
     :drive(leg) => @legs.push(leg)
     :charge(goal) => {
       index = network.oasis_by(node) else panic("drivers only charge at an oasis")
@@ -126,7 +170,7 @@ pub fn Traffic.evict(edit self, oasis: Oasis, edit network: Network, now: Size) 
   }
 
   // They're sent on just as they were, and in the order that they came.
-  claim before Traffic.move_on(_, car, _, _, _) {
+  claim before Traffic.move_on(_, car, _, _, _, _) {
     identical(oasis.charger.guests().get(Traffic.move_on.calls.size)?.car, some(car))
   }
 

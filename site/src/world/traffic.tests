@@ -126,6 +126,23 @@ test "a driver keeps to the plan however the line has grown" {
   expect outing.network.oases.map(it => it.charger.tickets_issued) == [6, 0]
 }
 
+test "a driver who pulls in to charge goes to the back of the line" {
+  var outing = with_one_oasis()
+  outing.network.add_plug(vec2(415, 235))
+  for _ in 0..5 {
+    outing.network.charger(0).arrive(sedan(10, id: 9), 64_000_000)
+  }
+
+  outing.send(percent: 95)
+  expect outing.traffic.legs[0].car.trip.plan.stages[0].route.to
+    == outing.network.oases[1].site.node
+
+  outing.erase(outing.network.oases[1].site.center)
+  outing.run_until(it => it.network.oases[0].charger.tickets_issued == 6)
+  guest = outing.network.oases[0].charger.line.last() else panic("there's still a line")
+  expect guest.car.id == 0 and guest.car.trip.trouble == :oasis_erased
+}
+
 test "a driver doesn't set out for a charger that has gone" {
   var outing = Outing { network: one_road() }
   outing.network.add_plug(vec2(408, 150))
