@@ -239,6 +239,26 @@ test "a click on a car shows its story, and picks out its way" {
   expect tab.count(css(".story li")) >= 2
 }
 
+test "the card of a driver who pulls in early says why" {
+  set_time_limit(480s)
+  (tab, pond) = (open_desert(), vec2(296, 181))
+  var desert = opening.holiday_under_way(1), fleet = Fleet()
+  fleet.follow(desert, 100)
+  desert.erase(pond, pond)
+  desert.run(600)
+  changed = desert.traffic.legs.first_where(
+    leg => leg.car.trip.trouble is not none and fleet.figure_of(leg.car.id) is not none
+  ) else panic("someone was making for Tamarisk")
+  told = story.tell(desert, changed.car.id) else panic("it's on its way")
+
+  use_tool(tab, "Look", [fleet.figure_of(changed.car.id)?.pose.at else panic("it's shown")])
+  expect tab.texts(css(".story h2")) == [told.title] and tab.count(css(".change")) == 0
+  use_tool(tab, "Erase", [pond])
+  run_for(tab, 1)
+  expect told.change is some(why) and tab.texts(css(".change")) == [why]
+  expect tab.texts(css(".story li")) == told.stops.map(stop => stop.text)
+}
+
 test "keys choose the tool and the pace, and the desert can begin again" {
   set_time_limit(480s)
   tab = open_desert()

@@ -3,6 +3,7 @@ header { display: flex; align-items: center; justify-content: space-between; mar
 h2, p, figure { margin: 0; }
 
 .doing { display: flex; justify-content: space-between; gap: 6px; }
+.change { margin-top: 4px; color: var(--yellow); }
 .bargain { color: var(--green); }
 .account { margin-top: 4px; font-size: 11px; font-variant-numeric: tabular-nums; color: var(--faint); }
 

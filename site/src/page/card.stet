@@ -21,6 +21,7 @@ pub view Card() {
       </header>
       <p class="doing">"{story.status} "<b>"{story.percent}%"</b></p>
       <Chart story={story}/>
+      if story.change is some(change) { <p class="change">{change}</p> }
       <ol>
         for k, stop in story.stops key k { <li class.done={stop.is_done}>{stop.text}</li> }
       </ol>

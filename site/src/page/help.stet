@@ -19,8 +19,9 @@ pub view Help() {
     </p>
     <p>
       "Cars fade from green to red as they drain. Hills and headwinds drain them faster. Nobody sets "
-      "out without the forecast and a tenth of a battery to spare, and the ghosts that drift between "
-      "the towns are those who stayed home. Can you lay them all to rest?"
+      "out without the forecast and a tenth of a battery to spare, and a driver in trouble pulls in "
+      "early. The ghosts that drift between the towns are those who stayed home. Can you lay them "
+      "all to rest?"
     </p>
     <p>
       "With no mouse, tab to the map. The arrows move a marker, Shift and an arrow drags it, and "

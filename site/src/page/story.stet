@@ -5,6 +5,7 @@ import ../rules/battery { Battery }
 import ../rules/car { Car }
 import ../rules/clock { tick_seconds }
 import ../world/desert { Desert, Status }
+import ../world/trip { Trouble }
 import ./words
 
 pub data Story {
@@ -13,6 +14,7 @@ pub data Story {
   status: Text,
   percent: Int,
   account: Text,
+  change: Text?,
   stops: List<Stop>,
   bargain: Text?,
   planned: List<Point>,
@@ -35,6 +37,7 @@ pub fn tell(desert: Desert, id: Int) -> Story? {
     status: "A {car.model.name}, {describe(status, car, desert)}",
     percent: car.battery.percent(),
     account: account_of(car.battery),
+    change: change_of(car, desert),
     stops: stops_of(car, status, desert),
     bargain: bargain_of(car),
     planned: chart_plan(car, (car.trip.planned_at - left_at) * tick_seconds),
@@ -57,7 +60,7 @@ fn describe(status: Status, car: Car, desert: Desert) -> Text {
 
 fn name_of(node: NodeId, desert: Desert) -> Text {
   if Town.all.get(node) is some(town) { return town.title }
-  index = desert.network.oasis_at(node) else return "a lost oasis"
+  index = desert.network.oasis_by(node) else return "a lost oasis"
   desert.network.oases[index].name
 }
 
@@ -95,6 +98,18 @@ fn stops_of(car: Car, status: Status, desert: Desert) -> List<Stop> {
   }
 
   stops
+}
+
+table explain(trouble: Trouble) -> Str {
+  :wind         => "the wind would have left too little charge"
+  :oasis_erased => "the oasis ahead was erased"
+}
+
+// Why the driver pulled in and made this plan, if they did.
+fn change_of(car: Car, desert: Desert) -> Text? {
+  trouble = try car.trip.trouble
+  start = car.trip.plan.stages[0].route.path[0]
+  "Changed plan at {name_of(start, desert)}: {explain(trouble)}."
 }
 
 // This is about the plan that was made at home, so it's dropped if the driver thinks again.

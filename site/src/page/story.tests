@@ -1,5 +1,5 @@
 import shading { vec2 }
-import ../world/desert { Roadwork, do_roadworks }
+import ../world/desert { Roadwork, do_roadworks, lone_sedan }
 import ../world/holiday { Wish }
 import ../world/network { one_road, roadside }
 
@@ -76,6 +76,30 @@ test "a stop is still done when the car has run flat beyond it" {
   desert.paint_wind(vec2(462, 292), vec2(425, 200))
   while desert.traffic.stranded == 0 { desert.run(1) }
   expect tell(desert, 0)?.stops.map(stop => stop.is_done) == [true]
+}
+
+// The sedan has passed Coyote Wells an hour after this.
+fn sedan_an_hour_after(meddle: fn(edit Desert)) -> Story {
+  var desert = lone_sedan()
+  desert.run(100)
+  meddle(edit desert)
+  expect tell(desert, 0)?.change is none
+  desert.run(600)
+  tell(desert, 0) else panic("it's on its way")
+}
+
+test "the card of a driver who has pulled in has the new plan, and says why" {
+  blown = sedan_an_hour_after((edit it) => it.paint_wind(vec2(330, 150), vec2(150, 210)))
+  expect blown.change == "Changed plan at Coyote Wells: the wind would have left too little charge."
+  expect blown.status == "A sedan, driving to Salt Gate"
+  expect blown.stops[0].text.starts_with("Salt Gate: ") and blown.bargain is none
+
+  erased = sedan_an_hour_after((edit it) => it.erase(vec2(296, 181), vec2(296, 181)))
+  expect erased.change == "Changed plan at Coyote Wells: the oasis ahead was erased."
+  expect erased.stops.map(stop => stop.text.cut(':').0) == ["Salt Gate", "Halfway"]
+
+  expect sedan_an_hour_after((edit it) => it.paint_wind(vec2(150, 210), vec2(330, 150))).change
+    is none
 }
 
 // The stops to come are the oasis where the car is, if any, and the end of each leg but the last.

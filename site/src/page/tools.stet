@@ -10,7 +10,7 @@ pub table Tool | title: Str | hint: Str {
   charger      | "Charger"  | "Click beside a road to build an oasis, or on an oasis to add a plug."
   wind         | "Wind"     | "Drag the way that the wind should blow. Cars that have left didn't plan for it."
   look         | "Look"     | "Drag to move the map, and scroll or pinch to zoom."
-  erase        | "Erase"    | "Rub out roads and oases. Drivers think again at their next stop."
+  erase        | "Erase"    | "Rub out roads and oases. Drivers think again when they reach an oasis."
   calm         | "Calm"     | "Drag over the wind to still it."
 }
 
