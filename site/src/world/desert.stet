@@ -56,12 +56,25 @@ pub fn Desert.consider(edit self, wish: Wish) {
       and car.battery.spent == 0
   }
 
+  // Nobody leaves on a plan that they couldn't bear.
+  claim before Traffic.depart(_, car, _, _) { car.trip.plan.waiting() <= wish.patience }
+
   (from, to) = (roads.node_of(wish.from), roads.node_of(wish.to))
-  request = Request { model: wish.model, level: wish.model.capacity * wish.percent / 100, from, to }
-  plan = @network.plan(request)
+  var request = Request {
+    model: wish.model,
+    level: wish.model.capacity * wish.percent / 100,
+    from,
+    to,
+  }
+
+  var plan = @network.plan(request)
     else return @stay_home(wish, if @network.has_road(from, to) { :out_of_range } else { :no_road })
 
-  if plan.waiting() > wish.patience { return @stay_home(wish, :long_lines) }
+  if plan.waiting() > wish.patience {
+    request.patience = wish.patience
+    plan = @network.plan(request) else return @stay_home(wish, :long_lines)
+  }
+
   seconds_saved =
     @network.plan(request, step: 100).map(filling_up => filling_up.seconds - plan.seconds)
   trip = Trip { from: wish.from, to: wish.to, plan, planned_at: @now, seconds_saved }

@@ -1,10 +1,12 @@
 import shading { vec2 }
 import ../land/towns { Town }
-import ../rules/car { Model }
+import ../rules/car { Model, sedan }
 import ../rules/clock { ticks_per_hour }
+import ./driver
 import ./inspector { Event, Inspector }
 import ./network { one_road, roadside }
 import ./opening
+import ./survey
 
 fn wish(to: Town, patience: Int = 3600) -> Wish {
   Wish { from: :lucky_palms, to, model: :hatchback, percent: 72, patience }
@@ -298,4 +300,86 @@ test "a headwind along the main road runs nobody flat who had an oasis still to 
   desert.paint_wind(vec2(330, 150), vec2(150, 210))
   watcher.watch(edit desert, 4 * ticks_per_hour)
   expect watcher.events.has(:pulled_in_for_wind)
+}
+
+// Halfway posts 45 minutes and Tamarisk 35. The cars that make those waits are only props.
+fn desert_with_two_lines() -> Desert {
+  var desert = Desert(opening.build(), 0, 1)
+  for (name, minutes) in [("Halfway", 45), ("Tamarisk", 35)] {
+    edit charger = desert.network.charger(desert.oasis_named(name))
+    while charger.posted_wait() < minutes * 60 { charger.arrive(sedan(10), 0) }
+    expect charger.posted_wait() == minutes * 60
+  }
+
+  desert
+}
+
+fn crossing(model: Model, minutes: Int) -> Wish {
+  Wish { from: :santa_brisa, to: :lucky_palms, model, percent: 100, patience: minutes * 60 }
+}
+
+// Where the latest car to leave will charge, and to what percent.
+fn Desert.planned_stops(self) -> List<(NodeId, Int)> {
+  car = @traffic.legs.last()?.car else panic("nobody has left")
+  car.trip.plan.stages[1..].map(it => (it.route.path[0], it.leave_with * 100 / car.model.capacity))
+}
+
+test "a driver who can't bear the quickest plan takes a slower one with less waiting" {
+  var desert = desert_with_two_lines()
+  desert.consider(crossing(:camper, 40))
+  expect desert.planned_stops()
+    == [(desert.node_named("Salt Gate"), 45), (desert.node_named("Tamarisk"), 100)]
+  slower = copy desert.traffic.legs[0].car.trip
+  expect (slower.plan.seconds - 404 * 60).abs() < 60 and slower.plan.waiting() == 35 * 60
+  expect slower.seconds_saved is some(saved) and saved >= 0
+
+  desert.consider(crossing(:camper, 45))
+  expect desert.planned_stops().map(stop => stop.0)
+    == [desert.node_named("Salt Gate"), desert.node_named("Halfway")]
+  expect (desert.traffic.legs[1].car.trip.plan.seconds - 397 * 60).abs() < 60
+
+  desert.consider(crossing(:hatchback, 40))
+  expect desert.traffic.set_out == 2 and desert.regrets.recent.map(it => it.reason) == [:long_lines]
+}
+
+test "a driver who thinks again on the road takes the quickest plan, whatever their patience" {
+  var desert = desert_with_two_lines()
+  desert.consider(crossing(:camper, 40))
+  var car = copy desert.traffic.legs[0].car
+  _ = driver.next_move(
+    edit car,
+    roads.node_of(:santa_brisa),
+    edit desert.network,
+    1,
+    trouble: :wind,
+  )
+  expect car.trip.plan.waiting() == 45 * 60
+}
+
+test "a driver stays home for the lines just when every plan has more waiting than they'll stand" (
+  seed: u32,
+) {
+  set_time_limit(240s)
+  var rng = random.new(seed)
+  built = survey.any_network(edit rng)
+  for _ in 0..6 {
+    [from, to] = rng.sample(Town.all, 2) else panic("there are two towns")
+    (model, percent) = (Model.all[rng.below(3)], rng.between(70, 100))
+    level = model.capacity * percent / 100
+    least = survey.least_waiting(built, Request {
+      model,
+      level,
+      from: roads.node_of(from),
+      to: roads.node_of(to),
+    })
+
+    for patience in [least else 0, max((least else 0) - 1, 0)] {
+      var desert = Desert(Network(), 0, 1)
+      desert.network = built
+      desert.consider(Wish { from, to, model, percent, patience })
+      expect (desert.regrets.recent.first()?.reason == :long_lines)
+        == (least is some(seconds) and seconds > patience)
+      expect desert.traffic.set_out == Int(least == patience)
+    }
+  }
 }

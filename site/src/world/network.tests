@@ -125,15 +125,25 @@ fn any_request(built: Network, edit rng: Rng) -> Request {
   }
 }
 
-// Plans some trips on a map that changes between them, and returns the plans.
+fn check_plan(edit built: Network, request: Request) -> Plan? {
+  plan = built.plan(request)
+  expect plan?.seconds == survey.least_seconds(built, request)
+  if plan is some(found) { survey.expect_a_true_plan(built, request, found) }
+  plan
+}
+
+// Plans some trips on a map that changes between them, and returns the plans. One that has any
+// waiting is planned again, for a driver who won't stand that much.
 fn compare_with_every_plan(seed: Int, trips: Int) -> List<Plan?> {
   var rng = random.new(seed), plans = List<Plan?>()
   var built = survey.any_network(edit rng)
   for _ in 0..trips {
     request = any_request(built, edit rng)
-    plan = built.plan(request)
-    expect plan?.seconds == survey.least_seconds(built, request)
-    if plan is some(found) { survey.expect_a_true_plan(built, request, found) }
+    plan = check_plan(edit built, request)
+    if plan is some(found) and found.waiting() > 0 {
+      _ = check_plan(edit built, Request { ..request, patience: found.waiting() - 1 })
+    }
+
     plans.push(plan)
     survey.disturb(edit built, edit rng)
   }
@@ -167,10 +177,7 @@ test "from any place on the bed of a road that's been laid again, a plan is the 
     if built.roads.has_road_at(from) { continue }
     for level in [8_000_000, 40_000_000] {
       request = Request { ..crossing, level, from, charger_node: survey.turning_at(built, from) }
-      plan = built.plan(request)
-      expect plan?.seconds == survey.least_seconds(built, request)
-      found = plan else continue
-      survey.expect_a_true_plan(built, request, found)
+      found = check_plan(edit built, request) else continue
       kinds.add(found.stages[0].route.path[0] == from)
     }
   }

@@ -70,8 +70,22 @@ test "a car that starts at a charger allows for its line and the hookup, unless 
   expect quickest(highway([0, 150]), waits, request)?.seconds == plugged_in.seconds + 45 * 60
 }
 
-// Tries every choice of stops and levels along the road, in steps of 20%.
-fn least_seconds(model: Model, posts: [Int], minutes: [Int], from: Int, level: Int) -> Int? {
+test "a slower way to an oasis is kept, if it leaves the patience for a line that comes later" {
+  (posts, waits) = ([0, 60, 150, 300, 550, 800], posted([0, 3, 0, 30]))
+  request = Request { ..trip(:sedan, 60, posts), patience: each(30, 33) * 60 }
+  expect quickest(highway(posts), waits, request)?.waiting() == request.patience
+  expect quickest(highway(posts), waits, Request { ..request, patience: 30 * 60 - 1 }) is none
+}
+
+// Tries every choice of stops and levels along the road, in steps of 20%. `patience` is in minutes.
+fn least_seconds(
+  model: Model,
+  posts: [Int],
+  minutes: [Int],
+  from: Int,
+  level: Int,
+  patience: Int,
+) -> Int? {
   var times = List<Int>()
   for to in from + 1..posts.size {
     meters = (posts[to] - posts[from]) * 1000
@@ -82,9 +96,12 @@ fn least_seconds(model: Model, posts: [Int], minutes: [Int], from: Int, level: I
       continue
     }
 
+    patience_left = patience - minutes[to - 1]
+    if patience_left < 0 { continue }
     for fifths in 1..=5 {
       goal = model.capacity * fifths / 5
-      if goal > left and least_seconds(model, posts, minutes, to, goal) is some(rest) {
+      if goal > left
+          and least_seconds(model, posts, minutes, to, goal, patience_left) is some(rest) {
         stop = (minutes[to - 1] + 5) * 60 + battery.seconds_to_charge(model.capacity, left, goal)
         times.push(meters / model.speed + stop + rest)
       }
@@ -98,11 +115,21 @@ test "the plan is as quick as the best of all plans" (
   model: Model,
   spare: Percent,
   gaps: [(u8, u8); 5],
+  patience: u8,
 ) {
   var posts: List<Int> = [0]
   for (gap, _) in gaps { posts.push(posts[posts.size - 1] + 20 + Int(gap) / 2) }
   minutes = gaps[..4].map(((_, wait)) => Int(wait) / 4)
   request = trip(model, 100 - spare / 2, posts)
   plan = quickest(highway(posts), posted(minutes), request, step: 20)
-  expect plan?.seconds == least_seconds(model, posts, minutes, 0, request.level)
+  expect plan?.seconds == least_seconds(model, posts, minutes, 0, request.level, 1000)
+
+  bearable = quickest(
+    highway(posts),
+    posted(minutes),
+    Request { ..request, patience: Int(patience) / 2 * 60 },
+    step: 20,
+  )
+  expect bearable?.seconds
+    == least_seconds(model, posts, minutes, 0, request.level, Int(patience) / 2)
 }

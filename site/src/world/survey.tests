@@ -104,13 +104,13 @@ pub fn least_seconds(built: Network, request: Request) -> Int? {
   fresh.include(request.from, built.roads, built.wind)
   model = request.model
 
-  // How soon the car could leave each node with each level.
-  var ready = Map<(NodeId, Int), Int>(), arrivals = List<Int>()
-  ready[(request.from, request.level)] = 0
+  // How soon the car could leave each node with each level, and each amount of its patience used.
+  var ready = Map<(NodeId, Int, Int), Int>(), arrivals = List<Int>()
+  ready[(request.from, request.level, 0)] = 0
   if request.is_plugged_in {
-    try_each_charge(edit ready, request, request.from, request.level, 0)
+    try_each_charge(edit ready, request, request.from, request.level, 0, 0)
   } else if turning_at(built, request.from) is some(node) and posted_at(built, node) is some(wait) {
-    try_each_charge(edit ready, request, node, request.level, wait + 300)
+    try_each_charge(edit ready, request, node, request.level, wait, wait + 300)
   }
 
   waits = Map.of(places(built), node => (node, posted_at(built, node)))
@@ -124,7 +124,7 @@ pub fn least_seconds(built: Network, request: Request) -> Int? {
         if route.to == request.to {
           arrivals.push(arrives)
         } else if waits[route.to] is some(wait) {
-          try_each_charge(edit ready, request, route.to, left, arrives + wait + 300)
+          try_each_charge(edit ready, request, route.to, left, state.2 + wait, arrives + wait + 300)
         }
       }
     }
@@ -134,19 +134,41 @@ pub fn least_seconds(built: Network, request: Request) -> Int? {
 }
 
 fn try_each_charge(
-  edit ready: Map<(NodeId, Int), Int>,
+  edit ready: Map<(NodeId, Int, Int), Int>,
   request: Request,
   node: NodeId,
   level: Int,
+  waited: Int,
   hooked_up_at: Int,
 ) {
+  if waited > (request.patience else waited) { return }
+  used = if request.patience is none { 0 } else { waited }
   capacity = request.model.capacity
   for percent in 5..=100 by 5 {
     goal = capacity * percent / 100
     if goal <= level { continue }
     seconds = hooked_up_at + battery.seconds_to_charge(capacity, level, goal)
-    ready[(node, goal)] = min(ready.get((node, goal)) else seconds, seconds)
+    ready[(node, goal, used)] = min(ready.get((node, goal, used)) else seconds, seconds)
   }
+}
+
+// The least that the waits could add up to on a trip from home, by filling up at every stop.
+pub fn least_waiting(built: Network, request: Request) -> Int? {
+  model = request.model
+  var done = Set<NodeId>(), stops: List<(Int, NodeId, Int)> = [(0, request.from, request.level)]
+  while stops.filter(stop => not done.has(stop.1)).min() is some((waited, node, level)) {
+    done.add(node)
+    costs = least_costs(built, node, stretch => stretch.effort(built.wind) * model.appetite)
+    for place in places(built) {
+      if not (costs[place] is some(spent) and (level - spent) * 10 >= model.capacity) { continue }
+      if place == request.to { return waited }
+      if posted_at(built, place) is some(wait) {
+        stops.push((waited + wait, place, model.capacity))
+      }
+    }
+  }
+
+  none
 }
 
 fn posted_at(built: Network, node: NodeId) -> Int? {
@@ -185,4 +207,5 @@ pub fn expect_a_true_plan(built: Network, request: Request, plan: Plan) {
   }
 
   expect node == request.to and seconds == plan.seconds
+  if request.patience is some(limit) { expect plan.waiting() <= limit }
 }
