@@ -1,4 +1,5 @@
 // The page: the map, and the panel beside it.
+import widgets/dialog
 import widgets/shortcuts
 import widgets/toasts
 import widgets/tooltips
@@ -28,6 +29,7 @@ view Page() {
     <DesertMap/>
     <Panel/>
     if commands.shows_help { <Help/> }
+    <dialog.ConfirmDialog/>
     <toasts.ToastList/>
     <tooltips.Tooltips/>
   </main>

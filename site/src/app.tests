@@ -282,6 +282,39 @@ test "keys choose the tool and the pace, and the desert can begin again" {
   expect tab.count(css(".sign")) == 9 and count_of(tab, "Driving") > 50
 }
 
+test "beginning again asks first, if the map has been changed" {
+  set_time_limit(480s)
+  tab = open_desert()
+  (choice, signs) = each(("Start over", 9), ("Start with no roads", 0))
+  use_tool(tab, "Highway", [vec2(90, 310), vec2(130, 310), vec2(170, 310)])
+  run_for(tab, 1)
+  before = tab.texts(css(".sign, .panel"))
+  tab.click("How it works")
+  tab.click(choice)
+  expect tab.is_visible("{choice}?")
+  tab.click("Keep my map")
+  tab.click(choice)
+  tab.press("escape")
+  tab.click("Back to the desert")
+  wait(1s)
+  take_a_look(tab)
+  expect tab.texts(css(".sign, .panel")) == before and is_asphalt(color_of(tab, vec2(150, 311.5)))
+
+  tab.click("How it works")
+  tab.click(choice)
+  tab.click("Discard my changes")
+  wait(1s)
+  take_a_look(tab)
+  expect tab.count(css(".sign")) == signs and not is_asphalt(color_of(tab, vec2(150, 311.5)))
+
+  run_for(tab, 1)
+  later = tab.texts(css("time"))
+  tab.click("How it works")
+  tab.click(choice)
+  wait(1s)
+  expect tab.count(css("dialog")) == 0 and tab.texts(css("time")) != later
+}
+
 test "keys alone can draw a highway, build an oasis, and zoom in on it" {
   set_time_limit(480s)
   tab = open_desert()

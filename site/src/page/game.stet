@@ -5,6 +5,7 @@ import gpu
 import graphics
 import shading { vec2 }
 import extra/gestures { Motion }
+import widgets/dialog
 import widgets/toasts
 import ../scene/scene { Scene, Subject }
 import ../world/desert { Desert }
@@ -19,7 +20,10 @@ const milliseconds_between_reports = 200.0
 // A hidden tab gets no frames, and the desert shouldn't race to catch up when it's shown again.
 const longest_frame_seconds = 0.25
 
-pub type Beginning = holiday | bare_desert
+pub table Beginning | title: Str {
+  holiday           | "Start over"
+  bare_desert       | "Start with no roads"
+}
 
 pub var has_gpu: Bool? = none
 pub var camera = Camera {}
@@ -31,6 +35,8 @@ pub var report = Report {}
 // The first visit's seed is always the same, and each new beginning takes the next.
 var beginning = Beginning.holiday
 var seed = 1
+
+var is_map_changed = false
 
 var orders: List<Order> = []
 
@@ -46,9 +52,23 @@ pub fn draw_on(canvas: HTMLCanvasElement) { @screen = canvas }
 
 pub fn move_camera(motion: Motion) { @camera.follow(motion) }
 
-pub fn begin_again(chosen: Beginning) {
-  (@beginning, @scene) = (chosen, none)
+// Asks first if that would lose the user's work, and returns false if they decline.
+pub fn begin_again(chosen: Beginning) -> Bool {
+  if @is_map_changed {
+    detail = "The changes that you've made to the map will be lost."
+    is_sure = await dialog.confirm(
+      "{chosen.title}?",
+      detail: detail,
+      accept: "Discard my changes",
+      decline: "Keep my map",
+      is_destructive: true,
+    )
+    if not is_sure { return false }
+  }
+
+  (@beginning, @scene, @is_map_changed) = (chosen, none, false)
   @seed += 1
+  true
 }
 
 pub fn give(order: Order) { @orders.push(order) }
@@ -93,6 +113,7 @@ fn keep_playing(canvas: HTMLCanvasElement, take session: Session) {
     now = await Window.next_frame()
     for order in replace(edit @orders, []) {
       session.obey(order) catch refusal { toasts.show(refusal.message) }
+      @is_map_changed = session.has_changed_map()
       next_report = now
     }
 

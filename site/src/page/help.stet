@@ -5,11 +5,6 @@ import ./commands
 import ./game { Beginning }
 
 pub view Help() {
-  fn begin(beginning: Beginning) {
-    game.begin_again(beginning)
-    commands.close_help()
-  }
-
   <dialog.Dialog aria-label="How it works" on.close={commands.close_help()}>
     <h2>"How it works"</h2>
     <p>
@@ -29,8 +24,11 @@ pub view Help() {
     </p>
     <shortcuts.Sheet commands={commands.all}/>
     <footer class="row">
-      <button on.click={begin(:holiday)}>"Start over"</button>
-      <button on.click={begin(:bare_desert)}>"Start with no roads"</button>
+      for beginning in Beginning.all {
+        <button on.click={if await game.begin_again(beginning) { commands.close_help() }}>
+          {beginning.title}
+        </button>
+      }
       <button class="primary end" autofocus on.click={commands.close_help()}>
         "Back to the desert"
       </button>

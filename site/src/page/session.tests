@@ -1,5 +1,6 @@
 import shading { vec2 }
 import ../world/network { Network }
+import ../world/opening
 
 fn bare_session() -> Session { Session(Desert(Network(), 0, 1)) }
 
@@ -30,4 +31,33 @@ test "the user is told when the asphalt runs out" {
   }
 
   expect session.obey(:lift) fails Refusal.too_many_roads
+}
+
+test "each way of building, painting or erasing counts as changing the map" {
+  var session = Session(Desert(opening.build(), 0, 1))
+  session.obey(
+    each(
+      Order.drag(:highway, vec2(90, 310), vec2(130, 310)),
+      Order.tap(:charger, vec2(420, 142)),
+      Order.tap(:charger, vec2(296, 181)),
+      Order.drag(:wind, vec2(90, 310), vec2(130, 310)),
+      Order.drag(:calm, vec2(485, 170), vec2(462, 250)),
+      Order.tap(:erase, vec2(296, 181)),
+      Order.drag(:erase, vec2(60, 160), vec2(60, 190)),
+    )
+  )
+  expect session.has_changed_map()
+}
+
+test "the traffic doesn't change the map, and nor does a tool that touches nothing" {
+  var session = Session(opening.holiday_under_way(1))
+  (sand, nearby) = (vec2(90, 310), vec2(92, 310))
+  session.pass(10, :normal)
+  expect session.obey(:tap(:charger, sand)) fails Refusal.no_site
+  for tool in [Tool.highway, :look, :erase, :calm] {
+    for order in [Order.tap(tool, sand), :drag(tool, sand, nearby), :lift] { session.obey(order) }
+  }
+
+  session.obey(:follow_anyone)
+  expect not session.has_changed_map()
 }
