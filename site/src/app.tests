@@ -371,6 +371,20 @@ test "every tool does just the same by keys as by a mouse" {
   expect count_of(by_keys, "Turned back") > 0 and by_keys.count(css(".sign")) != 9
 }
 
+test "a new oasis's sign doesn't hide its neighbor's" {
+  set_time_limit(480s)
+  tab = open_desert()
+  use_tool(tab, "Highway", [vec2(52, 306), vec2(130, 262), vec2(236, 308)])
+  use_tool(tab, "Charger", [vec2(170, 296)])
+  [one, other] = ["Jackrabbit", "Roadrunner"].map(
+    name => tab.bounding_box(css(".sign", showing: name))
+  ) else panic("there are two")
+  expect one.x + one.width <= other.x
+    or other.x + other.width <= one.x
+    or one.y + one.height <= other.y
+    or other.y + other.height <= one.y
+}
+
 test "on a phone, two fingers zoom the map and draw nothing" {
   set_time_limit(480s)
   tab = open_desert()
