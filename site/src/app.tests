@@ -1,6 +1,8 @@
+import random
 import shading { vec2 }
 import test_tabs { css, wait }
 import ./land/terrain
+import ./land/towns { Town }
 import ./page/story
 import ./page/tools { Tool }
 import ./scene/fleet { Fleet }
@@ -8,9 +10,10 @@ import ./scene/forecourt
 import ./scene/ghosts
 import ./scene/scenery
 import ./visitor {
-  canvas, color_of, count_of, first_figures, is_asphalt, is_blue, is_green, is_red, is_spotlit,
-  open_desert, pixel_of, press_times, roof_of, run_for, take_a_look, use_tool,
+  are_apart, canvas, color_of, count_of, first_figures, is_asphalt, is_blue, is_green, is_red,
+  is_spotlit, open_desert, pixel_of, press_times, roof_of, run_for, take_a_look, use_tool,
 }
+import ./world/oasis { find_site }
 import ./world/opening
 
 with test_tabs
@@ -379,10 +382,37 @@ test "a new oasis's sign doesn't hide its neighbor's" {
   [one, other] = ["Jackrabbit", "Roadrunner"].map(
     name => tab.bounding_box(css(".sign", showing: name))
   ) else panic("there are two")
-  expect one.x + one.width <= other.x
-    or other.x + other.width <= one.x
-    or one.y + one.height <= other.y
-    or other.y + other.height <= one.y
+  expect are_apart(one, other)
+}
+
+test "wherever oases are built, each sign is in the clear and by its own, at any size of window" {
+  set_time_limit(480s)
+  tab = open_desert()
+  var rng = random.new(each(1, 2, 3)), built = opening.build()
+  while built.oases.size < 18 {
+    node = built.roads.nodes[rng.below(built.roads.nodes.size)]
+    at = node.spot.at + shading.direction(F32(rng.below(628)) / 100) * 13
+    site = find_site(at, built.roads, built.oases) else continue
+    built.add_plug(site.center)
+    use_tool(tab, "Charger", [site.center])
+  }
+
+  for (width, height) in [(1336, 700), (1120, 640), (844, 390), (390, 800)] {
+    tab.resize(width, height)
+    wait(500ms)
+    labels = List.filled_by(
+      Town.all.size + 18,
+      k => tab.bounding_box(css(".pinned:nth-of-type({k + 1}) > *")),
+    )
+    whole = tab.bounding_box(canvas)
+    ponds = built.oases.map(it => pixel_of(tab, it.site.center))
+    for k, sign in labels[Town.all.size..] {
+      expect labels[..Town.all.size + k].all(other => are_apart(sign, other))
+      expect 0 <= sign.x <= whole.width - sign.width and 0 <= sign.y <= whole.height - sign.height
+      (x, y) = (sign.x + sign.width / 2, sign.y + sign.height / 2)
+      expect ponds.min_by(pond => (pond.0 - x).hypot(pond.1 - y).to_int_clamped()) == ponds[k]
+    }
+  }
 }
 
 test "on a phone, two fingers zoom the map and draw nothing" {

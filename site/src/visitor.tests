@@ -1,6 +1,6 @@
 // Helpers for the page's tests, which use the desert and look at it as a visitor would.
 import shading { Vec2, vec2 }
-import test_tabs { BrowserTab, TestColor, css, open_blank_tab, wait }
+import test_tabs { BoundingBox, BrowserTab, TestColor, css, open_blank_tab, wait }
 import ./page/camera { Camera }
 import ./scene/cars
 import ./scene/fleet { Fleet }
@@ -94,4 +94,11 @@ pub fn is_spotlit(color: TestColor) -> Bool { color.r < 150 and color.g > 180 an
 
 pub fn press_times(tab: BrowserTab, key: Str, times: Int) {
   for _ in 0..times { tab.press(key) }
+}
+
+pub fn are_apart(one: BoundingBox, other: BoundingBox) -> Bool {
+  one.x + one.width <= other.x
+    or other.x + other.width <= one.x
+    or one.y + one.height <= other.y
+    or other.y + other.height <= one.y
 }
