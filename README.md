@@ -101,6 +101,9 @@ there's no oasis. No test has reached either.
 - A car that's under way keeps to the bed of a road that's been erased. If it stops there, it can go
   on by any highway within 4 km, and the way to that is forecast and paid for as part of the leg. An
   oasis that's been put back within 4 km counts as being there, and pulling in to charge is free.
+- A sign stands across the road from its oasis, with a line that ties it there. It moves around the
+  oasis to keep clear of other signs, the towns' names and the edge of the map, and if it can, to
+  cover no oasis and be nearest to its own. With no clear place, it takes the one that hides least.
 - Going downhill saves charge, but never gains any. Cars pass through each other on the road.
 - A tick is six seconds. Cars that reach an oasis in the same tick line up in the order that their
   legs began.

@@ -11,7 +11,8 @@ import ./scene/ghosts
 import ./scene/scenery
 import ./visitor {
   are_apart, canvas, color_of, count_of, first_figures, is_asphalt, is_blue, is_green, is_red,
-  is_spotlit, open_desert, pixel_of, press_times, roof_of, run_for, take_a_look, use_tool,
+  is_spotlit, numbers_in, open_desert, pixel_of, press_times, roof_of, run_for, take_a_look,
+  use_tool,
 }
 import ./world/oasis { find_site }
 import ./world/opening
@@ -385,7 +386,11 @@ test "a new oasis's sign doesn't hide its neighbor's" {
   expect are_apart(one, other)
 }
 
-test "wherever oases are built, each sign is in the clear and by its own, at any size of window" {
+fn nearest_of(pixels: [(F64, F64)], x: F64, y: F64) -> Int? {
+  pixels.find(try pixels.min_by(pixel => (pixel.0 - x).hypot(pixel.1 - y).to_int_clamped()))
+}
+
+test "wherever oases are built, each sign is in the clear and tied to its own, at any size of window" {
   set_time_limit(480s)
   tab = open_desert()
   var rng = random.new(each(1, 2, 3)), built = opening.build()
@@ -410,7 +415,12 @@ test "wherever oases are built, each sign is in the clear and by its own, at any
       expect labels[..Town.all.size + k].all(other => are_apart(sign, other))
       expect 0 <= sign.x <= whole.width - sign.width and 0 <= sign.y <= whole.height - sign.height
       (x, y) = (sign.x + sign.width / 2, sign.y + sign.height / 2)
-      expect ponds.min_by(pond => (pond.0 - x).hypot(pond.1 - y).to_int_clamped()) == ponds[k]
+      tether = numbers_in(tab, css(".tethers path:nth-of-type({k + 1})"), "d")
+      expect nearest_of(ponds, tether[0], tether[1]) == k
+        and (tether[2] - x).hypot(tether[3] - y) < 1
+
+      // In a smaller window, the only clear place may be nearer to another oasis.
+      if width == 1336 { expect nearest_of(ponds, x, y) == k }
     }
   }
 }

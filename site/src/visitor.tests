@@ -102,3 +102,9 @@ pub fn are_apart(one: BoundingBox, other: BoundingBox) -> Bool {
     or one.y + one.height <= other.y
     or other.y + other.height <= one.y
 }
+
+// The coordinates of a drawn line.
+pub fn numbers_in(tab: BrowserTab, target: Str, attribute: Str) -> List<F64> {
+  text = tab.attribute(target, attribute) else panic("there's no such attribute")
+  text.replace(",", " ").words().list().filter_map(word => word.to_float())
+}

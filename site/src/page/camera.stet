@@ -26,12 +26,14 @@ pub fn Camera.to_desert(self, x: F64, y: F64) -> Vec2 {
   (vec2(F32(x), F32(y)) - @window / 2) / @pixels_per_kilometer() + @center
 }
 
-// Keeps what was under a gesture under it, unless that would lose the map. The farther out the
-// camera is, the less it can wander, so zooming all the way out always shows everything.
+// How far it can be from the middle of the map. The farther out the camera is, the less it can
+// wander, so zooming all the way out always shows everything.
+pub fn Camera.leeway(self) -> Vec2 { map_size / 2 * (1 - 1 / @zoom) }
+
+// Keeps what was under a gesture under it, unless that would lose the map.
 pub fn Camera.follow(edit self, motion: Motion) {
   held = @to_desert(motion.x - motion.dx, motion.y - motion.dy)
   @zoom = (@zoom * F32(motion.scale)).clamp(1, closest_zoom)
   wanted = @center + held - @to_desert(motion.x, motion.y)
-  leeway = map_size / 2 * (1 - 1 / @zoom)
-  @center = wanted.max(map_size / 2 - leeway).min(map_size / 2 + leeway)
+  @center = wanted.max(map_size / 2 - @leeway()).min(map_size / 2 + @leeway())
 }

@@ -15,6 +15,10 @@ canvas.look { cursor: grab; }
   outline: 2px solid var(--night);
 }
 
+.tethers { position: absolute; inset: 0; width: 100%; height: 100%; pointer-events: none; }
+.tethers path { stroke: var(--cream); stroke-width: 1.5; stroke-linecap: round; filter: drop-shadow(0 0 1px var(--night)); }
+
+/* labels.stet has the most room that a name or a sign can take. */
 .town {
   font: bold 15px var(--font-heading);
   letter-spacing: 0.04em;

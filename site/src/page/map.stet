@@ -1,9 +1,12 @@
 // The canvas, with the names and signs that float over it.
 import browser
-import shading { Vec2, vec2 }
+import shading { Vec2 }
 import extra/gestures { Motion }
 import ../land/towns { Town }
+import ../world/oasis
+import ./camera { Camera }
 import ./game
+import ./labels { Post }
 import ./marker
 
 pub view DesertMap() {
@@ -78,7 +81,7 @@ pub view DesertMap() {
     game.give(:lift)
   }
 
-  <div class="map" class.far={game.camera.pixels_per_kilometer() < 1.5}>
+  <div class="map" class.far={labels.is_far(game.camera)}>
     <canvas
       class={game.tool.name}
       role="application"
@@ -106,15 +109,31 @@ pub view DesertMap() {
 }
 
 view Labels() {
+  // These two change far less often than the report and the camera do.
+  live posts = game.report.signs.map(sign => Post { name: sign.name, site: sign.site })
+  live unpanned = Camera { window: game.camera.window, zoom: game.camera.zoom }
+  live places = labels.place_signs(@posts, @unpanned)
+
+  <svg class="tethers" aria-hidden="true">
+    for k, post in @posts key post.name { <Tether pond={post.site.center} sign={@places[k]}/> }
+  </svg>
   for town in Town.all {
-    <Pinned at={town.at() - vec2(0, town.radius() + 4)}><b class="town">{town.title}</b></Pinned>
+    <Pinned at={labels.place_of_name(town)}><b class="town">{town.title}</b></Pinned>
   }
 
-  for sign in game.report.signs {
-    <Pinned at={sign.at}>
+  for k, sign in game.report.signs {
+    <Pinned at={@places[k]}>
       <p class="sign {sign.crowding.name}"><span>"{sign.name} "</span><b>{sign.wait}</b></p>
     </Pinned>
   }
+}
+
+// A line from the curb of an oasis to its sign.
+view Tether(pond: Vec2, sign: Vec2) {
+  live from = game.camera.to_window(pond + (sign - pond).normalize_or_zero() * oasis.radius)
+  live to = game.camera.to_window(sign)
+
+  <path d="M {@from.x} {@from.y} L {@to.x} {@to.y}"/>
 }
 
 view Pinned(at: Vec2, children: view()) {

@@ -1,9 +1,8 @@
 // What the page says about the desert. It's taken a few times a second, so that the views don't
 // have to look at every car on every frame.
-import shading { Vec2 }
 import ../world/desert { Desert }
 import ../world/holiday
-import ../world/oasis { Oasis }
+import ../world/oasis { Oasis, Site }
 import ../world/regrets { Gap }
 import ./story { Story }
 import ./words
@@ -27,7 +26,7 @@ pub data Report {
 pub type Crowding = clear | busy | jammed
 
 // The wait that's posted at an oasis.
-pub data Sign { key name: Text, at: Vec2, wait: Text, crowding: Crowding }
+pub data Sign { key name: Text, site: Site, wait: Text, crowding: Crowding }
 
 pub fn Report.new(desert: Desert, followed: Int?) -> Report {
   oases = desert.network.oases
@@ -49,12 +48,11 @@ pub fn Report.new(desert: Desert, followed: Int?) -> Report {
   }
 }
 
-// The sign stands across the road, where the line won't reach it.
 fn sign_for(oasis: Oasis) -> Sign {
   seconds = oasis.charger.posted_wait()
   Sign {
     name: oasis.name,
-    at: oasis.site.center - oasis.site.away * shading.vec2(34, 27),
+    site: oasis.site,
     wait: if seconds == 0 { "no wait" } else { words.duration(seconds) },
     crowding: if seconds <= 10 * 60 {
       :clear

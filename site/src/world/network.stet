@@ -39,8 +39,8 @@ pub table Refusal | message: Str {
   too_many_roads  | "The asphalt has run out. Erase a road to draw another."
 }
 
-// This differs once a road, an oasis, a plug or the wind does, whatever the cars have done. An erased
-// road leaves ruins, so one that's drawn again doesn't hide that.
+// This differs once a road, an oasis, a plug or the wind does, whatever the cars have done. An
+// erased road leaves ruins, so one that's drawn again doesn't hide that.
 pub type Layout { links: Size, ruins: Size, plugs: List<(NodeId, Int)>, wind: Wind }
 
 pub fn Network.layout(self) -> Layout {
