@@ -243,6 +243,15 @@ test "a click on a car shows its story, and picks out its way" {
   expect tab.count(css(".story li")) >= 2
 }
 
+test "the chart on a card is marked in percent and in hours" {
+  set_time_limit(480s)
+  tab = open_desert()
+  tab.click("Follow a driver, or click any car")
+  wait(500ms)
+  marks = tab.texts(css(".story figure text"))
+  expect ["0%", "50%", "100%", "0 h", "2 h"].all(mark => marks.has(mark))
+}
+
 test "the card of a driver who pulls in early says why" {
   set_time_limit(480s)
   (tab, pond) = (open_desert(), vec2(296, 181))
