@@ -1,6 +1,6 @@
 import random
 import shading { vec2 }
-import test_tabs { css, wait }
+import test_tabs { BrowserTab, css, wait }
 import ./land/terrain
 import ./land/towns { Town }
 import ./page/story
@@ -250,6 +250,54 @@ test "the chart on a card is marked in percent and in hours" {
   wait(500ms)
   marks = tab.texts(css(".story figure text"))
   expect ["0%", "50%", "100%", "0 h", "2 h"].all(mark => marks.has(mark))
+}
+
+// Where each mark of one scale is drawn, and the number that it shows.
+fn marks_of(tab: BrowserTab, scale: Str, attribute: Str) -> List<(F64, F64)> {
+  labels = tab.texts(css("g.{scale} text"))
+  expect 2 <= labels.size <= 9
+  List.filled_by(
+    labels.size,
+    k => (
+      numbers_in(tab, css("g.{scale} text:nth-of-type({k + 1})"), attribute)[0],
+      labels[k].replace("%", "").replace(" h", "").to_float() else panic("a mark is a number"),
+    ),
+  )
+}
+
+// Reads a coordinate by the two marks that it lies between.
+fn read_off(marks: [(F64, F64)], at: F64) -> F64 {
+  for k in 1..marks.size {
+    share = (at - marks[k - 1].0) / (marks[k].0 - marks[k - 1].0)
+    if 0 <= share <= 1 {
+      return marks[k - 1].1 + share * (marks[k].1 - marks[k - 1].1)
+    }
+  }
+
+  panic("it's off the scale")
+}
+
+test "read by its marks, any car's chart gives the true times and charges" {
+  set_time_limit(480s)
+  (tab, desert) = (open_desert(), opening.holiday_under_way(1))
+  var fleet = Fleet()
+  fleet.follow(desert, 100)
+  by_length = desert.traffic.legs.map(leg => leg.car).sorted_by(car => car.trip.plan.seconds)
+  for k in 0..=5 {
+    car = by_length[k * (by_length.size - 1) / 5]
+    at = fleet.figure_of(car.id)?.pose.at else panic("it's shown")
+    use_tool(tab, "Look", [at])
+    told = story.tell(desert, fleet.nearest(at, 1) else car.id) else panic("it's on its way")
+    (hours, percents) = (marks_of(tab, "hours", "x"), marks_of(tab, "percents", "y"))
+    for (line, points) in [("planned", told.planned), ("lived", told.lived)] {
+      drawn = numbers_in(tab, css("polyline.{line}"), "points")
+      expect drawn.size == points.size * 2
+      for n, point in points {
+        expect (read_off(hours, drawn[n * 2]) * 3600 - F64(point.seconds)).abs() < 30
+        expect (read_off(percents, drawn[n * 2 + 1]) - F64(point.percent)).abs() < 0.5
+      }
+    }
+  }
 }
 
 test "the card of a driver who pulls in early says why" {
