@@ -14,6 +14,10 @@ li { margin: 0; }
 figure svg { display: block; width: 100%; max-height: 110px; margin-top: 6px; border-radius: 4px; background: var(--night); }
 figcaption { display: flex; gap: 12px; margin: 2px 0 0; font-size: 10px; }
 polyline { fill: none; stroke: currentColor; stroke-linejoin: round; stroke-linecap: round; }
+line { stroke: var(--faint); stroke-width: 0.5; opacity: 0.3; }
+text { font-size: 10px; fill: var(--faint); }
+.percents text { text-anchor: end; dominant-baseline: central; }
+.hours text { text-anchor: middle; }
 rect { fill: currentColor; opacity: 0.3; }
 .planned { color: var(--faint); stroke-dasharray: 2 3; }
 .lived { color: var(--followed); stroke-width: 2; }

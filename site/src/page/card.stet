@@ -34,14 +34,28 @@ pub view Card() {
 }
 
 view Chart(story: Story) {
-  live span = (story.planned + story.lived).map(point => point.seconds).max() else 0
+  live hours = hours_to_mark((story.planned + story.lived).map(point => point.seconds).max() else 0)
+  live span = @hours[@hours.size - 1] * 3600
 
   <figure>
     <svg
-      viewBox="-3 -3 {chart_width + 6} {chart_height + 6}"
+      viewBox="-34 -7 {chart_width + 48} {chart_height + 23}"
       role="img"
-      aria-label="Charge over time"
+      aria-label="Charge in percent, by the hours since leaving home"
     >
+      <g class="percents">
+        for percent in [0, 25, 50, 75, 100] {
+          <line x2={chart_width} y1={y_of(percent)} y2={y_of(percent)}/>
+          <text x="-3" y={y_of(percent)}>"{percent}%"</text>
+        }
+      </g>
+      <g class="hours">
+        for hour in @hours {
+          x = x_of(hour * 3600, @span)
+          <line x1={x} x2={x} y2={chart_height + 3}/>
+          <text x={x} y={chart_height + 13}>"{hour} h"</text>
+        }
+      </g>
       <rect
         class="reserve"
         y={chart_height * 9 / 10}
@@ -59,14 +73,24 @@ view Chart(story: Story) {
   </figure>
 }
 
+// These run evenly from the start of a trip to its end or beyond, and are few enough to read.
+fn hours_to_mark(seconds: Int) -> List<Int> {
+  hours = max(seconds.ceil_div(3600), 1)
+  apart = hours.ceil_div(8)
+  List.filled_by(hours.ceil_div(apart) + 1, k => k * apart)
+}
+
+expect hours_to_mark(0) == [0, 1] and hours_to_mark(2 * 3600 + 1) == [0, 1, 2, 3]
+expect hours_to_mark(9 * 3600) == [0, 2, 4, 6, 8, 10]
+
 // The chart's width stands for `span` seconds.
+fn x_of(seconds: Int, span: Int) -> F64 { F64(seconds * chart_width) / F64(span) }
+
+fn y_of(percent: Int) -> F64 { F64((100 - percent) * chart_height) / 100 }
+
 fn outline(points: [Point], span: Int) -> Text {
   points
-    .map(point => {
-      x = F64(point.seconds * chart_width) / F64(max(span, 1))
-      y = F64((100 - point.percent) * chart_height) / 100
-      "{x.to_fixed(1)},{y.to_fixed(1)}"
-    })
+    .map(point => "{x_of(point.seconds, span).to_fixed(1)},{y_of(point.percent).to_fixed(1)}")
     .join(" ")
 }
 
