@@ -69,13 +69,16 @@ type Search {
 }
   claim every option in @options {
     follows_on(option, @options)
-      and if @request.patience is some(limit) { option.waited() <= limit }
+      and if @request.patience is some(limit) { waiting_of(option) <= limit }
   }
+
+// Unlike `Option.waited`, this can't overflow, so the claims needn't assume that it returns.
+spec fn waiting_of(option: Option) -> Int { option.waited_before + (option.wait else 0) }
 
 // An option's waiting is that of the one it came from, and its own.
 spec fn follows_on(option: Option, options: [Option]) -> Bool {
   if option.came_by is some((earlier, _)) {
-    earlier < options.size and option.waited_before == options[earlier].waited()
+    earlier < options.size and option.waited_before == waiting_of(options[earlier])
   } else {
     option.waited_before == 0
   }

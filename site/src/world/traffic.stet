@@ -157,7 +157,9 @@ fn Traffic.finish_charging(edit self, index: Size, plug: Size, edit network: Net
     :give_up => @strand_at(car, network.roads.at(site.node), now)
   }
 
+  spec staying = census.guests(network.oases)
   network.charger(index).release(plug)
+  prove census.guests(network.oases) == staying - 1
 }
 
 // The cars at an oasis that has been erased go on if they can.
