@@ -245,6 +245,31 @@ test "a driver who doesn't turn in there sets out from the old road" {
   expect outing.traffic.legs[0].stretches[0].from.at == outing.network.roads.at(planned.route.to)
 }
 
+test "a driver in trouble on the bed of a road pulls in at an oasis that's been put back beside it" {
+  var outing = with_one_oasis()
+  outing.network.add_plug(vec2(415, 235))
+  for _ in 0..5 {
+    outing.network.charger(0).arrive(sedan(10, id: 9), 64_000_000)
+  }
+
+  outing.send(percent: 95)
+
+  // The line sent it to the second oasis. Both are erased, and only the first is put back.
+  for at in [vec2(425, 200), outing.network.oases[1].site.center] {
+    _ = outing.network.erase(at, at)
+  }
+
+  outing.network.draw_highway([vec2(424, 183), vec2(427, 199), vec2(426.5, 217)])
+  outing.network.add_plug(roadside)
+  expect not outing.traffic.legs[0].car.trip.plan.stages[0].route.path.has(
+    outing.network.oases[0].site.node
+  )
+  outing.run_until(it => it.headcount() == 1)
+  expect outing.network.oases[0].charger.plugs[0]?.car.trip.trouble == :oasis_erased
+  outing.run_until(it => it.is_over())
+  expect outing.traffic.arrived == 1
+}
+
 test "a driver who has turned back goes on after all, if that's now the only way" {
   var outing = with_one_oasis()
   outing.send()
