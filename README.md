@@ -14,8 +14,10 @@ minutes.
 ## What you can do
 - **Draw highways** over the hills or around them. They join the roads and towns that they meet.
 - **Place chargers** beside a road, and click one again to add a plug.
-- **Paint a wind,** which is a headwind one way and a tailwind the other. It blows until you calm it.
-- **Click a car** for its plan, its battery's account, and a chart of its charge against that plan.
+- **Paint a wind,** which is a headwind one way and a tailwind the other. It blows until you calm
+  it.
+- **Click a car** for its plan, its battery's account, and a chart of its charge against that plan,
+  in percent by the hours since it left home.
 - Erase, pan, zoom, change the pace or the crowds, or start with no roads. `?` lists the keys.
 - With no mouse, tab to the map. The arrows move a marker, Shift drags it, and Enter clicks.
 
@@ -31,6 +33,13 @@ The panel lists the trips that are most often given up, and why. Last Chance has
 - **A car runs flat only if its leg has cost more than its whole reserve over the forecast.** While
   the wind stays as it was, the leg costs just what was forecast, and the reserve isn't touched.
   What it costs in a wind that has changed is only tested.
+- **A driver who sets out or passes an oasis doesn't run flat while that wind holds.** Nobody drives
+  past a turning if the rest of the leg would leave less than half their reserve. A tick of driving
+  in that wind doesn't change what would be left, and a car runs flat only if that's less than
+  nothing. Telling that a car is at a turning is only tested. So are pulling in for an oasis that's
+  been erased, and that nobody pulls in without cause.
+- **Nobody leaves home on a plan with more posted waiting than they'll stand.** That nobody stays
+  home who has a plan that they could bear is only tested.
 - **A battery's level always equals its starting charge plus what it gained minus what it spent,**
   and is never below empty or above full. A car leaves home with a new account, and no tick of the
   traffic begins that again or winds it back, nor does erasing its oasis. Nothing is gained on the
@@ -44,10 +53,11 @@ The panel lists the trips that are most often given up, and why. Last Chance has
   is that a car keeps its plug until it's done.
 - **No car is lost or doubled.** As many cars have set out as are on the road, at an oasis, or
   counted as arrived, turned back or stranded. That holds of every desert, whatever code changes it,
-  and a session never swaps its desert for one in which fewer have set out. No tick of the traffic
-  copies a car or makes one up. That a trip is counted as over only in the right town is only tested.
-- **The planner is given just the waits that are posted,** for every oasis. What it makes of them is
+  and no method of a session swaps its desert for one in which fewer have set out. No tick of the
+  traffic copies a car or makes one up. That a trip is counted as over only in the right town is
   only tested.
+- **The planner is given just the waits that are posted,** for every oasis. That it puts the right
+  wait on each stop, and finds the quickest plan, is only tested.
 
 The claims are in site/src/rules, site/src/world and site/src/page/session.stet. They don't say that
 the code never panics, or that a trip ever ends.
@@ -65,18 +75,26 @@ there's no oasis. No test has reached either.
 
 ### Only tested
 - The traffic as a whole keeps the brief's three rules while the user meddles. An inspector with its
-  own books and lines (world/inspector.tests) looks at every car after every tick.
+  own books and lines (world/inspector.tests) looks at every car after every tick. It also sees that
+  each leg starts where its car stands, that just the drivers who are in trouble pull in early, and
+  that nobody runs flat who has passed or left an oasis since the wind last changed.
 - Left alone for three days, the desert strands nobody.
 - A plan can be done, takes the time that it says, and is the quickest of those that a driver would
-  consider (see below). That's compared with trying them all, in steps of 5%, on generated maps with
-  hills, wind and lines (world/survey.tests). The shortest and thriftiest roads are compared with a
-  plain search.
-- A posted wait is within a few ticks, for each car ahead, of the real wait of a car that joins then.
+  consider and could bear (see below). That's compared with trying them all, in steps of 5%, on
+  generated maps with hills, wind and lines (world/survey.tests). The shortest and thriftiest roads,
+  and the least waiting that a trip could have, are compared with a plain search.
+- A posted wait is within a few ticks, for each car ahead, of the real wait of a car that joins
+  then.
 - Drivers stay home, keep to their plans, think again and turn back as the next section says. They
   give up only when neither town is in range.
 - A highway joins the roads that it crosses, starts on or ends on, and the dead ends and towns that
   it meets.
-- The picture has each kind of thing where it should be, and the panel's words and figures are right.
+- The picture has each kind of thing where it should be, and the panel's words and figures are
+  right.
+- Signs keep clear of each other and of the towns' names, on generated maps in windows of several
+  sizes. Their room is reckoned from their letters, so a very wide typeface could still touch.
+- A card's chart gives the true times and charges when it's read by its marks.
+- Beginning again asks first just when the map has been changed.
 - Each tool does the same by keys as by a mouse.
 
 ## What the brief left open
@@ -93,7 +111,7 @@ there's no oasis. No test has reached either.
 - A driver in trouble pulls in early. At the turning of any oasis they end the leg and think again,
   if the rest of it would leave less than half their reserve in the wind that's blowing, or if the
   oasis where it ends has been erased. They join the back of the line if the new plan charges there,
-  and otherwise begin a new leg. Their card says why.
+  and otherwise begin a new leg. Their card says why, for as long as they keep that plan.
 - Nobody starts a leg on the reserve, even to reach a plug.
 - A wind that's painted after a car has left isn't in its forecast, and can strand it before the
   next oasis. So can having no way on or back. A stranded car is towed away after an hour.
@@ -120,10 +138,12 @@ It's all in site/src. Start with world/desert.stet.
 - world/ has the planner, the drivers and the traffic, with nothing about how they're drawn.
   census.stet counts the cars, for the traffic's claims.
 - scene/ draws it. There are no images, since each shape is cut out of a quad by its shader.
-- page/ has the loop, the tools and the panel. app.tests opens the page and looks at its picture.
+- page/ has the loop, the tools, the signs and the panel. app.tests opens the page and looks at its
+  picture.
 
 The page uses Stet's look, icons, dialog, toasts, tooltips and shortcuts, and extra/gestures. It
-leaves three parts that might seem to fit. extra/zoomable would enlarge the canvas's pixels, where
+leaves four parts that might seem to fit. extra/zoomable would enlarge the canvas's pixels, where
 this draws the desert again at each zoom. extra/data_table is for rows to sort and search, and the
 one list here is a top five. extra/undo brings back an earlier value, but cars have since planned by
-the roads and parked at the chargers, so there's an eraser instead.
+the roads and parked at the chargers, so there's an eraser instead. widgets/floating keeps one box
+in the window, but the signs have to keep clear of each other.
