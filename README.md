@@ -126,9 +126,28 @@ there's no oasis. No test has reached either.
 - A tick is six seconds. Cars that reach an oasis in the same tick line up in the order that their
   legs began.
 - There can be 24 oases of up to eight plugs, and 2,000 links of road, which is about 10,000 km.
-  Nothing is saved between visits, and there's no undo.
-- "Start over" and "Start with no roads" ask first if a road, an oasis, a plug or the wind has been
-  changed since the map began.
+  There's no undo.
+
+## Saved maps and trials
+- A map is its roads, its wind, and its oases with their names and plugs. This browser keeps up to
+  12. A name has 1 to 30 characters as a reader would count them, once outer spaces are trimmed.
+  Capitals count, so "South road" and "south road" are two maps. Replacing or deleting one asks
+  first. Opening one begins again on it, at Friday 7:00 with no cars.
+- Opening a map, "Start over" and "Start with no roads" ask first, unless the map on screen is the
+  opening map, the bare desert or one that's saved now. So they ask again once its saved copy has
+  been deleted or replaced, and don't ask about a road that was drawn and then erased.
+- A saved map is refused if it can't be read, or has something that the tools couldn't have built.
+  It keeps its place among the 12 until it's deleted or replaced. The last stroke of a highway may
+  run a few links past the 2,000, and such a map still opens.
+- Every trial has the same 1,000 travelers, who leave on a Friday in the usual mix. It runs from
+  midnight until the last trip ends, on the map as it was when you asked. Starting one cancels any
+  that's running, and the last report stays until another is finished.
+- A report says so while its map differs from the one that was tried, or if that has been deleted.
+- Time in line runs from joining to getting a plug. A traveler's is added up over the trip, and an
+  oasis's is for each car that it served. A pair of towns counts the trips both ways.
+- Figures are rounded to the nearest minute or kilometer, and a difference in the totals is between
+  the figures that are shown. A comparison's sentences are about the same travelers on both maps,
+  and all of its charts share one scale.
 
 ## The code
 It's all in site/src. Start with world/desert.stet.
