@@ -41,6 +41,12 @@ pub fn Roads.new() -> Roads {
   Roads { nodes: Town.all.map(town => Node { spot: Spot(town.at()) }) }
 }
 
+// Each link is listed at both of its ends.
+pub fn Roads.of(take nodes: List<Node>) -> Roads {
+  link_count = nodes.sum(node => node.neighbors.size) / 2
+  Roads { nodes, link_count }
+}
+
 pub fn node_of(town: Town) -> NodeId { Int(town) }
 
 pub fn Roads.at(self, node: NodeId) -> Vec2 { @nodes[node].spot.at }

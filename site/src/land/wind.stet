@@ -14,6 +14,8 @@ pub type Wind { pub readonly samples: List<Vec2> } where samples.size == columns
 
 pub fn Wind.new() -> Wind { Wind { samples: List.filled(columns * rows, Vec2.zero()) } }
 
+pub fn Wind.of(take samples: List<Vec2>) -> Wind { Wind { samples } }
+
 pub fn Wind.at(self, place: Vec2) -> Vec2 { blend(@samples, place) }
 
 // This takes the bare samples, so that a shader can call it too.

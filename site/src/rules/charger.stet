@@ -7,6 +7,8 @@ import ./clock { tick_seconds, ticks_per_hour, ticks_per_minute }
 
 pub const most_plugs = 8
 
+pub type PlugCount = Int where 1 <= it <= most_plugs
+
 // Parking, plugging in and paying. This is what makes many short stops a bad bargain.
 pub const hookup_ticks = 5 * ticks_per_minute
 
@@ -38,7 +40,11 @@ pub type Charger {
   // Nobody waits while a plug is free.
   claim @line.is_empty() or every plug in 0..@plugs.size { @plugs[plug] is not none }
 
-pub fn Charger.new() -> Charger { Charger { plugs: [none] } }
+pub fn Charger.new(plugs: PlugCount = 1) -> Charger {
+  claim result.plugs.size == plugs and result.guest_count() == 0
+
+  Charger { plugs: List.filled(plugs, none) }
+}
 
 pub fn Charger.headcount(self) -> Int { @line.size + @plugs.count(plug => plug is not none) }
 

@@ -50,6 +50,10 @@ pub fn Network.layout(self) -> Layout {
 
 pub fn Network.new() -> Network { Network {} }
 
+pub fn Network.of(take roads: Roads, take wind: Wind, take oases: List<Oasis>) -> Network {
+  Network { roads, wind, oases }
+}
+
 pub fn Network.oasis_at(self, node: NodeId) -> Size? {
   @oases.find_where(it => it.site.node == node)
 }

@@ -23,6 +23,10 @@ pub const names: List<Text> = [
 // Cars turn off the road at `node`, and the pond is toward `away`.
 pub data Site { node: NodeId, center: Vec2, away: Vec2 }
 
+pub fn Site.new(node: NodeId, away: Vec2, roads: Roads) -> Site {
+  Site { node, center: roads.at(node) + away * setback, away }
+}
+
 pub data Oasis { name: Text, site: Site, charger: Charger = Charger() }
 
 // The nearest place to `at` that's beside a road, and is clear of everything else.
@@ -32,9 +36,7 @@ pub fn find_site(at: Vec2, roads: Roads, others: [Oasis]) -> Site? {
     if (node.spot.at - at).length() > reach + setback { continue }
     neighbor = node.neighbors.first() else continue
     aside = roads.stretch(id, neighbor).direction().perpendicular()
-    for away in [aside, -aside] {
-      sites.push(Site { node: id, center: node.spot.at + away * setback, away })
-    }
+    for away in [aside, -aside] { sites.push(Site(id, away, roads)) }
   }
 
   sites.retain(site => (site.center - at).length() < reach)
