@@ -10,6 +10,9 @@ pub type NodeId = Size
 pub const most_links = 2000
 const spacing: F32 = 5
 
+// The pen lays up to this many links at once, so the last stroke can run a little over the limit.
+const most_pieces = 10
+
 // A road that crosses another has a node within 0.71 spacings of one of the other's, so with this
 // much pull every crossing becomes a junction.
 const pull = spacing * 0.76
@@ -100,6 +103,26 @@ pub fn Roads.nearest(self, at: Vec2, reach: F32) -> NodeId? {
 
 pub fn Roads.is_full(self) -> Bool { @link_count >= most_links }
 
+// Whether these roads are within the limits, and are joined up as drawn ones always are.
+pub fn Roads.is_sound(self) -> Bool {
+  @link_count < most_links + most_pieces
+    and Town.all.all(town => @nodes.get(node_of(town))?.spot.at == town.at())
+    and List.filled_by(@nodes.size, id => @is_sound_at(id)).all(is_sound => is_sound)
+}
+
+// Rounding can put a node just off the map, and make a link just longer than the spacing.
+fn Roads.is_sound_at(self, id: NodeId) -> Bool {
+  neighbors = @nodes[id].neighbors
+  @distance(id, terrain.clamp_to_map(@at(id))) < 0.1
+    and Set.of(neighbors).size == neighbors.size
+    and neighbors.all(
+      other => other < @nodes.size
+        and other != id
+        and @nodes[other].neighbors.has(id)
+        and @distance(other, @at(id)) < spacing * 1.1
+    )
+}
+
 // ## Drawing
 
 pub fn Roads.put_pen_down(edit self, pointer: Vec2) -> Pen {
@@ -164,7 +187,7 @@ fn Roads.add_node(edit self, at: Vec2) -> NodeId {
 fn Roads.pave(edit self, edit pen: Pen, end: NodeId) {
   if end != pen.tip and not @nodes[pen.tip].neighbors.has(end) {
     (from, to) = (@at(pen.tip), @at(end))
-    pieces = ((to - from).length() / spacing - 0.01).ceil().to_int_clamped(1, 10)
+    pieces = ((to - from).length() / spacing - 0.01).ceil().to_int_clamped(1, most_pieces)
     for piece in 1..=pieces {
       next = if piece == pieces { end } else { @add_node(from.mix(to, F32(piece) / F32(pieces))) }
       @link(pen.tip, next)

@@ -16,6 +16,11 @@ pub fn Wind.new() -> Wind { Wind { samples: List.filled(columns * rows, Vec2.zer
 
 pub fn Wind.of(take samples: List<Vec2>) -> Wind { Wind { samples } }
 
+// Whether these could have been painted, give or take some rounding.
+pub fn are_sound(samples: [Vec2]) -> Bool {
+  samples.size == columns * rows and samples.all(it => it.length() < strongest + 0.1)
+}
+
 pub fn Wind.at(self, place: Vec2) -> Vec2 { blend(@samples, place) }
 
 // This takes the bare samples, so that a shader can call it too.

@@ -1,4 +1,5 @@
 // A map as it's saved and tried: its roads, its wind and its oases, with no cars and no ruins.
+import json { Json }
 import shading { Vec2 }
 import ../land/roads { Node, NodeId, Roads }
 import ../land/stretch { Spot }
@@ -11,6 +12,8 @@ import ./oasis { Oasis, Site }
 
 // Two of these are equal unless a road, an oasis, a plug or the wind differs.
 pub type Blueprint { waypoints: List<Waypoint>, wind: List<Vec2>, plots: List<Plot> }
+
+Blueprint is Json { is_saved = true }
 
 // A town, or a node that has a road.
 data Waypoint { at: Vec2, neighbors: List<NodeId> }
@@ -56,4 +59,28 @@ pub fn Blueprint.build(self) -> Network {
 
 fn Blueprint.lay_roads(self) -> Roads {
   Roads.of(@waypoints.map(it => Node { spot: Spot(it.at), neighbors: it.neighbors }))
+}
+
+// ## As text
+
+pub fn Blueprint.write(self) -> Text { json.encode(self) }
+
+// This is none if the text is damaged, or has something that the tools couldn't have built.
+pub fn read(text: Str) -> Blueprint? {
+  map = try json.try_decode<Blueprint>(text)
+  if map.is_sound() { map } else { none }
+}
+
+fn Blueprint.is_sound(self) -> Bool {
+  can_be_built = @lay_roads().is_sound()
+    and wind.are_sound(@wind)
+    and @plots.all(plot => plot.node < @waypoints.size)
+  if not can_be_built { return false }
+
+  built = @build()
+  for earlier, it in built.oases {
+    if not it.is_sound(built.roads, built.oases[..earlier]) { return false }
+  }
+
+  true
 }

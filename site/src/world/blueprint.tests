@@ -1,3 +1,4 @@
+import random
 import shading { vec2 }
 import ../rules/clock { ticks_per_hour }
 import ./desert { Desert }
@@ -65,4 +66,148 @@ test "a map that's been rebuilt can be built on, and its traffic goes just as th
   expect_same_map(rebuilt.network, original.network)
   expect whereabouts(rebuilt) == whereabouts(original) and original.traffic.legs.size > 20
   expect rebuilt.regrets == original.regrets
+}
+
+fn expect_to_read_back(built: Network) {
+  map = read(Blueprint(built).write()) else panic("a map that the tools built is refused")
+  expect_same_map(map.build(), built)
+}
+
+// It has 24 oases of eight plugs, all the road that's allowed, and wind all over.
+pub fn largest_map() -> Network {
+  var built = opening.build(), rng = random.new(1)
+  for row in 0..12 {
+    (west, east) = (vec2(0, F32(row * 31)), vec2(520, F32(row * 31)))
+    built.paint_wind(west, east + vec2(0, F32(row % 3 * 9)))
+    if row % 2 == 1 { built.draw_highway([west, east]) }
+  }
+
+  while built.oases.size < 24 {
+    built.add_plug(vec2(F32(rng.below(520)), F32(rng.below(350)))) catch _ {}
+  }
+
+  for pond in built.oases.map(it => it.site.center) {
+    for _ in 0..7 {
+      built.add_plug(pond) catch _ {}
+    }
+  }
+
+  for column in 0..40 {
+    built.draw_highway([vec2(F32(column * 26), 0), vec2(F32(column * 26), 350)])
+  }
+
+  expect built.roads.is_full() and built.oases.all(it => it.charger.plugs.size == 8)
+  built
+}
+
+test "the smallest map, the largest and those between all read back as they were" {
+  expect_to_read_back(each(Network(), opening.build(), south_road().network, largest_map()))
+}
+
+test "a map reads back whose last stroke ran over the limit to reach a town" {
+  var built = Network()
+  for row in -1..19 {
+    built.draw_highway([vec2(0, F32(125 + row * 9)), vec2(520, F32(125 + row * 9))])
+  }
+
+  var pen = built.put_pen_down(vec2(0, 0))
+  for x in 0..520 {
+    if built.roads.link_count < roads.most_links - 1 {
+      built.draw_toward(edit pen, vec2(F32(x), 0))
+    }
+  }
+
+  built.draw_highway([vec2(306, 42), vec2(290, 42)])
+  expect built.roads.link_count > roads.most_links
+  expect_to_read_back(built)
+}
+
+type Act = pave | plug | blow | calm | erase
+
+// These reach past the edges of the map, as a pointer can.
+fn on_map(place: (u8, u8)) -> Vec2 { vec2(F32(place.0) * 2.1 - 5, F32(place.1) * 1.43 - 5) }
+
+test "whatever the user builds reads back as it was" (acts: [(Act, (u8, u8), (u8, u8)); 16]) {
+  set_time_limit(120s)
+  var built = opening.build()
+  for (act, from, to) in acts {
+    match act {
+      :pave => built.draw_highway([on_map(from), on_map(to)])
+      :plug => built.add_plug(on_map(from)) catch _ {}
+      :blow => built.paint_wind(on_map(from), on_map(to))
+      :calm => built.calm_wind(on_map(from), on_map(to))
+      :erase => _ = built.erase(on_map(from), on_map(to))
+    }
+  }
+
+  expect_to_read_back(built)
+}
+
+test "text that isn't a whole map is refused, and so is an oasis with nine plugs or none" {
+  text = Blueprint(opening.build()).write()
+  expect read(text) is not none
+  for damaged in ["", "null", "\{}", text.first_bytes(text.size - 1)] {
+    expect read(damaged) is none
+  }
+
+  for plugs in ["9", "0", "-1", "2.5"] {
+    expect read(text.replace(`"plugs":7`, `"plugs":` + plugs)) is none
+  }
+}
+
+type Damage =
+  | road_to_nowhere
+  | one_way_road
+  | road_to_itself
+  | doubled_road
+  | road_across_the_map
+  | node_off_the_map
+  | too_much_road
+  | town_moved
+  | no_towns
+  | wind_cut_short
+  | hurricane
+  | oasis_nowhere
+  | oasis_with_no_road
+  | oasis_far_from_its_road
+  | oasis_on_another
+  | unknown_name
+  | name_used_twice
+
+fn Blueprint.join(edit self, one: NodeId, other: NodeId) {
+  @waypoints[one].neighbors.push(other)
+  @waypoints[other].neighbors.push(one)
+}
+
+fn Blueprint.add_road(edit self, from: Vec2) {
+  for at in [from, from + 1] { @waypoints.push(Waypoint { at, neighbors: [] }) }
+  @join(@waypoints.size - 2, @waypoints.size - 1)
+}
+
+test "a map that the tools couldn't have built is refused" {
+  var map = Blueprint(opening.build())
+  match each(Damage.all) {
+    :road_to_nowhere => map.waypoints[20].neighbors.push(map.waypoints.size)
+    :one_way_road => _ = map.waypoints[20].neighbors.pop()
+    :road_to_itself => map.waypoints[20].neighbors.push(20)
+    :doubled_road => map.join(20, 21)
+    :road_across_the_map => map.join(0, 5)
+    :node_off_the_map => map.add_road(vec2(each(-1, 600, 1e30), 100))
+    :too_much_road => for _ in 0..1750 { map.add_road(vec2(100, 100)) }
+    :town_moved => map.waypoints[2].at.x += 1
+    :no_towns => (map.waypoints, map.plots) = ([], [])
+    :wind_cut_short => _ = map.wind.pop()
+    :hurricane => map.wind[100] = vec2(60, 60)
+    :oasis_nowhere => map.plots[0].node = map.waypoints.size
+    :oasis_with_no_road => {
+      map.plots[0].node = map.waypoints.size
+      map.waypoints.push(Waypoint { at: vec2(420, 200), neighbors: [] })
+    }
+    :oasis_far_from_its_road => map.plots[0].away = map.plots[0].away * 2
+    :oasis_on_another => map.plots.push(Plot { ..map.plots[0], name: "Yucca" })
+    :unknown_name => map.plots[0].name = "Atlantis"
+    :name_used_twice => map.plots[0].name = copy map.plots[1].name
+  }
+
+  expect read(map.write()) is none
 }

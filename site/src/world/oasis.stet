@@ -45,11 +45,23 @@ pub fn find_site(at: Vec2, roads: Roads, others: [Oasis]) -> Site? {
 }
 
 fn Site.is_clear(self, roads: Roads, others: [Oasis]) -> Bool {
+  @has_room(others) and roads.nearest(@center, radius + 1) is none
+}
+
+// Whether this could have been built beside the others. A road may have been drawn over it since.
+pub fn Oasis.is_sound(self, roads: Roads, others: [Oasis]) -> Bool {
+  names.has(@name)
+    and others.all(other => other.name != @name)
+    and roads.has_road_at(@site.node)
+    and @site.away.length().is_near(1, 0.001)
+    and @site.has_room(others)
+}
+
+fn Site.has_room(self, others: [Oasis]) -> Bool {
   terrain.clamp_to_map(@center) == @center
     and Town.all.all(town => (town.at() - @center).length() > town.radius() + radius)
     and @node >= Town.all.size
     and others.all(
       other => other.site.node != @node and (other.site.center - @center).length() > radius * 3
     )
-    and roads.nearest(@center, radius + 1) is none
 }
