@@ -8,6 +8,7 @@
   --night: #1f1823;
   --raised: #2e2533;
   --cream: #fbefdc;
+  --sand: #f6bd7c;
   --faint: #bfaeb0;
   --green: #5be588;
   --yellow: #ffd426;

@@ -6,6 +6,7 @@ import widgets/tooltips
 import ./page/commands
 import ./page/help { Help }
 import ./page/map { DesertMap }
+import ./page/maps { Maps }
 import ./page/panel { Panel }
 import ./rules/battery { Battery }
 import ./rules/charger { Charger }
@@ -28,7 +29,11 @@ view Page() {
   >
     <DesertMap/>
     <Panel/>
-    if commands.shows_help { <Help/> }
+    match commands.shown {
+      some(:help) => <Help/>
+      some(:maps) => <Maps/>
+      none => {}
+    }
     <dialog.ConfirmDialog/>
     <toasts.ToastList/>
     <tooltips.Tooltips/>

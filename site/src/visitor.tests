@@ -108,3 +108,20 @@ pub fn numbers_in(tab: BrowserTab, target: Str, attribute: Str) -> List<F64> {
   text = tab.attribute(target, attribute) else panic("there's no such attribute")
   text.replace(",", " ").words().list().filter_map(word => word.to_float())
 }
+
+pub fn saved_names(tab: BrowserTab) -> List<Text> { tab.texts(css(".saved b")) }
+
+// This and the helpers that follow it need "Your maps" to be open.
+pub fn save_as(tab: BrowserTab, name: Str) {
+  tab.type("Save the map on screen as", name)
+  tab.click("Save")
+  wait(1s)
+}
+
+pub fn stored_map(tab: BrowserTab, name: Str) -> Text? { tab.stored_file("maps/{name}")?.text() }
+
+pub fn come_back(tab: BrowserTab) {
+  tab.reload()
+  tab.click("Pause")
+  wait(1s)
+}

@@ -4,7 +4,9 @@ import ./game
 import ./session { Pace }
 import ./tools { Tool }
 
-pub type Action = choose(Tool) | toggle_pause | slower | faster | follow | help
+pub type Dialog = help | maps
+
+pub type Action = choose(Tool) | toggle_pause | slower | faster | follow | open(Dialog)
 
 pub const all: List<Command<Action>> = Tool.all.map(tool => Command {
   id: Action.choose(tool),
@@ -16,12 +18,13 @@ pub const all: List<Command<Action>> = Tool.all.map(tool => Command {
     Command { id: Action.slower, label: "Slower", keys: "," },
     Command { id: Action.faster, label: "Faster", keys: "." },
     Command { id: Action.follow, label: "Follow a driver", keys: "f" },
-    Command { id: Action.help, label: "How it works", keys: "?" },
+    Command { id: Action.open(:maps), label: "Save or open a map", keys: "m" },
+    Command { id: Action.open(:help), label: "How it works", keys: "?" },
   ]
 
-pub var shows_help = false
+pub var shown: Dialog? = none
 
-pub fn close_help() { @shows_help = false }
+pub fn close_dialog() { @shown = none }
 
 pub fn run(chosen: Action) {
   match chosen {
@@ -30,6 +33,6 @@ pub fn run(chosen: Action) {
     :slower => game.set_pace(Pace.all.get(Int(game.pace) - 1) else return)
     :faster => game.set_pace(Pace.all.get(Int(game.pace) + 1) else return)
     :follow => game.give(:follow_anyone)
-    :help => @shows_help = true
+    :open(dialog) => @shown = dialog
   }
 }

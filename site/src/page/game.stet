@@ -8,6 +8,7 @@ import extra/gestures { Motion }
 import widgets/dialog
 import widgets/toasts
 import ../scene/scene { Scene, Subject }
+import ../world/blueprint { Blueprint }
 import ../world/desert { Desert }
 import ../world/opening
 import ./camera { Camera }
@@ -31,6 +32,9 @@ pub var pace = Pace.normal
 pub var tool = Tool.highway
 pub var crowds = 100
 pub var report = Report {}
+
+// The map that's on screen.
+pub var map = Blueprint(opening.build())
 
 // The first visit's seed is always the same, and each new beginning takes the next.
 var beginning = Beginning.holiday
@@ -108,13 +112,18 @@ fn keep_playing(canvas: HTMLCanvasElement, take session: Session) {
   claim never uses Session.new
   claim never uses Desert.new
 
+  @map = Blueprint(session.desert.network)
   var last_frame = await Window.next_frame(), next_report = 0.0
   loop {
     now = await Window.next_frame()
-    for order in replace(edit @orders, []) {
+    given = replace(edit @orders, [])
+    for order in given {
       session.obey(order) catch refusal { toasts.show(refusal.message) }
+    }
+
+    if not given.is_empty() {
+      (@map, next_report) = (Blueprint(session.desert.network), now)
       @is_map_changed = session.has_changed_map()
-      next_report = now
     }
 
     session.set_crowds(@crowds)

@@ -5,7 +5,7 @@ import ./commands
 import ./game { Beginning }
 
 pub view Help() {
-  <dialog.Dialog aria-label="How it works" on.close={commands.close_help()}>
+  <dialog.Dialog aria-label="How it works" on.close={commands.close_dialog()}>
     <h2>"How it works"</h2>
     <p>
       "A battery fills quickly when it's low, and slowly when it's nearly full. So each driver weighs "
@@ -25,11 +25,11 @@ pub view Help() {
     <shortcuts.Sheet commands={commands.all}/>
     <footer class="row">
       for beginning in Beginning.all {
-        <button on.click={if await game.begin_again(beginning) { commands.close_help() }}>
+        <button on.click={if await game.begin_again(beginning) { commands.close_dialog() }}>
           {beginning.title}
         </button>
       }
-      <button class="primary end" autofocus on.click={commands.close_help()}>
+      <button class="primary end" autofocus on.click={commands.close_dialog()}>
         "Back to the desert"
       </button>
     </footer>

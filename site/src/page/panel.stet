@@ -1,5 +1,6 @@
 // The panel beside the map: the time, its pace, and how the holiday is going.
 import icons { Icon }
+import ./bench { Bench }
 import ./card { Card }
 import ./commands
 import ./game
@@ -23,13 +24,14 @@ pub view Panel() {
         aria-label="How it works"
         data-tip="How it works"
         data-tip-keys="?"
-        on.click={commands.run(:help)}
+        on.click={commands.run(:open(:help))}
       >
         <Icon name={icons.circle_question_mark}/>
       </button>
     </header>
     <Clock/>
     <Toolbox/>
+    <Bench/>
     <Tally/>
     <label class="crowds">
       "Crowds"

@@ -12,5 +12,7 @@ pub fn duration(seconds: Int) -> Text {
   if minutes < 60 { "{minutes} min" } else { "{minutes / 60} h {(minutes % 60).zero_pad(2)}" }
 }
 
+pub fn quoted(name: Str) -> Text { "“{name}”" }
+
 expect time_of_day(ticks_per_day + 9 * 600 + 59) == "9:05"
 expect [duration(1), duration(3540), duration(7500)] == ["1 min", "59 min", "2 h 05"]
