@@ -111,7 +111,7 @@ pub fn numbers_in(tab: BrowserTab, target: Str, attribute: Str) -> List<F64> {
 
 pub fn saved_names(tab: BrowserTab) -> List<Text> { tab.texts(css(".saved b")) }
 
-// This and the helpers that follow it need "Your maps" to be open.
+// "Your maps" has to be open.
 pub fn save_as(tab: BrowserTab, name: Str) {
   tab.type("Save the map on screen as", name)
   tab.click("Save")
@@ -124,4 +124,17 @@ pub fn come_back(tab: BrowserTab) {
   tab.reload()
   tab.click("Pause")
   wait(1s)
+}
+
+pub fn open_saved(tab: BrowserTab, name: Str) {
+  tab.click("Your maps")
+  tab.click("Open {name}")
+  wait(1s)
+}
+
+pub fn build_south_road(tab: BrowserTab) {
+  use_tool(tab, "Highway", [vec2(52, 306), vec2(130, 262), vec2(236, 308)])
+  use_tool(tab, "Charger", [vec2(170, 296)])
+  use_tool(tab, "Wind", [vec2(330, 150), vec2(150, 210)])
+  for at in [vec2(345, 290), vec2(296, 181)] { use_tool(tab, "Erase", [at]) }
 }

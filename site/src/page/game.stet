@@ -12,9 +12,11 @@ import ../world/blueprint { Blueprint }
 import ../world/desert { Desert }
 import ../world/opening
 import ./camera { Camera }
+import ./library
 import ./report { Report }
 import ./session { Order, Pace, Session }
 import ./tools { Tool }
+import ./words
 
 const milliseconds_between_reports = 200.0
 
@@ -34,13 +36,13 @@ pub var crowds = 100
 pub var report = Report {}
 
 // The map that's on screen.
-pub var map = Blueprint(opening.build())
+pub var map = library.opening_map
+
+// The map that the desert began on, unless it began with the holiday under way.
+var first_map: Blueprint? = none
 
 // The first visit's seed is always the same, and each new beginning takes the next.
-var beginning = Beginning.holiday
 var seed = 1
-
-var is_map_changed = false
 
 var orders: List<Order> = []
 
@@ -56,13 +58,20 @@ pub fn draw_on(canvas: HTMLCanvasElement) { @screen = canvas }
 
 pub fn move_camera(motion: Motion) { @camera.follow(motion) }
 
-// Asks first if that would lose the user's work, and returns false if they decline.
+// These two return false if the user would rather keep their work.
 pub fn begin_again(chosen: Beginning) -> Bool {
-  if @is_map_changed {
-    detail = "The changes that you've made to the map will be lost."
+  await begin_on(if chosen == :holiday { none } else { library.bare_map }, "{chosen.title}?")
+}
+
+pub fn open(name: Str, take saved: Blueprint) -> Bool {
+  await begin_on(saved, "Open {words.quoted(name)}?")
+}
+
+fn begin_on(take chosen: Blueprint?, question: Str) -> Bool {
+  if not library.has_copy_of(@map) {
     is_sure = await dialog.confirm(
-      "{chosen.title}?",
-      detail: detail,
+      question,
+      detail: "The changes that you've made to the map aren't saved, and will be lost.",
       accept: "Discard my changes",
       decline: "Keep my map",
       is_destructive: true,
@@ -70,7 +79,7 @@ pub fn begin_again(chosen: Beginning) -> Bool {
     if not is_sure { return false }
   }
 
-  (@beginning, @scene, @is_map_changed) = (chosen, none, false)
+  (@first_map, @scene) = (chosen, none)
   @seed += 1
   true
 }
@@ -101,9 +110,9 @@ task play {
   run while @screen is some(canvas)
   restart on @seed
 
-  await keep_playing(canvas, Session(match @beginning {
-    :holiday => opening.holiday_under_way(@seed)
-    :bare_desert => opening.bare_desert(@seed)
+  await keep_playing(canvas, Session(match @first_map {
+    none => opening.holiday_under_way(@seed)
+    some(chosen) => opening.quiet_morning(chosen, @seed)
   }))
 }
 
@@ -123,7 +132,6 @@ fn keep_playing(canvas: HTMLCanvasElement, take session: Session) {
 
     if not given.is_empty() {
       (@map, next_report) = (Blueprint(session.desert.network), now)
-      @is_map_changed = session.has_changed_map()
     }
 
     session.set_crowds(@crowds)

@@ -5,6 +5,8 @@ import storage
 import widgets/dialog
 import widgets/toasts
 import ../world/blueprint { Blueprint }
+import ../world/network { Network }
+import ../world/opening
 import ./shelf { Entry, Refusal }
 import ./words
 
@@ -13,6 +15,9 @@ const folder = "maps/"
 // These are in order of name.
 pub var entries: List<Entry> = []
 pub var is_unavailable = false
+
+pub live opening_map = Blueprint(opening.build())
+pub live bare_map = Blueprint(Network())
 
 live other_tabs = storage.watch(folder, on.outside_change: refresh())
 
@@ -33,6 +38,28 @@ action refresh() {
 fn look_again() {
   refresh()
   await until not refresh.running
+}
+
+// Whether the user could get this map back.
+pub fn has_copy_of(map: Blueprint) -> Bool {
+  map == @opening_map or map == @bare_map or @entries.any(it => it.map == map)
+}
+
+pub fn find(name: Str) -> Blueprint? {
+  for entry in @entries {
+    if entry.name == name { return entry.map }
+  }
+
+  none
+}
+
+// This tells the user if there's no such map to be had.
+pub fn fetch(name: Str) -> Blueprint? {
+  if find(name) is some(map) { return map }
+  is_listed = shelf.has_name(@entries, name)
+  fault = if is_listed { "is damaged, or breaks the limits" } else { "has been deleted" }
+  toasts.show("The map {words.quoted(name)} {fault}.", kind: :error)
+  none
 }
 
 // Returns false if the user would rather keep the map that has this name.

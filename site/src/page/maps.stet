@@ -1,19 +1,13 @@
 // The dialog for saving the map on screen, and for those that have been saved.
 import icons { Icon }
-import widgets/dialog
 import ./commands
 import ./game
 import ./library
+import ./popup { Popup }
 import ./shelf { Entry }
 
 pub view Maps() {
-  <dialog.Dialog aria-label="Your maps" on.close={commands.close_dialog()}>
-    <header>
-      <h2>"Your maps"</h2>
-      <button class="ghost icon small" aria-label="Close" on.click={commands.close_dialog()}>
-        <Icon name={icons.x}/>
-      </button>
-    </header>
+  <Popup title="Your maps">
     <SaveForm/>
     <h3>"Saved in this browser"<small>" {library.entries.size} of {shelf.most_maps}"</small></h3>
     if library.is_unavailable {
@@ -26,7 +20,7 @@ pub view Maps() {
     <ul class="saved" tabindex="-1">
       for entry in library.entries { <Saved entry={entry}/> }
     </ul>
-  </dialog.Dialog>
+  </Popup>
 }
 
 view SaveForm() {
@@ -52,6 +46,11 @@ view SaveForm() {
   if @problem is some(message) { <p class="alert danger" role="alert">{message}</p> }
 }
 
+fn open(name: Str) {
+  map = library.fetch(name) else return
+  if await game.open(name, map) { commands.close_dialog() }
+}
+
 view Saved(entry: Entry) {
   <li>
     <div>
@@ -59,6 +58,9 @@ view Saved(entry: Entry) {
       if entry.map is none { <span class="badge danger">"damaged"</span> }
       if entry.map == game.map { <span class="badge">"on screen"</span> }
     </div>
+    <button class="small" aria-label="Open {entry.name}" on.click={await open(entry.name)}>
+      "Open"
+    </button>
     <button
       class="ghost icon small"
       aria-label="Delete {entry.name}"

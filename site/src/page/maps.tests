@@ -1,7 +1,10 @@
 import shading { vec2 }
-import test_tabs { css, wait }
-import ../visitor { come_back, open_desert, save_as, saved_names, stored_map, use_tool }
-import ../world/blueprint { Blueprint }
+import test_tabs { BrowserTab, css, wait }
+import ../visitor {
+  build_south_road, open_saved, color_of, count_of, is_asphalt, run_for, take_a_look, come_back,
+  open_desert, save_as, saved_names, stored_map, use_tool,
+}
+import ../world/blueprint { Blueprint, largest_map }
 import ../world/opening
 
 with test_tabs
@@ -77,4 +80,132 @@ test "two tabs that save at once both see both maps" {
   for tab in tabs { tab.click("Save") }
   wait(2s)
   expect tabs.all(tab => saved_names(tab) == ["Tab 0", "Tab 1"])
+}
+
+// Whether "Start over" asks first. If it doesn't, it starts over.
+fn asks_to_start_over(tab: BrowserTab) -> Bool {
+  tab.click("How it works")
+  tab.click("Start over")
+  wait(1s)
+  if tab.count(css("dialog")) == 0 { return false }
+  tab.click("Keep my map")
+  tab.click("Back to the desert")
+  true
+}
+
+test "a saved map opens on the next visit as it was, at 7:00 with no cars, and can be built on" {
+  set_time_limit(480s)
+  tab = open_desert()
+  build_south_road(tab)
+  expect asks_to_start_over(tab)
+  tab.click("Your maps")
+  save_as(tab, "South road")
+  tab.click("Close")
+  expect not asks_to_start_over(tab)
+
+  come_back(tab)
+  open_saved(tab, "South road")
+  expect tab.count(css("dialog")) == 0 and tab.texts(css("time")) == ["Friday 7:00"]
+  expect ["Driving", "Charging", "In line"].all(label => count_of(tab, label) == 0)
+  signs = tab.texts(css(".sign span"))
+  expect signs.size == 9 and signs.has("Jackrabbit") and not signs.has("Tamarisk")
+  take_a_look(tab)
+  expect is_asphalt(color_of(tab, vec2(91, 285.5)))
+
+  // Saved again, it's the same to the last digit.
+  tab.click("Your maps")
+  save_as(tab, "Again")
+  tab.click("Close")
+  expect stored_map(tab, "Again") == stored_map(tab, "South road")
+
+  // Until the afternoon, the gap is in shade that's as dark as asphalt.
+  run_for(tab, 6)
+  take_a_look(tab)
+  old_roads = opening.build().roads
+  gap = old_roads.at(old_roads.nearest(vec2(345, 290), 7) else panic("a road was here"))
+  expect not is_asphalt(color_of(tab, gap)) and count_of(tab, "Driving") > 20
+  expect color_of(tab, vec2(300, 145)).b > 165  // This is the wind's dust.
+  use_tool(tab, "Charger", [vec2(170, 296)])
+  expect asks_to_start_over(tab)
+  open_saved(tab, "South road")
+  expect tab.is_visible("Open “South road”?")
+  tab.click("Keep my map")
+  wait(1s)
+  expect tab.texts(css("time")) == ["Friday 13:00"]
+  tab.click("Open South road")
+  tab.click("Discard my changes")
+  wait(1s)
+  expect tab.texts(css("time")) == ["Friday 7:00"] and not asks_to_start_over(tab)
+}
+
+test "beginning again asks once the saved copy is gone, or if it was never kept" {
+  set_time_limit(480s)
+  tab = open_desert()
+  use_tool(tab, "Charger", [tamarisk])
+  tab.click("Your maps")
+  is_full = each(true, false)
+  tab.set_storage_full(is_full)
+  save_as(tab, "Mine")
+  if not is_full {
+    tab.click("Delete Mine")
+    tab.click("Delete it")
+    wait(1s)
+  }
+
+  tab.click("Close")
+  expect asks_to_start_over(tab)
+}
+
+test "a damaged map is refused with a message, and harms nothing else" {
+  set_time_limit(480s)
+  tab = open_desert()
+  for name in ["A", "B", "C"] {
+    use_tool(tab, "Charger", [tamarisk])
+    tab.click("Your maps")
+    save_as(tab, name)
+    tab.click("Close")
+  }
+
+  (was, now) = each((`"plugs":7`, `"plugs":9`), (`"neighbors":[7,`, `"neighbors":[7000,`))
+  text = stored_map(tab, "B") else panic("it's saved")
+  expect text.contains(was)
+  tab.store_file("maps/B", text.replace(was, now).bytes)
+  come_back(tab)
+  before = tab.texts(css(".sign, .panel"))
+  expect tab.texts(css("time")) == ["Friday 15:00"] and tab.count(css(".toast")) == 0
+
+  open_saved(tab, "B")
+  expect tab.is_visible("The map “B” is damaged, or breaks the limits.")
+  expect tab.texts(css(".badge")) == ["damaged"]
+  tab.click("Delete B")
+  tab.click("Delete it")
+  wait(1s)
+  expect saved_names(tab) == ["A", "C"]
+  tab.click("Close")
+  expect tab.texts(css(".sign, .panel")) == before
+
+  for name in ["A", "C"] {
+    open_saved(tab, name)
+    tab.click("Your maps")
+    expect tab.texts(css(".saved li:has(.badge) b")) == [name]
+    expect tab.texts(css("time")) == ["Friday 7:00"]
+    tab.click("Close")
+  }
+}
+
+test "twelve of the largest maps can be saved, and opened on the next visit" {
+  set_time_limit(480s)
+  (tab, largest) = (open_desert(), Blueprint(largest_map()))
+  tab.store_file("maps/Map 1", largest.write().bytes)
+  come_back(tab)
+  open_saved(tab, "Map 1")
+  tab.click("Your maps")
+  for k in 2..=12 { save_as(tab, "Map {k}") }
+
+  come_back(tab)
+  open_saved(tab, "Map 12")
+  expect tab.count(css(".sign")) == 24
+  tab.click("Your maps")
+  expect tab.texts(css(".badge")) == List.filled(12, Text("on screen"))
+  expect blueprint.read(stored_map(tab, "Map 12") else "") == largest
 }

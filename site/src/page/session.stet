@@ -3,7 +3,7 @@ import shading { Vec2 }
 import ../land/roads { Pen }
 import ../scene/fleet { Fleet }
 import ../world/desert { Desert }
-import ../world/network { Layout, Refusal }
+import ../world/network { Refusal }
 import ./tools { Tool }
 
 pub table Pace | title: Str     | ticks_a_second: F64 {
@@ -24,13 +24,11 @@ pub type Order =
   | stop_following
 
 // `unspent` is the part of a tick that's due. It starts at a half, so that on a 60 Hz screen a
-// frame that's a little early or late still gets exactly one tick. `untouched` is the map as it
-// began, until the user changes it.
+// frame that's a little early or late still gets exactly one tick.
 pub unique type Session {
   pub readonly desert: Desert,
   pub readonly fleet: Fleet,
   pub readonly followed: Int? = none,
-  untouched: Layout?,
   pen: Pen? = none,
   unspent: F64 = 0.5,
 }
@@ -41,11 +39,8 @@ pub unique type Session {
 pub fn Session.new(take desert: Desert) -> Session {
   var fleet = Fleet()
   fleet.follow(desert, 100)
-  untouched = desert.network.layout()
-  Session { desert, fleet, untouched }
+  Session { desert, fleet }
 }
-
-pub fn Session.has_changed_map(self) -> Bool { @untouched is none }
 
 pub fn Session.set_crowds(edit self, percent: Int) { @desert.crowds = percent }
 
@@ -73,8 +68,6 @@ pub fn Session.obey(edit self, order: Order) fails Refusal {
     :follow_anyone => @followed = @most_promising_car()
     :stop_following => @followed = none
   }
-
-  if @untouched is some(first) and first != @desert.network.layout() { @untouched = none }
 }
 
 fn Session.draw_highway(edit self, from: Vec2, to: Vec2) {

@@ -1,8 +1,13 @@
 import shading { vec2 }
+import ../world/blueprint { Blueprint }
 import ../world/network { Network }
 import ../world/opening
 
 fn bare_session() -> Session { Session(Desert(Network(), 0, 1)) }
+
+fn Session.has_changed_map(self) -> Bool {
+  Blueprint(@desert.network) != Blueprint(opening.build())
+}
 
 test "a second is six minutes at any frame rate, and nothing while paused" {
   frames = each(30, 60, 144)
@@ -60,4 +65,14 @@ test "the traffic doesn't change the map, and nor does a tool that touches nothi
 
   session.obey(:follow_anyone)
   expect not session.has_changed_map()
+}
+
+test "a road that's drawn and then erased leaves the map as it was" {
+  var session = Session(Desert(opening.build(), 0, 1))
+  (from, to) = (vec2(90, 310), vec2(130, 310))
+  for order in [Order.drag(:highway, from, to), :lift, :drag(:erase, from, to)] {
+    session.obey(order)
+  }
+
+  expect not session.has_changed_map() and not session.desert.network.roads.ruins.is_empty()
 }

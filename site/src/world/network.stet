@@ -39,15 +39,6 @@ pub table Refusal | message: Str {
   too_many_roads  | "The asphalt has run out. Erase a road to draw another."
 }
 
-// This differs once a road, an oasis, a plug or the wind does, whatever the cars have done. An
-// erased road leaves ruins, so one that's drawn again doesn't hide that.
-pub type Layout { links: Size, ruins: Size, plugs: List<(NodeId, Int)>, wind: Wind }
-
-pub fn Network.layout(self) -> Layout {
-  plugs = @oases.map(it => (it.site.node, it.charger.plugs.size))
-  Layout { links: @roads.link_count, ruins: @roads.ruins.size, plugs, wind: @wind }
-}
-
 pub fn Network.new() -> Network { Network {} }
 
 pub fn Network.of(take roads: Roads, take wind: Wind, take oases: List<Oasis>) -> Network {

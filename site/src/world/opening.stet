@@ -1,6 +1,7 @@
 // The desert as the user first finds it. It's unfinished on purpose: Last Chance has no road.
 import shading { Vec2, vec2 }
 import ../rules/clock { ticks_per_hour }
+import ./blueprint { Blueprint }
 import ./census
 import ./desert { Desert }
 import ./network { Network }
@@ -28,7 +29,11 @@ pub fn holiday_under_way(seed: Int) -> Desert {
   desert
 }
 
-pub fn bare_desert(seed: Int) -> Desert { Desert(Network(), 7 * ticks_per_hour, seed) }
+pub fn quiet_morning(map: Blueprint, seed: Int) -> Desert {
+  claim result.now == 7 * 600 and result.traffic.set_out == 0
+
+  Desert(map.build(), 7 * ticks_per_hour, seed)
+}
 
 pub fn build() -> Network {
   claim census.guests(result.oases) == 0
