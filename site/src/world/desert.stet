@@ -45,8 +45,10 @@ pub fn Desert.run(edit self, ticks: Int) {
   @regrets.forget_old(@now)
 }
 
-// Sends someone on their way, unless they don't dare.
-pub fn Desert.consider(edit self, wish: Wish) {
+// Sends someone on their way, or else returns why they don't dare.
+pub fn Desert.consider(edit self, wish: Wish) -> ignorable Reason? {
+  claim @traffic.set_out == old @traffic.set_out + Int(result is none)
+
   // A car leaves home with the next id, and with a new account of the charge that it has.
   claim before Traffic.depart(_, car, _, _) {
     car.id == old @traffic.set_out
@@ -81,10 +83,12 @@ pub fn Desert.consider(edit self, wish: Wish) {
   car = Car(@traffic.set_out, wish.model, wish.percent, trip)
   @diaries.write(car, @now)
   @traffic.depart(car, edit @network, @now)
+  none
 }
 
-fn Desert.stay_home(edit self, wish: Wish, reason: Reason) {
+fn Desert.stay_home(edit self, wish: Wish, reason: Reason) -> Reason {
   @regrets.add(Regret { from: wish.from, to: wish.to, reason, at: @now })
+  reason
 }
 
 // ## Building
@@ -119,6 +123,12 @@ pub fn Desert.find_car(self, id: Int) -> (Car, Status)? {
   var found: (Car, Status)? = none
   visit_cars(@traffic, @network, (car, status) => if car.id == id { found = (car, status) })
   found
+}
+
+pub fn Desert.car_ids(self) -> Set<Int> {
+  var ids = Set<Int>()
+  visit_cars(@traffic, @network, (car, _) => ids.add(car.id))
+  ids
 }
 
 fn Desert.write_diaries(edit self) {

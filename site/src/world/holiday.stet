@@ -30,8 +30,28 @@ pub data Wish { from: Town, to: Town, model: Model, percent: Percent, patience: 
 pub fn next_wish(edit rng: Rng, now: Size, crowds: Int) -> Wish? {
   day = day_of(now)
   hourly = wishes_by_hour[now / ticks_per_hour % 24] * day.bustle * F64(crowds) / 100
-  if not rng.chance(hourly / F64(ticks_per_hour)) { return none }
+  if rng.chance(hourly / F64(ticks_per_hour)) { draw_wish(edit rng, day) } else { none }
+}
 
+pub data Traveler { leaves_at: Size, wish: Wish }
+
+pub const trial_size = 1000
+
+// The people who make every trial, in the order that they leave. They're spread over a Friday.
+pub fn trial_travelers() -> List<Traveler> {
+  claim result.size == 1000
+
+  var rng = random.new(0), travelers = List<Traveler>()
+  for _ in 0..trial_size {
+    hour = rng.weighted(wishes_by_hour) else panic("some hour has weight")
+    leaves_at = hour * ticks_per_hour + rng.below(ticks_per_hour)
+    travelers.push(Traveler { leaves_at, wish: draw_wish(edit rng, :friday) })
+  }
+
+  travelers.sorted_by(it => it.leaves_at)
+}
+
+fn draw_wish(edit rng: Rng, day: Day) -> Wish {
   home = pick_town(edit rng, town => town.people)
   away = pick_town(edit rng, town => if town == home { 0 } else { town.appeal })
   (from, to) = if rng.chance(day.outbound) { (home, away) } else { (away, home) }

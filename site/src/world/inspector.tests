@@ -84,7 +84,7 @@ pub fn Inspector.watch(edit self, edit desert: Desert, ticks: Int) {
   }
 }
 
-fn Inspector.inspect(edit self, desert: Desert) {
+pub fn Inspector.inspect(edit self, desert: Desert) {
   var queues = Map<NodeId, List<Int>>(), ids = List<Int>()
   for oasis in desert.network.oases {
     queue = @check_order(oasis)

@@ -1,0 +1,110 @@
+import shading { vec2 }
+import ../land/roads { NodeId }
+import ../rules/clock { ticks_per_day }
+import ../world/blueprint { south_road }
+import ../world/holiday { Wish }
+import ../world/inspector { Inspector }
+import ../world/network { Network }
+import ../world/opening
+
+// The ticket's five travelers.
+pub fn five() -> List<Traveler> {
+  wish = Wish { from: :santa_brisa, to: :lucky_palms, model: :sedan, percent: 100, patience: 3600 }
+  wishes = List.filled(4, wish) + [Wish { ..wish, from: :last_chance, to: :santa_brisa }]
+  wishes.map(it => Traveler { leaves_at: 0, wish: it })
+}
+
+pub fn finished(built: Network, travelers: List<Traveler>) -> Trial {
+  var trial = Trial(Blueprint(built), travelers)
+  trial.run(100 * ticks_per_day)
+  expect trial.is_over()
+  trial
+}
+
+test "of the five, one waits at Tamarisk and one stays home, and it ends with the last trip" {
+  trial = finished(opening.build(), five())
+  [:arrived(one), :arrived(two), :arrived(three), :arrived(last), :stayed_home(:no_road)] =
+    trial.fates else panic("four arrive")
+  expect [one, two, three].all(it => (it.ticks + 5) / 10 == 4 * 60 + 25 and it.ticks_in_line == 0)
+  expect (last.ticks + 5) / 10 == 4 * 60 + 37 and (last.ticks_in_line + 5) / 10 == 12
+  expect trial.desert.now == last.ticks
+}
+
+test "a trial with no travelers is over at once" {
+  expect Trial(Blueprint(opening.build()), []).is_over()
+}
+
+test "a trial comes out the same in however many pieces it's run" {
+  set_time_limit(120s)
+  travelers = holiday.trial_travelers()[..200].map(it => it)
+  whole = finished(opening.build(), travelers)
+  var pieces = Trial(Blueprint(opening.build()), travelers)
+  while not pieces.is_over() { pieces.run(37) }
+  expect pieces.fates == whole.fates and pieces.ledgers == whole.ledgers
+}
+
+// A stopwatch for each car, which goes by where the car is seen and not by its ticket.
+data Watch { left_at: Int, last_seen: Int = 0, joined: Int? = none, in_line: Int = 0 }
+
+// Each oasis's waits are in the order that the cars got their plugs.
+data Timekeeper {
+  watches: List<Watch> = [],
+  plugged_in: Set<(Int, NodeId)> = Set(),
+  waits: Map<Text, List<Int>> = Map(),
+  lines: Map<(Text, Int), Int> = Map(),
+}
+
+fn Timekeeper.look(edit self, desert: Desert) {
+  now = desert.now
+  while @watches.size < desert.traffic.set_out { @watches.push(Watch { left_at: now }) }
+  for leg in desert.traffic.legs { @watches[leg.car.id].last_seen = now }
+  for oasis in desert.network.oases {
+    edit longest = @lines.get_or_insert((oasis.name, now / 600), 0)
+    longest = max(longest, oasis.charger.line.size)
+    for guest in oasis.charger.line {
+      edit watch = @watches[guest.car.id]
+      watch.joined = watch.joined else now
+    }
+
+    for plug in oasis.charger.plugs {
+      id = plug?.car.id else continue
+      if not @plugged_in.add((id, oasis.site.node)) { continue }
+      wait = now - (@watches[id].joined.take() else now)
+      @watches[id].in_line += wait
+      @waits.get_or_insert(oasis.name, []).push(wait)
+    }
+  }
+}
+
+test "a whole trial keeps the three rules, and its times agree with a stopwatch" {
+  set_time_limit(480s)
+  map = Blueprint(each(opening.build(), south_road().network))
+  var trial = Trial(map, holiday.trial_travelers())
+  var inspector = Inspector(trial.desert), keeper = Timekeeper {}
+  loop {
+    inspector.inspect(trial.desert)
+    keeper.look(trial.desert)
+    if trial.is_over() { break }
+    trial.run(1)
+  }
+
+  expect trial.fates.size == 1000 and trial.desert.car_ids().size == 0
+  expect inspector.events.has(:waited) and inspector.events.has(:finished)
+  var car = 0
+  for k, fate in trial.fates {
+    if fate is :stayed_home(_) { continue }
+    watch = keeper.watches[car]
+    ticks = watch.last_seen + 1 - watch.left_at
+    expect watch.left_at == trial.travelers[k].leaves_at
+    expect fate == :arrived(Journey { ticks, ticks_in_line: watch.in_line })
+    car += 1
+  }
+
+  expect car == trial.desert.traffic.arrived and 1000 - car == trial.desert.regrets.total
+  for ledger in trial.ledgers {
+    waits: List<Int> = ledger.waits.map(it => Int(it))
+    expect waits.sorted() == (keeper.waits.get(ledger.name) else []).sorted()
+    expect ledger.longest_lines.size == trial.desert.now / 600 + 1
+    for hour, line in ledger.longest_lines { expect line == keeper.lines[(ledger.name, hour)] }
+  }
+}
