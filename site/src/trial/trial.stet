@@ -10,6 +10,10 @@ pub data Journey { ticks: Size = 0, ticks_in_line: Size = 0 }
 
 pub type Fate = stayed_home(Reason) | on_the_way | arrived(Journey)
 
+pub fn Fate.journey(self) -> Journey? {
+  if self is :arrived(journey) { journey } else { none }
+}
+
 // What has happened at an oasis. `waits` has the ticks in line for each ticket, and
 // `longest_lines` has one for each hour.
 pub data Ledger { name: Text, waits: List<Size> = [], longest_lines: List<Size> = [] }

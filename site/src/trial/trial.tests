@@ -1,4 +1,3 @@
-import shading { vec2 }
 import ../land/roads { NodeId }
 import ../rules/clock { ticks_per_day }
 import ../world/blueprint { south_road }
