@@ -8,6 +8,7 @@ import ./page/help { Help }
 import ./page/map { DesertMap }
 import ./page/maps { Maps }
 import ./page/panel { Panel }
+import ./page/verdict { Verdict }
 import ./rules/battery { Battery }
 import ./rules/charger { Charger }
 import ./rules/leg { Leg }
@@ -32,6 +33,7 @@ view Page() {
     match commands.shown {
       some(:help) => <Help/>
       some(:maps) => <Maps/>
+      some(:report) => <Verdict/>
       none => {}
     }
     <dialog.ConfirmDialog/>

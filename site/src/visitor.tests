@@ -1,6 +1,6 @@
 // Helpers for the page's tests, which use the desert and look at it as a visitor would.
 import shading { Vec2, vec2 }
-import test_tabs { BoundingBox, BrowserTab, TestColor, css, open_blank_tab, wait }
+import test_tabs { BoundingBox, BrowserTab, TestColor, becomes_true, css, open_blank_tab, wait }
 import ./page/camera { Camera }
 import ./scene/cars
 import ./scene/fleet { Fleet }
@@ -82,12 +82,17 @@ pub fn point_to(tab: BrowserTab, at: Vec2) {
 
 // With one point, this is a click.
 pub fn use_tool(tab: BrowserTab, tool: Str, points: [Vec2]) {
+  make_stroke(tab, tool, points)
+  wait(500ms)
+}
+
+// No time passes, so two tabs can do this in the same tick.
+pub fn make_stroke(tab: BrowserTab, tool: Str, points: [Vec2]) {
   tab.click(tool)
   point_to(tab, points[0])
   tab.pointer_down()
   for point in points[1..] { point_to(tab, point) }
   tab.pointer_up()
-  wait(500ms)
 }
 
 pub fn is_spotlit(color: TestColor) -> Bool { color.r < 150 and color.g > 180 and color.b > 200 }
@@ -137,4 +142,10 @@ pub fn build_south_road(tab: BrowserTab) {
   use_tool(tab, "Charger", [vec2(170, 296)])
   use_tool(tab, "Wind", [vec2(330, 150), vec2(150, 210)])
   for at in [vec2(345, 290), vec2(296, 181)] { use_tool(tab, "Erase", [at]) }
+}
+
+// Waits for the trial that's running, and opens its report.
+pub fn read_report(tab: BrowserTab) {
+  expect becomes_true(60s, () => tab.count(css("progress")) == 0)
+  tab.click("Read the report")
 }

@@ -12,3 +12,10 @@
 
 .doors button :global(svg) { width: 17px; height: 17px; color: var(--sand); }
 .doors button:hover { background: #43364a; }
+
+.trial { display: flex; align-items: center; gap: 10px; margin-top: 4px; padding: 7px 7px 7px 10px; border-radius: 6px; background: var(--raised); }
+.trial div { flex: 1; min-width: 0; }
+.trial p { margin: 0; font-size: 12px; line-height: 1.3; color: var(--cream); overflow-wrap: anywhere; }
+.trial b { display: block; font-size: 10px; font-weight: normal; color: var(--faint); }
+.trial progress { display: block; width: 100%; height: 5px; margin-top: 5px; }
+.trial button { flex: none; }

@@ -1,12 +1,14 @@
 // What the keys do.
 import widgets/shortcuts { Command }
+import widgets/toasts
 import ./game
 import ./session { Pace }
 import ./tools { Tool }
+import ./trials { Source }
 
-pub type Dialog = help | maps
+pub type Dialog = help | maps | report
 
-pub type Action = choose(Tool) | toggle_pause | slower | faster | follow | open(Dialog)
+pub type Action = choose(Tool) | toggle_pause | slower | faster | follow | try_map | open(Dialog)
 
 pub const all: List<Command<Action>> = Tool.all.map(tool => Command {
   id: Action.choose(tool),
@@ -19,12 +21,21 @@ pub const all: List<Command<Action>> = Tool.all.map(tool => Command {
     Command { id: Action.faster, label: "Faster", keys: "." },
     Command { id: Action.follow, label: "Follow a driver", keys: "f" },
     Command { id: Action.open(:maps), label: "Save or open a map", keys: "m" },
+    Command { id: Action.try_map, label: "Try this map", keys: "t" },
+    Command { id: Action.open(:report), label: "Read the report", keys: "r" },
     Command { id: Action.open(:help), label: "How it works", keys: "?" },
   ]
 
 pub var shown: Dialog? = none
 
 pub fn close_dialog() { @shown = none }
+
+// Any dialog is closed, so that the user can see the progress and go on building.
+pub fn put_on_trial(sources: [Source]) {
+  if not trials.begin(sources) { return }
+  close_dialog()
+  Window.scroll_into_view("bench")
+}
 
 pub fn run(chosen: Action) {
   match chosen {
@@ -33,6 +44,9 @@ pub fn run(chosen: Action) {
     :slower => game.set_pace(Pace.all.get(Int(game.pace) - 1) else return)
     :faster => game.set_pace(Pace.all.get(Int(game.pace) + 1) else return)
     :follow => game.give(:follow_anyone)
+    :try_map => put_on_trial([:on_screen])
+    :open(:report) if trials.tried.is_empty() =>
+      toasts.show("There's no report yet. Try a map first.")
     :open(dialog) => @shown = dialog
   }
 }

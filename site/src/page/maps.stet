@@ -5,6 +5,7 @@ import ./game
 import ./library
 import ./popup { Popup }
 import ./shelf { Entry }
+import ./trials { Source }
 
 pub view Maps() {
   <Popup title="Your maps">
@@ -19,6 +20,21 @@ pub view Maps() {
     }
     <ul class="saved" tabindex="-1">
       for entry in library.entries { <Saved entry={entry}/> }
+    </ul>
+    <h3>"Always here"</h3>
+    <ul>
+      for source in [Source.on_screen, :opening] key source.title() {
+        <li>
+          <div><b>{source.title()}</b></div>
+          <button
+            class="small"
+            aria-label="Put {source.title().lower_ascii()} on trial"
+            on.click={commands.put_on_trial([source])}
+          >
+            "Try"
+          </button>
+        </li>
+      }
     </ul>
   </Popup>
 }
@@ -60,6 +76,13 @@ view Saved(entry: Entry) {
     </div>
     <button class="small" aria-label="Open {entry.name}" on.click={await open(entry.name)}>
       "Open"
+    </button>
+    <button
+      class="small"
+      aria-label="Try {entry.name}"
+      on.click={commands.put_on_trial([:saved(entry.name)])}
+    >
+      "Try"
     </button>
     <button
       class="ghost icon small"

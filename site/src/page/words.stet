@@ -2,15 +2,19 @@
 import ../rules/clock { ticks_per_day, ticks_per_minute }
 
 pub fn time_of_day(tick: Size) -> Text {
-  minutes = tick % ticks_per_day / ticks_per_minute
-  "{minutes / 60}:{(minutes % 60).zero_pad(2)}"
+  minute = tick % ticks_per_day / ticks_per_minute
+  "{minute / 60}:{(minute % 60).zero_pad(2)}"
 }
 
 // This rounds up, so that a short wait isn't shown as none.
-pub fn duration(seconds: Int) -> Text {
-  minutes = seconds.ceil_div(60)
-  if minutes < 60 { "{minutes} min" } else { "{minutes / 60} h {(minutes % 60).zero_pad(2)}" }
+pub fn duration(seconds: Int) -> Text { minutes(seconds.ceil_div(60)) }
+
+pub fn minutes(count: Int) -> Text {
+  if count < 60 { "{count} min" } else { "{count / 60} h {(count % 60).zero_pad(2)}" }
 }
+
+// This stands for an average or a longest of nobody.
+pub const dash = "–"
 
 pub fn quoted(name: Str) -> Text { "“{name}”" }
 

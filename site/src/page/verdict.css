@@ -1,0 +1,15 @@
+h3 { margin: 22px 0 8px; font: 600 14px var(--font-sans); }
+.lead { margin: -8px 0 0; font-size: 13px; color: var(--faint); }
+.changed { margin: 12px 0 0; }
+
+.totals { display: grid; grid-template-columns: repeat(auto-fit, minmax(250px, 1fr)); gap: 0 16px; }
+.totals section { display: flex; flex-direction: column; }
+dl { flex: 1; display: block; margin: 0; padding: 6px 12px; border-radius: 6px; background: var(--raised); }
+dl div { display: flex; align-items: baseline; justify-content: space-between; gap: 8px; padding: 3px 0; }
+dt { font-size: 13px; font-weight: normal; color: var(--ink, var(--faint)); }
+dd { margin: 0; font-size: 18px; font-weight: 600; font-variant-numeric: tabular-nums; white-space: nowrap; }
+
+.arrived { --ink: var(--green); }
+.no_road { --ink: #c4a6ff; }
+.out_of_range { --ink: #8fbbff; }
+.long_lines { --ink: #f79dd9; }

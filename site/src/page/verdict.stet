@@ -1,0 +1,38 @@
+// The report of a trial.
+import ../trial/findings { Findings }
+import ./popup { Popup }
+import ./totals { Heading, Total }
+import ./trials { Tried }
+
+pub view Verdict() {
+  if trials.tried is [only] {
+    <Popup title="{only.source.title()}, on trial" is_wide={true}>
+      <p class="lead">"The same 1,000 travelers make every trial, on a Friday from midnight."</p>
+      <Changed done={only}/>
+      <Totals found={only.findings}/>
+    </Popup>
+  }
+}
+
+view Changed(done: Tried) {
+  if trials.has_changed(done) {
+    <p class="alert warning changed">
+      "{done.source.title()} has changed since this trial. The report is of the map as it was."
+    </p>
+  }
+}
+
+view Totals(found: Findings) {
+  <div class="totals">
+    for heading in Heading.all {
+      <section>
+        <h3>{heading.title}</h3>
+        <dl>
+          for total in Total.all if total.heading == heading {
+            <div class={total.name}><dt>{total.title}</dt><dd>{total.figure(found)}</dd></div>
+          }
+        </dl>
+      </section>
+    }
+  </div>
+}
