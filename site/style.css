@@ -37,3 +37,14 @@ h2 { margin: 0 0 8px; font: 600 14px var(--font-sans); }
 h2 small { font-size: 11px; font-weight: normal; color: var(--faint); }
 
 dl.shortcuts { display: block; columns: 2; }
+
+/* The reports' tables are dense, so that they fit a phone, or half of a comparison. */
+.figures table { font-size: 13px; font-variant-numeric: tabular-nums; }
+.figures :is(th, td) { height: auto; padding: 4px 8px; white-space: normal; }
+.figures th * { white-space: normal; }
+
+@media (max-width: 600px) {
+  .figures table { font-size: 12px; }
+  .figures :is(th, td) { padding: 4px; }
+  .figures th svg { display: none; }
+}

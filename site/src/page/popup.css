@@ -1,5 +1,6 @@
 .popup {
   --background: var(--night);
+  --popover: var(--night);
   --card: var(--night);
   --foreground: var(--cream);
   --muted: var(--raised);
@@ -8,6 +9,8 @@
   --accent: #43364a;
   --border: #43364a;
   width: 460px;
+  padding-top: 0;
+  scroll-padding-top: 64px;
   border-color: #5a4a5e;
   color: var(--cream);
   background: var(--night);
@@ -15,7 +18,19 @@
 
 .popup.wide { width: 1040px; }
 
-header { display: flex; align-items: start; justify-content: space-between; gap: 8px; margin-bottom: 12px; }
+/* It stays in view, since on a phone there's no other way to close a long report. */
+header {
+  position: sticky;
+  top: 0;
+  z-index: 5;
+  display: flex;
+  align-items: start;
+  justify-content: space-between;
+  gap: 8px;
+  padding: 18px 0 10px;
+  background: var(--night);
+}
+
 h2 { margin: 0; font: bold 20px/1.3 var(--font-heading); color: var(--sand); overflow-wrap: anywhere; }
 
-@media (max-width: 600px) { .popup { max-width: calc(100vw - 12px); padding: 14px 12px; } }
+@media (max-width: 600px) { .popup { max-width: calc(100vw - 12px); padding: 0 12px 14px; } }

@@ -1,7 +1,6 @@
 // What the page says about the desert. It's taken a few times a second, so that the views don't
 // have to look at every car on every frame.
 import ../world/desert { Desert }
-import ../world/holiday
 import ../world/oasis { Oasis, Site }
 import ../world/regrets { Gap }
 import ./story { Story }
@@ -34,7 +33,7 @@ pub fn Report.new(desert: Desert, followed: Int?) -> Report {
   var gaps = desert.regrets.gaps()
   gaps.truncate(most_gaps)
   Report {
-    time: "{holiday.day_of(desert.now).title} {words.time_of_day(desert.now)}",
+    time: words.day_and_time(desert.now),
     driving: desert.traffic.legs.size,
     charging: oases.sum(it => it.charger.headcount()) - waiting,
     waiting,

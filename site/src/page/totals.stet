@@ -15,9 +15,9 @@ pub table Total | title: Str                    | heading: Heading | unit: Unit 
   oases         | "Oases"                       | :built           | :count
   plugs         | "Plugs"                       | :built           | :count
   arrived       | "Arrived"                     | :travelers       | :count
-  no_road       | "Home: no road"               | :travelers       | :count
-  out_of_range  | "Home: too far between plugs" | :travelers       | :count
-  long_lines    | "Home: lines too long"        | :travelers       | :count
+  no_road       | "Stayed home: no road"               | :travelers       | :count
+  out_of_range  | "Stayed home: too far between plugs" | :travelers       | :count
+  long_lines    | "Stayed home: lines too long"        | :travelers       | :count
   average_trip  | "Average trip"                | :went            | :minutes
   average_wait  | "Average time in line"        | :went            | :minutes
   longest_wait  | "Longest time in line"        | :went            | :minutes

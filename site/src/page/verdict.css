@@ -1,5 +1,6 @@
 h3 { margin: 22px 0 8px; font: 600 14px var(--font-sans); }
-.lead { margin: -8px 0 0; font-size: 13px; color: var(--faint); }
+h3 small { display: block; font-size: 12px; font-weight: normal; color: var(--faint); }
+.lead { margin: 0; font-size: 13px; color: var(--faint); }
 .changed { margin: 12px 0 0; }
 
 .totals { display: grid; grid-template-columns: repeat(auto-fit, minmax(250px, 1fr)); gap: 0 16px; }

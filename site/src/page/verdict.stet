@@ -1,6 +1,9 @@
 // The report of a trial.
 import ../trial/findings { Findings }
+import ./lines { Lines }
+import ./pairs { Pairs }
 import ./popup { Popup }
+import ./scale { Scale }
 import ./totals { Heading, Total }
 import ./trials { Tried }
 
@@ -10,6 +13,7 @@ pub view Verdict() {
       <p class="lead">"The same 1,000 travelers make every trial, on a Friday from midnight."</p>
       <Changed done={only}/>
       <Totals found={only.findings}/>
+      <Details tried={[only]}/>
     </Popup>
   }
 }
@@ -35,4 +39,25 @@ view Totals(found: Findings) {
       </section>
     }
   </div>
+}
+
+view Details(tried: [Tried]) {
+  live shared = Scale(tried.flat_map(it => it.findings.oases))
+
+  <section>
+    <h3>
+      "The oases, by time in line"
+      <small>"Each chart has the most cars in line in each hour, and all have one scale."</small>
+    </h3>
+    for k, done in tried key k { <Lines oases={done.findings.oases} shared={@shared}/> }
+  </section>
+  <section>
+    <h3>
+      "Each pair of towns"
+      <small>"How many arrived, either way, and how many stayed home for each reason."</small>
+    </h3>
+    for k, done in tried key k {
+      <Pairs pairs={done.findings.pairs} label="Pairs of towns"/>
+    }
+  </section>
 }

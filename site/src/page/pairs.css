@@ -1,0 +1,1 @@
+.nil { color: #9a8a98; }
