@@ -8,6 +8,7 @@ import ./page/help { Help }
 import ./page/map { DesertMap }
 import ./page/maps { Maps }
 import ./page/panel { Panel }
+import ./page/picker { Picker }
 import ./page/verdict { Verdict }
 import ./rules/battery { Battery }
 import ./rules/charger { Charger }
@@ -33,6 +34,7 @@ view Page() {
     match commands.shown {
       some(:help) => <Help/>
       some(:maps) => <Maps/>
+      some(:picker) => <Picker/>
       some(:report) => <Verdict/>
       none => {}
     }

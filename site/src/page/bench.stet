@@ -2,7 +2,7 @@
 // not in a dialog, so that the user can go on building.
 import icons { Icon }
 import ./commands
-import ./trials { Source }
+import ./trials
 
 pub view Bench() {
   <section class="bench" id="bench" aria-label="Maps and trials">
@@ -14,6 +14,10 @@ pub view Bench() {
       <button class="plain" on.click={commands.run(:try_map)}>
         <Icon name={icons.flask_conical}/>
         "Try this map"
+      </button>
+      <button class="plain" on.click={commands.run(:open(:picker))}>
+        <Icon name={icons.scale}/>
+        "Compare"
       </button>
     </div>
     if trials.is_running or not trials.tried.is_empty() { <Progress/> }

@@ -6,7 +6,7 @@ import ./session { Pace }
 import ./tools { Tool }
 import ./trials { Source }
 
-pub type Dialog = help | maps | report
+pub type Dialog = help | maps | picker | report
 
 pub type Action = choose(Tool) | toggle_pause | slower | faster | follow | try_map | open(Dialog)
 
@@ -22,6 +22,7 @@ pub const all: List<Command<Action>> = Tool.all.map(tool => Command {
     Command { id: Action.follow, label: "Follow a driver", keys: "f" },
     Command { id: Action.open(:maps), label: "Save or open a map", keys: "m" },
     Command { id: Action.try_map, label: "Try this map", keys: "t" },
+    Command { id: Action.open(:picker), label: "Compare two maps", keys: "c" },
     Command { id: Action.open(:report), label: "Read the report", keys: "r" },
     Command { id: Action.open(:help), label: "How it works", keys: "?" },
   ]

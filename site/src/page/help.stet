@@ -19,6 +19,10 @@ pub view Help() {
       "all to rest?"
     </p>
     <p>
+      "To tell whether a change helped, try the map, or compare it with another. The same 1,000 "
+      "travelers make every trial, so any difference is the map's."
+    </p>
+    <p>
       "With no mouse, tab to the map. The arrows move a marker, Shift and an arrow drags it, and "
       "Enter clicks. Zoom with + and −."
     </p>

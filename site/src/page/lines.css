@@ -1,8 +1,8 @@
 .none { margin: 0; font-size: 13px; color: var(--faint); }
 
-ol { display: grid; grid-template-columns: repeat(auto-fill, minmax(min(236px, 100%), 1fr)); gap: 8px; margin: 0; padding: 0; list-style: none; }
+ol { display: grid; grid-template-columns: repeat(auto-fill, minmax(min(220px, 100%), 1fr)); gap: 8px; margin: 0; padding: 0; list-style: none; }
 li { container-type: inline-size; margin: 0; padding: 8px 12px; border-radius: 6px; background: var(--raised); }
-h4 { margin: 0 0 4px; font: 600 14px var(--font-sans); color: var(--sand); }
+h4 { margin: 0 0 4px; font: 600 14px var(--font-sans); color: var(--side, var(--sand)); }
 
 dl { display: flex; justify-content: space-between; gap: 0 8px; margin: 0; }
 dl div { display: block; }
@@ -15,7 +15,7 @@ line { stroke: var(--faint); stroke-width: 0.5; opacity: 0.3; }
 text { font-size: 10px; fill: var(--faint); }
 .cars text { text-anchor: end; dominant-baseline: central; }
 .hours text { text-anchor: middle; }
-rect { fill: var(--yellow); }
+rect { fill: var(--side, var(--sand)); }
 
 /* Two maps' cards stand side by side even on a phone. */
 @container (max-width: 190px) {

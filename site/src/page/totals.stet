@@ -10,18 +10,18 @@ pub table Heading | title: Str {
 
 type Unit = count | kilometers | minutes
 
-pub table Total | title: Str                    | heading: Heading | unit: Unit {
-  highway       | "Highway"                     | :built           | :kilometers
-  oases         | "Oases"                       | :built           | :count
-  plugs         | "Plugs"                       | :built           | :count
-  arrived       | "Arrived"                     | :travelers       | :count
+pub table Total | title: Str                           | heading: Heading | unit: Unit {
+  highway       | "Highway"                            | :built           | :kilometers
+  oases         | "Oases"                              | :built           | :count
+  plugs         | "Plugs"                              | :built           | :count
+  arrived       | "Arrived"                            | :travelers       | :count
   no_road       | "Stayed home: no road"               | :travelers       | :count
   out_of_range  | "Stayed home: too far between plugs" | :travelers       | :count
   long_lines    | "Stayed home: lines too long"        | :travelers       | :count
-  average_trip  | "Average trip"                | :went            | :minutes
-  average_wait  | "Average time in line"        | :went            | :minutes
-  longest_wait  | "Longest time in line"        | :went            | :minutes
-  over_patience | "In line past their patience" | :went            | :count
+  average_trip  | "Average trip"                       | :went            | :minutes
+  average_wait  | "Average time in line"               | :went            | :minutes
+  longest_wait  | "Longest time in line"               | :went            | :minutes
+  over_patience | "In line past their patience"        | :went            | :count
 }
 
 fn Total.amount(self, found: Findings) -> Int? {
@@ -42,6 +42,13 @@ fn Total.amount(self, found: Findings) -> Int? {
 
 pub fn Total.figure(self, found: Findings) -> Text {
   @unit.write(@amount(found) else return words.dash)
+}
+
+// This is between the figures as they're shown, so that each row adds up.
+pub fn Total.difference(self, first: Findings, second: Findings) -> Text {
+  (some(before), some(after)) = (@amount(first), @amount(second)) else return words.dash
+  if after == before { return "same" }
+  "{if after > before { "+" } else { "−" }}{@unit.write((after - before).abs())}"
 }
 
 fn Unit.write(self, amount: Int) -> Text {

@@ -1,5 +1,7 @@
-// The report of a trial.
+// The report of a trial, or of two side by side.
+import ../trial/comparison { Comparison }
 import ../trial/findings { Findings }
+import ./differences { Differences }
 import ./lines { Lines }
 import ./pairs { Pairs }
 import ./popup { Popup }
@@ -15,7 +17,38 @@ pub view Verdict() {
       <Totals found={only.findings}/>
       <Details tried={[only]}/>
     </Popup>
+  } else if trials.tried is [first, second] {
+    <Popup title="Two maps compared" is_wide={true}>
+      <div class="sides">
+        for k, done in trials.tried key k { <Side index={k} done={done}/> }
+      </div>
+      <ul class="sentences">
+        for sentence in Comparison(first.findings.fates, second.findings.fates).sentences() {
+          <li>{sentence}</li>
+        }
+      </ul>
+      for k, done in trials.tried key k { <Changed done={done}/> }
+      <section>
+        <h3>
+          "The totals"
+          <small>
+            "Times here are for all who went on each map, who may not be the same people."
+          </small>
+        </h3>
+        <Differences first={first.findings} second={second.findings}/>
+      </section>
+      <Details tried={trials.tried}/>
+    </Popup>
   }
+}
+
+view Side(index: Size, done: Tried) {
+  <p class="side">
+    <small>
+      if index == 0 { "First " } else { "Second " }
+    </small>
+    {done.source.title()}
+  </p>
 }
 
 view Changed(done: Tried) {
@@ -49,15 +82,27 @@ view Details(tried: [Tried]) {
       "The oases, by time in line"
       <small>"Each chart has the most cars in line in each hour, and all have one scale."</small>
     </h3>
-    for k, done in tried key k { <Lines oases={done.findings.oases} shared={@shared}/> }
+    <div class="sides">
+      for k, done in tried key k {
+        <div>
+          if tried.size > 1 { <Side index={k} done={done}/> }
+          <Lines oases={done.findings.oases} shared={@shared}/>
+        </div>
+      }
+    </div>
   </section>
   <section>
     <h3>
       "Each pair of towns"
       <small>"How many arrived, either way, and how many stayed home for each reason."</small>
     </h3>
-    for k, done in tried key k {
-      <Pairs pairs={done.findings.pairs} label="Pairs of towns"/>
-    }
+    <div class="sides roomy">
+      for k, done in tried key k {
+        <div>
+          if tried.size > 1 { <Side index={k} done={done}/> }
+          <Pairs pairs={done.findings.pairs} label="Pairs of towns: {done.source.title()}"/>
+        </div>
+      }
+    </div>
   </section>
 }

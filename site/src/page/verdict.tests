@@ -1,0 +1,118 @@
+import shading { vec2 }
+import test_tabs { BrowserTab, becomes_true, css, wait }
+import ../trial/findings { findings_of }
+import ../visitor { come_back, open_desert, press_times, read_report, save_as, use_tool }
+import ../world/opening
+import ./trials { expect_cards }
+import ./words
+
+with test_tabs
+
+const sweetwater = vec2(292, 318)
+
+fn compare(tab: BrowserTab, first: Str, second: Str) {
+  tab.click("Compare")
+  tab.type("First map", first)
+  tab.type("Second map", second)
+  tab.click("Compare them")
+}
+
+fn column(tab: BrowserTab, number: Int) -> List<Text> {
+  tab.texts(css(".differences tbody tr > :nth-child({number})"))
+}
+
+test "against no roads, the opening map gains all who arrive, and nobody goes on both" {
+  set_time_limit(480s)
+  (tab, went) = (open_desert(), findings_of(opening.build()).everyone)
+  tab.click("How it works")
+  tab.click("Start with no roads")
+  wait(1s)
+  compare(tab, "The map on screen", "The opening map")
+  read_report(tab)
+  expect tab.texts(css(".sentences li")) == [
+    "{went.arrived} travelers go on the second map who stayed home on the first.",
+    "Nobody stays home on the second map who went on the first.",
+    "Nobody goes on both, so there are no trips to compare.",
+  ]
+  expect column(tab, 2) == ["0 km", "0", "0", "0", "1,000", "0", "0", "–", "–", "–", "0"]
+  expect column(tab, 3)[..4] == ["1,518 km", "9", "39", "{went.arrived}"]
+  expect column(tab, 4)[..5]
+    == ["+1,518 km", "+9", "+39", "+{went.arrived}", "−{1000 - went.no_road}"]
+  expect column(tab, 4)[7..10] == ["–", "–", "–"] and tab.is_visible("This map has no oases.")
+}
+
+test "two reports stand side by side on one scale, and say which map has changed" {
+  set_time_limit(480s)
+  tab = open_desert()
+  var built = opening.build()
+  for _ in 0..6 {
+    built.add_plug(sweetwater)
+    use_tool(tab, "Charger", [sweetwater])
+  }
+
+  (first, second) = (findings_of(opening.build()), findings_of(built))
+  tab.click("Your maps")
+  save_as(tab, "More  plugs")
+  tab.click("Close")
+  compare(tab, "The opening map", "“More  plugs”")
+  read_report(tab)
+  expect tab.texts(css(".sentences li")) == Comparison(first.fates, second.fates).sentences()
+  saved = (first.in_line.average else 0) - (second.in_line.average else 0)
+  expect saved > 0 and column(tab, 4)[8] == "−{words.minutes(saved)}"
+  expect column(tab, 4)[..3] == ["same", "same", "+6"] and tab.count(css(".changed")) == 0
+
+  (left, right) = (".sides > :nth-child(1) > .oases", ".sides > :nth-child(2) > .oases")
+  expect_cards(tab, left, first.oases)
+  expect_cards(tab, right, second.oases)
+  expect Set.of(tab.texts(css(".oases svg .cars, .oases svg .hours"))).size == 2
+  arrived = tab.texts(css(".pairs tbody tr > :nth-child(2)"))
+  expect arrived == (first.pairs + second.pairs).map(it => "{it.tally.arrived}")
+
+  for (width, height) in [(1336, 700), (844, 390), (360, 700)] {
+    tab.resize(width, height)
+    wait(500ms)
+    (one, other) = (tab.bounding_box(css(left)), tab.bounding_box(css(right)))
+    expect one.x + one.width <= other.x and other.x + other.width <= F64(width)
+    parts = ["dialog", ".differences", ".roomy > :nth-child(2) .pairs"]
+    expect not parts.any(part => tab.overflows_horizontally(css(part)))
+  }
+
+  tab.click("Close")
+  tab.click("Your maps")
+  tab.click("Delete More plugs")
+  tab.click("Delete it")
+  wait(1s)
+  tab.click("Close")
+  tab.click("Read the report")
+  expect tab.count(css(".changed")) == 1 and tab.has_text(css(".changed"), "has changed")
+}
+
+test "keys alone can save a map, compare the opening map with itself, and read the report" {
+  set_time_limit(480s)
+  tab = open_desert()
+  for key in ["m", "t", "c", "enter"] { tab.press(key) }
+  wait(1s)
+  expect tab.texts(css(".saved b")) == ["tc"] and tab.count(css(".trial")) == 0
+  tab.press("escape")
+
+  tab.press("c")
+  press_times(tab, "tab", 3)
+  expect tab.is_focused("Compare them")
+  tab.press("enter")
+  tab.focus("Cancel")
+  expect becomes_true(60s, () => tab.count(css("progress")) == 0)
+  tab.press("enter")
+  sentences = tab.texts(css(".sentences li"))
+  expect sentences[..2].all(it => it.starts_with("Nobody"))
+  expect sentences[2].contains("no quicker or slower") and column(tab, 4).all(it => it == "same")
+}
+
+test "a damaged map can't be compared" {
+  set_time_limit(480s)
+  tab = open_desert()
+  tab.store_file("maps/Torn", [255, 0])
+  come_back(tab)
+  compare(tab, "The opening map", "“Torn”")
+  expect tab.is_visible("The map “Torn” is damaged, or breaks the limits.")
+  expect tab.count(css(".trial")) == 0 and tab.is_visible("Compare them")
+}
