@@ -1,6 +1,6 @@
 import ../land/roads { NodeId }
 import ../rules/clock { ticks_per_day }
-import ../world/blueprint { south_road }
+import ../world/blueprint { Stroke, largest_map, opening_after, south_road }
 import ../world/holiday { Wish }
 import ../world/inspector { Inspector }
 import ../world/network { Network }
@@ -106,4 +106,32 @@ test "a whole trial keeps the three rules, and its times agree with a stopwatch"
     expect ledger.longest_lines.size == trial.desert.now / 600 + 1
     for hour, line in ledger.longest_lines { expect line == keeper.lines[(ledger.name, hour)] }
   }
+}
+
+fn expect_each_once(trial: Trial) {
+  went = trial.fates.count(fate => fate is :arrived(_))
+  expect went == trial.desert.traffic.set_out and trial.desert.car_ids().size == 0
+  expect went + trial.fates.count(fate => fate is :stayed_home(_)) == trial.travelers.size
+  in_line = trial.fates.sum(fate => fate.journey()?.ticks_in_line else 0)
+  expect in_line == trial.ledgers.sum(it => it.waits.sum())
+}
+
+test "on whatever the user builds, a trial ends and counts everyone once" (strokes: [Stroke; 8]) {
+  set_time_limit(240s)
+  crowd = holiday.trial_travelers()[..40].map(it => Traveler { ..it, leaves_at: 0 })
+  expect_each_once(finished(opening_after(strokes), crowd))
+}
+
+// The same map, with just one plug at each oasis.
+pub fn starved(built: Network) -> Network {
+  oases: List<Oasis> = built.oases.map(it => Oasis { name: it.name, site: it.site })
+  Network.of(built.roads, built.wind, oases)
+}
+
+test "a trial ends on the largest map, and on one whose lines last well into Saturday" {
+  set_time_limit(240s)
+  expect_each_once(finished(largest_map(), holiday.trial_travelers()))
+  jammed = finished(starved(opening.build()), holiday.trial_travelers())
+  expect_each_once(jammed)
+  expect jammed.desert.now > 40 * ticks_per_hour
 }

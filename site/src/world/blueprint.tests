@@ -122,15 +122,16 @@ test "a map reads back whose last stroke ran over the limit to reach a town" {
   expect_to_read_back(built)
 }
 
-type Act = pave | plug | blow | calm | erase
+pub type Act = pave | plug | blow | calm | erase
 
 // These reach past the edges of the map, as a pointer can.
 fn on_map(place: (u8, u8)) -> Vec2 { vec2(F32(place.0) * 2.1 - 5, F32(place.1) * 1.43 - 5) }
 
-test "whatever the user builds reads back as it was" (acts: [(Act, (u8, u8), (u8, u8)); 16]) {
-  set_time_limit(120s)
+pub data Stroke { act: Act, from: (u8, u8), to: (u8, u8) }
+
+pub fn opening_after(strokes: [Stroke]) -> Network {
   var built = opening.build()
-  for (act, from, to) in acts {
+  for Stroke { act, from, to } in strokes {
     match act {
       :pave => built.draw_highway([on_map(from), on_map(to)])
       :plug => built.add_plug(on_map(from)) catch _ {}
@@ -140,7 +141,12 @@ test "whatever the user builds reads back as it was" (acts: [(Act, (u8, u8), (u8
     }
   }
 
-  expect_to_read_back(built)
+  built
+}
+
+test "whatever the user builds reads back as it was" (strokes: [Stroke; 16]) {
+  set_time_limit(120s)
+  expect_to_read_back(opening_after(strokes))
 }
 
 test "text that isn't a whole map is refused, and so is an oasis with nine plugs or none" {
