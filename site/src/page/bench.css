@@ -1,3 +1,4 @@
+.bench { --secondary: #4b3d53; --muted: var(--night); }
 .doors { display: grid; grid-template-columns: repeat(3, 1fr); gap: 4px; }
 
 .doors button {
@@ -17,5 +18,6 @@
 .trial div { flex: 1; min-width: 0; }
 .trial p { margin: 0; font-size: 12px; line-height: 1.3; color: var(--cream); overflow-wrap: anywhere; }
 .trial b { display: block; font-size: 10px; font-weight: normal; color: var(--faint); }
+.trial span { display: block; }
 .trial progress { display: block; width: 100%; height: 5px; margin-top: 5px; }
 .trial button { flex: none; }

@@ -34,7 +34,7 @@ view Progress() {
         <b>
           if trials.is_running { "On trial" } else { "Tried" }
         </b>
-        " {@sources.map(it => it.title()).join(" and ")}"
+        for k, source in @sources key k { <span>" {source.title()}"</span> }
       </p>
       if trials.is_running {
         <progress aria-label="Trial" max="100" value={trials.percent_done}></progress>

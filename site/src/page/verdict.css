@@ -1,5 +1,5 @@
 h3 { margin: 22px 0 8px; font: 600 14px var(--font-sans); }
-h3 small { display: block; font-size: 12px; font-weight: normal; color: var(--faint); }
+h3 small { display: block; text-wrap: pretty; font-size: 12px; font-weight: normal; color: var(--faint); }
 .lead { margin: 0; font-size: 13px; color: var(--faint); }
 .changed { margin: 12px 0 0; }
 
