@@ -4,11 +4,14 @@ import widgets/shortcuts
 import widgets/toasts
 import widgets/tooltips
 import ./page/commands
+import ./page/game
 import ./page/help { Help }
+import ./page/library
 import ./page/map { DesertMap }
 import ./page/maps { Maps }
 import ./page/panel { Panel }
 import ./page/picker { Picker }
+import ./page/shelf
 import ./page/verdict { Verdict }
 import ./rules/battery { Battery }
 import ./rules/charger { Charger }
@@ -21,6 +24,16 @@ claim never uses Battery.spend except [Leg.drive]
 
 // A battery's account is opened only at home.
 claim never uses Battery.new except [Desert.consider]
+
+// A saved map is replaced or deleted only if the user agrees.
+claim before Storage.set_file(_, file) {
+  dialog.confirm returned true or (file is not none and shelf.has_name returned false)
+}
+
+// The desert is replaced only if its map can be had again, or the user agrees to lose it.
+claim before game.restart(_) {
+  library.has_copy_of returned true or dialog.confirm returned true
+}
 
 view Page() {
   var keys = shortcuts.Listener()

@@ -79,9 +79,13 @@ fn begin_on(take chosen: Blueprint?, question: Str) -> Bool {
     if not is_sure { return false }
   }
 
+  restart(chosen)
+  true
+}
+
+fn restart(take chosen: Blueprint?) {
   (@first_map, @scene) = (chosen, none)
   @seed += 1
-  true
 }
 
 pub fn give(order: Order) { @orders.push(order) }

@@ -63,6 +63,13 @@ pub fn cancel() { run.stop() }
 action run(entrants: List<Entrant>) {
   restart if running
 
+  // These are the only ways to the desert on screen.
+  claim never uses game.give
+  claim never uses game.set_crowds
+  claim never uses game.set_pace
+  claim never uses game.begin_again
+  claim never uses game.open
+
   (@trying, @percent_done) = (entrants.map(it => it.source), 0)
   var done = List<Tried>()
   for Entrant { source, map } in entrants {

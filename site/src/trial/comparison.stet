@@ -10,6 +10,19 @@ pub data Comparison { gained: Int, lost: Int, on_both: Int, minutes_saved: Int? 
 pub fn Comparison.new(first: [Fate], second: [Fate]) -> Comparison {
   require first.size == second.size
 
+  // Whoever arrives on a map either goes on both, or is gained or lost.
+  claim result.on_both + result.lost == first.count(fate => fate is :arrived(_))
+  claim result.on_both + result.gained == second.count(fate => fate is :arrived(_))
+  claim result.on_both == range_list(0, first.size).count(k => goes_on_both(first, second, k))
+  claim (result.minutes_saved is none) == (result.on_both == 0)
+
+  // Nobody's gained or lost trip can make the others seem quicker or slower.
+  spec are_alike = every k in 0..first.size {
+    if first[k] is :arrived(before) and second[k] is :arrived(after) { before.ticks == after.ticks }
+  }
+
+  claim if are_alike and result.on_both > 0 { result.minutes_saved == 0 }
+
   var gained = 0, lost = 0, on_both = 0, ticks_saved = 0
   for k in 0..first.size {
     match (first[k].journey(), second[k].journey()) {
@@ -29,6 +42,10 @@ pub fn Comparison.new(first: [Fate], second: [Fate]) -> Comparison {
     on_both,
     minutes_saved: findings.average_minutes(ticks_saved, on_both),
   }
+}
+
+spec fn goes_on_both(first: [Fate], second: [Fate], traveler: Int) -> Bool {
+  first.get(traveler) is some(:arrived(_)) and second.get(traveler) is some(:arrived(_))
 }
 
 pub fn Comparison.sentences(self) -> [Text; 3] {

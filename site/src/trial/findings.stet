@@ -31,6 +31,10 @@ data Outcome { wish: Wish, fate: Fate }
 pub fn Findings.new(finished: Trial) -> Findings {
   require finished.is_over()
 
+  // Each traveler is counted once in the totals, and as many arrived as cars set out.
+  claim result.everyone.headcount() == finished.travelers.size
+  claim result.everyone.arrived == finished.desert.traffic.set_out
+
   outcomes = List.filled_by(finished.travelers.size, k => Outcome {
     wish: finished.travelers[k].wish,
     fate: finished.fates[k],
@@ -62,7 +66,14 @@ fn Tally.new(fates: [Fate]) -> Tally {
 
 pub fn Tally.stayed_home(self) -> Int { @no_road + @out_of_range + @long_lines }
 
+spec fn Tally.headcount(self) -> Int { @arrived + @no_road + @out_of_range + @long_lines }
+
 fn tally_pairs(outcomes: [Outcome]) -> List<Pair> {
+  claim every pair in result {
+    pair.tally.headcount()
+      == outcomes.count(it => it.is_between(pair.one, pair.other) and it.fate is not :on_the_way)
+  }
+
   var pairs = List<Pair>()
   for k, one in Town.all {
     for other in Town.all[k + 1..] {

@@ -29,11 +29,31 @@ pub type Trial {
   pub readonly ledgers: List<Ledger>,
   drivers: Map<Int, Driver> = Map(),
 }
+  claim @fates.size <= @travelers.size
+  // One car has set out for each traveler who didn't stay home, and there are no others.
+  claim @desert.traffic.set_out == @fates.count(fate => fate is not :stayed_home(_))
+  // Each traveler who's on the way drives just one car.
+  claim @drivers.size == @fates.count(fate => fate is :on_the_way)
+  claim every car, driver in @drivers {
+    car < @desert.traffic.set_out
+      and @fates.get(driver.traveler) is some(:on_the_way)
+      and every other, fellow in @drivers { other == car or fellow.traveler != driver.traveler }
+  }
+  // Nobody who has arrived or stayed home is counted again.
+  claim every method {
+    identical(@travelers, old @travelers) and are_kept(old @fates, @fates)
+  }
+
+spec fn are_kept(before: [Fate], after: [Fate]) -> Bool {
+  before.size <= after.size
+    and every k in 0..before.size { before[k] is :on_the_way or after[k] == before[k] }
+}
 
 // The travelers are in the order that they leave.
 pub fn Trial.new(map: Blueprint, take travelers: List<Traveler>) -> Trial {
-  var desert = Desert(map.build(), 0, 0)
-  desert.crowds = 0
+  claim identical(result.travelers, old travelers)
+
+  desert = Desert(map.build(), 0, 0)
   ledgers: List<Ledger> = desert.network.oases.map(it => Ledger { name: it.name })
   var trial = Trial { desert, travelers, ledgers }
   trial.send_off()
@@ -43,14 +63,18 @@ pub fn Trial.new(map: Blueprint, take travelers: List<Traveler>) -> Trial {
 // How many have arrived or stayed home.
 pub fn Trial.settled(self) -> Int { @fates.size - @drivers.size }
 
-pub fn Trial.is_over(self) -> Bool { @settled() == @travelers.size }
+pub fn Trial.is_over(self) -> Bool {
+  claim result == (@fates.size == @travelers.size and not @fates.has(:on_the_way))
+
+  @settled() == @travelers.size
+}
 
 // This stops early if the last trip ends.
 pub fn Trial.run(edit self, ticks: Int) {
   for _ in 0..ticks {
     if @is_over() { return }
     arrived_before = @desert.traffic.arrived
-    @desert.run(1)
+    @desert.move_traffic()
     if @desert.traffic.stranded + @desert.traffic.turned_back > 0 {
       panic("every plan can be kept, while the map stays as it is")
     }

@@ -67,6 +67,13 @@ pub fn Blueprint.write(self) -> Text { json.encode(self) }
 
 // This is none if the text is damaged, or has something that the tools couldn't have built.
 pub fn read(text: Str) -> Blueprint? {
+  // No road or oasis is at a place that isn't in the map, and no oasis has too many plugs.
+  claim if result is some(map) {
+    every waypoint in map.waypoints {
+      every other in waypoint.neighbors { other < map.waypoints.size }
+    } and every plot in map.plots { plot.node < map.waypoints.size and 1 <= plot.plugs <= 8 }
+  }
+
   map = try json.try_decode<Blueprint>(text)
   if map.is_sound() { map } else { none }
 }

@@ -36,13 +36,20 @@ pub fn Desert.new(take network: Network, now: Size, seed: Int) -> Desert {
 
 pub fn Desert.run(edit self, ticks: Int) {
   for _ in 0..ticks {
-    @now += 1
-    @traffic.step(edit @network, @now)
+    @move_traffic()
     if holiday.next_wish(edit @rng, @now, @crowds) is some(wish) { @consider(wish) }
     if @now % diaries.ticks_between_entries == 0 { @write_diaries() }
   }
 
   @regrets.forget_old(@now)
+}
+
+// One tick passes, and nobody new thinks of leaving.
+pub fn Desert.move_traffic(edit self) {
+  claim @traffic.set_out == old @traffic.set_out
+
+  @now += 1
+  @traffic.step(edit @network, @now)
 }
 
 // Sends someone on their way, or else returns why they don't dare.
