@@ -89,5 +89,5 @@ fn Blueprint.is_sound(self) -> Bool {
     if not it.is_sound(built.roads, built.oases[..earlier]) { return false }
   }
 
-  true
+  Blueprint(built) == self
 }

@@ -168,6 +168,7 @@ type Damage =
   | doubled_road
   | road_across_the_map
   | node_off_the_map
+  | node_with_no_road
   | too_much_road
   | town_moved
   | no_towns
@@ -199,6 +200,7 @@ test "a map that the tools couldn't have built is refused" {
     :doubled_road => map.join(20, 21)
     :road_across_the_map => map.join(0, 5)
     :node_off_the_map => map.add_road(vec2(each(-1, 600, 1e30), 100))
+    :node_with_no_road => map.waypoints.push(Waypoint { at: vec2(420, 200), neighbors: [] })
     :too_much_road => for _ in 0..1750 { map.add_road(vec2(100, 100)) }
     :town_moved => map.waypoints[2].at.x += 1
     :no_towns => (map.waypoints, map.plots) = ([], [])
@@ -216,4 +218,18 @@ test "a map that the tools couldn't have built is refused" {
   }
 
   expect read(map.write()) is none
+}
+
+test "with any one digit changed, a map is refused or else can be driven on" (
+  place: u16,
+  digit: u8,
+) {
+  set_time_limit(120s)
+  var bytes = Blueprint(opening.build()).write().into_bytes()
+  digits = List.filled_by(bytes.size, k => k).filter(k => bytes[k].is_digit())
+  bytes[digits[Int(place) % digits.size]] = '0' + digit % 10
+  map = read(bytes.utf8_lossy()) else return
+  var desert = opening.quiet_morning(map, 1)
+  desert.run(ticks_per_hour)
+  expect desert.traffic.set_out > 0 and desert.traffic.stranded == 0
 }
