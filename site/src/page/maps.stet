@@ -1,5 +1,6 @@
 // The dialog for saving the map on screen, and for those that have been saved.
 import icons { Icon }
+import widgets/toasts
 import ./commands
 import ./game
 import ./library
@@ -46,7 +47,13 @@ view SaveForm() {
   fn save() {
     @problem = none
     is_saved = await library.save(copy @name, copy game.map) catch refusal {
-      @problem = refusal.message
+      // The dialog may have been closed meanwhile.
+      if commands.shown == :maps {
+        @problem = refusal.message
+      } else {
+        toasts.show(refusal.message, kind: :error)
+      }
+
       return
     }
 

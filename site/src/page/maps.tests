@@ -209,3 +209,13 @@ test "twelve of the largest maps can be saved, and opened on the next visit" {
   expect tab.texts(css(".badge")) == List.filled(12, Text("on screen"))
   expect blueprint.read(stored_map(tab, "Map 12") else "") == largest
 }
+
+test "a map that isn't kept gets a message even if the dialog has been closed" {
+  set_time_limit(480s)
+  tab = open_desert()
+  tab.set_storage_full(true)
+  for key in ["m", "a", "enter", "escape"] { tab.press(key) }
+  wait(1s)
+  expect tab.count(css("dialog")) == 0
+  expect tab.has_text(css(".toast"), "This browser wouldn't keep the map.")
+}
