@@ -18,6 +18,9 @@ minutes.
   it.
 - **Click a car** for its plan, its battery's account, and a chart of its charge against that plan,
   in percent by the hours since it left home.
+- **Save the map** under "Your maps", and open it on your next visit.
+- **Try a map** with the same 1,000 travelers every time, and read its report, or **compare** two.
+  A trial runs out of sight while you build, and its progress is in the panel.
 - Erase, pan, zoom, change the pace or the crowds, or start with no roads. `?` lists the keys.
 - With no mouse, tab to the map. The arrows move a marker, Shift drags it, and Enter clicks.
 
@@ -58,20 +61,39 @@ The panel lists the trips that are most often given up, and why. Last Chance has
   only tested.
 - **The planner is given just the waits that are posted,** for every oasis. That it puts the right
   wait on each stop, and finds the quickest plan, is only tested.
+- **A trial counts each traveler exactly once.** When it's over, those who arrived and those who
+  stayed home add up to its travelers, and as many arrived as cars set out. Nobody who has been
+  counted is counted again. A trial and an opened map use the same desert as the rest, so all the
+  rules above hold there. That each traveler gets the right fate and times is only tested, and so is
+  that the pairs of towns add up to the totals.
+- **A comparison is of like with like.** Whoever arrives on either map is counted as gained, as lost
+  or as going on both. If those who go on both take as long as before, they're no quicker, whoever
+  else is gained or lost. How much quicker they otherwise are is only tested.
+- **A name is refused just when** it isn't 1 to 30 characters once trimmed, or is new to a list of
+  12. That the list is what the browser has is only tested.
+- **A saved map that's accepted has no road or oasis at a place that isn't in it,** and no oasis
+  with more than eight plugs. The other limits are only tested, and so is that a good map is
+  accepted.
+- **The page asks before work is lost.** It deletes a saved map only after a yes, and writes one
+  only after a yes or on finding that the name is new. It begins again only after a yes, or on
+  finding a copy of the map. That it looks for the right name and the right map is only tested.
 
-The claims are in site/src/rules, site/src/world and site/src/page/session.stet. They don't say that
-the code never panics, or that a trip ever ends.
+The claims are in site/src/rules, site/src/world, site/src/trial, site/src/page and
+site/src/app.stet. They don't say that the code never panics, or that a trip ever ends.
 
 ### Checked by the compiler
 Nothing that the page does can charge a battery except by running a plug, drain one except by
 driving a leg, or make one except as a trip begins. Those three claims are in site/src/app.stet.
 Other modules can't write the fields of a `Battery`, a `Leg` or a `Charger`, and only world/ can
 change an oasis's charger. The page can change a desert's network only through the desert's own
-methods. Its loop can't copy its session, or make another session or desert.
+methods. Its loop can't copy its session, or make another session or desert. A trial runs in a
+worker on a copy of its map, and can't give the desert on screen an order, change its pace or its
+crowds, or begin it again.
 
 ### Checked at run time
 The program panics if a driver can't begin a plan that's just been made, or tries to charge where
-there's no oasis. No test has reached either.
+there's no oasis. A trial panics, and gives no report, if a car is stranded or turns back, which
+shouldn't happen on a map that stays as it is. No test has reached any of these.
 
 ### Only tested
 - The traffic as a whole keeps the brief's three rules while the user meddles. An inspector with its
@@ -94,7 +116,13 @@ there's no oasis. No test has reached either.
 - Signs keep clear of each other and of the towns' names, on generated maps in windows of several
   sizes. Their room is reckoned from their letters, so a very wide typeface could still touch.
 - A card's chart gives the true times and charges when it's read by its marks.
-- Beginning again asks first just when the map has been changed.
+- Opening a map and beginning again ask first just when changes that aren't saved would be lost.
+- Whatever the tools build reads back as it was, and its traffic goes as the original's does. A map
+  gets the same report whatever is on screen, and after it's saved and opened on another visit.
+- The inspector watches whole trials, and a separate stopwatch agrees with every trip, wait and
+  line. Trials end on generated maps, on the largest, and on one with a single plug at each oasis.
+- Through trials and a save, the desert on screen goes just as it does in a tab that has neither.
+- A report's charts give the true lines when they're read by their marks, and it fits a phone.
 - Each tool does the same by keys as by a mouse.
 
 ## What the brief left open
@@ -155,14 +183,17 @@ It's all in site/src. Start with world/desert.stet.
 - rules/ has the battery, the leg and the charger, in whole numbers.
 - land/ has the hills, the wind, the towns and the roads.
 - world/ has the planner, the drivers and the traffic, with nothing about how they're drawn.
-  census.stet counts the cars, for the traffic's claims.
+  census.stet counts the cars, for the traffic's claims. blueprint.stet is a map as it's saved.
+- trial/ runs a trial, works out its report, and compares two.
 - scene/ draws it. There are no images, since each shape is cut out of a quad by its shader.
-- page/ has the loop, the tools, the signs and the panel. app.tests opens the page and looks at its
-  picture.
+- page/ has the loop, the tools, the signs and the panel. library.stet keeps the saved maps, as files
+  in the browser's storage, and trials.stet runs the trials. app.tests opens the page and looks at
+  its picture.
 
-The page uses Stet's look, icons, dialog, toasts, tooltips and shortcuts, and extra/gestures. It
-leaves four parts that might seem to fit. extra/zoomable would enlarge the canvas's pixels, where
-this draws the desert again at each zoom. extra/data_table is for rows to sort and search, and the
-one list here is a top five. extra/undo brings back an earlier value, but cars have since planned by
-the roads and parked at the chargers, so there's an eraser instead. widgets/floating keeps one box
-in the window, but the signs have to keep clear of each other.
+The page uses Stet's look, icons, dialog, toasts, tooltips and shortcuts, extra/gestures, and
+extra/data_table for the reports' tables. The panel's top five, the saved maps and the oases' charts
+are lists, and not tables. It leaves three parts that might seem to fit. extra/zoomable would
+enlarge the canvas's pixels, where this draws the desert again at each zoom. extra/undo brings back
+an earlier value, but cars have since planned by the roads and parked at the chargers, so there's an
+eraser instead. widgets/floating keeps one box in the window, but the signs have to keep clear of
+each other.
