@@ -47,13 +47,12 @@ view SaveForm() {
   fn save() {
     @problem = none
     is_saved = await library.save(copy @name, copy game.map) catch refusal {
-      // The dialog may have been closed meanwhile.
-      if commands.shown == :maps {
-        @problem = refusal.message
-      } else {
-        toasts.show(refusal.message, kind: :error)
+      // The browser may answer after the dialog has been closed, and the user mustn't miss that.
+      if refusal == :not_kept {
+        return toasts.show(refusal.message, kind: :error, duration: 0s)
       }
 
+      @problem = refusal.message
       return
     }
 

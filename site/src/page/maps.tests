@@ -55,7 +55,8 @@ test "a bad name, a thirteenth map and a browser that's full each get a message"
 
   tab.set_storage_full(true)
   save_as(tab, "No room")
-  expect tab.has_text(alert, "This browser wouldn't keep the map.") and saved_names(tab).is_empty()
+  expect tab.has_text(css(".toast"), "This browser wouldn't keep the map.")
+    and saved_names(tab).is_empty()
   tab.set_storage_full(false)
 
   for k in 1..=12 { save_as(tab, "Map/{k}") }
@@ -215,7 +216,7 @@ test "a map that isn't kept gets a message even if the dialog has been closed" {
   tab = open_desert()
   tab.set_storage_full(true)
   for key in ["m", "a", "enter", "escape"] { tab.press(key) }
-  wait(1s)
+  wait(20s)
   expect tab.count(css("dialog")) == 0
   expect tab.has_text(css(".toast"), "This browser wouldn't keep the map.")
 }
