@@ -42,6 +42,7 @@ dl.shortcuts { display: block; columns: 2; }
 .figures table { font-size: 13px; font-variant-numeric: tabular-nums; }
 .figures :is(th, td) { height: auto; padding: 4px 8px; white-space: normal; }
 .figures th * { white-space: normal; }
+.figures th button { height: auto; line-height: 1.2; }
 .figures th:not(:first-child) * { text-align: right; }
 
 @media (max-width: 600px) {
