@@ -63,7 +63,7 @@ The panel lists the trips that are most often given up, and why. Last Chance has
   wait on each stop, and finds the quickest plan, is only tested.
 - **A trial counts each traveler exactly once.** When it's over, those who arrived and those who
   stayed home add up to its travelers, and as many arrived as cars set out. Nobody who has been
-  counted is counted again. A trial and an opened map use the same desert as the rest, so all the
+  counted is counted again. A trial and an opened map run the same code as any desert, so all the
   rules above hold there. That each traveler gets the right fate and times is only tested, and so is
   that the pairs of towns add up to the totals.
 - **A comparison is of like with like.** Whoever arrives on either map is counted as gained, as lost
