@@ -14,6 +14,7 @@ minutes.
 ## What you can do
 - **Draw highways** over the hills or around them. They join the roads and towns that they meet.
 - **Place chargers** beside a road, and click one again to add a plug.
+- **Unplug** an oasis, to take one of its plugs away at once. Its last plug stays until it's erased.
 - **Paint a wind,** which is a headwind one way and a tailwind the other. It blows until you calm
   it.
 - **Click a car** for its plan, its battery's account, and a chart of its charge against that plan,
@@ -153,7 +154,11 @@ shouldn't happen on a map that stays as it is. No test has reached any of these.
 - Going downhill saves charge, but never gains any. Cars pass through each other on the road.
 - A tick is six seconds. Cars that reach an oasis in the same tick line up in the order that their
   legs began.
-- There can be 24 oases of up to eight plugs, and 2,000 links of road, which is about 10,000 km.
+- Unplugging takes a free plug if there is one. If they're all in use, the car that came last of
+  those that have one goes back to the front of the line. It keeps its charge, its plan and the time
+  that it has spent hooking up, and carries on at the next plug that's freed or added. The ticket
+  says "at once", so a busy oasis isn't refused, and doesn't wait for a car to finish.
+- There can be 24 oases of one to eight plugs, and 2,000 links of road, which is about 10,000 km.
   There's no undo.
 
 ## Saved maps and trials
@@ -171,6 +176,7 @@ shouldn't happen on a map that stays as it is. No test has reached any of these.
   midnight until the last trip ends, on the map as it was when you asked. Starting one cancels any
   that's running, and the last report stays until another is finished.
 - A report says so while its map differs from the one that was tried, or if that has been deleted.
+- Each oasis in a report says how many plugs it had in the trial.
 - Time in line runs from joining to getting a plug. A traveler's is added up over the trip, and an
   oasis's is for each car that it served. A pair of towns counts the trips both ways.
 - Figures are rounded to the nearest minute or kilometer, and a difference in the totals is between
