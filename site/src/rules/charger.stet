@@ -15,6 +15,7 @@ pub const hookup_ticks = 5 * ticks_per_minute
 // `goal` is the level that the driver wants to leave with.
 pub data Guest { ticket: Size, car: Car, goal: Size, hookup_left: Size = hookup_ticks }
 
+// A ticket is called when it first gets a plug.
 pub type Charger {
   pub readonly plugs: List<Guest?>,
   pub readonly line: List<Guest> = [],
@@ -22,12 +23,25 @@ pub type Charger {
   pub readonly tickets_called: Size = 0,
 }
   claim 1 <= @plugs.size <= most_plugs
-  // The line has every ticket that hasn't been called yet, in order.
-  claim @line.size == @tickets_issued - @tickets_called
-  claim every place in 0..@line.size { @line[place].ticket == @tickets_called + place }
-  // Whoever has a plug came before everyone who's still waiting.
+  // The line ends with every ticket that hasn't been called yet. Ahead of those are any cars whose
+  // plugs were taken away.
+  claim 0 <= @tickets_issued - @tickets_called <= @line.size
+  claim every place in 0..@line.size {
+    if @line.size - place <= @tickets_issued - @tickets_called {
+      @line[place].ticket == @tickets_issued - (@line.size - place)
+    } else {
+      @line[place].ticket < @tickets_called
+    }
+  }
+  // The whole line is in the order that it came.
+  claim every place in 0..@line.size {
+    every ahead in 0..place { @line[ahead].ticket < @line[place].ticket }
+  }
+  // Whoever has a plug came before everyone who's waiting.
   claim every plug in 0..@plugs.size {
-    if @plugs[plug] is some(guest) { guest.ticket < @tickets_called }
+    if @plugs[plug] is some(guest) {
+      guest.ticket < @tickets_called and every waiting in @line { guest.ticket < waiting.ticket }
+    }
   }
   // Nobody has two plugs.
   claim every plug in 0..@plugs.size {
@@ -106,8 +120,8 @@ pub fn Charger.release(edit self, plug: Size) {
   if @line.is_empty() {
     @plugs[plug] = none
   } else {
+    @tickets_called = max(@tickets_called, @line[0].ticket + 1)
     @plugs[plug] = @line.remove(0)
-    @tickets_called += 1
   }
 }
 
@@ -125,11 +139,30 @@ pub fn Charger.add_plug(edit self) -> Bool {
   if @line.is_empty() {
     @plugs.push(none)
   } else {
+    @tickets_called = max(@tickets_called, @line[0].ticket + 1)
     @plugs.push(@line.remove(0))
-    @tickets_called += 1
   }
 
   true
+}
+
+// A car that loses its plug goes back to the front of the line. Returns false if there's only one.
+pub fn Charger.remove_plug(edit self) -> Bool {
+  if @plugs.size == 1 { return false }
+  plug = @plug_to_spare()
+  if @plugs.remove(plug) is some(guest) { @line.insert(0, guest) }
+  true
+}
+
+// A plug that's free, or else that of the car that came last.
+fn Charger.plug_to_spare(self) -> Size {
+  var chosen = 0, latest = -1
+  for plug in 0..@plugs.size {
+    guest = @plugs[plug] else return plug
+    if guest.ticket > latest { (chosen, latest) = (plug, guest.ticket) }
+  }
+
+  chosen
 }
 
 // Runs a plug for one tick, and returns whether it has a car that's ready to leave.
