@@ -1,3 +1,4 @@
+import shading { vec2 }
 import ../land/roads { NodeId }
 import ../rules/clock { ticks_per_day }
 import ../world/blueprint { Stroke, largest_map, opening_after, south_road }
@@ -27,6 +28,17 @@ test "of the five, one waits at Tamarisk and one stays home, and it ends with th
   expect [one, two, three].all(it => (it.ticks + 5) / 10 == 4 * 60 + 25 and it.ticks_in_line == 0)
   expect (last.ticks + 5) / 10 == 4 * 60 + 37 and (last.ticks_in_line + 5) / 10 == 12
   expect trial.desert.now == last.ticks
+}
+
+test "with a plug taken from Tamarisk, two of four sedans wait there" {
+  var built = opening.build()
+  built.remove_plug(vec2(295, 178))
+  trial = finished(built, five()[..4].map(it => it))
+  journeys = trial.fates.filter_map(fate => fate.journey())
+  expect journeys.map(it => ((it.ticks + 5) / 10, (it.ticks_in_line + 5) / 10))
+    == [(4 * 60 + 25, 0), (4 * 60 + 25, 0), (4 * 60 + 37, 12), (4 * 60 + 37, 12)]
+  expect trial.ledgers.first_where(it => it.name == "Tamarisk")?.waits
+    == [0, 0, journeys[2].ticks_in_line, journeys[3].ticks_in_line]
 }
 
 test "a trial with no travelers is over at once" {

@@ -122,7 +122,7 @@ test "a map reads back whose last stroke ran over the limit to reach a town" {
   expect_to_read_back(built)
 }
 
-pub type Act = pave | plug | blow | calm | erase
+pub type Act = pave | plug | unplug | blow | calm | erase
 
 // These reach past the edges of the map, as a pointer can.
 fn on_map(place: (u8, u8)) -> Vec2 { vec2(F32(place.0) * 2.1 - 5, F32(place.1) * 1.43 - 5) }
@@ -135,6 +135,7 @@ pub fn opening_after(strokes: [Stroke]) -> Network {
     match act {
       :pave => built.draw_highway([on_map(from), on_map(to)])
       :plug => built.add_plug(on_map(from)) catch _ {}
+      :unplug => built.remove_plug(on_map(from)) catch _ {}
       :blow => built.paint_wind(on_map(from), on_map(to))
       :calm => built.calm_wind(on_map(from), on_map(to))
       :erase => _ = built.erase(on_map(from), on_map(to))

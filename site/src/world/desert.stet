@@ -110,6 +110,8 @@ pub fn Desert.draw_highway(edit self, points: [Vec2]) { @network.draw_highway(po
 
 pub fn Desert.add_plug(edit self, at: Vec2) { @network.add_plug(at) }
 
+pub fn Desert.remove_plug(edit self, at: Vec2) { @network.remove_plug(at) }
+
 pub fn Desert.paint_wind(edit self, from: Vec2, to: Vec2) { @network.paint_wind(from, to) }
 
 pub fn Desert.calm_wind(edit self, from: Vec2, to: Vec2) { @network.calm_wind(from, to) }

@@ -53,7 +53,7 @@ test "left alone for three days, the desert stays busy and strands nobody" {
   expect desert.traffic.arrived > desert.regrets.total > 0
 }
 
-type Act = pave | plug | blow | calm | erase
+type Act = pave | plug | unplug | blow | calm | erase
 data Meddling { act: Act, from: (u8, u8), to: (u8, u8), ticks: u8 }
 
 fn on_map(place: (u8, u8)) -> Vec2 { vec2(F32(place.0) * 2.1, F32(place.1) * 1.4) }
@@ -66,6 +66,7 @@ test "however the user meddles, no car is lost or doubled" (meddlings: [Meddling
     match meddling.act {
       :pave => desert.draw_highway([from, to])
       :plug => desert.add_plug(from) catch _ {}
+      :unplug => desert.remove_plug(from) catch _ {}
       :blow => desert.paint_wind(from, to)
       :calm => desert.calm_wind(from, to)
       :erase => desert.erase(from, to)
@@ -99,6 +100,7 @@ fn Desert.meddle_where_it_matters(edit self, act: Act, edit rng: Rng) {
   match act {
     :pave => @network.draw_highway([from, to])
     :plug => @network.add_plug(from) catch _ {}
+    :unplug => @remove_plug(from) catch _ {}
     :blow => @network.paint_wind(from, to)
     :calm => @network.calm_wind(from, to)
     :erase => @erase(from, from)
@@ -130,8 +132,29 @@ test "however the user meddles, the traffic keeps the three rules at every tick"
 
 test "the rules hold through hours of meddling in which everything happens" {
   set_time_limit(120s)
-  seen = inspect_meddling(1, List.filled_by(60, k => Act.all[k % Act.all.size]))
+  seen = inspect_meddling(1, List.filled_by(72, k => Act.all[k % Act.all.size]))
   expect Event.all.filter(event => not seen.has(event)) == []
+}
+
+test "the rules hold while plugs are taken from busy oases and put back" (
+  changes: [(u8, Bool, u8); 12],
+) {
+  set_time_limit(480s)
+  var desert = Desert(opening.build(), 9 * ticks_per_hour, 1)
+  var watcher = Inspector(desert)
+  desert.crowds = 200
+  watcher.watch(edit desert, 4 * ticks_per_hour)
+  busiest = desert.network.oases.sorted_by(it => -it.charger.line.size).map(it => it.site.center)
+  desert.remove_plug(busiest[0])
+  watcher.inspect(desert)
+  for (which, is_added, ticks) in changes {
+    pond = busiest[which % 3]
+    (if is_added { desert.add_plug(pond) } else { desert.remove_plug(pond) }) catch _ {}
+    watcher.watch(edit desert, ticks / 4)
+  }
+
+  expect watcher.events.has(:lost_plug)
+  expect desert.traffic.stranded + desert.traffic.turned_back == 0
 }
 
 pub type Roadwork =

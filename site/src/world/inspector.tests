@@ -16,6 +16,7 @@ pub type Event =
   | waited
   | tied
   | charged
+  | lost_plug
   | drove_past
   | pulled_in_for_wind
   | pulled_in_for_oasis
@@ -44,6 +45,7 @@ fn Drive.node(self) -> NodeId { @path[@path.size - 1 - @ahead.size] }
 type Place = home | road(Drive) | line(NodeId) | plug(NodeId, since: Int) | roadside(since: Int)
 
 // `stop` is where the car is, or else where its leg ends. `goal` is the town that it's making for.
+// `head_start` is how long it had a plug at this stop, before that was taken away.
 data Record {
   model: Model,
   start: Int,
@@ -52,12 +54,14 @@ data Record {
   place: Place = :home,
   stop: NodeId,
   goal: NodeId,
+  head_start: Int = 0,
 }
 
 pub type Inspector {
   pub readonly events: Set<Event> = Set(),
   records: Map<Int, Record> = Map(),
   queues: Map<NodeId, List<Int>> = Map(),
+  plug_counts: Map<NodeId, Int> = Map(),
   legs_begun: Int = 0,
   finished: Int = 0,
   now: Int,
@@ -94,6 +98,8 @@ pub fn Inspector.inspect(edit self, desert: Desert) {
     for plug in oasis.charger.plugs {
       if plug is some(guest) { @see_guest(guest.car, oasis.site.node, true, desert) }
     }
+
+    @plug_counts[oasis.site.node] = oasis.charger.plugs.size
   }
 
   for leg in desert.traffic.legs {
@@ -140,9 +146,16 @@ fn Inspector.see_guest(edit self, car: Car, node: NodeId, has_plug: Bool, desert
   change = @book(car)
   @see_end(car, desert)
   edit record = @records[car.id]
-  if record.place is :plug(held, since) {
-    expect has_plug and held == node
-    if change != 0 {
+  if copy record.place is :plug(held, since) {
+    expect held == node
+    if not has_plug {
+      // A car keeps its plug until it's done, unless the user has just taken one away.
+      index = desert.network.oasis_at(node) else panic("it's in line there")
+      expect desert.network.oases[index].charger.plugs.size < @plug_counts[node]
+      expect desert.now == @now and change == 0
+      (record.place, record.head_start) = (:line(node), desert.now - since)
+      @events.add(:lost_plug)
+    } else if change != 0 {
       expect desert.now > @now and desert.now - since >= 50
       expect change == a_tick_of_charge(car.battery.level - change, car.model.capacity)
       @events.add(:charged)
@@ -156,8 +169,9 @@ fn Inspector.see_guest(edit self, car: Car, node: NodeId, has_plug: Bool, desert
 
   expect change == 0
     and (node == record.stop or survey.is_beside(record.stop, node, desert.network))
+  if record.place is not :line(_) { record.head_start = 0 }
   record.stop = node
-  record.place = if has_plug { :plug(node, desert.now) } else { :line(node) }
+  record.place = if has_plug { :plug(node, desert.now - record.head_start) } else { :line(node) }
 }
 
 // That's 200% an hour up to 30%, and 2.5 less for each percent after that, rounded up.

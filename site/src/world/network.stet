@@ -23,7 +23,9 @@ pub type Network {
   is_atlas_stale: Bool = true,
 }
   // Planning, drawing and painting leave every line and every plug alone.
-  claim every method except [charger, add_plug, erase] { identical(@oases, old @oases) }
+  claim every method except [charger, add_plug, remove_plug, erase] {
+    identical(@oases, old @oases)
+  }
   // Any change to the map puts the atlas out of date. A pen that's put down lays no road yet.
   claim every method except [charger, put_pen_down] {
     @is_atlas_stale
@@ -36,6 +38,8 @@ pub table Refusal | message: Str {
   no_site         | "An oasis needs a clear spot beside a road."
   too_many_oases  | "The desert has water for only 24 oases."
   too_many_plugs  | "An oasis has room for only eight plugs."
+  no_oasis        | "There's no oasis there to take a plug from."
+  last_plug       | "An oasis keeps its last plug. Use Erase to remove the whole oasis."
   too_many_roads  | "The asphalt has run out. Erase a road to draw another."
 }
 
@@ -139,6 +143,11 @@ pub fn Network.add_plug(edit self, at: Vec2) {
     else fail Refusal.too_many_oases
   @oases.push(Oasis { name, site })
   @note_change()
+}
+
+pub fn Network.remove_plug(edit self, at: Vec2) {
+  index = @oasis_under(at) else fail Refusal.no_oasis
+  if not @oases[index].charger.remove_plug() { fail Refusal.last_plug }
 }
 
 pub fn Network.paint_wind(edit self, from: Vec2, to: Vec2) {

@@ -41,6 +41,25 @@ test "an oasis needs a road, and room" {
   expect network.add_plug(roadside) fails Refusal.too_many_plugs
 }
 
+test "an oasis goes down to one plug and back up to eight, and nothing else changes" {
+  var network = one_road()
+  network.add_plug(vec2(410, 175))
+  for _ in 0..8 { network.add_plug(roadside) }
+  full = copy network
+  for left in reverse 1..8 {
+    network.remove_plug(roadside)
+    expect network.oases.map(it => it.charger.plugs.size) == [1, left]
+  }
+
+  bare = copy network
+  expect network.remove_plug(roadside) fails Refusal.last_plug
+  expect network.remove_plug(vec2(200, 200)) fails Refusal.no_oasis
+  expect network == bare
+
+  for _ in 0..7 { network.add_plug(roadside) }
+  expect network == full and network.add_plug(roadside) fails Refusal.too_many_plugs
+}
+
 test "there are as many oases as names, and an erased one frees its name" {
   var network = Network()
   for y in [100, 160, 220] { network.draw_highway([vec2(90, F32(y)), vec2(450, F32(y))]) }
@@ -89,6 +108,8 @@ test "a plan allows for just the wait that's posted" {
 
   network.add_plug(roadside)
   expect network.plan(crossing)?.waiting() == 11 * 60
+  network.remove_plug(roadside)
+  expect network.plan(crossing)?.waiting() == 33 * 60
 }
 
 test "of two oases, a driver picks the one whose sign has the shorter wait" {
