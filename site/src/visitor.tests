@@ -137,6 +137,28 @@ pub fn open_saved(tab: BrowserTab, name: Str) {
   wait(1s)
 }
 
+// The opening map, saved and opened again, and so paused at Friday 7:00 with no cars.
+pub fn open_quiet_desert() -> BrowserTab {
+  tab = open_desert()
+  tab.click("Your maps")
+  save_as(tab, "Opening")
+  tab.click("Open Opening")
+  wait(1s)
+  expect tab.texts(css("time")) == ["Friday 7:00"] and count_of(tab, "Driving") == 0
+  tab
+}
+
+// Whether "Start over" asks first. If it doesn't, it starts over.
+pub fn asks_to_start_over(tab: BrowserTab) -> Bool {
+  tab.click("How it works")
+  tab.click("Start over")
+  wait(1s)
+  if tab.count(css("dialog")) == 0 { return false }
+  tab.click("Keep my map")
+  tab.click("Back to the desert")
+  true
+}
+
 pub fn build_south_road(tab: BrowserTab) {
   use_tool(tab, "Highway", [vec2(52, 306), vec2(130, 262), vec2(236, 308)])
   use_tool(tab, "Charger", [vec2(170, 296)])

@@ -1,8 +1,8 @@
 import shading { vec2 }
-import test_tabs { BrowserTab, css, wait }
+import test_tabs { css, wait }
 import ../visitor {
   build_south_road, open_saved, color_of, count_of, is_asphalt, run_for, take_a_look, come_back,
-  open_desert, save_as, saved_names, stored_map, use_tool,
+  open_desert, save_as, saved_names, stored_map, use_tool, asks_to_start_over,
 }
 import ../world/blueprint { Blueprint, largest_map }
 import ../world/opening
@@ -81,17 +81,6 @@ test "two tabs that save at once both see both maps" {
   for tab in tabs { tab.click("Save") }
   wait(2s)
   expect tabs.all(tab => saved_names(tab) == ["Tab 0", "Tab 1"])
-}
-
-// Whether "Start over" asks first. If it doesn't, it starts over.
-fn asks_to_start_over(tab: BrowserTab) -> Bool {
-  tab.click("How it works")
-  tab.click("Start over")
-  wait(1s)
-  if tab.count(css("dialog")) == 0 { return false }
-  tab.click("Keep my map")
-  tab.click("Back to the desert")
-  true
 }
 
 test "a saved map opens on the next visit as it was, at 7:00 with no cars, and can be built on" {

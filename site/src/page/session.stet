@@ -57,6 +57,7 @@ pub fn Session.pass(edit self, seconds: F64, pace: Pace) {
 pub fn Session.obey(edit self, order: Order) fails Refusal {
   match order {
     :tap(:charger, at) => @desert.add_plug(at)
+    :tap(:unplug, at) => @desert.remove_plug(at)
     :tap(:erase, at) => @desert.erase(at, at)
     :tap(_, at) => @followed = @fleet.nearest(at, click_reach)
     :drag(:highway, from, to) => @draw_highway(from, to)

@@ -1,16 +1,19 @@
-.tools { display: grid; grid-template-columns: repeat(3, 1fr); gap: 4px; }
+.tools { display: grid; grid-template-columns: repeat(12, 1fr); gap: 4px; }
 
 button {
+  grid-column: span 3;
   display: flex;
+  flex-direction: column;
   align-items: center;
   justify-content: center;
-  gap: 5px;
-  padding: 9px 0;
+  gap: 2px;
+  padding: 5px 0 3px;
   border-radius: 6px;
   font-size: 13px;
   background: var(--raised);
 }
 
+button:nth-child(-n + 3) { grid-column: span 4; }
 button :global(svg) { flex: none; width: 16px; height: 16px; }
 button:hover { background: #43364a; }
 button[aria-pressed="true"] { font-weight: 600; color: var(--night); background: #f6bd7c; }

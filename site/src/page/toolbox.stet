@@ -10,6 +10,7 @@ table icon_for(tool: Tool) -> icons.Drawing {
   :look    => icons.hand
   :erase   => icons.eraser
   :calm    => icons.feather
+  :unplug  => icons.unplug
 }
 
 pub view Toolbox() {

@@ -12,10 +12,11 @@ pub table Tool | title: Str | hint: Str {
   look         | "Look"     | "Drag to move the map, and scroll or pinch to zoom."
   erase        | "Erase"    | "Rub out roads and oases. Drivers think again when they reach an oasis."
   calm         | "Calm"     | "Drag over the wind to still it."
+  unplug       | "Unplug"   | "Click an oasis to take a plug away. If all are in use, the latest car waits again."
 }
 
 // With the other tools, a drag moves the map.
-pub fn Tool.draws(self) -> Bool { self is not :look | :charger }
+pub fn Tool.draws(self) -> Bool { self is not :look | :charger | :unplug }
 
 const chalk = srgb(0xffffff)
 const warning = srgb(0xff4a3c)
@@ -32,6 +33,10 @@ pub fn Tool.cursor(self, at: Vec2, built: Network) -> Ring? {
       site = built.oasis_under(at).map(index => built.oases[index].site)
         else oasis.find_site(at, built.roads, built.oases)
       Ring { at: try site?.center, radius: oasis.radius + 0.5, color: welcome }
+    }
+    :unplug => {
+      site = built.oases[try built.oasis_under(at)].site
+      Ring { at: site.center, radius: oasis.radius + 0.5, color: warning }
     }
   }
 }
