@@ -2,7 +2,9 @@
 
 ol { display: grid; grid-template-columns: repeat(auto-fill, minmax(min(220px, 100%), 1fr)); gap: 8px; margin: 0; padding: 0; list-style: none; }
 li { container-type: inline-size; margin: 0; padding: 8px 12px; border-radius: 6px; background: var(--raised); }
-h4 { margin: 0 0 4px; font: 600 14px var(--font-sans); color: var(--side, var(--sand)); }
+header { display: flex; flex-wrap: wrap; align-items: baseline; justify-content: space-between; gap: 0 8px; margin-bottom: 4px; }
+h4 { margin: 0; font: 600 14px var(--font-sans); color: var(--side, var(--sand)); }
+.plugs { font-size: 12px; }
 
 dl { display: flex; justify-content: space-between; gap: 0 8px; margin: 0; }
 dl div { display: block; }
@@ -19,7 +21,7 @@ rect { fill: var(--side, var(--sand)); }
 
 /* Two maps' cards stand side by side even on a phone. */
 @container (max-width: 190px) {
-  dl { display: block; }
+  header, dl { display: block; }
   dl div { display: flex; align-items: baseline; justify-content: space-between; }
   dd { font-size: 13px; }
   .hours text:nth-of-type(even) { display: none; }

@@ -9,7 +9,10 @@ pub view Lines(oases: [Visits], shared: Scale) {
   <ol class="oases">
     for oasis in oases {
       <li>
-        <h4>{oasis.name}</h4>
+        <header>
+          <h4>{oasis.name}</h4>
+          <span class="plugs">{oasis.plugs.with_noun("plug", "plugs")}</span>
+        </header>
         <dl>
           <div><dt>"Served"</dt><dd>{oasis.served.with_commas()}</dd></div>
           <div><dt>"Average wait"</dt><dd>{words.minutes_or_dash(oasis.waits.average)}</dd></div>

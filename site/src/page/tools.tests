@@ -69,6 +69,7 @@ test "Unplug rings an oasis, and a click takes a plug from the picture, the tria
   tab.click("Try this map")
   read_report(tab)
   expect tab.texts(css(".totals dd"))[..3] == ["1,518 km", "9", "38"]
+  expect tab.texts(css(".oases header")).has("Two Palms 3 plugs")
   tab.click("Close")
 
   expect asks_to_start_over(tab)

@@ -168,6 +168,7 @@ fn read_chart(tab: BrowserTab, card: Str) -> List<(Int, Int)> {
 // Each of the cards that `list` selects has the right figures and chart.
 pub fn expect_cards(tab: BrowserTab, list: Str, oases: [Visits]) {
   expect tab.texts(css("{list} h4")) == oases.map(it => it.name)
+  expect tab.texts(css("{list} .plugs")) == oases.map(it => it.plugs.with_noun("plug", "plugs"))
   for k, oasis in oases {
     card = "{list} li:nth-of-type({k + 1})"
     waits = [oasis.waits.average, oasis.waits.longest].map(words.minutes_or_dash)

@@ -1,7 +1,9 @@
 import shading { vec2 }
 import test_tabs { BrowserTab, becomes_true, css, wait }
 import ../trial/findings { findings_of }
-import ../visitor { come_back, open_desert, press_times, read_report, save_as, use_tool }
+import ../visitor {
+  come_back, open_desert, open_quiet_desert, press_times, read_report, save_as, use_tool,
+}
 import ../world/opening
 import ./trials { expect_cards }
 import ./words
@@ -85,6 +87,29 @@ test "two reports stand side by side on one scale, and say which map has changed
   tab.click("Close")
   tab.click("Read the report")
   expect tab.count(css(".changed")) == 1 and tab.has_text(css(".changed"), "has changed")
+}
+
+test "a plug that's moved from Two Palms to Tamarisk is saved, and shows in a comparison" {
+  set_time_limit(480s)
+  tab = open_quiet_desert()
+  use_tool(tab, "Unplug", [vec2(112, 84)])
+  use_tool(tab, "Charger", [vec2(295, 178)])
+  tab.click("Your maps")
+  save_as(tab, "Moved")
+  come_back(tab)
+  compare(tab, "The opening map", "“Moved”")
+  read_report(tab)
+  expect [2, 3, 4].map(number => column(tab, number)[2]) == ["39", "39", "same"]
+  [first, second] = [1, 2].map(
+    side => tab.texts(css(".sides > :nth-child({side}) > .oases header"))
+  ) else panic("there are two")
+  expect first.has("Two Palms 4 plugs") and first.has("Tamarisk 3 plugs")
+  expect second.has("Two Palms 3 plugs") and second.has("Tamarisk 4 plugs")
+  expect tab.texts(css(".sentences li")) == [
+    "13 travelers go on the second map who stayed home on the first.",
+    "5 travelers stay home on the second map who went on the first.",
+    "For the 745 who go on both, the average trip is 6 minutes quicker on the second map.",
+  ]
 }
 
 test "keys alone can save a map, compare the opening map with itself, and read the report" {

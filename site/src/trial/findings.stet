@@ -24,7 +24,7 @@ pub data Pair { one: Town, other: Town, tally: Tally }
 pub data Waits { average: Int?, longest: Int? }
 
 // `longest_lines` has one for each hour of the trial.
-pub data Visits { key name: Text, served: Int, waits: Waits, longest_lines: List<Size> }
+pub data Visits { key name: Text, plugs: Int, served: Int, waits: Waits, longest_lines: List<Size> }
 
 data Outcome { wish: Wish, fate: Fate }
 
@@ -103,6 +103,7 @@ fn Waits.new(ticks: [Size]) -> Waits {
 fn Visits.new(ledger: Ledger) -> Visits {
   Visits {
     name: ledger.name,
+    plugs: ledger.plugs,
     served: ledger.waits.size,
     waits: Waits(ledger.waits),
     longest_lines: ledger.longest_lines,

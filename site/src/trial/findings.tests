@@ -18,8 +18,13 @@ test "the five on the opening map" {
   expect found.everyone == Tally { arrived: 4, no_road: 1, out_of_range: 0, long_lines: 0 }
   expect found.average_trip == 4 * 60 + 28 and found.over_patience == 0
   expect found.in_line == Waits { average: 3, longest: 12 }
-  expect found.oases[0]
-    == Visits { name: "Tamarisk", served: 4, waits: found.in_line, longest_lines: [0, 0, 1, 0, 0] }
+  expect found.oases[0] == Visits {
+    name: "Tamarisk",
+    plugs: 3,
+    served: 4,
+    waits: found.in_line,
+    longest_lines: [0, 0, 1, 0, 0],
+  }
 
   rest = found.oases[1..]
   expect rest.map(it => it.name) == rest.map(it => it.name).sorted() and rest.size == 8
@@ -51,6 +56,10 @@ test "on the opening map, just those going to or from Last Chance have no road" 
   expect found.kilometers == 1518 and found.oases.size == 9 and found.plugs == 39
   expect found.everyone.arrived + found.everyone.stayed_home() == 1000
   expect found.everyone.out_of_range > 0 and found.everyone.long_lines > 0
+  expect found.oases.sorted_by(it => it.name[..]).map(it => "{it.name} {it.plugs}") == [
+    "Coyote Wells 5", "Dry Gulch 3", "Eagle Spring 5", "Halfway 7", "Roadrunner 4", "Salt Gate 6",
+    "Sweetwater 2", "Tamarisk 3", "Two Palms 4",
+  ]
   expect found.pairs.size == 21
   for pair in found.pairs {
     towns = [pair.one, pair.other]

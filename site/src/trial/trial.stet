@@ -16,7 +16,7 @@ pub fn Fate.journey(self) -> Journey? {
 
 // What has happened at an oasis. `waits` has the ticks in line for each ticket, and
 // `longest_lines` has one for each hour.
-pub data Ledger { name: Text, waits: List<Size> = [], longest_lines: List<Size> = [] }
+pub data Ledger { name: Text, plugs: Size, waits: List<Size> = [], longest_lines: List<Size> = [] }
 
 // A traveler who's on the way, by their place in the list.
 data Driver { traveler: Size, left_at: Size, ticks_in_line: Size = 0 }
@@ -54,7 +54,7 @@ pub fn Trial.new(map: Blueprint, take travelers: List<Traveler>) -> Trial {
   claim identical(result.travelers, old travelers)
 
   desert = Desert(map.build(), 0, 0)
-  ledgers: List<Ledger> = desert.network.oases.map(it => Ledger { name: it.name })
+  ledgers: List<Ledger> = desert.network.oases.map(it => Ledger { name: it.name, plugs: it.charger.plugs.size })
   var trial = Trial { desert, travelers, ledgers }
   trial.send_off()
   trial
