@@ -148,6 +148,24 @@ pub fn Charger.add_plug(edit self) -> Bool {
 
 // A car that loses its plug goes back to the front of the line. Returns false if there's only one.
 pub fn Charger.remove_plug(edit self) -> Bool {
+  claim result == (old @plugs.size > 1)
+  claim if result { @plugs.size == old @plugs.size - 1 } else { identical(self, old self) }
+
+  // Nobody loses a plug while one is free. Otherwise one car does, and goes ahead of the line.
+  claim if not result or (old @plugs).has(none) {
+    identical(@line, old @line)
+  } else {
+    @line.size == old @line.size + 1 and identical(@line[1..], (old @line)[..])
+  }
+
+  // Everyone is still here just as they were, with the same ticket, charge and plan.
+  claim is_permutation(
+    @plugs.filter_map(plug => plug) + @line,
+    (old @plugs).filter_map(plug => plug) + old @line,
+  )
+  claim @guest_count() == (old self).guest_count()
+  claim every later: Car { @count_becoming(later) == (old self).count_becoming(later) }
+
   if @plugs.size == 1 { return false }
   plug = @plug_to_spare()
   if @plugs.remove(plug) is some(guest) { @line.insert(0, guest) }
@@ -156,8 +174,17 @@ pub fn Charger.remove_plug(edit self) -> Bool {
 
 // A plug that's free, or else that of the car that came last.
 fn Charger.plug_to_spare(self) -> Size {
+  claim result < @plugs.size
+  claim if @plugs[result] is some(last) {
+    every plug in 0..@plugs.size { @plugs[plug] is some(guest) and guest.ticket <= last.ticket }
+  }
+
   var chosen = 0, latest = -1
   for plug in 0..@plugs.size {
+    invariant chosen < @plugs.size
+      and if plug == 0 { latest == -1 } else { @plugs[chosen]?.ticket == latest }
+    invariant every seen in 0..plug { @plugs[seen] is some(it) and it.ticket <= latest }
+
     guest = @plugs[plug] else return plug
     if guest.ticket > latest { (chosen, latest) = (plug, guest.ticket) }
   }

@@ -54,7 +54,8 @@ pub fn Trial.new(map: Blueprint, take travelers: List<Traveler>) -> Trial {
   claim identical(result.travelers, old travelers)
 
   desert = Desert(map.build(), 0, 0)
-  ledgers: List<Ledger> = desert.network.oases.map(it => Ledger { name: it.name, plugs: it.charger.plugs.size })
+  ledgers: List<Ledger> =
+    desert.network.oases.map(it => Ledger { name: it.name, plugs: it.charger.plugs.size })
   var trial = Trial { desert, travelers, ledgers }
   trial.send_off()
   trial

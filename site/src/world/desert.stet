@@ -110,7 +110,13 @@ pub fn Desert.draw_highway(edit self, points: [Vec2]) { @network.draw_highway(po
 
 pub fn Desert.add_plug(edit self, at: Vec2) { @network.add_plug(at) }
 
-pub fn Desert.remove_plug(edit self, at: Vec2) { @network.remove_plug(at) }
+pub fn Desert.remove_plug(edit self, at: Vec2) {
+  claim if fails { identical(self, old self) }
+  claim identical(self, Desert { ..old self, network: @network })
+  claim census.is_kept(@traffic, @network, old @traffic, old @network)
+
+  @network.remove_plug(at)
+}
 
 pub fn Desert.paint_wind(edit self, from: Vec2, to: Vec2) { @network.paint_wind(from, to) }
 

@@ -146,8 +146,25 @@ pub fn Network.add_plug(edit self, at: Vec2) {
 }
 
 pub fn Network.remove_plug(edit self, at: Vec2) {
+  claim succeeds
+    == (old @oasis_under(at) is some(index) and old @oases[index].charger.plugs.size > 1)
+  claim if fails { identical(self, old self) }
+  claim if succeeds and old @oasis_under(at) is some(index) { @has_lost_a_plug(index, old self) }
+  claim census.guests(@oases) == census.guests(old @oases)
+
   index = @oasis_under(at) else fail Refusal.no_oasis
   if not @oases[index].charger.remove_plug() { fail Refusal.last_plug }
+}
+
+// One oasis has one plug fewer. It has the same name and place, and all else is as it was.
+pub spec fn Network.has_lost_a_plug(self, index: Size, earlier: Network) -> Bool {
+  identical(self, Network { ..earlier, oases: @oases })
+    and index < @oases.size == earlier.oases.size
+    and @oases[index].charger.plugs.size == earlier.oases[index].charger.plugs.size - 1
+    and identical(@oases[index], Oasis { ..earlier.oases[index], charger: @oases[index].charger })
+    and every other in 0..@oases.size {
+      other == index or identical(@oases[other], earlier.oases[other])
+    }
 }
 
 pub fn Network.paint_wind(edit self, from: Vec2, to: Vec2) {
