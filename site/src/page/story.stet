@@ -86,6 +86,7 @@ fn stops_of(car: Car, status: Status, desert: Desert) -> List<Stop> {
     if not stage.has_stop() { continue }
     levels = "{percent_of(stage.starts_with, car)} → {percent_of(stage.leave_with, car)}%"
     line = match stage.wait {
+      none if k == car.trip.stage and status is :waiting(_, _) => "lost its plug"
       none => "already plugged in"
       some(0) => "no wait posted"
       some(seconds) => "{words.duration(seconds)} posted"

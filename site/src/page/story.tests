@@ -138,3 +138,17 @@ test "whatever befalls a car, its card lists just the stops that it has still to
     },
   )
 }
+
+test "a driver who made a new plan at a plug isn't said to be plugged in once that's taken away" {
+  var desert = two_hatchbacks()
+  desert.add_plug(roadside)
+  while desert.network.oases[0].charger.headcount() < 2 { desert.run(1) }
+  desert.paint_wind(vec2(432, 270), vec2(428, 235))
+  while desert.find_car(1)?.0.trip.planned_at == 0 { desert.run(1) }
+  expect tell(desert, 1)?.stops[0].text.ends_with("already plugged in") == true
+
+  desert.remove_plug(roadside)
+  told = tell(desert, 1) else panic("it's still there")
+  expect told.status == "A hatchback, number 1 in line at Coyote Wells"
+  expect told.stops[0].text.ends_with("lost its plug")
+}
