@@ -147,3 +147,19 @@ test "a trial ends on the largest map, and on one whose lines last well into Sat
   expect_each_once(jammed)
   expect jammed.desert.now > 40 * ticks_per_hour
 }
+
+test "the largest map can be unplugged down to one at each oasis while it's crowded" {
+  set_time_limit(240s)
+  built = largest_map()
+  var desert = Desert(Blueprint(built).build(), 9 * ticks_per_hour, 1)
+  var inspector = Inspector(desert)
+  desert.crowds = 300
+  inspector.watch(edit desert, 3 * ticks_per_hour)
+  for oasis in built.oases {
+    for _ in 0..7 { desert.remove_plug(oasis.site.center) }
+    inspector.watch(edit desert, 10)
+  }
+
+  inspector.watch(edit desert, ticks_per_hour)
+  expect inspector.events.has(:lost_plug) and Blueprint(desert.network) == Blueprint(starved(built))
+}
