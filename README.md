@@ -51,10 +51,18 @@ The panel lists the trips that are most often given up, and why. Last Chance has
   battery is full, and the curve never rises as it fills. That each plug is run just once a tick is
   only tested.
 - **Each plug serves one car, in arrival order.** A car takes a ticket as it arrives, and no ticket
-  has two plugs. A plug that's freed or added goes to the front of the line, nobody waits while a
-  plug is free, and running a plug changes no other car. The cars at an erased oasis are sent on in
-  the order of their tickets. The order of cars that arrive in the same tick is only tested, and so
-  is that a car keeps its plug until it's done.
+  has two plugs. The line is in the order of its tickets, and whoever has a plug came before all who
+  are in it. A plug that's freed or added goes to the front of the line, nobody waits while a plug
+  is free, and running a plug changes no other car. The cars at an erased oasis are sent on in the
+  order of their tickets. The order of cars that arrive in the same tick is only tested, and so is
+  that a car keeps its plug until it's done, unless you take a plug from its oasis.
+- **An oasis always has one to eight plugs.**
+- **Unplugging takes away exactly one plug, or is refused and changes nothing.** It's refused just
+  when no oasis is found there, or the oasis has only one. That oasis keeps its name and its place,
+  and the roads, the wind, the other oases and the cars on the road are as they were. Every car at
+  the oasis is still there, with its ticket, its charge and its plan. None loses a plug while one is
+  free, and otherwise just one does, and goes to the front of the line. Finding the oasis that's
+  under a click is only tested.
 - **No car is lost or doubled.** As many cars have set out as are on the road, at an oasis, or
   counted as arrived, turned back or stranded. That holds of every desert, whatever code changes it,
   and no method of a session swaps its desert for one in which fewer have set out. No tick of the
@@ -124,7 +132,8 @@ shouldn't happen on a map that stays as it is. No test has reached any of these.
   line. Trials end on generated maps, on the largest, and on one with a single plug at each oasis.
 - Through trials and a save, the desert on screen goes just as it does in a tab that has neither.
 - A report's charts give the true lines when they're read by their marks, and it fits a phone.
-- Each tool does the same by keys as by a mouse.
+- Each tool does the same by keys as by a mouse, and all seven fit the panel, even on a phone.
+- Each oasis in a report has the right number of plugs.
 
 ## What the brief left open
 - A driver picks the quickest plan, charging to a multiple of 5%, by the shortest or the thriftiest
