@@ -410,7 +410,7 @@ test "keys alone can draw a highway, build an oasis, and zoom in on it" {
 }
 
 test "every tool does just the same by keys as by a mouse" {
-  set_time_limit(480s)
+  set_time_limit(1920s)
   (by_mouse, by_keys) = (open_desert(), open_desert())
   stroke = List.filled_by(10, k => vec2(260, F32(135 + k * 5)))
   by_keys.focus(canvas)

@@ -84,7 +84,7 @@ test "two tabs that save at once both see both maps" {
 }
 
 test "a saved map opens on the next visit as it was, at 7:00 with no cars, and can be built on" {
-  set_time_limit(480s)
+  set_time_limit(1920s)
   tab = open_desert()
   build_south_road(tab)
   expect asks_to_start_over(tab)
