@@ -29,66 +29,66 @@ The panel lists the trips that are most often given up, and why. Last Chance has
 
 ## The rules
 ### Proved
-- **No driver starts a leg without enough charge for its forecast cost plus a reserve.** The
-  forecast is for that car, from its stop along the road in its plan, in the wind of that moment.
-  The reserve is a tenth of the battery, and the check never turns away a car that has that much.
-  What the hills and the wind make a road cost is only tested. So are looking up a plan's road on
+The proofs are about the rules behind the page. That a click or a key does the right thing, and that
+the picture, the signs and the reports show the right answers, is only tested. Nor is it proved that
+the code never panics, or that a trip ever ends. Each rule ends with any gaps of its own.
+
+- **No driver starts a leg without enough charge for its forecast cost plus a reserve.** A leg is
+  the drive from one stop to the next. Its forecast is for that car, on the road in its plan, in the
+  wind of that moment. The reserve is a tenth of the battery, and the check never turns away a car
+  that has that much. Only tested: what hills and wind make a road cost, finding a plan's road on
   the map, keeping track of where a car has stopped, and that a driver who could go does.
 - **A car runs flat only if its leg has cost more than its whole reserve over the forecast.** While
   the wind stays as it was, the leg costs just what was forecast, and the reserve isn't touched.
-  What it costs in a wind that has changed is only tested.
-- **A driver who sets out or passes an oasis doesn't run flat while that wind holds.** Nobody drives
-  past a turning if the rest of the leg would leave less than half their reserve. A tick of driving
-  in that wind doesn't change what would be left, and a car runs flat only if that's less than
-  nothing. Telling that a car is at a turning is only tested. So are pulling in for an oasis that's
-  been erased, and that nobody pulls in without cause.
-- **Nobody leaves home on a plan with more posted waiting than they'll stand.** That nobody stays
-  home who has a plan that they could bear is only tested.
+  Only tested: what it costs in a wind that has changed.
+- **A driver who sets out or passes an oasis doesn't run flat unless the wind then changes.** Nobody
+  drives past an oasis if the rest of the leg would leave less than half their reserve. Only tested:
+  noticing that a car has reached an oasis, pulling in because the oasis ahead has been erased, and
+  that nobody pulls in without cause.
+- **Nobody leaves home on a plan with more waiting than they'll stand.** Drivers plan by the wait
+  that's posted at every oasis as they leave. Lines may grow after that, so the real wait can be far
+  longer. Only tested: working out a posted wait, that a plan has the right wait at each stop and is
+  the quickest, and that nobody stays home who has a plan that they could bear.
 - **A battery's level always equals its starting charge plus what it gained minus what it spent,**
-  and is never below empty or above full. A car leaves home with a new account, and no tick of the
-  traffic begins that again or winds it back, nor does erasing its oasis. Nothing is gained on the
-  road or spent at a plug. A tick of charging adds what the curve says, which is something until the
-  battery is full, and the curve never rises as it fills. That each plug is run just once a tick is
-  only tested.
-- **Each plug serves one car, in arrival order.** A car takes a ticket as it arrives, and no ticket
-  has two plugs. The line is in the order of its tickets, and whoever has a plug came before all who
-  are in it. A plug that's freed or added goes to the front of the line, nobody waits while a plug
-  is free, and running a plug changes no other car. The cars at an erased oasis are sent on in the
-  order of their tickets. The order of cars that arrive in the same tick is only tested, and so is
-  that a car keeps its plug until it's done, unless you take a plug from its oasis.
+  and is never below empty or above full. The count begins at home, and neither the traffic nor
+  erasing an oasis resets it or winds it back. Nothing is gained on the road or spent at a plug. A
+  battery that's charging gains at the rate for its level until it's full, and never faster as it
+  fills. Only tested: that each plug is run just once in each tick of the clock.
+- **Each plug serves one car, in arrival order.** The line is in the order that its cars came, and
+  whoever has a plug came before them all. No car has two plugs, and charging one changes no other.
+  The first car in line gets any plug that's freed or added, so nobody waits while one is free. The
+  cars at an erased oasis are sent on in the order that they came. Only tested: the order of cars
+  that arrive in the same tick, and that a car keeps its plug until it's done, unless you unplug.
 - **An oasis always has one to eight plugs.**
 - **Unplugging takes away exactly one plug, or is refused and changes nothing.** It's refused just
   when no oasis is found there, or the oasis has only one. That oasis keeps its name and its place,
   and the roads, the wind, the other oases and the cars on the road are as they were. Every car at
-  the oasis is still there, with its ticket, its charge and its plan. None loses a plug while one is
-  free, and otherwise just one does, and goes to the front of the line. Finding the oasis that's
-  under a click is only tested.
-- **No car is lost or doubled.** As many cars have set out as are on the road, at an oasis, or
-  counted as arrived, turned back or stranded. That holds of every desert, whatever code changes it,
-  and no method of a session swaps its desert for one in which fewer have set out. No tick of the
-  traffic copies a car or makes one up. That a trip is counted as over only in the right town is
-  only tested.
-- **The planner is given just the waits that are posted,** for every oasis. That it puts the right
-  wait on each stop, and finds the quickest plan, is only tested.
+  the oasis is still there, with its turn, its charge and its plan. None loses a plug while one is
+  free, and otherwise just one does, and goes to the front of the line. Only tested: finding the
+  oasis that's under a click.
+- **No car is lost or doubled,** until you begin again or open a map. As many cars have set out as
+  are on the road, at an oasis, or counted as arrived, turned back or stranded. The traffic never
+  copies a car or makes one up. Only tested: that a trip is counted as over only in the right town.
 - **A trial counts each traveler exactly once.** When it's over, those who arrived and those who
-  stayed home add up to its travelers, and as many arrived as cars set out. Nobody who has been
-  counted is counted again. A trial and an opened map run the same code as any desert, so all the
-  rules above hold there. That each traveler gets the right fate and times is only tested, and so is
-  that the pairs of towns add up to the totals.
-- **A comparison is of like with like.** Whoever arrives on either map is counted as gained, as lost
-  or as going on both. If those who go on both take as long as before, they're no quicker, whoever
-  else is gained or lost. How much quicker they otherwise are is only tested.
-- **A name is refused just when** it isn't 1 to 30 characters once trimmed, or is new to a list of
-  12. That the list is what the browser has is only tested.
-- **A saved map that's accepted has no road or oasis at a place that isn't in it,** and no oasis
-  with more than eight plugs. The other limits are only tested, and so is that a good map is
-  accepted.
-- **The page asks before work is lost.** It deletes a saved map only after a yes, and writes one
-  only after a yes or on finding that the name is new. It begins again only after a yes, or on
-  finding a copy of the map. That it looks for the right name and the right map is only tested.
+  stayed home add up to its travelers, and as many arrived as cars set out. All the rules above hold
+  in a trial, and on a map that you've opened. Only tested: each traveler's times or reason for
+  staying home, and that the pairs of towns add up to the totals.
+- **A comparison counts everyone who arrives on either map** as gained, as lost or as going on both.
+  If those who go on both take as long as before, it finds them no quicker, whoever else is gained
+  or lost. Only tested: how much quicker they otherwise are, and that both maps get the same
+  travelers.
+- **A map's name is refused just when** it isn't 1 to 30 characters once trimmed, or is new to a
+  list that already has 12. Only tested: that the list has all the maps that the browser keeps.
+- **A saved map is refused if an oasis has more than eight plugs,** or if a road or an oasis is
+  joined to a point that's missing from the file. Only tested: the other limits, such as staying
+  within the desert's edges, and that a good map is accepted and opens as it was saved.
+- **The page asks before it deletes or replaces a saved map, or begins again over unsaved work.** It
+  does those only after a yes, or on finding that the name is new or that there's a copy of the map.
+  Only tested: that it's right about the name or the copy. It doesn't ask when you erase something,
+  or when you close or reload the page, which loses any changes that you haven't saved.
 
 The claims are in site/src/rules, site/src/world, site/src/trial, site/src/page and
-site/src/app.stet. They don't say that the code never panics, or that a trip ever ends.
+site/src/app.stet.
 
 ### Checked by the compiler
 Nothing that the page does can charge a battery except by running a plug, drain one except by
