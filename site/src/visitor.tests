@@ -171,3 +171,13 @@ pub fn read_report(tab: BrowserTab) {
   expect becomes_true(60s, () => tab.count(css("progress")) == 0)
   tab.click("Read the report")
 }
+
+// The map on screen as a trial counts it: its roads, oases and plugs, and then who arrived and who
+// stayed home for want of a road.
+pub fn trial_totals(tab: BrowserTab) -> List<Text> {
+  tab.click("Try this map")
+  read_report(tab)
+  totals = tab.texts(css(".totals dd"))
+  tab.click("Close")
+  totals[..5]
+}
