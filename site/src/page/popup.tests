@@ -1,11 +1,12 @@
 import shading { vec2 }
 import test_tabs { BrowserTab, css, wait }
-import ../visitor { asks_to_start_over, open_desert, point_to, save_as, trial_totals }
+import ../visitor { asks_to_start_over, open_desert, point_to, save_as, trial_totals, use_tool }
 
 with test_tabs
 
-// In the window's pixels.
-fn middle_of(tab: BrowserTab, target: Str) -> (F64, F64) {
+// Scrolls to a target, and gives its middle in the window's pixels.
+fn spot_of(tab: BrowserTab, target: Str) -> (F64, F64) {
+  tab.hover(target)
   box = tab.bounding_box(target)
   (box.x + box.width / 2, box.y + box.height / 2)
 }
@@ -26,8 +27,7 @@ fn press_at(tab: BrowserTab, spot: (F64, F64), is_finger: Bool = false) {
 }
 
 fn press_twice(tab: BrowserTab, target: Str, gap: Duration, is_finger: Bool = false) {
-  tab.focus(target)  // This scrolls it into view.
-  spot = middle_of(tab, target)
+  spot = spot_of(tab, target)
   press_at(tab, spot, is_finger: is_finger)
   wait(gap)
   press_at(tab, spot, is_finger: is_finger)
@@ -75,4 +75,103 @@ test "a click that's elsewhere, or later, still reaches the map after a dialog h
   save_six_maps(tab)
   press_twice(tab, "Try Map 1", 1s)
   expect trial_totals(tab)[0] == "1,503 km"
+}
+
+type Exit = button(Text) | outside
+
+// The key that opens each dialog, and each way to close it by a click.
+const exits: List<(Text, Exit)> = [
+  ("?", :button("Back to the desert")),
+  ("?", :button("Start with no roads")),
+  ("?", :button("Start over")),
+  ("?", :outside),
+  ("m", :button("Open Mine")),
+  ("m", :button("Try Mine")),
+  ("m", :button("Put the opening map on trial")),
+  ("m", :button("Close")),
+  ("m", :outside),
+  ("c", :button("Compare them")),
+  ("c", :button("Close")),
+  ("c", :outside),
+  ("r", :outside),
+]
+
+// Unplug has to be chosen. A click that reaches the map either takes a plug or gets this message.
+fn has_missed_an_oasis(tab: BrowserTab) -> Bool {
+  tab.count(css(".toast"), showing: "There's no oasis there") > 0
+}
+
+test "however a click or a tap closes a dialog, the map takes a second only after half a second" {
+  set_time_limit(960s)
+  (tab, is_finger) = (open_desert(), each(false, true))
+  slip = if is_finger { 14.0 } else { 4.0 }
+  tab.click("Your maps")
+  save_as(tab, "Mine")
+  tab.press("escape")
+  tab.click("Dismiss")
+  _ = trial_totals(tab)
+  tab.click("Unplug")
+  for (key, exit) in exits {
+    tab.press(key)
+    spot = match exit {
+      :button(label) => spot_of(tab, label)
+      :outside => (100.0, 200.0)
+    }
+
+    press_at(tab, spot, is_finger: is_finger)
+    expect tab.count(css("dialog")) == 0
+    for _ in 0..2 {
+      wait(240ms)
+      press_at(tab, (spot.0 + slip, spot.1 - slip), is_finger: is_finger)
+    }
+
+    wait(300ms)
+    expect not has_missed_an_oasis(tab)
+    press_at(tab, spot, is_finger: is_finger)
+    wait(300ms)
+    expect has_missed_an_oasis(tab)
+    tab.click("Dismiss")
+    expect not has_missed_an_oasis(tab)
+  }
+
+  expect not asks_to_start_over(tab)
+}
+
+test "a double click on an answer does nothing to the map, whatever the question was covering" {
+  set_time_limit(480s)
+  tab = open_desert()
+  save_six_maps(tab)
+  tab.click("Delete Map 1")
+  expect tab.bounding_box("Keep it").overlaps(tab.bounding_box("Open Map 4"))
+  press_twice(tab, "Keep it", 150ms)
+  expect tab.texts(css("time")) == ["Friday 15:00"]
+
+  tab.click("Close")
+  use_tool(tab, "Unplug", [vec2(112, 84)])
+  tab.click("How it works")
+  tab.click("Start over")
+  press_twice(tab, "Discard my changes", 150ms)
+  expect not has_missed_an_oasis(tab) and not asks_to_start_over(tab)
+}
+
+test "a second click that slides as it's let go draws nothing, but a key's closing holds back no click" {
+  set_time_limit(480s)
+  tab = open_desert()
+  tab.click("How it works")
+  spot = spot_of(tab, "Back to the desert")
+  press_at(tab, spot)
+  tab.pointer_down()
+  tab.point_at(css("canvas"), spot.0 - 60, spot.1)
+  tab.pointer_up()
+  wait(1s)
+  expect not asks_to_start_over(tab)
+
+  tab.click("Unplug")
+  tab.click("Compare")
+  title = spot_of(tab, css("dialog h2"))
+  press_at(tab, title)
+  tab.press("escape")
+  press_at(tab, title)
+  wait(500ms)
+  expect has_missed_an_oasis(tab)
 }
