@@ -134,6 +134,7 @@ shouldn't happen on a map that stays as it is. No test has reached any of these.
 - A report's charts give the true lines when they're read by their marks, and it fits a phone.
 - Each tool does the same by keys as by a mouse, and all seven fit the panel, even on a phone.
 - Each oasis in a report has the right number of plugs.
+- A double click or a double tap that closes a dialog leaves the map alone.
 
 ## What the brief left open
 - A driver picks the quickest plan, charging to a multiple of 5%, by the shortest or the thriftiest
@@ -169,6 +170,11 @@ shouldn't happen on a map that stays as it is. No test has reached any of these.
   says "at once", so a busy oasis isn't refused, and doesn't wait for a car to finish.
 - There can be 24 oases of one to eight plugs, and 2,000 links of road, which is about 10,000 km.
   There's no undo.
+
+## Clicks, keys and what's in view
+- When a click or a tap closes a dialog, a second in the same spot within half a second does nothing
+  to the map, even if it slides, and opens no saved map that a question was covering. The same spot
+  is within 10 pixels for a mouse, and 30 for a finger or a pen. All other clicks work as usual.
 
 ## Saved maps and trials
 - A map is its roads, its wind, and its oases with their names and plugs. This browser keeps up to

@@ -4,6 +4,7 @@ import widgets/shortcuts
 import widgets/toasts
 import widgets/tooltips
 import ./page/commands
+import ./page/echoes
 import ./page/game
 import ./page/help { Help }
 import ./page/library
@@ -40,6 +41,7 @@ view Page() {
 
   <main
     class="dark"
+    on.pointerup={echoes.note(event)}
     on.keydown={if @keys.press(event, commands.all) is some(chosen) { commands.run(chosen) }}
   >
     <DesertMap/>

@@ -5,6 +5,7 @@ import extra/gestures { Motion }
 import ../land/towns { Town }
 import ../world/oasis
 import ./camera { Camera }
+import ./echoes
 import ./game
 import ./labels { Post }
 import ./marker
@@ -12,8 +13,8 @@ import ./marker
 pub view DesertMap() {
   var pointers = gestures.Pointers.new()
 
-  // One finger or the main button uses the tool. Any other button, or a second finger, moves the
-  // map.
+  // One finger or the main button uses the tool. Any other button, a second finger or an echo
+  // moves the map.
   var is_using_tool = false
 
   // Where the keys are pointing. It's shown only while they're in use.
@@ -23,7 +24,7 @@ pub view DesertMap() {
   fn press(event: PointerEvent) {
     (@aim, @is_aiming) = (none, false)
     @pointers.press(event)
-    @is_using_tool = event.button == 0 and @pointers.count() == 1
+    @is_using_tool = event.button == 0 and @pointers.count() == 1 and not echoes.is_echo(event)
     game.give(:lift)
   }
 

@@ -2,6 +2,7 @@
 import icons { Icon }
 import widgets/toasts
 import ./commands
+import ./echoes
 import ./game
 import ./library
 import ./popup { Popup }
@@ -80,7 +81,7 @@ view Saved(entry: Entry) {
       if entry.map is none { <span class="badge danger">"damaged"</span> }
       if entry.map == game.map { <span class="badge">"on screen"</span> }
     </div>
-    <button class="small" aria-label="Open {entry.name}" on.click={await open(entry.name)}>
+    <button class="small" aria-label="Open {entry.name}" on.click={if not echoes.is_echo(event) { await open(entry.name) }}>
       "Open"
     </button>
     <button
