@@ -6,7 +6,7 @@ import ../scene/forecourt
 import ../visitor {
   are_apart, asks_to_start_over, canvas, color_of, count_of, is_blue, is_red, open_desert,
   open_quiet_desert, pixel_of, point_to, press_times, read_report, save_as, stored_map, take_a_look,
-  use_tool,
+  use_tool, come_back, open_saved, trial_totals,
 }
 import ../world/blueprint { Blueprint }
 import ../world/oasis { Site }
@@ -214,4 +214,32 @@ test "on a phone, a tap unplugs" {
   tab.finger_up()
   wait(500ms)
   expect_plugs(tab, "Two Palms", 3)
+}
+
+test "a highway to the pond of Coyote Wells gives Last Chance a road, which is saved with the map" {
+  set_time_limit(480s)
+  (tab, stroke) = (open_desert(), [vec2(52, 306), vec2(70, 240), vec2(119, 200)])
+  before = tab.texts(css(".sign, .tally"))
+  use_tool(tab, "Highway", if each(true, false) { stroke.reversed() } else { stroke })
+  expect tab.texts(css(".sign, .tally")) == before
+  totals = trial_totals(tab)
+  expect totals[1..3] == ["9", "39"] and totals[4] == "0"
+  expect tab.has_text(css(".hint"), "oases")
+
+  tab.click("Your maps")
+  save_as(tab, "Joined")
+  come_back(tab)
+  open_saved(tab, "Joined")
+  expect trial_totals(tab) == totals
+}
+
+test "a highway across an oasis's paving is joined, and one that stops well short isn't" {
+  set_time_limit(480s)
+  tab = open_desert()
+  use_tool(tab, "Highway", [vec2(52, 306), vec2(100, 208), vec2(119, 206), vec2(125, 230)])
+  expect trial_totals(tab)[4] == "0"
+
+  come_back(tab)
+  use_tool(tab, "Highway", [vec2(52, 306), vec2(70, 240), vec2(100, 215)])
+  expect trial_totals(tab) == ["1,623 km", "9", "39", "750", "127"]
 }

@@ -1,6 +1,7 @@
 import random { Rng }
 import shading { vec2 }
 import ../rules/car { Model, sedan }
+import ./opening
 import ./survey
 
 // A road of 230 km across the plain, from Lucky Palms to Lake Mirage.
@@ -205,4 +206,31 @@ test "from any place on the bed of a road that's been laid again, a plan is the 
 
   // Some turn in at the oasis first, and some set out from where they are.
   expect kinds.size == 2
+}
+
+// ## Highways that meet an oasis
+
+const last_chance = vec2(52, 306)
+
+fn Network.leads_to_the_coast(edit self) -> Bool {
+  @has_road(roads.node_of(:last_chance), roads.node_of(:santa_brisa))
+}
+
+test "a highway that starts on, ends on or crosses the paving of Coyote Wells joins the main road" {
+  var built = opening.holiday_under_way(1).network
+  oases = copy built.oases
+  points: List<Vec2> = each(
+    [last_chance, vec2(70, 240), vec2(119, 200)],
+    [vec2(119, 200), vec2(70, 240), last_chance],
+    [last_chance, vec2(100, 208), vec2(119, 206), vec2(125, 230)],
+  )
+  built.draw_highway(points)
+  expect built.leads_to_the_coast()
+  expect built.oases == oases and oases[0].charger.headcount() > 0
+}
+
+test "a highway that stops well short of an oasis isn't joined to it" {
+  var built = opening.build()
+  built.draw_highway([last_chance, vec2(70, 240), vec2(100, 215)])
+  expect not built.leads_to_the_coast()
 }
