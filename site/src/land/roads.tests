@@ -115,7 +115,7 @@ test "any scribble leaves short two-way links on the map" (strokes: List<Stroke>
 }
 
 // Whether the road from one node to another is less than 45 km longer than a straight line.
-fn is_a_short_drive(roads: Roads, from: NodeId, to: NodeId) -> Bool {
+pub fn is_a_short_drive(roads: Roads, from: NodeId, to: NodeId) -> Bool {
   limit = roads.stretch(from, to).meters() + 45_000
   var meters = Map<NodeId, Int>(), frontier: List<NodeId> = [from]
   meters[from] = 0
