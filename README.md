@@ -12,7 +12,8 @@ minutes.
     stet test    # runs the tests, of which the page's need Chromium
 
 ## What you can do
-- **Draw highways** over the hills or around them. They join the roads and towns that they meet.
+- **Draw highways** over the hills or around them. They join the roads, towns and oases that
+  they meet.
 - **Place chargers** beside a road, and click one again to add a plug.
 - **Unplug** an oasis, to take one of its plugs away at once. Its last plug stays until it's erased.
 - **Paint a wind,** which is a headwind one way and a tailwind the other. It blows until you calm
@@ -119,7 +120,7 @@ shouldn't happen on a map that stays as it is. No test has reached any of these.
 - Drivers stay home, keep to their plans, think again and turn back as the next section says. They
   give up only when neither town is in range.
 - A highway joins the roads that it crosses, starts on or ends on, and the dead ends and towns that
-  it meets.
+  it meets. It leads to each oasis whose paving it's drawn onto.
 - The picture has each kind of thing where it should be, and the panel's words and figures are
   right.
 - Signs keep clear of each other and of the towns' names, on generated maps in windows of several
@@ -155,6 +156,10 @@ shouldn't happen on a map that stays as it is. No test has reached any of these.
 - A wind that's painted after a car has left isn't in its forecast, and can strand it before the
   next oasis. So can having no way on or back. A stranded car is towed away after an hour.
 - A highway that passes among a town's houses gets a side road to its middle, when you let go.
+- A highway that starts on, ends on or crosses an oasis's paving is joined to the road that the
+  oasis stands by, when you let go, unless the asphalt has run out. It's enough that its edge
+  touches the curb. The oasis keeps its name, its place, its plugs and its cars. Opening a saved map
+  joins nothing, so draw over a highway there that looks joined and isn't.
 - A car that's under way keeps to the bed of a road that's been erased. If it stops there, it can go
   on by any highway within 4 km, and the way to that is forecast and paid for as part of the leg. An
   oasis that's been put back within 4 km counts as being there, and pulling in to charge is free.

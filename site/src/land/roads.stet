@@ -40,6 +40,9 @@ pub type Roads {
 // A highway that's being drawn. `trail` has every node that the tip has been at.
 pub type Pen { tip: NodeId, trail: List<NodeId>, pressed_at: Vec2, pointer: Vec2, last_town: Town? }
 
+// A round patch of paving, such as an oasis's, whose way in is from the road at `node`.
+pub data Paving { center: Vec2, radius: F32, node: NodeId }
+
 pub fn Roads.new() -> Roads {
   Roads { nodes: Town.all.map(town => Node { spot: Spot(town.at()) }) }
 }
@@ -147,22 +150,23 @@ pub fn Roads.draw_toward(edit self, edit pen: Pen, pointer: Vec2) {
 
 // Crossings are joined as they're drawn. This joins all else that the highway has met, and then
 // all that those side roads have.
-pub fn Roads.lift_pen(edit self, edit pen: Pen) {
+pub fn Roads.lift_pen(edit self, edit pen: Pen, pavings: [Paving]) {
   ends = [(pen.trail[0], pen.pressed_at), (pen.tip, pen.pointer)]
   loop {
     links_before = @link_count
     @join_towns(edit pen)
     for (end, pointer) in ends { @join_end(edit pen, end, pointer) }
     @join_dead_ends(edit pen)
+    for paving in pavings { @join_paving(edit pen, paving, ends) }
     if @link_count == links_before { return }
   }
 }
 
 // Draws a whole highway through these points.
-pub fn Roads.draw(edit self, points: [Vec2]) {
+pub fn Roads.draw(edit self, points: [Vec2], pavings: [Paving] = []) {
   var pen = @put_pen_down(points.first() else return)
   for point in points { @draw_toward(edit pen, point) }
-  @lift_pen(edit pen)
+  @lift_pen(edit pen, pavings)
 }
 
 // The place that's one link nearer to `target`, unless that's less than a link away or the asphalt
@@ -243,6 +247,20 @@ fn Roads.join_dead_ends(edit self, edit pen: Pen) {
     if is_dead_end and pen.trail.any(passed => @distance(passed, @at(node)) < road_reach) {
       @join_end(edit pen, node, @at(node))
     }
+  }
+}
+
+// Joins the nodes whose asphalt touches the paving, and the ends that were meant to be on it. A
+// click that slips has a node but no road, and gets none.
+fn Roads.join_paving(edit self, edit pen: Pen, paving: Paving, ends: [(NodeId, Vec2)]) {
+  var on_it =
+    pen.trail.filter(node => @distance(node, paving.center) < paving.radius + asphalt_reach)
+  for (end, pointer) in ends {
+    if (pointer - paving.center).length() < paving.radius { on_it.push(end) }
+  }
+
+  for node in on_it.sorted_by(node => @nearness(node, @at(paving.node))) {
+    if @has_road_at(node) { @join(edit pen, node, paving.node) }
   }
 }
 

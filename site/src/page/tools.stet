@@ -6,7 +6,7 @@ import ../world/network { Network }
 import ../world/oasis
 
 pub table Tool | title: Str | hint: Str {
-  highway      | "Highway"  | "Drag to draw a highway. It joins the roads and towns that it meets."
+  highway      | "Highway"  | "Drag to draw a highway. It joins the roads, towns and oases that it meets."
   charger      | "Charger"  | "Click beside a road to build an oasis, or on an oasis to add a plug."
   wind         | "Wind"     | "Drag the way that the wind should blow. Cars that have left didn't plan for it."
   look         | "Look"     | "Drag to move the map, and scroll or pinch to zoom."

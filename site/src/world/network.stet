@@ -1,7 +1,7 @@
 // All that the user builds: the roads, the oases and the wind. Every change comes through here, so
 // that no driver plans by an atlas that's out of date.
 import shading { Vec2 }
-import ../land/roads { NodeId, Pen, Roads }
+import ../land/roads { NodeId, Paving, Pen, Roads }
 import ../land/terrain
 import ../land/towns { Town }
 import ../land/wind { Wind }
@@ -120,13 +120,17 @@ pub fn Network.draw_toward(edit self, edit pen: Pen, at: Vec2) {
 }
 
 pub fn Network.lift_pen(edit self, edit pen: Pen) {
-  @roads.lift_pen(edit pen)
+  @roads.lift_pen(edit pen, @pavings())
   @note_change()
 }
 
 pub fn Network.draw_highway(edit self, points: [Vec2]) {
-  @roads.draw(points)
+  @roads.draw(points, pavings: @pavings())
   @note_change()
+}
+
+fn Network.pavings(self) -> List<Paving> {
+  @oases.map(it => Paving { center: it.site.center, radius: oasis.radius, node: it.site.node })
 }
 
 // Adds a plug to the oasis that's there, or else founds an oasis that has one plug.
