@@ -136,6 +136,7 @@ shouldn't happen on a map that stays as it is. No test has reached any of these.
 - Each tool does the same by keys as by a mouse, and all seven fit the panel, even on a phone.
 - Each oasis in a report has the right number of plugs.
 - A double click or a double tap that closes a dialog leaves the map alone.
+- A key changes the map only where the marker and its ring are shown.
 
 ## What the brief left open
 - A driver picks the quickest plan, charging to a multiple of 5%, by the shortest or the thriftiest
@@ -180,6 +181,10 @@ shouldn't happen on a map that stays as it is. No test has reached any of these.
 - When a click or a tap closes a dialog, a second in the same spot within half a second does nothing
   to the map, even if it slides, and opens no saved map that a question was covering. The same spot
   is within 10 pixels for a mouse, and 30 for a finger or a pen. All other clicks work as usual.
+- If the marker is out of view, or the mouse has moved over the map since the keys were last used
+  there, the next Enter, Space, or Shift and an arrow changes nothing. It only brings the marker into
+  view, with the tool's ring at it, and the press after that acts. That goes for the first of them
+  after you tab to the map, too. A key that's held down counts as one press.
 
 ## Saved maps and trials
 - A map is its roads, its wind, and its oases with their names and plugs. This browser keeps up to

@@ -3,7 +3,7 @@
 import browser
 import gpu
 import graphics
-import shading { vec2 }
+import shading { Vec2, vec2 }
 import extra/gestures { Motion }
 import widgets/dialog
 import widgets/toasts
@@ -28,6 +28,9 @@ pub table Beginning | title: Str {
   bare_desert       | "Start with no roads"
 }
 
+// A mouse rests on a pixel of the canvas, and the marker on a place in the desert.
+pub type Hover = mouse(x: F64, y: F64) | marker(Vec2)
+
 pub var has_gpu: Bool? = none
 pub var camera = Camera {}
 pub var pace = Pace.normal
@@ -46,8 +49,9 @@ var seed = 1
 
 var orders: List<Order> = []
 
-// Where a mouse is resting on the canvas, in CSS pixels.
-var hover: (F64, F64)? = none
+// What the tool's ring follows.
+pub var hover: Hover? = none
+
 var screen: HTMLCanvasElement? = none
 
 // A browser may take its GPU away, as after a long sleep. The scene goes with it, but not the
@@ -90,7 +94,7 @@ fn restart(take chosen: Blueprint?) {
 
 pub fn give(order: Order) { @orders.push(order) }
 
-pub fn hover_at(pixel: (F64, F64)?) { @hover = pixel }
+pub fn hover_at(place: Hover?) { @hover = place }
 
 pub fn set_tool(chosen: Tool) { @tool = chosen }
 
@@ -162,10 +166,10 @@ fn draw(canvas: HTMLCanvasElement, session: Session, now: F64) {
 
   // An F32 has few digits, so the shaders' clock starts again every hour.
   seconds = F32((now / 1000).floor_mod(3600))
-  cursor = if @hover is some((x, y)) {
-    @tool.cursor(@camera.to_desert(x, y), session.desert.network)
-  } else {
-    none
+  cursor = match @hover {
+    some(:mouse(x, y)) => @tool.cursor(@camera.to_desert(x, y), session.desert.network)
+    some(:marker(at)) => @tool.cursor(at, session.desert.network)
+    none => none
   }
 
   subject = Subject {

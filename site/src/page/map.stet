@@ -21,15 +21,23 @@ pub view DesertMap() {
   var aim: Vec2? = none
   var is_aiming = false
 
+  // Whether the key that's down has only shown the marker. If so, its repeats don't act either.
+  var is_only_showing = false
+
+  fn hover(event: PointerEvent) {
+    game.hover_at(if event.touch { none } else { :mouse(event.x, event.y) })
+  }
+
   fn press(event: PointerEvent) {
     (@aim, @is_aiming) = (none, false)
+    hover(event)
     @pointers.press(event)
     @is_using_tool = event.button == 0 and @pointers.count() == 1 and not echoes.is_echo(event)
     game.give(:lift)
   }
 
   fn move(event: PointerEvent) {
-    game.hover_at(if event.touch { none } else { (event.x, event.y) })
+    hover(event)
     motion = @pointers.move(event) else return
     if not (@is_using_tool and game.tool.draws()) { return game.move_camera(motion) }
     from = game.camera.to_desert(motion.x - motion.dx, motion.y - motion.dy)
@@ -51,13 +59,21 @@ pub view DesertMap() {
     if event.ctrl or event.alt or event.meta { return }
     from = @aim else game.camera.center
     window = game.camera.window
-    if marker.step(from, event.key, game.camera) is some(to) {
+    step = marker.step(from, event.key, game.camera)
+    is_click = event.key is "Enter" | " "
+
+    // A key uses the tool only where the user can see the marker, and the ring is at it.
+    is_shown = game.hover == :marker(from) and marker.is_in_view(from, game.camera)
+    uses_tool = is_click or (event.shift and step is not none)
+    @is_only_showing = uses_tool and (not is_shown or (event.repeat and @is_only_showing))
+    if @is_only_showing {
+      aim_at(from)
+    } else if step is some(to) {
       game.give(if event.shift { :drag(game.tool, from, to) } else { :lift })
       aim_at(to)
-    } else if event.key is "Enter" | " " {
-      // If the marker is hidden this only shows it, so that a stray key erases nothing.
+    } else if is_click {
       game.give(:lift)
-      if @is_aiming { game.give(:tap(game.tool, from)) }
+      game.give(:tap(game.tool, from))
       aim_at(from)
     } else {
       zoom = gestures.key(event, F64(window.x), F64(window.y)) else return
@@ -72,8 +88,7 @@ pub view DesertMap() {
   fn aim_at(at: Vec2) {
     (@aim, @is_aiming) = (at, true)
     game.move_camera(marker.pan_to_show(at, game.camera))
-    pixel = game.camera.to_window(at)
-    game.hover_at((F64(pixel.x), F64(pixel.y)))
+    game.hover_at(:marker(at))
   }
 
   fn lose_focus() {

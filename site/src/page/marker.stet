@@ -21,6 +21,12 @@ pub fn step(at: Vec2, key: Str, view: Camera) -> Vec2? {
   terrain.clamp_to_map(at + try direction_of(key) * (stride / view.pixels_per_kilometer()))
 }
 
+// At the desert's edge the marker is on the canvas's too, and rounding can put it just outside.
+pub fn is_in_view(at: Vec2, view: Camera) -> Bool {
+  pixel = view.to_window(at)
+  -1 < pixel.x < view.window.x + 1 and -1 < pixel.y < view.window.y + 1
+}
+
 // The least that the map has to move, for the marker to be well inside the canvas.
 pub fn pan_to_show(at: Vec2, view: Camera) -> Motion {
   pixel = view.to_window(at)
