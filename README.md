@@ -136,7 +136,8 @@ shouldn't happen on a map that stays as it is. No test has reached any of these.
 - Each tool does the same by keys as by a mouse, and all seven fit the panel, even on a phone.
 - Each oasis in a report has the right number of plugs.
 - A double click or a double tap that closes a dialog leaves the map alone.
-- A key changes the map only where the marker and its ring are shown.
+- A key changes the map only where the marker and its ring are shown, and a drag only where the
+  map is.
 
 ## What the brief left open
 - A driver picks the quickest plan, charging to a multiple of 5%, by the shortest or the thriftiest
@@ -185,6 +186,8 @@ shouldn't happen on a map that stays as it is. No test has reached any of these.
   there, the next Enter, Space, or Shift and an arrow changes nothing. It only brings the marker into
   view, with the tool's ring at it, and the press after that acts. That goes for the first of them
   after you tab to the map, too. A key that's held down counts as one press.
+- A drag does nothing to a part of the map that's off the screen, and stops using its tool if a key
+  opens a dialog over it.
 
 ## Saved maps and trials
 - A map is its roads, its wind, and its oases with their names and plugs. This browser keeps up to

@@ -26,6 +26,24 @@ pub fn Camera.to_desert(self, x: F64, y: F64) -> Vec2 {
   (vec2(F32(x), F32(y)) - @window / 2) / @pixels_per_kilometer() + @center
 }
 
+// A drag can leave the canvas. This cuts off what would be over a part of the map that isn't shown.
+pub fn Camera.trim_stroke(self, from: Vec2, to: Vec2) -> (Vec2, Vec2)? {
+  if @zoom == 1 { return (from, to) }
+  (start, span) = (@to_window(from), @to_window(to) - @to_window(from))
+  var first: F32 = 0, last: F32 = 1
+  for (at, along, size) in [(start.x, span.x, @window.x), (start.y, span.y, @window.y)] {
+    if along != 0 {
+      (one_edge, other_edge) = (-at / along, (size - at) / along)
+      first = max(first, min(one_edge, other_edge))
+      last = min(last, max(one_edge, other_edge))
+    } else if not (0 <= at <= size) {
+      return none
+    }
+  }
+
+  if first <= last { (from.mix(to, first), from.mix(to, last)) } else { none }
+}
+
 // How far it can be from the middle of the map. The farther out the camera is, the less it can
 // wander, so zooming all the way out always shows everything.
 pub fn Camera.leeway(self) -> Vec2 { map_size / 2 * (1 - 1 / @zoom) }

@@ -40,8 +40,11 @@ pub view DesertMap() {
     hover(event)
     motion = @pointers.move(event) else return
     if not (@is_using_tool and game.tool.draws()) { return game.move_camera(motion) }
-    from = game.camera.to_desert(motion.x - motion.dx, motion.y - motion.dy)
-    game.give(:drag(game.tool, from, game.camera.to_desert(motion.x, motion.y)))
+    (from, to) = game.camera.trim_stroke(
+      game.camera.to_desert(motion.x - motion.dx, motion.y - motion.dy),
+      game.camera.to_desert(motion.x, motion.y),
+    ) else return
+    game.give(:drag(game.tool, from, to))
   }
 
   fn lift(event: PointerEvent) {
@@ -91,9 +94,10 @@ pub view DesertMap() {
     game.hover_at(:marker(at))
   }
 
+  // This ends a drag's use of the tool too, since a dialog may have opened over the map.
   fn lose_focus() {
     if @is_aiming { game.hover_at(none) }
-    @is_aiming = false
+    (@is_aiming, @is_using_tool) = (false, false)
     game.give(:lift)
   }
 
