@@ -9,13 +9,13 @@ import ./world/opening
 pub const canvas = css("canvas")
 
 // The desert is paused before its first tick. Drawing in software is slow, so it's left off except
-// for `take_a_look`.
-pub fn open_desert() -> BrowserTab {
+// for `take_a_look`. With no GPU it's far quicker to load, but has no picture, signs or marker.
+pub fn open_desert(has_gpu: Bool = true) -> BrowserTab {
   tab = open_blank_tab()
-  tab.add_gpu()
+  if has_gpu { tab.add_gpu() }
   tab.resize(1336, 700)
   tab.set_frame_rate(4)
-  tab.set_gpu_drawing(false)
+  if has_gpu { tab.set_gpu_drawing(false) }
   tab.visit("/")
   tab.click("Pause")
   wait(1s)
