@@ -85,8 +85,7 @@ the code never panics, or that a trip ever ends. Each rule ends with any gaps of
   within the desert's edges, and that a good map is accepted and opens as it was saved.
 - **The page asks before it deletes or replaces a saved map, or begins again over unsaved work.** It
   does those only after a yes, or on finding that the name is new or that there's a copy of the map.
-  Only tested: that it's right about the name or the copy. It doesn't ask when you erase something,
-  or when you close or reload the page, which loses any changes that you haven't saved.
+  Only tested: that it's right about the name or the copy. It doesn't ask when you erase something.
 
 The claims are in site/src/rules, site/src/world, site/src/trial, site/src/page and
 site/src/app.stet.
@@ -126,7 +125,8 @@ shouldn't happen on a map that stays as it is. No test has reached any of these.
 - Signs keep clear of each other and of the towns' names, on generated maps in windows of several
   sizes. Their room is reckoned from their letters, so a very wide typeface could still touch.
 - A card's chart gives the true times and charges when it's read by its marks.
-- Opening a map and beginning again ask first just when changes that aren't saved would be lost.
+- Opening a map, beginning again and leaving the page ask first just when changes that aren't saved
+  would be lost.
 - Whatever the tools build reads back as it was, and its traffic goes as the original's does. A map
   gets the same report whatever is on screen, and after it's saved and opened on another visit.
 - The inspector watches whole trials, and a separate stopwatch agrees with every trip, wait and
@@ -197,6 +197,9 @@ shouldn't happen on a map that stays as it is. No test has reached any of these.
 - Opening a map, "Start over" and "Start with no roads" ask first, unless the map on screen is the
   opening map, the bare desert or one that's saved now. So they ask again once its saved copy has
   been deleted or replaced, and don't ask about a road that was drawn and then erased.
+- The browser asks before you reload, close or leave the page, just when "Start over" would ask. If
+  you stay, all is as it was. Some browsers won't always ask, as on a phone, or when they close a
+  tab that's in the background to free memory. So save a map that you want to keep.
 - A saved map is refused if it can't be read, or has something that the tools couldn't have built.
   It keeps its place among the 12 until it's deleted or replaced. The last stroke of a highway may
   run a few links past the 2,000, and such a map still opens.

@@ -3,6 +3,7 @@
 import browser
 import gpu
 import graphics
+import router
 import shading { Vec2, vec2 }
 import extra/gestures { Motion }
 import widgets/dialog
@@ -90,6 +91,12 @@ fn begin_on(take chosen: Blueprint?, question: Str) -> Bool {
 fn restart(take chosen: Blueprint?) {
   (@first_map, @scene) = (chosen, none)
   @seed += 1
+}
+
+task guard_unsaved_work {
+  run while not library.has_copy_of(@map)
+
+  await router.ask_before_leaving("Leave without saving the map?")
 }
 
 pub fn give(order: Order) { @orders.push(order) }
