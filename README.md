@@ -138,6 +138,7 @@ shouldn't happen on a map that stays as it is. No test has reached any of these.
 - A double click or a double tap that closes a dialog leaves the map alone.
 - A key changes the map only where the marker and its ring are shown, and a drag only where the
   map is.
+- Dialogs and a chosen driver's card open with their tops in view, in windows of several sizes.
 
 ## What the brief left open
 - A driver picks the quickest plan, charging to a multiple of 5%, by the shortest or the thriftiest
@@ -188,6 +189,10 @@ shouldn't happen on a map that stays as it is. No test has reached any of these.
   after you tab to the map, too. A key that's held down counts as one press.
 - A drag does nothing to a part of the map that's off the screen, and stops using its tool if a key
   opens a dialog over it.
+- Every dialog opens at its top. The help's buttons stay in view as it scrolls, and an Enter straight
+  after opening it goes back to the desert, without beginning again.
+- Choosing a driver, by the button, the key or a click on a car, brings the top of the card into
+  view, even if it's the same driver again. After that the panel stays wherever you scroll it.
 
 ## Saved maps and trials
 - A map is its roads, its wind, and its oases with their names and plugs. This browser keeps up to

@@ -36,6 +36,9 @@ main {
 h2 { margin: 0 0 8px; font: 600 14px var(--font-sans); }
 h2 small { font-size: 11px; font-weight: normal; color: var(--faint); }
 
+/* A question's focus starts at a button, which mustn't scroll its title away in a low window. */
+.confirm-buttons { position: sticky; bottom: 0; background: inherit; }
+
 dl.shortcuts { display: block; columns: 2; }
 
 /* The reports' tables are dense, so that they fit a phone, or half of a comparison. */

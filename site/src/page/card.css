@@ -1,5 +1,9 @@
 .story { padding: 6px 10px 10px; border: 1px solid var(--followed); border-radius: 8px; font-size: 12px; background: var(--raised); }
 header { display: flex; align-items: center; justify-content: space-between; margin-right: -6px; }
+
+/* When the card is brought into view, its top border and its first few lines come too. */
+header { scroll-margin: 16px 0 120px; }
+
 h2, p, figure { margin: 0; }
 
 .doing { display: flex; justify-content: space-between; gap: 6px; }

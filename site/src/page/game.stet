@@ -39,6 +39,9 @@ pub var tool = Tool.highway
 pub var crowds = 100
 pub var report = Report {}
 
+// This changes whenever the user chooses a driver.
+pub var choices = 0
+
 // The map that's on screen.
 pub var map = library.opening_map
 
@@ -146,7 +149,7 @@ fn keep_playing(canvas: HTMLCanvasElement, take session: Session) {
     }
 
     if not given.is_empty() {
-      (@map, next_report) = (Blueprint(session.desert.network), now)
+      (@map, @choices, next_report) = (Blueprint(session.desert.network), session.choices, now)
     }
 
     session.set_crowds(@crowds)

@@ -5,7 +5,7 @@ import ./commands
 import ./game { Beginning }
 
 pub view Help() {
-  <dialog.Dialog aria-label="How it works" on.close={commands.close_dialog()}>
+  <dialog.Dialog class="help" aria-label="How it works" on.close={commands.close_dialog()}>
     <h2>"How it works"</h2>
     <p>
       "A battery fills quickly when it's low, and slowly when it's nearly full. So each driver weighs "

@@ -179,11 +179,10 @@ test "a second click that slides as it's let go draws nothing, but a key's closi
 // The front dialog can't be scrolled any farther up. It's left scrolled down, for the next time.
 fn expect_to_be_at_top(tab: BrowserTab) {
   front = if tab.count(css("dialog")) == 1 { "dialog" } else { "dialog.confirm" }
-  end = css("{front} > :last-child")
-  before = tab.bounding_boxes(css("{front} *"))
+  before = tab.bounding_boxes(css("{front} > *"))
   tab.scroll_by(css(front), 0, -5000)
-  expect tab.bounding_boxes(css("{front} *")) == before
-  tab.hover(end)
+  expect tab.bounding_boxes(css("{front} > *")) == before
+  tab.scroll_by(css(front), 0, 5000)
 }
 
 test "every dialog and question opens at its top, in any window, however it was left" {

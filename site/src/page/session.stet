@@ -23,12 +23,14 @@ pub type Order =
   | follow_anyone
   | stop_following
 
+// `choices` goes up whenever the user chooses a driver, even the one who's being followed.
 // `unspent` is the part of a tick that's due. It starts at a half, so that on a 60 Hz screen a
 // frame that's a little early or late still gets exactly one tick.
 pub unique type Session {
   pub readonly desert: Desert,
   pub readonly fleet: Fleet,
   pub readonly followed: Int? = none,
+  pub readonly choices: Int = 0,
   pen: Pen? = none,
   unspent: F64 = 0.5,
 }
@@ -59,16 +61,21 @@ pub fn Session.obey(edit self, order: Order) fails Refusal {
     :tap(:charger, at) => @desert.add_plug(at)
     :tap(:unplug, at) => @desert.remove_plug(at)
     :tap(:erase, at) => @desert.erase(at, at)
-    :tap(_, at) => @followed = @fleet.nearest(at, click_reach)
+    :tap(_, at) => @choose(@fleet.nearest(at, click_reach))
     :drag(:highway, from, to) => @draw_highway(from, to)
     :drag(:wind, from, to) => @desert.paint_wind(from, to)
     :drag(:calm, from, to) => @desert.calm_wind(from, to)
     :drag(:erase, from, to) => @desert.erase(from, to)
     :drag(_, _, _) => {}
     :lift => @lift_pen()
-    :follow_anyone => @followed = @most_promising_car()
+    :follow_anyone => @choose(@most_promising_car())
     :stop_following => @followed = none
   }
+}
+
+fn Session.choose(edit self, car: Int?) {
+  @followed = car
+  if car is not none { @choices += 1 }
 }
 
 fn Session.draw_highway(edit self, from: Vec2, to: Vec2) {
