@@ -42,7 +42,7 @@ fn save_six_maps(tab: BrowserTab) {
 
 test "a double click on Try doesn't erase the road behind it" {
   set_time_limit(480s)
-  tab = open_desert()
+  tab = open_desert(has_gpu: false)
   tab.click("Erase")
   save_six_maps(tab)
   press_twice(tab, "Try Map 1", each(150ms, 450ms))
@@ -62,7 +62,7 @@ test "a double click or a double tap on Start over builds no oasis" {
 
 test "a click that's elsewhere, or later, still reaches the map after a dialog has closed" {
   set_time_limit(480s)
-  tab = open_desert()
+  tab = open_desert(has_gpu: false)
   tab.click("Charger")
   tab.click("How it works")
   tab.click("Back to the desert")
@@ -103,7 +103,7 @@ fn has_missed_an_oasis(tab: BrowserTab) -> Bool {
 
 test "however a click or a tap closes a dialog, the map takes a second only after half a second" {
   set_time_limit(960s)
-  (tab, is_finger) = (open_desert(), each(false, true))
+  (tab, is_finger) = (open_desert(has_gpu: false), each(false, true))
   slip = if is_finger { 14.0 } else { 4.0 }
   tab.click("Your maps")
   save_as(tab, "Mine")
@@ -139,7 +139,7 @@ test "however a click or a tap closes a dialog, the map takes a second only afte
 
 test "a double click on an answer does nothing to the map, whatever the question was covering" {
   set_time_limit(480s)
-  tab = open_desert()
+  tab = open_desert(has_gpu: false)
   save_six_maps(tab)
   tab.click("Delete Map 1")
   expect tab.bounding_box("Keep it").overlaps(tab.bounding_box("Open Map 4"))
@@ -156,7 +156,7 @@ test "a double click on an answer does nothing to the map, whatever the question
 
 test "a second click that slides as it's let go draws nothing, but a key's closing holds back no click" {
   set_time_limit(480s)
-  tab = open_desert()
+  tab = open_desert(has_gpu: false)
   tab.click("How it works")
   spot = spot_of(tab, "Back to the desert")
   press_at(tab, spot)
