@@ -67,6 +67,8 @@ the code never panics, or that a trip ever ends. Each rule ends with any gaps of
   the oasis is still there, with its turn, its charge and its plan. None loses a plug while one is
   free, and otherwise just one does, and goes to the front of the line. Only tested: finding the
   oasis that's under a click.
+- **Drawing a highway changes no oasis.** Each keeps its name, its place, its plugs and its cars.
+  Only tested: that the highway is joined to the oases that it meets.
 - **No car is lost or doubled,** until you begin again or open a map. As many cars have set out as
   are on the road, at an oasis, or counted as arrived, turned back or stranded. The traffic never
   copies a car or makes one up. Only tested: that a trip is counted as over only in the right town.

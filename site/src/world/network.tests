@@ -308,3 +308,14 @@ test "no oasis is joined once the asphalt has run out" {
   for pond in built.oases.map(it => it.site.center) { built.draw_highway([pond, pond + 30]) }
   expect Blueprint(built) == map
 }
+
+test "a map that was saved with a highway ending in a pond opens unjoined, until that's drawn over" {
+  (first, points) = (opening.build(), [last_chance, vec2(70, 240), vec2(119, 200)])
+  var unjoined = first.roads
+  unjoined.draw(points)
+  saved = Blueprint(Network.of(unjoined, first.wind, first.oases))
+  var built = blueprint.read(saved.write())?.build() else panic("it opens")
+  expect Blueprint(built) == saved and not built.leads_to_the_coast()
+  built.draw_highway([points[1].mix(points[2], 0.8), points[2]])
+  expect built.leads_to_the_coast()
+}
