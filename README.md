@@ -138,8 +138,7 @@ shouldn't happen on a map that stays as it is. No test has reached any of these.
 - Each tool does the same by keys as by a mouse, and all seven fit the panel, even on a phone.
 - Each oasis in a report has the right number of plugs.
 - A double click or a double tap that closes a dialog leaves the map alone.
-- A key changes the map only where the marker and its ring are shown, and a drag only where the
-  map is.
+- A key changes the map only where the marker and its ring are shown, and a drag only on the screen.
 - Dialogs and a chosen driver's card open with their tops in view, in windows of several sizes.
 
 ## What the brief left open
@@ -186,13 +185,13 @@ shouldn't happen on a map that stays as it is. No test has reached any of these.
   to the map, even if it slides, and opens no saved map that a question was covering. The same spot
   is within 10 pixels for a mouse, and 30 for a finger or a pen. All other clicks work as usual.
 - If the marker is out of view, or the mouse has moved over the map since the keys were last used
-  there, the next Enter, Space, or Shift and an arrow changes nothing. It only brings the marker into
-  view, with the tool's ring at it, and the press after that acts. That goes for the first of them
-  after you tab to the map, too. A key that's held down counts as one press.
+  there, the next Enter, Space, or Shift and an arrow changes nothing. It only brings the marker
+  into view, with the tool's ring at it, and the press after that acts. That goes for the first of
+  them after you tab to the map, too. A key that's held down counts as one press.
 - A drag does nothing to a part of the map that's off the screen, and stops using its tool if a key
   opens a dialog over it.
-- Every dialog opens at its top. The help's buttons stay in view as it scrolls, and an Enter straight
-  after opening it goes back to the desert, without beginning again.
+- Every dialog opens at its top. The help's buttons stay in view as it scrolls, and an Enter
+  straight after opening it goes back to the desert, without beginning again.
 - Choosing a driver, by the button, the key or a click on a car, brings the top of the card into
   view, even if it's the same driver again. After that the panel stays wherever you scroll it.
 

@@ -185,7 +185,7 @@ pub fn trial_totals(tab: BrowserTab) -> List<Text> {
 // Whether all of the target is inside the window, and inside a box that scrolls.
 pub fn is_in_view(tab: BrowserTab, target: Str, scroller: Str) -> Bool {
   box = tab.bounding_box(target)
-  [css("html"), scroller].map(it => tab.bounding_box(it)).all(
-    frame => frame.y - 1 < box.y and box.y + box.height < frame.y + frame.height + 1
-  )
+  [css("html"), scroller]
+    .map(it => tab.bounding_box(it))
+    .all(frame => frame.y - 1 < box.y and box.y + box.height < frame.y + frame.height + 1)
 }

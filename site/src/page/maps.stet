@@ -81,7 +81,11 @@ view Saved(entry: Entry) {
       if entry.map is none { <span class="badge danger">"damaged"</span> }
       if entry.map == game.map { <span class="badge">"on screen"</span> }
     </div>
-    <button class="small" aria-label="Open {entry.name}" on.click={if not echoes.is_echo(event) { await open(entry.name) }}>
+    <button
+      class="small"
+      aria-label="Open {entry.name}"
+      on.click={if not echoes.is_echo(event) { await open(entry.name) }}
+    >
       "Open"
     </button>
     <button
