@@ -220,6 +220,15 @@ shouldn't happen on a map that stays as it is. No test has reached any of these.
   the figures that are shown. A comparison's sentences are about the same travelers on both maps,
   and all of its charts share one scale.
 
+## Known limits
+- An oasis at the top or bottom edge can have plugs that can't be brought into view.
+- An oasis that's built touching a second road isn't joined to that road.
+- Erasing an oasis and putting it back as it was can count as a change.
+- A name that begins with U+FFFF is said to be saved, but isn't listed. Names that look alike can be
+  two maps, and a zero-width space is a name.
+- Two tabs can save a thirteenth map, by way of "Replace it".
+- On a small phone, messages can cover the tools.
+
 ## The code
 It's all in site/src. Start with world/desert.stet.
 
