@@ -1,10 +1,11 @@
 import shading { vec2 }
 import test_tabs { css, wait }
+import ../fixtures/maps { largest_map }
 import ../visitor {
-  build_south_road, open_saved, color_of, count_of, is_asphalt, run_for, take_a_look, come_back,
-  open_desert, save_as, saved_names, stored_map, use_tool, asks_to_start_over,
+  asks_to_start_over, build_south_road, color_of, come_back, count_of, is_asphalt, open_desert,
+  open_saved, run_for, save_as, saved_names, stored_map, take_a_look, use_tool,
 }
-import ../world/blueprint { Blueprint, largest_map }
+import ../world/blueprint { Blueprint }
 import ../world/opening
 
 with test_tabs

@@ -1,7 +1,8 @@
 import shading { vec2 }
-import ../world/desert { Roadwork, do_roadworks, lone_sedan }
+import ../fixtures/maps { one_road, roadside }
+import ../fixtures/sedans { lone_sedan }
+import ../world/desert { Roadwork, do_roadworks }
 import ../world/holiday { Wish }
-import ../world/network { one_road, roadside }
 
 fn two_hatchbacks() -> Desert {
   var desert = Desert(one_road(), 0, 1)

@@ -1,12 +1,12 @@
 import shading { vec2 }
 import test_tabs { BrowserTab, css, wait }
-import ../trial/findings { Visits, findings_of }
+import ../fixtures/travelers { findings_of }
+import ../trial/findings { Visits }
 import ../visitor {
   build_south_road, come_back, count_of, make_stroke, open_desert, open_saved, read_report, run_for,
   save_as, use_tool,
 }
 import ../world/opening
-import ./words
 
 with test_tabs
 

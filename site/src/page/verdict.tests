@@ -1,6 +1,6 @@
 import shading { vec2 }
 import test_tabs { BrowserTab, becomes_true, css, wait }
-import ../trial/findings { findings_of }
+import ../fixtures/travelers { findings_of }
 import ../visitor {
   come_back, open_desert, open_quiet_desert, press_times, read_report, save_as, use_tool,
 }

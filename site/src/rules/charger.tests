@@ -1,5 +1,5 @@
+import ../fixtures/sedans { sedan }
 import ./battery { Battery, Percent }
-import ./car { sedan }
 
 fn arrive(edit charger: Charger, id: Int, from: Percent, to: Percent) {
   charger.arrive(sedan(from, id: id), Battery(64_000_000, to).level)

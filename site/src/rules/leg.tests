@@ -1,6 +1,6 @@
 import shading { vec2 }
+import ../fixtures/sedans { sedan }
 import ../land/stretch { Spot }
-import ./car { sedan }
 
 // A flat road that runs east, in stretches of five kilometers.
 fn road(kilometers: Int) -> List<Stretch> {

@@ -1,8 +1,9 @@
 import shading { vec2 }
+import ../fixtures/travelers { findings_of, finished, five }
 import ../world/network { Network }
 import ../world/opening
-import ./findings { Findings, findings_of }
-import ./trial { Journey, finished, five }
+import ./findings { Findings }
+import ./trial { Journey }
 
 const none_gained = "Nobody goes on the second map who stayed home on the first."
 const none_lost = "Nobody stays home on the second map who went on the first."

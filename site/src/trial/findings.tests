@@ -1,12 +1,9 @@
-import ../world/blueprint { Blueprint, south_road }
+import ../fixtures/maps { south_road }
+import ../fixtures/travelers { findings_of, finished, five }
+import ../world/blueprint { Blueprint }
 import ../world/holiday { Traveler }
 import ../world/network { Network }
 import ../world/opening
-import ./trial { finished, five }
-
-pub fn findings_of(built: Network) -> Findings {
-  Findings(finished(built, holiday.trial_travelers()))
-}
 
 const nobody = Waits { average: none, longest: none }
 

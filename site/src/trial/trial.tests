@@ -1,25 +1,10 @@
 import shading { vec2 }
+import ../fixtures/maps { largest_map, south_road, starved }
+import ../fixtures/travelers { finished, five }
 import ../land/roads { NodeId }
-import ../rules/clock { ticks_per_day }
-import ../world/blueprint { Stroke, largest_map, opening_after, south_road }
-import ../world/holiday { Wish }
+import ../world/blueprint { Stroke, opening_after }
 import ../world/inspector { Inspector }
-import ../world/network { Network }
 import ../world/opening
-
-// The ticket's five travelers.
-pub fn five() -> List<Traveler> {
-  wish = Wish { from: :santa_brisa, to: :lucky_palms, model: :sedan, percent: 100, patience: 3600 }
-  wishes = List.filled(4, wish) + [Wish { ..wish, from: :last_chance, to: :santa_brisa }]
-  wishes.map(it => Traveler { leaves_at: 0, wish: it })
-}
-
-pub fn finished(built: Network, travelers: List<Traveler>) -> Trial {
-  var trial = Trial(Blueprint(built), travelers)
-  trial.run(100 * ticks_per_day)
-  expect trial.is_over()
-  trial
-}
 
 test "of the five, one waits at Tamarisk and one stays home, and it ends with the last trip" {
   trial = finished(opening.build(), five())
@@ -132,12 +117,6 @@ test "on whatever the user builds, a trial ends and counts everyone once" (strok
   set_time_limit(240s)
   crowd = holiday.trial_travelers()[..40].map(it => Traveler { ..it, leaves_at: 0 })
   expect_each_once(finished(opening_after(strokes), crowd))
-}
-
-// The same map, with just one plug at each oasis.
-pub fn starved(built: Network) -> Network {
-  oases: List<Oasis> = built.oases.map(it => Oasis { name: it.name, site: it.site })
-  Network.of(built.roads, built.wind, oases)
 }
 
 test "a trial ends on the largest map, and on one whose lines last well into Saturday" {

@@ -1,18 +1,8 @@
-import random
 import shading { vec2 }
+import ../fixtures/maps { largest_map, south_road }
 import ../rules/clock { ticks_per_hour }
 import ./desert { Desert }
 import ./opening
-
-// This is the ticket's "South road".
-pub fn south_road() -> Desert {
-  var desert = Desert(opening.build(), 0, 1)
-  desert.draw_highway([vec2(52, 306), vec2(130, 262), vec2(236, 308)])
-  desert.add_plug(vec2(170, 296)) catch _ { panic("the site is clear") }
-  desert.paint_wind(vec2(330, 150), vec2(150, 210))
-  for at in [vec2(345, 290), vec2(296, 181)] { desert.erase(at, at) }
-  desert
-}
 
 fn oases_of(built: Network) -> List<(Text, Vec2, Vec2, Vec2, Int)> {
   built.oases.map(
@@ -71,33 +61,6 @@ test "a map that's been rebuilt can be built on, and its traffic goes just as th
 fn expect_to_read_back(built: Network) {
   map = read(Blueprint(built).write()) else panic("a map that the tools built is refused")
   expect_same_map(map.build(), built)
-}
-
-// It has 24 oases of eight plugs, all the road that's allowed, and wind all over.
-pub fn largest_map() -> Network {
-  var built = opening.build(), rng = random.new(1)
-  for row in 0..12 {
-    (west, east) = (vec2(0, F32(row * 31)), vec2(520, F32(row * 31)))
-    built.paint_wind(west, east + vec2(0, F32(row % 3 * 9)))
-    if row % 2 == 1 { built.draw_highway([west, east]) }
-  }
-
-  while built.oases.size < 24 {
-    built.add_plug(vec2(F32(rng.below(520)), F32(rng.below(350)))) catch _ {}
-  }
-
-  for pond in built.oases.map(it => it.site.center) {
-    for _ in 0..7 {
-      built.add_plug(pond) catch _ {}
-    }
-  }
-
-  for column in 0..40 {
-    built.draw_highway([vec2(F32(column * 26), 0), vec2(F32(column * 26), 350)])
-  }
-
-  expect built.roads.is_full() and built.oases.all(it => it.charger.plugs.size == 8)
-  built
 }
 
 test "the smallest map, the largest and those between all read back as they were" {

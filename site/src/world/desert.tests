@@ -1,10 +1,11 @@
 import shading { vec2 }
+import ../fixtures/maps { one_road, roadside }
+import ../fixtures/sedans { lone_sedan, sedan }
 import ../land/towns { Town }
-import ../rules/car { Model, sedan }
+import ../rules/car { Model }
 import ../rules/clock { ticks_per_hour }
 import ./driver
 import ./inspector { Event, Inspector }
-import ./network { one_road, roadside }
 import ./opening
 import ./survey
 
@@ -210,21 +211,6 @@ test "while a road is cut, mended and blown on, nobody gives up who has a way ou
   set_time_limit(240s)
   var watcher = Inspector(Desert(one_road(), 0, 1))
   do_roadworks(works, (edit desert, ticks) => watcher.watch(edit desert, ticks))
-}
-
-// The only car on the opening map is a full sedan, which has just left Santa Brisa for Lucky Palms.
-pub fn lone_sedan() -> Desert {
-  var desert = Desert(opening.build(), 0, 1)
-  desert.crowds = 0
-  desert.consider(Wish {
-    from: :santa_brisa,
-    to: :lucky_palms,
-    model: :sedan,
-    percent: 100,
-    patience: 3600,
-  })
-
-  desert
 }
 
 // Runs until the only car's trip is over, and returns the oases where it charged.

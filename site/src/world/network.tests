@@ -1,20 +1,13 @@
 import random { Rng }
 import shading { vec2 }
+import ../fixtures/maps { largest_map, one_road, roadside }
+import ../fixtures/sedans { sedan }
 import ../land/roads { is_a_short_drive }
-import ../rules/car { Model, sedan }
+import ../rules/car { Model }
 import ../scene/highways
-import ./blueprint { Blueprint, largest_map }
+import ./blueprint { Blueprint }
 import ./opening
 import ./survey
-
-// A road of 230 km across the plain, from Lucky Palms to Lake Mirage.
-pub fn one_road() -> Network {
-  var network = Network()
-  network.draw_highway([vec2(478, 108), vec2(420, 140), vec2(430, 260), vec2(462, 292)])
-  network
-}
-
-pub const roadside = vec2(440, 200)
 
 // Each of these takes five minutes to hook up, and six to charge from 10% to 30%.
 fn Network.line_up(edit self, index: Size, cars: Int) {

@@ -1,11 +1,12 @@
 // Slow, plain answers to what the atlas and the planner work out, for tests to compare them with.
 import random { Rng }
 import shading { vec2 }
+import ../fixtures/sedans { sedan }
 import ../land/roads { NodeId }
 import ../land/stretch { Stretch }
 import ../land/towns { Town }
 import ../rules/battery
-import ../rules/car { Car, sedan }
+import ../rules/car { Car }
 import ./atlas { Atlas, Route }
 import ./network { Network }
 import ./opening

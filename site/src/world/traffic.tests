@@ -1,7 +1,7 @@
 import shading { vec2 }
+import ../fixtures/maps { one_road, roadside }
+import ../fixtures/sedans { sedan }
 import ../rules/battery { Percent }
-import ../rules/car { sedan }
-import ./network { one_road, roadside }
 import ./planner { Request, Stage }
 import ./trip { Trip }
 
