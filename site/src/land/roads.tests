@@ -91,9 +91,9 @@ test "erasing cuts a road in two, and closes the paths that used it" {
   expect roads.along(path) is none
 }
 
-data Stroke { points: List<(u8, u8)>, erases: Bool }
+data Scribble { points: List<(u8, u8)>, erases: Bool }
 
-test "any scribble leaves short two-way links on the map" (strokes: List<Stroke>) {
+test "any scribble leaves short two-way links on the map" (strokes: List<Scribble>) {
   var roads = Roads()
   for stroke in strokes {
     points = stroke.points.map(((x, y)) => vec2(F32(x) * 2.4 - 40, F32(y) * 1.7 - 40))

@@ -1,7 +1,7 @@
 import shading { vec2 }
 import ../fixtures/maps { one_road, roadside }
+import ../fixtures/roadworks { Roadwork, do_roadworks }
 import ../fixtures/sedans { lone_sedan }
-import ../world/desert { Roadwork, do_roadworks }
 import ../world/holiday { Wish }
 
 fn two_hatchbacks() -> Desert {

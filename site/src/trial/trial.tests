@@ -1,8 +1,8 @@
 import shading { vec2 }
 import ../fixtures/maps { largest_map, south_road, starved }
+import ../fixtures/meddling { Stroke, opening_after }
 import ../fixtures/travelers { finished, five }
 import ../land/roads { NodeId }
-import ../world/blueprint { Stroke, opening_after }
 import ../world/inspector { Inspector }
 import ../world/opening
 

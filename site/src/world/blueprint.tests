@@ -1,5 +1,6 @@
 import shading { vec2 }
 import ../fixtures/maps { largest_map, south_road }
+import ../fixtures/meddling { Stroke, opening_after }
 import ../rules/clock { ticks_per_hour }
 import ./desert { Desert }
 import ./opening
@@ -83,29 +84,6 @@ test "a map reads back whose last stroke ran over the limit to reach a town" {
   built.draw_highway([vec2(306, 42), vec2(290, 42)])
   expect built.roads.link_count > roads.most_links
   expect_to_read_back(built)
-}
-
-pub type Act = pave | plug | unplug | blow | calm | erase
-
-// These reach past the edges of the map, as a pointer can.
-fn on_map(place: (u8, u8)) -> Vec2 { vec2(F32(place.0) * 2.1 - 5, F32(place.1) * 1.43 - 5) }
-
-pub data Stroke { act: Act, from: (u8, u8), to: (u8, u8) }
-
-pub fn opening_after(strokes: [Stroke]) -> Network {
-  var built = opening.build()
-  for Stroke { act, from, to } in strokes {
-    match act {
-      :pave => built.draw_highway([on_map(from), on_map(to)])
-      :plug => built.add_plug(on_map(from)) catch _ {}
-      :unplug => built.remove_plug(on_map(from)) catch _ {}
-      :blow => built.paint_wind(on_map(from), on_map(to))
-      :calm => built.calm_wind(on_map(from), on_map(to))
-      :erase => _ = built.erase(on_map(from), on_map(to))
-    }
-  }
-
-  built
 }
 
 test "whatever the user builds reads back as it was" (strokes: [Stroke; 16]) {

@@ -1,5 +1,7 @@
 import shading { vec2 }
 import ../fixtures/maps { one_road, roadside }
+import ../fixtures/meddling { Act, Stroke, carry_out }
+import ../fixtures/roadworks { Roadwork, do_roadworks }
 import ../fixtures/sedans { lone_sedan, sedan }
 import ../land/towns { Town }
 import ../rules/car { Model }
@@ -54,26 +56,12 @@ test "left alone for three days, the desert stays busy and strands nobody" {
   expect desert.traffic.arrived > desert.regrets.total > 0
 }
 
-type Act = pave | plug | unplug | blow | calm | erase
-data Meddling { act: Act, from: (u8, u8), to: (u8, u8), ticks: u8 }
-
-fn on_map(place: (u8, u8)) -> Vec2 { vec2(F32(place.0) * 2.1, F32(place.1) * 1.4) }
-
-test "however the user meddles, no car is lost or doubled" (meddlings: [Meddling; 8]) {
+test "however the user meddles, no car is lost or doubled" (meddlings: [(Stroke, u8); 8]) {
   set_time_limit(120s)
   var desert = opening.holiday_under_way(2)
-  for meddling in meddlings {
-    (from, to) = (on_map(meddling.from), on_map(meddling.to))
-    match meddling.act {
-      :pave => desert.draw_highway([from, to])
-      :plug => desert.add_plug(from) catch _ {}
-      :unplug => desert.remove_plug(from) catch _ {}
-      :blow => desert.paint_wind(from, to)
-      :calm => desert.calm_wind(from, to)
-      :erase => desert.erase(from, to)
-    }
-
-    desert.run(Int(meddling.ticks))
+  for (stroke, ticks) in meddlings {
+    stroke.make(edit desert)
+    desert.run(Int(ticks))
     expect_every_car_once(desert)
   }
 }
@@ -98,14 +86,9 @@ fn Desert.meddle_where_it_matters(edit self, act: Act, edit rng: Rng) {
   from = rng.choice(if rng.chance(0.5) and not ponds.is_empty() { ponds } else { spots })
     else panic("the towns are always there")
   to = spots[rng.below(spots.size)]
-  match act {
-    :pave => @network.draw_highway([from, to])
-    :plug => @network.add_plug(from) catch _ {}
-    :unplug => @remove_plug(from) catch _ {}
-    :blow => @network.paint_wind(from, to)
-    :calm => @network.calm_wind(from, to)
-    :erase => @erase(from, from)
-  }
+
+  // The eraser only clicks, so that there's a desert left to watch.
+  carry_out(act, edit self, from, if act == :erase { from } else { to })
 }
 
 // Returns what the inspector saw.
@@ -156,53 +139,6 @@ test "the rules hold while plugs are taken from busy oases and put back" (
 
   expect watcher.events.has(:lost_plug)
   expect desert.traffic.stranded + desert.traffic.turned_back == 0
-}
-
-pub type Roadwork =
-  | cut(place: u8)
-  | repave(shift: i8)
-  | rebuild
-  | move_gap(is_north: Bool)
-  | blow(is_northward: Bool)
-
-// Works on the road from Lucky Palms to Lake Mirage while cars come both ways, and calls `watch` to
-// let each while pass.
-pub fn do_roadworks(works: [(Roadwork, u8)], watch: fn(edit Desert, Int)) {
-  var desert = Desert(one_road(), 0, 1)
-  desert.crowds = 0
-  ponds = [vec2(408, 160), roadside, vec2(415, 240)]
-  for pond in ponds { desert.add_plug(pond) }
-  for (work, minutes) in works {
-    for model in Model.all {
-      southward = Wish { ..wish(:lake_mirage), model }
-      desert.consider(southward)
-      desert.consider(Wish { ..southward, from: :lake_mirage, to: :lucky_palms })
-    }
-
-    watch(edit desert, Int(minutes) * 3)
-    (north, south) = (vec2(420, 140), vec2(430, 260))
-    match work {
-      :cut(place) => {
-        at = north.mix(south, F32(place) / 255)
-        desert.erase(at, at)
-      }
-      :repave(shift) => desert.draw_highway([north, south + vec2(F32(shift) / 40, 0)])
-      :rebuild => for pond in ponds {
-        desert.add_plug(pond) catch _ {}
-      }
-      :move_gap(is_north) => {
-        desert.draw_highway([north, south])
-        at = north.mix(south, if is_north { 0.32 } else { 0.68 })
-        desert.erase(at, at)
-      }
-      :blow(true) => desert.paint_wind(south, north)
-      :blow(false) => desert.paint_wind(north, south)
-    }
-
-    watch(edit desert, 0)
-  }
-
-  watch(edit desert, 2 * ticks_per_hour)
 }
 
 test "while a road is cut, mended and blown on, nobody gives up who has a way out" (
