@@ -1,6 +1,7 @@
 import random
 import shading { vec2 }
 import test_tabs { BrowserTab, css, wait }
+import ./fixtures/places { jackrabbit, last_chance, south_highway, sweetwater, tamarisk }
 import ./land/terrain
 import ./land/towns { Town }
 import ./page/story
@@ -30,11 +31,10 @@ test "the first picture has the land, the roads, the oases and the cars where th
   highways = opening.build().roads
   expect is_asphalt(color_of(tab, highways.at(highways.nearest(vec2(485, 160), 10) else 0)))
 
-  last_chance =
-    scenery.lay_out(opening.build()).filter(it => (it.pose.at - vec2(52, 306)).length() < 20)
-  expect last_chance.any(it => it.kind == :pool and is_blue(color_of(tab, it.pose.at)))
-  expect last_chance.any(it => it.kind == :palm and color_of(tab, it.pose.at).r < 70)
-  expect last_chance.count(it => it.kind == :house and color_of(tab, it.pose.at).g < 110) > 3
+  in_town = scenery.lay_out(opening.build()).filter(it => (it.pose.at - last_chance).length() < 20)
+  expect in_town.any(it => it.kind == :pool and is_blue(color_of(tab, it.pose.at)))
+  expect in_town.any(it => it.kind == :palm and color_of(tab, it.pose.at).r < 70)
+  expect in_town.count(it => it.kind == :house and color_of(tab, it.pose.at).g < 110) > 3
 
   for oasis in opening.holiday_under_way(1).network.oases {
     expect is_blue(color_of(tab, oasis.site.center + oasis.site.away))
@@ -79,7 +79,7 @@ test "the panel and the signs say what's in the desert" {
 
   // A label is centered on a point that's a little way from what it names.
   for (label, at) in [
-    (css(".jammed"), vec2(292, 318)),
+    (css(".jammed"), sweetwater),
     (css(".town", text: "Juniper"), vec2(290, 42)),
   ] {
     (box, (x, y)) = (tab.bounding_box(label), pixel_of(tab, at))
@@ -198,7 +198,7 @@ test "the trips that nobody dared are drawn and listed, until a road mends them"
     expect colors.count(color => color.b > color.g + 10) >= 10
   }
 
-  use_tool(tab, "Highway", [vec2(52, 306), vec2(38, 180)])
+  use_tool(tab, "Highway", [last_chance, vec2(38, 180)])
   run_for(tab, 5)
   expect tab.count(css("li.no_road")) == 0
 }
@@ -302,10 +302,10 @@ test "read by its marks, any car's chart gives the true times and charges" {
 
 test "the card of a driver who pulls in early says why" {
   set_time_limit(480s)
-  (tab, pond) = (open_desert(), vec2(296, 181))
+  tab = open_desert()
   var desert = opening.holiday_under_way(1), fleet = Fleet()
   fleet.follow(desert, 100)
-  desert.erase(pond, pond)
+  desert.erase(tamarisk, tamarisk)
   desert.run(600)
   changed = desert.traffic.legs.first_where(
     leg => leg.car.trip.trouble is not none and fleet.figure_of(leg.car.id) is not none
@@ -314,7 +314,7 @@ test "the card of a driver who pulls in early says why" {
 
   use_tool(tab, "Look", [fleet.figure_of(changed.car.id)?.pose.at else panic("it's shown")])
   expect tab.texts(css(".story h2")) == [told.title] and tab.count(css(".change")) == 0
-  use_tool(tab, "Erase", [pond])
+  use_tool(tab, "Erase", [tamarisk])
   run_for(tab, 1)
   expect told.change is some(why) and tab.texts(css(".change")) == [why]
   expect tab.texts(css(".story li")) == told.stops.map(stop => stop.text)
@@ -435,8 +435,8 @@ test "every tool does just the same by keys as by a mouse" {
 test "a new oasis's sign doesn't hide its neighbor's" {
   set_time_limit(480s)
   tab = open_desert()
-  use_tool(tab, "Highway", [vec2(52, 306), vec2(130, 262), vec2(236, 308)])
-  use_tool(tab, "Charger", [vec2(170, 296)])
+  use_tool(tab, "Highway", south_highway)
+  use_tool(tab, "Charger", [jackrabbit])
   [one, other] = ["Jackrabbit", "Roadrunner"].map(
     name => tab.bounding_box(css(".sign", showing: name))
   ) else panic("there are two")

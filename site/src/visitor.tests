@@ -1,6 +1,7 @@
 // Helpers for the page's tests, which use the desert and look at it as a visitor would.
 import shading { Vec2, vec2 }
 import test_tabs { BoundingBox, BrowserTab, TestColor, becomes_true, css, open_blank_tab, wait }
+import ./fixtures/places { headwind, jackrabbit, south_erasures, south_highway }
 import ./page/camera { Camera }
 import ./scene/cars
 import ./scene/fleet { Fleet }
@@ -160,10 +161,10 @@ pub fn asks_to_start_over(tab: BrowserTab) -> Bool {
 }
 
 pub fn build_south_road(tab: BrowserTab) {
-  use_tool(tab, "Highway", [vec2(52, 306), vec2(130, 262), vec2(236, 308)])
-  use_tool(tab, "Charger", [vec2(170, 296)])
-  use_tool(tab, "Wind", [vec2(330, 150), vec2(150, 210)])
-  for at in [vec2(345, 290), vec2(296, 181)] { use_tool(tab, "Erase", [at]) }
+  use_tool(tab, "Highway", south_highway)
+  use_tool(tab, "Charger", [jackrabbit])
+  use_tool(tab, "Wind", headwind)
+  for at in south_erasures { use_tool(tab, "Erase", [at]) }
 }
 
 // Waits for the trial that's running, and opens its report.

@@ -1,5 +1,6 @@
 import shading { vec2 }
 import test_tabs { BrowserTab, css, wait }
+import ../fixtures/places { halfway }
 import ../visitor { first_figures, is_in_view, open_desert, point_to, use_tool }
 
 with test_tabs
@@ -68,7 +69,7 @@ test "building doesn't bring the card back into view" {
   tab.press("f")
   wait(500ms)
   tab.scroll_by(panel, 0, -2000)
-  use_tool(tab, "Charger", [vec2(352, 122)])
+  use_tool(tab, "Charger", [halfway])
   use_tool(tab, "Highway", [vec2(90, 310), vec2(130, 310)])
   expect not shows_heading(tab)
 }

@@ -1,11 +1,10 @@
 import test_tabs { BrowserTab, open_blank_tab, wait }
+import ../fixtures/places { two_palms }
 import ../visitor {
   asks_to_start_over, come_back, open_desert, open_saved, run_for, save_as, use_tool,
 }
 
 with test_tabs
-
-const two_palms = vec2(112, 84)
 
 fn times_asked(tab: BrowserTab) -> Int { tab.browser_messages().count(it => it == "Leave site?") }
 

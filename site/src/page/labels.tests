@@ -1,4 +1,5 @@
 import random
+import ../fixtures/places { jackrabbit, south_highway }
 import ../world/network { Network }
 import ../world/opening
 
@@ -44,7 +45,7 @@ fn has_room(pond: Vec2, half: Vec2, others: [Patch]) -> Bool {
 
 fn all_24_oases(seed: Int) -> List<Post> {
   var rng = random.new(seed), built = opening.build()
-  built.draw_highway([vec2(52, 306), vec2(130, 262), vec2(236, 308)])
+  built.draw_highway(south_highway)
   built.draw_highway([vec2(0, 8), vec2(512, 8), vec2(512, 350)])
   while built.oases.size < 24 {
     built.add_plug(vec2(F32(rng.below(520)), F32(rng.below(350)))) catch _ {}
@@ -88,8 +89,8 @@ test "even oases that are packed as tightly as they'll go find room for their si
 
 fn with_jackrabbit() -> List<Post> {
   var built = opening.build()
-  built.draw_highway([vec2(52, 306), vec2(130, 262), vec2(236, 308)])
-  built.add_plug(vec2(170, 296))
+  built.draw_highway(south_highway)
+  built.add_plug(jackrabbit)
   posts_of(built)
 }
 

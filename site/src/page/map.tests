@@ -1,5 +1,6 @@
-import shading { Vec2, vec2 }
+import shading { vec2 }
 import test_tabs { BrowserTab, css, wait }
+import ../fixtures/places { bare_sand, halfway }
 import ../visitor {
   asks_to_start_over, canvas, color_of, is_red, open_desert, point_to, press_times, read_report,
   take_a_look,
@@ -7,8 +8,6 @@ import ../visitor {
 import ../world/opening
 
 with test_tabs
-
-const halfway = vec2(352, 122)
 
 // The marker starts in the middle of the map, and each arrow moves it 5 km.
 fn put_marker_on_two_palms(tab: BrowserTab) {
@@ -163,7 +162,7 @@ test "a drag changes nothing once a key has opened a dialog over it" {
   set_time_limit(480s)
   tab = open_desert()
   tab.press("5")
-  point_to(tab, vec2(420, 200))
+  point_to(tab, bare_sand)
   tab.pointer_down()
   tab.press("c")
   tab.point_at(css("dialog"), 20, 100)

@@ -1,6 +1,7 @@
 import shading { vec2 }
 import test_tabs { css, wait }
 import ../fixtures/maps { largest_map }
+import ../fixtures/places { jackrabbit, tamarisk }
 import ../visitor {
   asks_to_start_over, build_south_road, color_of, come_back, count_of, is_asphalt, open_desert,
   open_saved, run_for, save_as, saved_names, stored_map, take_a_look, use_tool,
@@ -9,8 +10,6 @@ import ../world/blueprint { Blueprint }
 import ../world/opening
 
 with test_tabs
-
-const tamarisk = vec2(296, 181)
 
 test "a saved map is there on the next visit, and replacing or deleting it asks first" {
   set_time_limit(480s)
@@ -116,7 +115,7 @@ test "a saved map opens on the next visit as it was, at 7:00 with no cars, and c
   gap = old_roads.at(old_roads.nearest(vec2(345, 290), 7) else panic("a road was here"))
   expect not is_asphalt(color_of(tab, gap)) and count_of(tab, "Driving") > 20
   expect color_of(tab, vec2(300, 145)).b > 165  // This is the wind's dust.
-  use_tool(tab, "Charger", [vec2(170, 296)])
+  use_tool(tab, "Charger", [jackrabbit])
   expect asks_to_start_over(tab)
   open_saved(tab, "South road")
   expect tab.is_visible("Open “South road”?")

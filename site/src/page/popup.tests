@@ -1,5 +1,5 @@
-import shading { vec2 }
 import test_tabs { BrowserTab, css, wait }
+import ../fixtures/places { two_palms }
 import ../visitor { asks_to_start_over, open_desert, point_to, save_as, trial_totals, use_tool }
 
 with test_tabs
@@ -66,7 +66,7 @@ test "a click that's elsewhere, or later, still reaches the map after a dialog h
   tab.click("Charger")
   tab.click("How it works")
   tab.click("Back to the desert")
-  point_to(tab, vec2(112, 84))
+  point_to(tab, two_palms)
   tab.double_click(css("canvas"))
   wait(500ms)
   expect trial_totals(tab)[..3] == ["1,518 km", "9", "41"]
@@ -147,7 +147,7 @@ test "a double click on an answer does nothing to the map, whatever the question
   expect tab.texts(css("time")) == ["Friday 15:00"]
 
   tab.click("Close")
-  use_tool(tab, "Unplug", [vec2(112, 84)])
+  use_tool(tab, "Unplug", [two_palms])
   tab.click("How it works")
   tab.click("Start over")
   press_twice(tab, "Discard my changes", 150ms)
@@ -194,7 +194,7 @@ test "every dialog and question opens at its top, in any window, however it was 
   }
 
   tab.click("Close")
-  use_tool(tab, "Unplug", [vec2(112, 84)])
+  use_tool(tab, "Unplug", [two_palms])
   tab.click("Compare")
   tab.click("Compare them")
   wait(60s)

@@ -1,4 +1,5 @@
 import shading { vec2 }
+import ../fixtures/places { halfway, tamarisk }
 import ../world/blueprint { Blueprint }
 import ../world/network { Network }
 import ../world/opening
@@ -44,11 +45,11 @@ test "each way of building, painting or erasing counts as changing the map" {
     each(
       Order.drag(:highway, vec2(90, 310), vec2(130, 310)),
       Order.tap(:charger, vec2(420, 142)),
-      Order.tap(:charger, vec2(296, 181)),
-      Order.tap(:unplug, vec2(296, 181)),
+      Order.tap(:charger, tamarisk),
+      Order.tap(:unplug, tamarisk),
       Order.drag(:wind, vec2(90, 310), vec2(130, 310)),
       Order.drag(:calm, vec2(485, 170), vec2(462, 250)),
-      Order.tap(:erase, vec2(296, 181)),
+      Order.tap(:erase, tamarisk),
       Order.drag(:erase, vec2(60, 160), vec2(60, 190)),
     )
   )
@@ -61,7 +62,7 @@ test "the traffic doesn't change the map, and nor does a tool that touches nothi
   session.pass(10, :normal)
   expect session.obey(:tap(:charger, sand)) fails Refusal.no_site
   expect session.obey(:tap(:unplug, sand)) fails Refusal.no_oasis
-  session.obey(:drag(:unplug, vec2(296, 181), vec2(352, 122)))
+  session.obey(:drag(:unplug, tamarisk, halfway))
   for tool in [Tool.highway, :look, :erase, :calm] {
     for order in [Order.tap(tool, sand), :drag(tool, sand, nearby), :lift] { session.obey(order) }
   }

@@ -1,5 +1,6 @@
 import shading { vec2 }
 import ../fixtures/maps { one_road, roadside }
+import ../fixtures/places { tamarisk }
 import ../fixtures/roadworks { Roadwork, do_roadworks }
 import ../fixtures/sedans { lone_sedan }
 import ../world/holiday { Wish }
@@ -95,7 +96,7 @@ test "the card of a driver who has pulled in has the new plan, and says why" {
   expect blown.status == "A sedan, driving to Salt Gate"
   expect blown.stops[0].text.starts_with("Salt Gate: ") and blown.bargain is none
 
-  erased = sedan_an_hour_after((edit it) => it.erase(vec2(296, 181), vec2(296, 181)))
+  erased = sedan_an_hour_after((edit it) => it.erase(tamarisk, tamarisk))
   expect erased.change == "Changed plan at Coyote Wells: the oasis ahead was erased."
   expect erased.stops.map(stop => stop.text.cut(':').0) == ["Salt Gate", "Halfway"]
 

@@ -1,12 +1,15 @@
 import shading { vec2 }
 import test_tabs { BrowserTab, css, wait }
+import ../fixtures/places {
+  across_coyote_wells, halfway, short_of_coyote_wells, sweetwater, to_coyote_wells, two_palms,
+}
 import ../rules/battery
 import ../rules/charger { Charger }
 import ../scene/forecourt
 import ../visitor {
-  are_apart, asks_to_start_over, canvas, color_of, count_of, is_blue, is_red, open_desert,
-  open_quiet_desert, pixel_of, point_to, press_times, read_report, save_as, stored_map, take_a_look,
-  use_tool, come_back, open_saved, trial_totals,
+  are_apart, asks_to_start_over, canvas, color_of, come_back, count_of, is_blue, is_red,
+  open_desert, open_quiet_desert, open_saved, pixel_of, point_to, press_times, read_report, save_as,
+  stored_map, take_a_look, trial_totals, use_tool,
 }
 import ../world/blueprint { Blueprint }
 import ../world/oasis { Site }
@@ -14,10 +17,6 @@ import ../world/opening
 import ./words
 
 with test_tabs
-
-const two_palms = vec2(112, 84)
-const sweetwater = vec2(295, 322)
-const halfway = vec2(352, 122)
 
 const last_plug = "An oasis keeps its last plug. Use Erase to remove the whole oasis."
 const no_oasis = "There's no oasis there to take a plug from."
@@ -218,9 +217,9 @@ test "on a phone, a tap unplugs" {
 
 test "a highway to the pond of Coyote Wells gives Last Chance a road, which is saved with the map" {
   set_time_limit(480s)
-  (tab, stroke) = (open_desert(), [vec2(52, 306), vec2(70, 240), vec2(119, 200)])
+  tab = open_desert()
   before = tab.texts(css(".sign, .tally"))
-  use_tool(tab, "Highway", if each(true, false) { stroke.reversed() } else { stroke })
+  use_tool(tab, "Highway", each(to_coyote_wells.reversed(), to_coyote_wells))
   expect tab.texts(css(".sign, .tally")) == before
   totals = trial_totals(tab)
   expect totals[1..3] == ["9", "39"] and totals[4] == "0"
@@ -236,10 +235,10 @@ test "a highway to the pond of Coyote Wells gives Last Chance a road, which is s
 test "a highway across an oasis's paving is joined, and one that stops well short isn't" {
   set_time_limit(480s)
   tab = open_desert()
-  use_tool(tab, "Highway", [vec2(52, 306), vec2(100, 208), vec2(119, 206), vec2(125, 230)])
+  use_tool(tab, "Highway", across_coyote_wells)
   expect trial_totals(tab)[4] == "0"
 
   come_back(tab)
-  use_tool(tab, "Highway", [vec2(52, 306), vec2(70, 240), vec2(100, 215)])
+  use_tool(tab, "Highway", short_of_coyote_wells)
   expect trial_totals(tab) == ["1,623 km", "9", "39", "750", "127"]
 }

@@ -1,5 +1,5 @@
-import shading { vec2 }
 import test_tabs { BrowserTab, css, wait }
+import ../fixtures/places { halfway, jackrabbit }
 import ../fixtures/travelers { findings_of }
 import ../trial/findings { Visits }
 import ../visitor {
@@ -10,7 +10,6 @@ import ../world/opening
 
 with test_tabs
 
-const halfway = vec2(352, 122)
 const changed = css(".changed")
 
 // Returns all that the report says of the map, and closes it.
@@ -84,7 +83,7 @@ test "a saved map's report is the same on another visit, and says when the map i
   tab.click("Try South road")
   expect figures(tab) == first
 
-  use_tool(tab, "Charger", [vec2(170, 296)])
+  use_tool(tab, "Charger", [jackrabbit])
   expect not says_changed(tab)
   tab.click("Your maps")
   save_as(tab, "South road")

@@ -1,5 +1,5 @@
-import shading { vec2 }
 import test_tabs { BrowserTab, becomes_true, css, wait }
+import ../fixtures/places { sweetwater, tamarisk, two_palms }
 import ../fixtures/travelers { findings_of }
 import ../visitor {
   come_back, open_desert, open_quiet_desert, press_times, read_report, save_as, use_tool,
@@ -9,8 +9,6 @@ import ./trials { expect_cards }
 import ./words
 
 with test_tabs
-
-const sweetwater = vec2(292, 318)
 
 fn compare(tab: BrowserTab, first: Str, second: Str) {
   tab.click("Compare")
@@ -92,8 +90,8 @@ test "two reports stand side by side on one scale, and say which map has changed
 test "a plug that's moved from Two Palms to Tamarisk is saved, and shows in a comparison" {
   set_time_limit(480s)
   tab = open_quiet_desert()
-  use_tool(tab, "Unplug", [vec2(112, 84)])
-  use_tool(tab, "Charger", [vec2(295, 178)])
+  use_tool(tab, "Unplug", [two_palms])
+  use_tool(tab, "Charger", [tamarisk])
   tab.click("Your maps")
   save_as(tab, "Moved")
   come_back(tab)

@@ -1,4 +1,5 @@
 import shading { vec2 }
+import ../fixtures/places { last_chance, tamarisk }
 import ../fixtures/travelers { findings_of, finished, five }
 import ../world/network { Network }
 import ../world/opening
@@ -12,7 +13,7 @@ fn five_on(built: Network) -> Findings { Findings(finished(built, five())) }
 
 test "a fourth plug at Tamarisk makes the four 3 minutes quicker" {
   var built = opening.build()
-  built.add_plug(vec2(296, 181))
+  built.add_plug(tamarisk)
   (first, second) = (five_on(opening.build()), five_on(built))
   expect Comparison(first.fates, second.fates).sentences() == [
     none_gained,
@@ -24,7 +25,7 @@ test "a fourth plug at Tamarisk makes the four 3 minutes quicker" {
 
 test "a road to Last Chance gains one and lowers the average, but makes nobody quicker" {
   var built = opening.build()
-  built.draw_highway([vec2(38, 180), vec2(52, 306)])
+  built.draw_highway([vec2(38, 180), last_chance])
   (first, second) = (five_on(opening.build()), five_on(built))
   expect second.kilometers == 1645 and second.average_trip == 3 * 60 + 47
   expect Comparison(first.fates, second.fates).sentences() == [

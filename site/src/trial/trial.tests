@@ -1,6 +1,6 @@
-import shading { vec2 }
 import ../fixtures/maps { largest_map, south_road, starved }
 import ../fixtures/meddling { Stroke, opening_after }
+import ../fixtures/places { tamarisk }
 import ../fixtures/travelers { finished, five }
 import ../land/roads { NodeId }
 import ../world/inspector { Inspector }
@@ -17,7 +17,7 @@ test "of the five, one waits at Tamarisk and one stays home, and it ends with th
 
 test "with a plug taken from Tamarisk, two of four sedans wait there" {
   var built = opening.build()
-  built.remove_plug(vec2(295, 178))
+  built.remove_plug(tamarisk)
   trial = finished(built, five()[..4].map(it => it))
   journeys = trial.fates.filter_map(fate => fate.journey())
   expect journeys.map(it => ((it.ticks + 5) / 10, (it.ticks_in_line + 5) / 10))

@@ -1,6 +1,7 @@
 import shading { vec2 }
 import ../fixtures/maps { one_road, roadside }
 import ../fixtures/meddling { Act, Stroke, carry_out }
+import ../fixtures/places { tamarisk }
 import ../fixtures/roadworks { Roadwork, do_roadworks }
 import ../fixtures/sedans { lone_sedan, sedan }
 import ../land/towns { Town }
@@ -220,7 +221,7 @@ test "a driver who meets a tailwind keeps to the plan" {
 test "a driver whose oasis is erased thinks again at the next one" {
   var desert = lone_sedan()
   desert.run(100)
-  desert.erase(vec2(296, 181), vec2(296, 181))
+  desert.erase(tamarisk, tamarisk)
   car = desert.await_new_plan()
   expect car.trip.plan.stages[0].route.path[0] == desert.node_named("Coyote Wells")
   expect car.trip.trouble == :oasis_erased

@@ -1,6 +1,7 @@
 import random { Rng }
 import shading { vec2 }
 import ../fixtures/maps { largest_map, one_road, roadside }
+import ../fixtures/places { across_coyote_wells, short_of_coyote_wells, to_coyote_wells }
 import ../fixtures/sedans { sedan }
 import ../land/roads { is_a_short_drive }
 import ../rules/car { Model }
@@ -206,8 +207,6 @@ test "from any place on the bed of a road that's been laid again, a plan is the 
 
 // ## Highways that meet an oasis
 
-const last_chance = vec2(52, 306)
-
 fn Network.leads_to_the_coast(edit self) -> Bool {
   @has_road(roads.node_of(:last_chance), roads.node_of(:santa_brisa))
 }
@@ -215,11 +214,7 @@ fn Network.leads_to_the_coast(edit self) -> Bool {
 test "a highway that starts on, ends on or crosses the paving of Coyote Wells joins the main road" {
   var built = opening.holiday_under_way(1).network
   oases = copy built.oases
-  points: List<Vec2> = each(
-    [last_chance, vec2(70, 240), vec2(119, 200)],
-    [vec2(119, 200), vec2(70, 240), last_chance],
-    [last_chance, vec2(100, 208), vec2(119, 206), vec2(125, 230)],
-  )
+  points: List<Vec2> = each(to_coyote_wells, to_coyote_wells.reversed(), across_coyote_wells)
   built.draw_highway(points)
   expect built.leads_to_the_coast()
   expect built.oases == oases and oases[0].charger.headcount() > 0
@@ -227,7 +222,7 @@ test "a highway that starts on, ends on or crosses the paving of Coyote Wells jo
 
 test "a highway that stops well short of an oasis isn't joined to it" {
   var built = opening.build()
-  built.draw_highway([last_chance, vec2(70, 240), vec2(100, 215)])
+  built.draw_highway(short_of_coyote_wells)
   expect not built.leads_to_the_coast()
 }
 
@@ -303,7 +298,7 @@ test "no oasis is joined once the asphalt has run out" {
 }
 
 test "a map that was saved with a highway ending in a pond opens unjoined, until that's drawn over" {
-  (first, points) = (opening.build(), [last_chance, vec2(70, 240), vec2(119, 200)])
+  (first, points) = (opening.build(), to_coyote_wells)
   var unjoined = first.roads
   unjoined.draw(points)
   saved = Blueprint(Network.of(unjoined, first.wind, first.oases))
