@@ -2,6 +2,7 @@ import random
 import shading { vec2 }
 import test_tabs { BrowserTab, css, wait }
 import ./fixtures/places { jackrabbit, last_chance, south_highway, sweetwater, tamarisk }
+import ./fixtures/visitor { are_apart, canvas, choose_beginning, color_of, count_of, first_figures, is_asphalt, is_blue, is_green, is_red, is_spotlit, numbers_in, open_desert, pixel_of, press_times, roof_of, run_for, take_a_look, use_tool }
 import ./land/terrain
 import ./land/towns { Town }
 import ./page/story
@@ -9,12 +10,8 @@ import ./page/tools { Tool }
 import ./scene/fleet { Fleet }
 import ./scene/forecourt
 import ./scene/ghosts
+import ./scene/highways
 import ./scene/scenery
-import ./visitor {
-  are_apart, canvas, color_of, count_of, first_figures, is_asphalt, is_blue, is_green, is_red,
-  is_spotlit, numbers_in, open_desert, pixel_of, press_times, roof_of, run_for, take_a_look,
-  use_tool,
-}
 import ./world/oasis { find_site }
 import ./world/opening
 
@@ -337,9 +334,7 @@ test "keys choose the tool and the pace, and the desert can begin again" {
   expect tab.texts(css("time")) == ["Friday 7:00"] and count_of(tab, "Driving") == 0
   expect tab.count(css(".sign")) == 0 and color_of(tab, vec2(266, 177)).r > 200
 
-  tab.click("How it works")
-  tab.click("Start over")
-  wait(1s)
+  choose_beginning(tab, "Start over")
   expect tab.count(css(".sign")) == 9 and count_of(tab, "Driving") > 50
 }
 
@@ -370,9 +365,7 @@ test "beginning again asks first, if the map has been changed" {
 
   run_for(tab, 1)
   later = tab.texts(css("time"))
-  tab.click("How it works")
-  tab.click(choice)
-  wait(1s)
+  choose_beginning(tab, choice)
   expect tab.count(css("dialog")) == 0 and tab.texts(css("time")) != later
 }
 

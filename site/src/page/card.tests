@@ -1,7 +1,7 @@
 import shading { vec2 }
 import test_tabs { BrowserTab, css, wait }
 import ../fixtures/places { halfway }
-import ../visitor { first_figures, is_in_view, open_desert, point_to, use_tool }
+import ../fixtures/visitor { first_figures, is_in_view, open_desert, point_to, use_tool }
 
 with test_tabs
 

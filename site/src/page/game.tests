@@ -1,7 +1,8 @@
 import test_tabs { BrowserTab, open_blank_tab, wait }
 import ../fixtures/places { two_palms }
-import ../visitor {
-  asks_to_start_over, come_back, open_desert, open_saved, run_for, save_as, use_tool,
+import ../fixtures/visitor {
+  asks_to_start_over, choose_beginning, come_back, delete_map, open_desert, open_saved, run_for,
+  save_map, use_tool,
 }
 
 with test_tabs
@@ -13,20 +14,6 @@ fn asks_to_reload(tab: BrowserTab) -> Bool {
   before = times_asked(tab)
   come_back(tab)
   times_asked(tab) > before
-}
-
-fn save(tab: BrowserTab, name: Str) {
-  tab.click("Your maps")
-  save_as(tab, name)
-  tab.click("Close")
-}
-
-fn delete(tab: BrowserTab, name: Str) {
-  tab.click("Your maps")
-  tab.click("Delete {name}")
-  tab.click("Delete it")
-  wait(1s)
-  tab.click("Close")
 }
 
 test "the browser asks before a reload that would lose the map, and at no other" {
@@ -41,17 +28,15 @@ test "the browser asks before a reload that would lose the map, and at no other"
   expect not asks_to_reload(tab)
 
   use_tool(tab, "Unplug", [two_palms])
-  save(tab, "Mine")
+  save_map(tab, "Mine")
   expect not asks_to_reload(tab)
 
   use_tool(tab, "Charger", [two_palms])
-  save(tab, "Other")
-  delete(tab, "Other")
+  save_map(tab, "Other")
+  delete_map(tab, "Other")
   expect asks_to_reload(tab)
 
-  tab.click("How it works")
-  tab.click("Start with no roads")
-  wait(1s)
+  choose_beginning(tab, "Start with no roads")
   expect not asks_to_reload(tab)
 }
 
@@ -73,7 +58,7 @@ fn act_out(tab: BrowserTab, history: History) {
   sand = [vec2(90, 310), vec2(130, 310)]
   if history is not :only_watched | :painted | :erased { use_tool(tab, "Highway", sand) }
   if history is :opened | :opened_and_changed | :lost_in_another_tab | :damaged_in_another_tab {
-    save(tab, history.name)
+    save_map(tab, history.name)
     open_saved(tab, history.name)
   }
 
@@ -85,7 +70,7 @@ fn act_out(tab: BrowserTab, history: History) {
     :drew_and_erased => use_tool(tab, "Erase", sand)
     :failed_to_save => {
       tab.set_storage_full(true)
-      save(tab, history.name)
+      save_map(tab, history.name)
     }
     :discarded => {
       for button in ["How it works", "Start over", "Discard my changes"] { tab.click(button) }
@@ -117,7 +102,7 @@ test "the browser asks before the tab is closed or goes elsewhere, even if it's 
 
   wait(1s)
   use_tool(tab, "Unplug", [two_palms])
-  save(tab, "Mine")
+  save_map(tab, "Mine")
   tab.hide()
   tab.store_file("maps/Mine", none)
   wait(1s)

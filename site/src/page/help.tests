@@ -1,5 +1,5 @@
 import test_tabs { css, wait }
-import ../visitor { is_in_view, open_desert, run_for }
+import ../fixtures/visitor { is_in_view, open_desert, run_for }
 
 with test_tabs
 

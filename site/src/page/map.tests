@@ -1,20 +1,10 @@
 import shading { vec2 }
 import test_tabs { BrowserTab, css, wait }
 import ../fixtures/places { bare_sand, halfway }
-import ../visitor {
-  asks_to_start_over, canvas, color_of, is_red, open_desert, point_to, press_times, read_report,
-  take_a_look,
-}
+import ../fixtures/visitor { asks_to_start_over, canvas, color_of, is_red, open_desert, point_to, press_times, put_marker_on_two_palms, read_report, take_a_look }
 import ../world/opening
 
 with test_tabs
-
-// The marker starts in the middle of the map, and each arrow moves it 5 km.
-fn put_marker_on_two_palms(tab: BrowserTab) {
-  tab.focus(canvas)
-  press_times(tab, "left", 30)
-  press_times(tab, "up", 18)
-}
 
 fn press(tab: BrowserTab, key: Str) {
   tab.press(key)

@@ -2,9 +2,10 @@ import shading { vec2 }
 import test_tabs { css, wait }
 import ../fixtures/maps { largest_map }
 import ../fixtures/places { jackrabbit, tamarisk }
-import ../visitor {
-  asks_to_start_over, build_south_road, color_of, come_back, count_of, is_asphalt, open_desert,
-  open_saved, run_for, save_as, saved_names, stored_map, take_a_look, use_tool,
+import ../fixtures/visitor {
+  asks_to_start_over, build_south_road, color_of, come_back, count_of, delete_listed, is_asphalt,
+  open_desert, open_saved, run_for, save_as, save_map, save_over, saved_names, stored_map,
+  take_a_look, use_tool,
 }
 import ../world/blueprint { Blueprint }
 import ../world/opening
@@ -28,9 +29,7 @@ test "a saved map is there on the next visit, and replacing or deleting it asks 
   tab.click("Keep the old one")
   wait(1s)
   expect stored_map(tab, "South road") == first
-  save_as(tab, "  South road ")
-  tab.click("Replace it")
-  wait(1s)
+  save_over(tab, "  South road ")
   expect stored_map(tab, "South road") != first
   expect saved_names(tab) == ["South road"] and tab.texts(css(".badge")) == ["on screen"]
 
@@ -38,9 +37,7 @@ test "a saved map is there on the next visit, and replacing or deleting it asks 
   tab.click("Keep it")
   wait(1s)
   expect saved_names(tab) == ["South road"]
-  tab.click("Delete South road")
-  tab.click("Delete it")
-  wait(1s)
+  delete_listed(tab, "South road")
   expect saved_names(tab).is_empty() and stored_map(tab, "South road") is none
 }
 
@@ -63,9 +60,7 @@ test "a bad name, a thirteenth map and a browser that's full each get a message"
   expect saved_names(tab).size == 12 and tab.count(alert) == 0
   save_as(tab, "One more")
   expect tab.has_text(alert, "There's room for only 12 maps.") and saved_names(tab).size == 12
-  save_as(tab, "Map/7")
-  tab.click("Replace it")
-  wait(1s)
+  save_over(tab, "Map/7")
   expect tab.is_visible("Saved as “Map/7”.") and tab.count(alert) == 0
   expect saved_names(tab).size == 12
 }
@@ -88,9 +83,7 @@ test "a saved map opens on the next visit as it was, at 7:00 with no cars, and c
   tab = open_desert()
   build_south_road(tab)
   expect asks_to_start_over(tab)
-  tab.click("Your maps")
-  save_as(tab, "South road")
-  tab.click("Close")
+  save_map(tab, "South road")
   expect not asks_to_start_over(tab)
 
   come_back(tab)
@@ -103,9 +96,7 @@ test "a saved map opens on the next visit as it was, at 7:00 with no cars, and c
   expect is_asphalt(color_of(tab, vec2(91, 285.5)))
 
   // Saved again, it's the same to the last digit.
-  tab.click("Your maps")
-  save_as(tab, "Again")
-  tab.click("Close")
+  save_map(tab, "Again")
   expect stored_map(tab, "Again") == stored_map(tab, "South road")
 
   // Until the afternoon, the gap is in shade that's as dark as asphalt.
@@ -136,11 +127,7 @@ test "beginning again asks once the saved copy is gone, or if it was never kept"
   is_full = each(true, false)
   tab.set_storage_full(is_full)
   save_as(tab, "Mine")
-  if not is_full {
-    tab.click("Delete Mine")
-    tab.click("Delete it")
-    wait(1s)
-  }
+  if not is_full { delete_listed(tab, "Mine") }
 
   tab.click("Close")
   expect asks_to_start_over(tab)
@@ -151,9 +138,7 @@ test "a damaged map is refused with a message, and harms nothing else" {
   tab = open_desert()
   for name in ["A", "B", "C"] {
     use_tool(tab, "Charger", [tamarisk])
-    tab.click("Your maps")
-    save_as(tab, name)
-    tab.click("Close")
+    save_map(tab, name)
   }
 
   (was, now) = each((`"plugs":7`, `"plugs":9`), (`"neighbors":[7,`, `"neighbors":[7000,`))
@@ -167,9 +152,7 @@ test "a damaged map is refused with a message, and harms nothing else" {
   open_saved(tab, "B")
   expect tab.is_visible("The map “B” is damaged, or breaks the limits.")
   expect tab.texts(css(".badge")) == ["damaged"]
-  tab.click("Delete B")
-  tab.click("Delete it")
-  wait(1s)
+  delete_listed(tab, "B")
   expect saved_names(tab) == ["A", "C"]
   tab.click("Close")
   expect tab.texts(css(".sign, .panel")) == before

@@ -1,6 +1,8 @@
 import test_tabs { BrowserTab, css, wait }
 import ../fixtures/places { two_palms }
-import ../visitor { asks_to_start_over, open_desert, point_to, save_as, trial_totals, use_tool }
+import ../fixtures/visitor {
+  asks_to_start_over, open_desert, point_to, save_as, save_map, trial_totals, use_tool,
+}
 
 with test_tabs
 
@@ -105,9 +107,7 @@ test "however a click or a tap closes a dialog, the map takes a second only afte
   set_time_limit(960s)
   (tab, is_finger) = (open_desert(has_gpu: false), each(false, true))
   slip = if is_finger { 14.0 } else { 4.0 }
-  tab.click("Your maps")
-  save_as(tab, "Mine")
-  tab.press("escape")
+  save_map(tab, "Mine")
   tab.click("Dismiss")
   _ = trial_totals(tab)
   tab.click("Unplug")

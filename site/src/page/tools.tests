@@ -1,16 +1,10 @@
 import shading { vec2 }
 import test_tabs { BrowserTab, css, wait }
-import ../fixtures/places {
-  across_coyote_wells, halfway, short_of_coyote_wells, sweetwater, to_coyote_wells, two_palms,
-}
+import ../fixtures/places { across_coyote_wells, halfway, short_of_coyote_wells, sweetwater, to_coyote_wells, two_palms }
+import ../fixtures/visitor { are_apart, asks_to_start_over, canvas, color_of, come_back, count_of, delete_map, is_blue, is_red, open_desert, open_quiet_desert, open_saved, pixel_of, point_to, put_marker_on_two_palms, read_report, save_map, stored_map, take_a_look, trial_totals, use_tool }
 import ../rules/battery
 import ../rules/charger { Charger }
 import ../scene/forecourt
-import ../visitor {
-  are_apart, asks_to_start_over, canvas, color_of, come_back, count_of, is_blue, is_red,
-  open_desert, open_quiet_desert, open_saved, pixel_of, point_to, press_times, read_report, save_as,
-  stored_map, take_a_look, trial_totals, use_tool,
-}
 import ../world/blueprint { Blueprint }
 import ../world/oasis { Site }
 import ../world/opening
@@ -27,13 +21,9 @@ fn site_of(name: Str) -> Site {
 
 // The map on screen is the opening map in every way, except that this oasis has this many plugs.
 fn expect_plugs(tab: BrowserTab, name: Str, plugs: Int) {
-  tab.click("Your maps")
-  save_as(tab, "Now")
+  save_map(tab, "Now")
   saved = blueprint.read(stored_map(tab, "Now") else "") else panic("it reads back")
-  tab.click("Delete Now")
-  tab.click("Delete it")
-  wait(1s)
-  tab.click("Close")
+  delete_map(tab, "Now")
 
   built = opening.build()
   var oases = built.oases
@@ -166,9 +156,8 @@ test "keys alone can unplug, and the tool has its hint and its place in the help
     if not tab.is_focused(canvas) { tab.press("tab") }
   }
 
-  // The marker starts in the middle of the map, and each arrow moves it 5 km.
-  press_times(tab, "left", 30)
-  press_times(tab, "up", 18)
+  expect tab.is_focused(canvas)
+  put_marker_on_two_palms(tab)
   tab.press("enter")
   wait(500ms)
   expect_plugs(tab, "Two Palms", 3)
@@ -225,8 +214,7 @@ test "a highway to the pond of Coyote Wells gives Last Chance a road, which is s
   expect totals[1..3] == ["9", "39"] and totals[4] == "0"
   expect tab.has_text(css(".hint"), "oases")
 
-  tab.click("Your maps")
-  save_as(tab, "Joined")
+  save_map(tab, "Joined")
   come_back(tab)
   open_saved(tab, "Joined")
   expect trial_totals(tab) == totals

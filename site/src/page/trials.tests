@@ -1,11 +1,8 @@
 import test_tabs { BrowserTab, css, wait }
 import ../fixtures/places { halfway, jackrabbit }
 import ../fixtures/travelers { findings_of }
+import ../fixtures/visitor { build_south_road, choose_beginning, come_back, count_of, make_stroke, open_desert, open_saved, read_report, run_for, save_as, save_map, save_over, use_tool }
 import ../trial/findings { Visits }
-import ../visitor {
-  build_south_road, come_back, count_of, make_stroke, open_desert, open_saved, read_report, run_for,
-  save_as, use_tool,
-}
 import ../world/opening
 
 with test_tabs
@@ -56,9 +53,7 @@ test "with no roads, all 1,000 stay home and the times are dashes" {
   tab = open_desert()
   tab.press("r")
   expect tab.is_visible("There's no report yet. Try a map first.")
-  tab.click("How it works")
-  tab.click("Start with no roads")
-  wait(1s)
+  choose_beginning(tab, "Start with no roads")
   tab.click("Try this map")
   read_report(tab)
   expect tab.texts(css(".totals dd"))
@@ -72,9 +67,7 @@ test "a saved map's report is the same on another visit, and says when the map i
   tab.click("Try this map")
   first = figures(tab)
   expect first[0].contains("Oases 9 Plugs 37")
-  tab.click("Your maps")
-  save_as(tab, "South road")
-
+  save_map(tab, "South road")
   come_back(tab)
   open_saved(tab, "South road")
   tab.click("Try this map")
@@ -86,9 +79,7 @@ test "a saved map's report is the same on another visit, and says when the map i
   use_tool(tab, "Charger", [jackrabbit])
   expect not says_changed(tab)
   tab.click("Your maps")
-  save_as(tab, "South road")
-  tab.click("Replace it")
-  wait(1s)
+  save_over(tab, "South road")
   tab.click("Close")
   expect says_changed(tab) and figures(tab) == first
 }

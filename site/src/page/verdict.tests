@@ -1,21 +1,12 @@
 import test_tabs { BrowserTab, becomes_true, css, wait }
 import ../fixtures/places { sweetwater, tamarisk, two_palms }
 import ../fixtures/travelers { findings_of }
-import ../visitor {
-  come_back, open_desert, open_quiet_desert, press_times, read_report, save_as, use_tool,
-}
+import ../fixtures/visitor { choose_beginning, come_back, compare, delete_map, open_desert, open_quiet_desert, press_times, read_report, save_map, use_tool }
 import ../world/opening
 import ./trials { expect_cards }
 import ./words
 
 with test_tabs
-
-fn compare(tab: BrowserTab, first: Str, second: Str) {
-  tab.click("Compare")
-  tab.type("First map", first)
-  tab.type("Second map", second)
-  tab.click("Compare them")
-}
 
 fn column(tab: BrowserTab, number: Int) -> List<Text> {
   tab.texts(css(".differences tbody tr > :nth-child({number})"))
@@ -24,9 +15,7 @@ fn column(tab: BrowserTab, number: Int) -> List<Text> {
 test "against no roads, the opening map gains all who arrive, and nobody goes on both" {
   set_time_limit(480s)
   (tab, went) = (open_desert(), findings_of(opening.build()).everyone)
-  tab.click("How it works")
-  tab.click("Start with no roads")
-  wait(1s)
+  choose_beginning(tab, "Start with no roads")
   compare(tab, "The map on screen", "The opening map")
   read_report(tab)
   expect tab.texts(css(".sentences li")) == [
@@ -51,9 +40,7 @@ test "two reports stand side by side on one scale, and say which map has changed
   }
 
   (first, second) = (findings_of(opening.build()), findings_of(built))
-  tab.click("Your maps")
-  save_as(tab, "More  plugs")
-  tab.click("Close")
+  save_map(tab, "More  plugs")
   compare(tab, "The opening map", "“More  plugs”")
   read_report(tab)
   expect tab.texts(css(".sentences li")) == Comparison(first.fates, second.fates).sentences()
@@ -78,11 +65,7 @@ test "two reports stand side by side on one scale, and say which map has changed
   }
 
   tab.click("Close")
-  tab.click("Your maps")
-  tab.click("Delete More plugs")
-  tab.click("Delete it")
-  wait(1s)
-  tab.click("Close")
+  delete_map(tab, "More plugs")
   tab.click("Read the report")
   expect tab.count(css(".changed")) == 1 and tab.has_text(css(".changed"), "has changed")
 }
@@ -92,8 +75,7 @@ test "a plug that's moved from Two Palms to Tamarisk is saved, and shows in a co
   tab = open_quiet_desert()
   use_tool(tab, "Unplug", [two_palms])
   use_tool(tab, "Charger", [tamarisk])
-  tab.click("Your maps")
-  save_as(tab, "Moved")
+  save_map(tab, "Moved")
   come_back(tab)
   compare(tab, "The opening map", "“Moved”")
   read_report(tab)
