@@ -2,7 +2,11 @@ import random
 import shading { vec2 }
 import test_tabs { BrowserTab, css, wait }
 import ./fixtures/places { jackrabbit, last_chance, south_highway, sweetwater, tamarisk }
-import ./fixtures/visitor { are_apart, canvas, choose_beginning, color_of, count_of, first_figures, is_asphalt, is_blue, is_green, is_red, is_spotlit, numbers_in, open_desert, pixel_of, press_times, roof_of, run_for, take_a_look, use_tool }
+import ./fixtures/visitor {
+  are_apart, canvas, choose_beginning, color_of, count_of, first_figures, is_asphalt, is_blue,
+  is_green, is_red, is_spotlit, numbers_in, open_desert, pixel_of, press_times, roof_of, run_for,
+  take_a_look, use_tool,
+}
 import ./land/terrain
 import ./land/towns { Town }
 import ./page/story
@@ -10,7 +14,6 @@ import ./page/tools { Tool }
 import ./scene/fleet { Fleet }
 import ./scene/forecourt
 import ./scene/ghosts
-import ./scene/highways
 import ./scene/scenery
 import ./world/oasis { find_site }
 import ./world/opening

@@ -1,7 +1,9 @@
 import shading { vec2 }
 import test_tabs { BrowserTab, css, wait }
-import ../fixtures/places { halfway }
-import ../fixtures/visitor { first_figures, is_in_view, open_desert, point_to, use_tool }
+import ../fixtures/places { bare_sand, halfway }
+import ../fixtures/visitor {
+  asks_to_start_over, click_at, count_of, first_figures, is_in_view, open_desert, run_for, use_tool,
+}
 
 with test_tabs
 
@@ -45,14 +47,12 @@ test "however a driver is chosen, even again, the card's heading comes into view
       for car in [none, none, some(cars[0]), some(cars[0]), some(cars[cars.size - 1])] {
         tab.scroll_by(panel, 0, scroll)
         if car is some(figure) {
-          point_to(tab, figure.pose.at)
-          tab.pointer_down()
-          tab.pointer_up()
+          click_at(tab, figure.pose.at)
         } else {
           tab.press("f")
+          wait(500ms)
         }
 
-        wait(500ms)
         expect shows_heading(tab)
       }
 
@@ -72,4 +72,30 @@ test "building doesn't bring the card back into view" {
   use_tool(tab, "Charger", [halfway])
   use_tool(tab, "Highway", [vec2(90, 310), vec2(130, 310)])
   expect not shows_heading(tab)
+}
+
+test "F follows a driver with stops to make, and a click on the sand lets them go" {
+  set_time_limit(480s)
+  tab = open_desert(has_gpu: false)
+  tab.press("f")
+  wait(500ms)
+  expect tab.texts(css(".story h2")) == ["Santa Brisa → Lucky Palms"]
+  expect tab.texts(css(".doing")) == ["A hatchback, driving to Salt Gate 92%"]
+  use_tool(tab, "Look", [bare_sand])
+  expect tab.count(css(".story")) == 0 and not asks_to_start_over(tab)
+}
+
+test "the card of a driver whose oasis is erased under them stays until they're towed away" {
+  set_time_limit(480s)
+  tab = open_desert()
+  use_tool(tab, "Look", [vec2(295, 329.5)])
+  expect tab.texts(css(".doing")) == ["A camper, charging at Sweetwater 67%"]
+
+  // This is on the road that Sweetwater stands by.
+  use_tool(tab, "Erase", [vec2(290, 309)])
+  expect tab.count(css(".sign")) == 8 and count_of(tab, "Stranded") == 13
+  expect tab.texts(css(".doing")) == ["A camper, waiting for a tow 67%"]
+  expect tab.texts(css(".story li"))[2] == "a lost oasis: 13 → 70%, no wait posted"
+  run_for(tab, 1)
+  expect tab.count(css(".story")) == 0
 }

@@ -1,7 +1,10 @@
 import shading { vec2 }
 import test_tabs { BrowserTab, css, wait }
 import ../fixtures/places { bare_sand, halfway }
-import ../fixtures/visitor { asks_to_start_over, canvas, color_of, is_red, open_desert, point_to, press_times, put_marker_on_two_palms, read_report, take_a_look }
+import ../fixtures/visitor {
+  asks_to_start_over, canvas, click_at, color_of, is_red, open_desert, point_to, press_times,
+  put_marker_on_two_palms, read_report, take_a_look,
+}
 import ../world/opening
 
 with test_tabs
@@ -160,4 +163,20 @@ test "a drag changes nothing once a key has opened a dialog over it" {
   tab.press("escape")
   wait(500ms)
   expect not asks_to_start_over(tab)
+}
+
+test "a click puts the marker away, and the next Enter only shows it in the middle of the map" {
+  set_time_limit(480s)
+  tab = open_desert()
+  tab.press("5")
+  put_marker_on_two_palms(tab)
+  expect shows_marker(tab)
+  click_at(tab, bare_sand)
+  expect tab.count(css(".marker")) == 0
+
+  press(tab, "enter")
+  (dot, whole) = (tab.bounding_box(css(".marker")), tab.bounding_box(canvas))
+  expect (dot.x + dot.width / 2 - whole.width / 2).abs() < 1
+  expect (dot.y + dot.height / 2 - whole.height / 2).abs() < 1
+  expect oasis_count(tab) == 9 and not asks_to_start_over(tab)
 }

@@ -1,7 +1,10 @@
 import test_tabs { BrowserTab, css, wait }
-import ../fixtures/places { halfway, jackrabbit }
+import ../fixtures/places { halfway, jackrabbit, two_palms }
 import ../fixtures/travelers { findings_of }
-import ../fixtures/visitor { build_south_road, choose_beginning, come_back, count_of, make_stroke, open_desert, open_saved, read_report, run_for, save_as, save_map, save_over, use_tool }
+import ../fixtures/visitor {
+  build_south_road, choose_beginning, come_back, count_of, make_stroke, open_desert, open_saved,
+  read_report, run_for, save_as, save_map, save_over, use_tool,
+}
 import ../trial/findings { Visits }
 import ../world/opening
 
@@ -187,4 +190,21 @@ test "the report has each oasis with its chart, and each pair of towns, and fits
   tab.resize(360, 700)
   wait(500ms)
   expect not ["dialog", ".pairs"].any(part => tab.overflows_horizontally(css(part)))
+}
+
+test "a trial that's begun while another is running takes its place" {
+  set_time_limit(480s)
+  tab = open_desert(has_gpu: false)
+  use_tool(tab, "Unplug", [two_palms])
+  tab.click("Try this map")
+  wait(1s)
+  expect 0 < percent_shown(tab) < 100
+  tab.click("Your maps")
+  tab.click("Put the opening map on trial")
+  read_report(tab)
+  for pause in [0s, 10s] {
+    wait(pause)
+    expect tab.texts(css("dialog h2")) == ["The opening map, on trial"]
+    expect tab.texts(css(".totals dd"))[2..4] == ["39", "750"]
+  }
 }

@@ -1,7 +1,10 @@
 import test_tabs { BrowserTab, becomes_true, css, wait }
 import ../fixtures/places { sweetwater, tamarisk, two_palms }
 import ../fixtures/travelers { findings_of }
-import ../fixtures/visitor { choose_beginning, come_back, compare, delete_map, open_desert, open_quiet_desert, press_times, read_report, save_map, use_tool }
+import ../fixtures/visitor {
+  choose_beginning, come_back, compare, delete_map, open_desert, open_quiet_desert, press_times,
+  read_report, save_map, use_tool,
+}
 import ../world/opening
 import ./trials { expect_cards }
 import ./words
