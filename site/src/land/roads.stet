@@ -98,7 +98,7 @@ pub fn Roads.nearest(self, at: Vec2, reach: F32) -> NodeId? {
   var best: NodeId? = none, least = reach
   for id, node in @nodes {
     distance = (node.spot.at - at).length()
-    if distance < least and not node.neighbors.is_empty() { (best, least) = (id, distance) }
+    if distance < least and @has_road_at(id) { (best, least) = (id, distance) }
   }
 
   best
@@ -162,8 +162,8 @@ pub fn Roads.lift_pen(edit self, edit pen: Pen, pavings: [Paving]) {
   }
 }
 
-// Draws a whole highway through these points.
-pub fn Roads.draw(edit self, points: [Vec2], pavings: [Paving] = []) {
+// Draws a whole highway through these points, and joins it to any of the pavings that it's on.
+pub fn Roads.draw(edit self, points: [Vec2], pavings: [Paving]) {
   var pen = @put_pen_down(points.first() else return)
   for point in points { @draw_toward(edit pen, point) }
   @lift_pen(edit pen, pavings)
@@ -217,18 +217,10 @@ fn Roads.link(edit self, one: NodeId, other: NodeId) {
 
 fn Roads.distance(self, node: NodeId, at: Vec2) -> F32 { (@at(node) - at).length() }
 
-// A key that sorts the nearest nodes first.
-fn Roads.nearness(self, node: NodeId, at: Vec2) -> Int {
-  (@distance(node, at) * 1000).to_int_clamped()
-}
-
-// The nearest node comes first, here and below, since joining that mostly joins the others too.
 fn Roads.join_towns(edit self, edit pen: Pen) {
   for town in Town.all {
     in_town = pen.trail.filter(node => town.covers(@at(node)))
-    for node in in_town.sorted_by(node => @nearness(node, town.at())) {
-      @join(edit pen, node, node_of(town))
-    }
+    @join_all(edit pen, in_town, node_of(town), :toward_hub)
   }
 }
 
@@ -236,8 +228,8 @@ fn Roads.join_towns(edit self, edit pen: Pen) {
 fn Roads.join_end(edit self, edit pen: Pen, end: NodeId, at: Vec2) {
   near = List
     .filled_by(@nodes.size, id => NodeId(id))
-    .filter(id => @distance(id, at) < road_reach and not @nodes[id].neighbors.is_empty())
-  for other in near.sorted_by(id => @nearness(id, @at(end))) { @join(edit pen, end, other) }
+    .filter(id => @distance(id, at) < road_reach and @has_road_at(id))
+  @join_all(edit pen, near, end, :away_from_hub)
   for town in Town.all.filter(town => town.covers(at)) { @join(edit pen, end, node_of(town)) }
 }
 
@@ -259,8 +251,21 @@ fn Roads.join_paving(edit self, edit pen: Pen, paving: Paving, ends: [(NodeId, V
     if (pointer - paving.center).length() < paving.radius { on_it.push(end) }
   }
 
-  for node in on_it.sorted_by(node => @nearness(node, @at(paving.node))) {
-    if @has_road_at(node) { @join(edit pen, node, paving.node) }
+  on_it.retain(node => @has_road_at(node))
+  @join_all(edit pen, on_it, paving.node, :toward_hub)
+}
+
+// A side road's links are measured out from the end where it starts, so the two ways differ.
+type Laying = toward_hub | away_from_hub
+
+// Joins each node to `hub`. The nearest comes first, since joining that mostly joins the others
+// too.
+fn Roads.join_all(edit self, edit pen: Pen, nodes: [NodeId], hub: NodeId, laying: Laying) {
+  for node in nodes.sorted_by(node => (@distance(node, @at(hub)) * 1000).to_int_clamped()) {
+    match laying {
+      :toward_hub => @join(edit pen, node, hub)
+      :away_from_hub => @join(edit pen, hub, node)
+    }
   }
 }
 
@@ -296,7 +301,7 @@ fn Roads.are_joined_directly(self, from: NodeId, to: NodeId) -> Bool {
 // Removes the links of every node that's within `reach` of a stroke.
 pub fn Roads.erase(edit self, from: Vec2, to: Vec2, reach: F32) {
   for id in 0..@nodes.size {
-    if (terrain.nearest_on_segment(@at(id), from, to) - @at(id)).length() >= reach { continue }
+    if terrain.distance_to_segment(@at(id), from, to) >= reach { continue }
     for neighbor in replace(edit @nodes[id].neighbors, []) {
       @nodes[neighbor].neighbors.retain(other => other != id)
       @link_count -= 1

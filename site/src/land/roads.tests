@@ -21,7 +21,7 @@ const east = vec2(400, 160)
 
 fn one_highway() -> Roads {
   var roads = Roads()
-  roads.draw([west, east])
+  roads.draw([west, east], [])
   roads
 }
 
@@ -29,56 +29,56 @@ test "a road that crosses another at any angle makes a junction" (shift: u8, tur
   var roads = one_highway()
   crossing = vec2(250 + F32(shift) / 20, 160)
   arm = shading.direction(0.2 + F32(turn) / 255 * 2.7) * (70 + F32(shift % 7) * 0.7)
-  roads.draw([crossing - arm, crossing + arm])
+  roads.draw([crossing - arm, crossing + arm], [])
   expect are_connected(roads, crossing - arm, west) and are_connected(roads, crossing + arm, east)
 }
 
 test "roads that stay apart aren't joined, but one that stops just short is" {
   var roads = one_highway()
-  roads.draw([vec2(200, 100), vec2(200, 145)])
-  roads.draw([vec2(300, 99), vec2(300, 155)])
+  roads.draw([vec2(200, 100), vec2(200, 145)], [])
+  roads.draw([vec2(300, 99), vec2(300, 155)], [])
   expect not are_connected(roads, vec2(200, 100), west)
   expect are_connected(roads, vec2(300, 99), west)
 }
 
 test "a road that grazes a town goes through its middle" {
   var roads = Roads()
-  roads.draw([vec2(200, 50), vec2(380, 50)])
+  roads.draw([vec2(200, 50), vec2(380, 50)], [])
   expect roads.nodes[node_of(:juniper)].neighbors.size == 2
 }
 
 test "a road that ends among a town's houses is joined to it" {
   var roads = Roads()
-  roads.draw([Town.santa_brisa.at(), Town.last_chance.at() - vec2(0, F32(each(8..15)))])
+  roads.draw([Town.santa_brisa.at(), Town.last_chance.at() - vec2(0, F32(each(8..15)))], [])
   expect are_connected(roads, Town.santa_brisa.at(), Town.last_chance.at())
 }
 
 test "a road that was erased inside a town can be mended" {
   var roads = Roads()
   (town, outside) = (Town.santa_brisa.at(), Town.santa_brisa.at() + vec2(101, 0))
-  roads.draw([town, outside])
+  roads.draw([town, outside], [])
   roads.erase(town, town, 7)
-  roads.draw([town + vec2(9.5, 0), town])
+  roads.draw([town + vec2(9.5, 0), town], [])
   expect are_connected(roads, town, outside)
 }
 
 test "the smallest gap that the eraser leaves can be mended" {
   var roads = one_highway()
   roads.erase(vec2(250, 166), vec2(250, 166), 7)
-  roads.draw([vec2(245, 160), vec2(254, 160)])
+  roads.draw([vec2(245, 160), vec2(254, 160)], [])
   expect are_connected(roads, west, east)
 }
 
 test "a road that's drawn over a dead end is joined to it" {
   var roads = Roads()
-  roads.draw([vec2(302.5, 97), vec2(302.5, 158)])
-  roads.draw([west, east])
+  roads.draw([vec2(302.5, 97), vec2(302.5, 158)], [])
+  roads.draw([west, east], [])
   expect are_connected(roads, vec2(302.5, 97), west)
 }
 
 test "tracing over a road adds nothing" {
   var roads = one_highway()
-  roads.draw([east + vec2(0, 2), west - vec2(0, 2)])
+  roads.draw([east + vec2(0, 2), west - vec2(0, 2)], [])
   expect roads.link_count == one_highway().link_count
 }
 
@@ -100,7 +100,7 @@ test "any scribble leaves short two-way links on the map" (strokes: List<Scribbl
     if stroke.erases and points is [from, to, ..] {
       roads.erase(from, to, 6)
     } else {
-      roads.draw(points)
+      roads.draw(points, [])
     }
   }
 
@@ -138,7 +138,7 @@ const road_width: F32 = 6.2
 // Draws a highway, and expects all that it's seen to meet to be a short drive from it.
 fn draw_and_check_joins(edit roads: Roads, points: [Vec2]) {
   was = copy roads
-  roads.draw(points)
+  roads.draw(points, [])
   paved = List
     .filled_by(roads.nodes.size, id => id)
     .filter(id => not roads.nodes[id].neighbors.is_empty())

@@ -14,6 +14,10 @@ pub fn nearest_on_segment(at: Vec2, from: Vec2, to: Vec2) -> Vec2 {
   from + span * saturate((at - from).dot(span) / max(span.length_squared(), 0.0001))
 }
 
+pub fn distance_to_segment(at: Vec2, from: Vec2, to: Vec2) -> F32 {
+  (at - nearest_on_segment(at, from, to)).length()
+}
+
 pub fn elevation(at: Vec2) -> F32 { plain(at) + rock(at) }
 
 pub fn plain(at: Vec2) -> F32 {
@@ -35,7 +39,7 @@ fn ranges(at: Vec2) -> F32 {
 }
 
 fn range(at: Vec2, from: Vec2, to: Vec2, width: F32) -> F32 {
-  smoothstep(width, -0.15 * width, (at - nearest_on_segment(at, from, to)).length())
+  smoothstep(width, -0.15 * width, distance_to_segment(at, from, to))
 }
 
 // Each layer of noise is turned, to hide its grid.

@@ -3,7 +3,7 @@ import gpu
 import graphics { RenderPass }
 import shading { Quad, Rgb, srgb }
 import ../land/stretch { Stretch }
-import ./shapes { distance_to_segment }
+import ../land/terrain { distance_to_segment }
 import ./shot { Shot }
 
 pub const half_width: F32 = 3.1

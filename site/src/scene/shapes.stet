@@ -1,7 +1,6 @@
 // Every shape is cut out of a quad, by a pixel's distance from its edge. A distance is negative
 // inside the shape.
 import shading { Quad, Vec2, vec2 }
-import ../land/terrain
 
 // A place, and a direction whose length is 1.
 pub data Pose { at: Vec2, heading: Vec2 }
@@ -13,10 +12,6 @@ pub fn Pose.local(self, point: Vec2) -> Vec2 {
 
 pub fn Pose.quad(self, half_size: Vec2) -> Quad {
   Quad { center: @at, across: @heading * half_size.x, down: @heading.perpendicular() * half_size.y }
-}
-
-pub fn distance_to_segment(at: Vec2, from: Vec2, to: Vec2) -> F32 {
-  (at - terrain.nearest_on_segment(at, from, to)).length()
 }
 
 // The box is centered on the origin.

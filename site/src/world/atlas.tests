@@ -10,8 +10,8 @@ const flat = roads.node_of(:copper_flat)
 // One road goes straight over the western range, and a longer one goes around its end.
 fn over_and_around() -> Roads {
   var both = Roads()
-  both.draw([vec2(72, 48), vec2(290, 42)])
-  both.draw([vec2(72, 48), vec2(140, 195), vec2(230, 195), vec2(290, 42)])
+  both.draw([vec2(72, 48), vec2(290, 42)], [])
+  both.draw([vec2(72, 48), vec2(140, 195), vec2(230, 195), vec2(290, 42)], [])
   both
 }
 

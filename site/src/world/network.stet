@@ -125,7 +125,7 @@ pub fn Network.lift_pen(edit self, edit pen: Pen) {
 }
 
 pub fn Network.draw_highway(edit self, points: [Vec2]) {
-  @roads.draw(points, pavings: @pavings())
+  @roads.draw(points, @pavings())
   @note_change()
 }
 
@@ -189,10 +189,8 @@ internal fn Network.erase(edit self, from: Vec2, to: Vec2) -> List<Oasis> {
   var removed = List<Oasis>()
   for index in reverse 0..@oases.size {
     site = @oases[index].site
-    distance = (terrain.nearest_on_segment(site.center, from, to) - site.center).length()
-    if distance < oasis.radius or @roads.nodes[site.node].neighbors.is_empty() {
-      removed.push(@oases.remove(index))
-    }
+    is_rubbed_out = terrain.distance_to_segment(site.center, from, to) < oasis.radius
+    if is_rubbed_out or not @roads.has_road_at(site.node) { removed.push(@oases.remove(index)) }
   }
 
   @note_change()

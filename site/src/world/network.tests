@@ -300,7 +300,7 @@ test "no oasis is joined once the asphalt has run out" {
 test "a map that was saved with a highway ending in a pond opens unjoined, until that's drawn over" {
   (first, points) = (opening.build(), to_coyote_wells)
   var unjoined = first.roads
-  unjoined.draw(points)
+  unjoined.draw(points, [])
   saved = Blueprint(Network.of(unjoined, first.wind, first.oases))
   var built = blueprint.read(saved.write())?.build() else panic("it opens")
   expect Blueprint(built) == saved and not built.leads_to_the_coast()
