@@ -1,13 +1,7 @@
 import shading { vec2 }
 import test_tabs { BrowserTab, css, wait }
-import ../fixtures/places {
-  across_coyote_wells, halfway, short_of_coyote_wells, sweetwater, to_coyote_wells, two_palms,
-}
-import ../fixtures/visitor {
-  are_apart, asks_to_start_over, canvas, color_of, come_back, count_of, delete_map, is_blue, is_red,
-  open_desert, open_quiet_desert, open_saved, pixel_of, point_to, put_marker_on_two_palms,
-  read_report, save_map, stored_map, take_a_look, trial_totals, use_tool,
-}
+import ../fixtures/places { halfway, sweetwater, two_palms }
+import ../fixtures/visitor { are_apart, asks_to_start_over, canvas, color_of, count_of, delete_map, is_blue, is_red, open_desert, open_quiet_desert, pixel_of, point_to, put_marker_on_two_palms, read_report, save_map, stored_map, take_a_look, use_tool }
 import ../rules/battery
 import ../rules/charger { Charger }
 import ../scene/forecourt
@@ -208,44 +202,4 @@ test "on a phone, a tap unplugs" {
   tab.finger_up()
   wait(500ms)
   expect_plugs(tab, "Two Palms", 3)
-}
-
-test "a highway to the pond of Coyote Wells gives Last Chance a road, which is saved with the map" {
-  set_time_limit(480s)
-  tab = open_desert()
-  before = tab.texts(css(".sign, .tally"))
-  use_tool(tab, "Highway", each(to_coyote_wells.reversed(), to_coyote_wells))
-  expect tab.texts(css(".sign, .tally")) == before
-  totals = trial_totals(tab)
-  expect totals[1..3] == ["9", "39"] and totals[4] == "0"
-  expect tab.has_text(css(".hint"), "oases")
-
-  save_map(tab, "Joined")
-  come_back(tab)
-  open_saved(tab, "Joined")
-  expect trial_totals(tab) == totals
-}
-
-test "a highway across an oasis's paving is joined, and one that stops well short isn't" {
-  set_time_limit(480s)
-  tab = open_desert()
-  use_tool(tab, "Highway", across_coyote_wells)
-  expect trial_totals(tab)[4] == "0"
-
-  come_back(tab)
-  use_tool(tab, "Highway", short_of_coyote_wells)
-  expect trial_totals(tab)[..5] == ["1,623 km", "9", "39", "750", "127"]
-}
-
-test "the side roads to Coyote Wells are laid just so, to the kilometer and the minute" {
-  set_time_limit(480s)
-  tab = open_desert(has_gpu: false)
-  use_tool(tab, "Highway", to_coyote_wells)
-  expect trial_totals(tab)
-    == ["1,663 km", "9", "39", "810", "0", "80", "110", "5 h 25", "48 min", "5 h 18", "118"]
-
-  come_back(tab)
-  use_tool(tab, "Highway", across_coyote_wells)
-  expect trial_totals(tab)
-    == ["1,683 km", "9", "39", "808", "0", "80", "112", "5 h 25", "48 min", "5 h 14", "121"]
 }

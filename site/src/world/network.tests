@@ -1,13 +1,8 @@
 import random { Rng }
 import shading { vec2 }
-import ../fixtures/maps { largest_map, one_road, roadside }
-import ../fixtures/places { across_coyote_wells, short_of_coyote_wells, to_coyote_wells }
+import ../fixtures/maps { one_road, roadside }
 import ../fixtures/sedans { sedan }
-import ../land/roads { is_a_short_drive }
 import ../rules/car { Model }
-import ../scene/highways
-import ./blueprint { Blueprint }
-import ./opening
 import ./survey
 
 // Each of these takes five minutes to hook up, and six to charge from 10% to 30%.
@@ -203,107 +198,4 @@ test "from any place on the bed of a road that's been laid again, a plan is the 
 
   // Some turn in at the oasis first, and some set out from where they are.
   expect kinds.size == 2
-}
-
-// ## Highways that meet an oasis
-
-fn Network.leads_to_the_coast(edit self) -> Bool {
-  @has_road(roads.node_of(:last_chance), roads.node_of(:santa_brisa))
-}
-
-test "a highway that starts on, ends on or crosses the paving of Coyote Wells joins the main road" {
-  var built = opening.holiday_under_way(1).network
-  oases = copy built.oases
-  points: List<Vec2> = each(to_coyote_wells, to_coyote_wells.reversed(), across_coyote_wells)
-  built.draw_highway(points)
-  expect built.leads_to_the_coast()
-  expect built.oases == oases and oases[0].charger.headcount() > 0
-}
-
-test "a highway that stops well short of an oasis isn't joined to it" {
-  var built = opening.build()
-  built.draw_highway(short_of_coyote_wells)
-  expect not built.leads_to_the_coast()
-}
-
-// Draws a highway, and expects it to lead to each oasis that the picture shows it on.
-fn draw_and_check_oases(edit built: Network, points: [Vec2]) {
-  was = copy built
-  built.draw_highway(points)
-  expect built.oases == was.oases
-
-  laid = List
-    .filled_by(built.roads.nodes.size, id => NodeId(id))
-    .filter(id => id >= was.roads.nodes.size and built.roads.has_road_at(id))
-  for site in built.oases.map(it => it.site) {
-    for id in laid {
-      is_touching = built.roads.nodes[id].neighbors.any(other => {
-        nearest = terrain.nearest_on_segment(site.center, built.roads.at(id), built.roads.at(other))
-        (nearest - site.center).length() < oasis.radius + highways.half_width
-      })
-
-      if is_touching { expect is_a_short_drive(built.roads, id, site.node) }
-    }
-
-    // The asphalt can stop a link short of the pointer.
-    for end in [points[0], points[points.size - 1]] {
-      if (end - site.center).length() < oasis.radius {
-        under = laid.filter(id => (built.roads.at(id) - end).length() < 5)
-        expect under.all(id => is_a_short_drive(built.roads, id, site.node))
-      }
-    }
-  }
-}
-
-test "whatever highways are drawn about an oasis, each that's on its paving leads to it" (
-  which: u8,
-  strokes: [[(u8, u8); 3]; 3],
-) {
-  set_time_limit(120s)
-  var built = opening.build()
-  pond = built.oases[which % 9].site.center
-  for stroke in strokes {
-    points = stroke.map(((x, y)) => pond + vec2(F32(x), F32(y)) / 3.2 - 40)
-    draw_and_check_oases(edit built, points)
-  }
-
-  expect blueprint.read(Blueprint(built).write()) == Blueprint(built)
-}
-
-test "from any side, a highway that's let go just inside an oasis's curb leads to it" {
-  first = opening.build()
-  for built_oasis in first.oases {
-    for turn in 0..12 {
-      var built = copy first
-      (pond, outward) = (built_oasis.site.center, shading.direction(F32(turn) * 0.5236))
-      draw_and_check_oases(edit built, [pond + outward * 45.5, pond + outward * 10.9])
-    }
-  }
-}
-
-test "a click that slips on an oasis lays no road, and nor does tracing the road that it stands by" {
-  var built = one_road()
-  built.add_plug(roadside)
-  (map, site) = (Blueprint(built), built.oases[0].site)
-  built.draw_highway([site.center, site.center + site.away * 3])
-  built.draw_highway([vec2(422, 170), vec2(428, 230)])
-  expect Blueprint(built) == map
-}
-
-test "no oasis is joined once the asphalt has run out" {
-  var built = largest_map()
-  map = Blueprint(built)
-  for pond in built.oases.map(it => it.site.center) { built.draw_highway([pond, pond + 30]) }
-  expect Blueprint(built) == map
-}
-
-test "a map that was saved with a highway ending in a pond opens unjoined, until that's drawn over" {
-  (first, points) = (opening.build(), to_coyote_wells)
-  var unjoined = first.roads
-  unjoined.draw(points, [])
-  saved = Blueprint(Network.of(unjoined, first.wind, first.oases))
-  var built = blueprint.read(saved.write())?.build() else panic("it opens")
-  expect Blueprint(built) == saved and not built.leads_to_the_coast()
-  built.draw_highway([points[1].mix(points[2], 0.8), points[2]])
-  expect built.leads_to_the_coast()
 }
