@@ -117,12 +117,16 @@ pub fn Charger.release(edit self, plug: Size) {
     other == plug or identical(@plugs[other], (old @plugs)[other])
   }
 
-  if @line.is_empty() {
-    @plugs[plug] = none
-  } else {
-    @tickets_called = max(@tickets_called, @line[0].ticket + 1)
-    @plugs[plug] = @line.remove(0)
-  }
+  @plugs[plug] = @call_next()
+}
+
+// Takes the first car out of the line, for a plug that's been freed or added.
+fn Charger.call_next(edit self) -> Guest? {
+  if @line.is_empty() { return none }
+
+  // A car that lost its plug has been called before, and the count mustn't go back to its ticket.
+  @tickets_called = max(@tickets_called, @line[0].ticket + 1)
+  @line.remove(0)
 }
 
 // Returns false if there's no room for another.
@@ -136,13 +140,8 @@ pub fn Charger.add_plug(edit self) -> Bool {
   }
 
   if @plugs.size == most_plugs { return false }
-  if @line.is_empty() {
-    @plugs.push(none)
-  } else {
-    @tickets_called = max(@tickets_called, @line[0].ticket + 1)
-    @plugs.push(@line.remove(0))
-  }
-
+  next = @call_next()
+  @plugs.push(next)
   true
 }
 
