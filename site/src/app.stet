@@ -12,8 +12,8 @@ import ./page/map { DesertMap }
 import ./page/maps { Maps }
 import ./page/panel { Panel }
 import ./page/picker { Picker }
+import ./page/report/report { Report }
 import ./page/shelf
-import ./page/verdict { Verdict }
 import ./rules/battery { Battery }
 import ./rules/charger { Charger }
 import ./rules/leg { Leg }
@@ -50,7 +50,7 @@ view Page() {
       some(:help) => <Help/>
       some(:maps) => <Maps/>
       some(:picker) => <Picker/>
-      some(:report) => <Verdict/>
+      some(:report) => <Report/>
       none => {}
     }
     <dialog.ConfirmDialog/>

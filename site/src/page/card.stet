@@ -8,13 +8,13 @@ const chart_height = 70
 
 pub view Card() {
   task come_into_view {
-    run while game.report.story is not none
+    run while game.readings.story is not none
     restart on game.choices
 
     Window.scroll_into_view("story-top")
   }
 
-  if game.report.story is some(story) {
+  if game.readings.story is some(story) {
     <section class="story" aria-label="Driver">
       <header id="story-top">
         <h2>{story.title}</h2>

@@ -1,5 +1,5 @@
 // The page's state, and the loop that runs the desert and draws it. The desert itself belongs to
-// that loop, and the views see only its reports.
+// that loop, and the views see only its readings.
 import browser
 import gpu
 import graphics
@@ -14,12 +14,12 @@ import ../world/desert { Desert }
 import ../world/opening
 import ./camera { Camera }
 import ./library
-import ./report { Report }
+import ./readings { Readings }
 import ./session { Order, Pace, Session }
 import ./tools { Tool }
 import ./words
 
-const milliseconds_between_reports = 200.0
+const milliseconds_between_readings = 200.0
 
 // A hidden tab gets no frames, and the desert shouldn't race to catch up when it's shown again.
 const longest_frame_seconds = 0.25
@@ -37,7 +37,7 @@ pub var camera = Camera {}
 pub var pace = Pace.normal
 pub var tool = Tool.highway
 pub var crowds = 100
-pub var report = Report {}
+pub var readings = Readings {}
 
 // This changes whenever the user chooses a driver.
 pub var choices = 0
@@ -140,7 +140,7 @@ fn keep_playing(canvas: HTMLCanvasElement, take session: Session) {
   claim never uses Desert.new
 
   @map = Blueprint(session.desert.network)
-  var last_frame = await Window.next_frame(), next_report = 0.0
+  var last_frame = await Window.next_frame(), next_readings = 0.0
   loop {
     now = await Window.next_frame()
     given = replace(edit @orders, [])
@@ -149,15 +149,15 @@ fn keep_playing(canvas: HTMLCanvasElement, take session: Session) {
     }
 
     if not given.is_empty() {
-      (@map, @choices, next_report) = (Blueprint(session.desert.network), session.choices, now)
+      (@map, @choices, next_readings) = (Blueprint(session.desert.network), session.choices, now)
     }
 
     session.set_crowds(@crowds)
     session.pass(min((now - last_frame) / 1000, longest_frame_seconds), @pace)
     last_frame = now
-    if now >= next_report {
-      @report = Report(session.desert, session.followed)
-      next_report = now + milliseconds_between_reports
+    if now >= next_readings {
+      @readings = Readings(session.desert, session.followed)
+      next_readings = now + milliseconds_between_readings
     }
 
     fit_camera(canvas)

@@ -129,8 +129,8 @@ pub view DesertMap() {
 }
 
 view Labels() {
-  // These two change far less often than the report and the camera do.
-  live posts = game.report.signs.map(sign => Post { name: sign.name, site: sign.site })
+  // These two change far less often than the readings and the camera do.
+  live posts = game.readings.signs.map(sign => Post { name: sign.name, site: sign.site })
   live unpanned = Camera { window: game.camera.window, zoom: game.camera.zoom }
   live places = labels.place_signs(@posts, @unpanned)
 
@@ -141,7 +141,7 @@ view Labels() {
     <Pinned at={labels.place_of_name(town)}><b class="town">{town.title}</b></Pinned>
   }
 
-  for k, sign in game.report.signs {
+  for k, sign in game.readings.signs {
     <Pinned at={@places[k]}>
       <p class="sign {sign.crowding.name}"><span>"{sign.name} "</span><b>{sign.wait}</b></p>
     </Pinned>

@@ -51,7 +51,7 @@ pub view Panel() {
 
 view Clock() {
   <div class="clock">
-    <time>{game.report.time}</time>
+    <time>{game.readings.time}</time>
     <div class="segmented" role="group" aria-label="Pace">
       for pace in Pace.all {
         <button
@@ -70,13 +70,13 @@ view Clock() {
 
 view Tally() {
   <dl class="tally">
-    <Count label="Driving" count={game.report.driving}/>
-    <Count label="Charging" count={game.report.charging}/>
-    <Count label="In line" count={game.report.waiting}/>
-    <Count label="Arrived" count={game.report.arrived}/>
-    <Count label="Stayed home" count={game.report.stayed_home}/>
-    <Count label="Turned back" count={game.report.turned_back}/>
-    <Count label="Stranded" count={game.report.stranded}/>
+    <Count label="Driving" count={game.readings.driving}/>
+    <Count label="Charging" count={game.readings.charging}/>
+    <Count label="In line" count={game.readings.waiting}/>
+    <Count label="Arrived" count={game.readings.arrived}/>
+    <Count label="Stayed home" count={game.readings.stayed_home}/>
+    <Count label="Turned back" count={game.readings.turned_back}/>
+    <Count label="Stranded" count={game.readings.stranded}/>
   </dl>
 }
 

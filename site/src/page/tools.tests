@@ -1,7 +1,11 @@
 import shading { vec2 }
 import test_tabs { BrowserTab, css, wait }
 import ../fixtures/places { halfway, sweetwater, two_palms }
-import ../fixtures/visitor { are_apart, asks_to_start_over, canvas, color_of, count_of, delete_map, is_blue, is_red, open_desert, open_quiet_desert, pixel_of, point_to, put_marker_on_two_palms, read_report, save_map, stored_map, take_a_look, use_tool }
+import ../fixtures/visitor {
+  are_apart, asks_to_start_over, canvas, color_of, count_of, delete_map, is_blue, is_red,
+  open_desert, open_quiet_desert, pixel_of, point_to, put_marker_on_two_palms, read_report,
+  save_map, stored_map, take_a_look, use_tool,
+}
 import ../rules/battery
 import ../rules/charger { Charger }
 import ../scene/forecourt

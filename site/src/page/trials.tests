@@ -5,7 +5,6 @@ import ../fixtures/visitor {
   build_south_road, choose_beginning, come_back, count_of, make_stroke, open_desert, open_saved,
   read_report, run_for, save_as, save_map, save_over, use_tool,
 }
-import ../trial/findings { Visits }
 import ../world/opening
 
 with test_tabs
@@ -138,58 +137,6 @@ test "a first trial that's canceled leaves no report, and a damaged map can't be
   expect tab.is_visible("The map “Torn” is damaged, or breaks the limits.")
   wait(10s)
   expect tab.count(css(".trial")) == 0
-}
-
-fn percent_at(tab: BrowserTab, target: Str, attribute: Str) -> F64 {
-  tab.attribute(target, attribute)?.replace("%", "").to_float() else panic("it's a percentage")
-}
-
-// Reads the bars of the card that `card` selects by its chart's marks, as hours and cars.
-fn read_chart(tab: BrowserTab, card: Str) -> List<(Int, Int)> {
-  top = tab.texts(css("{card} .cars text"))[2].to_float() else panic("a mark is a number")
-  expect percent_at(tab, css("{card} .cars text:nth-of-type(3)"), "y") == 0
-  expect percent_at(tab, css("{card} .cars text:nth-of-type(1)"), "y") == 100
-  saturday = percent_at(tab, css("{card} .hours text", text: "Sat"), "x")
-  List.filled_by(tab.count(css("{card} rect")), k => {
-    bar = css("{card} rect:nth-of-type({k + 1})")
-    (x, y) = (percent_at(tab, bar, "x"), percent_at(tab, bar, "y"))
-    expect (y + percent_at(tab, bar, "height") - 100).abs() < 0.01 and y >= 0
-    ((x / saturday * 24).round().to_int_clamped(), ((1 - y / 100) * top).round().to_int_clamped())
-  })
-}
-
-// Each of the cards that `list` selects has the right figures and chart.
-pub fn expect_cards(tab: BrowserTab, list: Str, oases: [Visits]) {
-  expect tab.texts(css("{list} h4")) == oases.map(it => it.name)
-  expect tab.texts(css("{list} .plugs")) == oases.map(it => it.plugs.with_noun("plug", "plugs"))
-  for k, oasis in oases {
-    card = "{list} li:nth-of-type({k + 1})"
-    waits = [oasis.waits.average, oasis.waits.longest].map(words.minutes_or_dash)
-    expect tab.texts(css("{card} dd")) == ["{oasis.served}"] + waits
-    var bars = List<(Int, Int)>()
-    for hour, cars in oasis.longest_lines {
-      if cars > 0 { bars.push((hour, cars)) }
-    }
-
-    expect read_chart(tab, card) == bars
-  }
-}
-
-test "the report has each oasis with its chart, and each pair of towns, and fits a phone" {
-  set_time_limit(480s)
-  (tab, found) = (open_desert(), findings_of(opening.build()))
-  tab.click("Try this map")
-  read_report(tab)
-  expect_cards(tab, ".oases", found.oases)
-  expect Set.of(tab.texts(css(".oases svg .cars, .oases svg .hours"))).size == 2
-  expect tab.texts(css(".pairs tbody tr")) == found.pairs.map(it => {
-    counts = "{it.tally.arrived} {it.tally.no_road} {it.tally.out_of_range} {it.tally.long_lines}"
-    "{it.one.title} – {it.other.title} {counts}"
-  })
-
-  tab.resize(360, 700)
-  wait(500ms)
-  expect not ["dialog", ".pairs"].any(part => tab.overflows_horizontally(css(part)))
 }
 
 test "a trial that's begun while another is running takes its place" {

@@ -2,29 +2,36 @@
 import ../land/towns { Town }
 import ../rules/clock { ticks_per_minute }
 import ../world/holiday { Wish }
-import ./trial { Fate, Journey, Ledger, Trial }
+import ./trial { Fate, Ledger, Trial }
 
 pub data Findings {
   kilometers: Int,
   plugs: Int,
-  everyone: Tally,
+  everyone: Turnout,
   pairs: List<Pair>,
   average_trip: Int?,
-  in_line: Waits,
+  in_line: WaitSummary,
   over_patience: Int,
   oases: List<Visits>,
   fates: List<Fate>,
 }
 
-pub data Tally { arrived: Int, no_road: Int, out_of_range: Int, long_lines: Int }
+// How many travelers arrived, and how many stayed home for each reason.
+pub data Turnout { arrived: Int, no_road: Int, out_of_range: Int, long_lines: Int }
 
 // The trips between two towns, either way.
-pub data Pair { one: Town, other: Town, tally: Tally }
+pub data Pair { one: Town, other: Town, turnout: Turnout }
 
-pub data Waits { average: Int?, longest: Int? }
+pub data WaitSummary { average: Int?, longest: Int? }
 
 // `longest_lines` has one for each hour of the trial.
-pub data Visits { key name: Text, plugs: Int, served: Int, waits: Waits, longest_lines: List<Size> }
+pub data Visits {
+  key name: Text,
+  plugs: Int,
+  served: Int,
+  waits: WaitSummary,
+  longest_lines: List<Size>,
+}
 
 data Outcome { wish: Wish, fate: Fate }
 
@@ -45,18 +52,18 @@ pub fn Findings.new(finished: Trial) -> Findings {
   Findings {
     kilometers: (built.roads.links().sum(link => link.meters()) + 500) / 1000,
     plugs: built.oases.sum(it => it.charger.plugs.size),
-    everyone: Tally(finished.fates),
-    pairs: tally_pairs(outcomes),
+    everyone: Turnout(finished.fates),
+    pairs: count_pairs(outcomes),
     average_trip: average_minutes(journeys.sum(it => it.ticks), journeys.size),
-    in_line: Waits(journeys.map(it => it.ticks_in_line)),
+    in_line: WaitSummary(journeys.map(it => it.ticks_in_line)),
     over_patience: outcomes.count(it => it.is_over_patience()),
     oases: finished.ledgers.sorted_by(it => (-it.waits.sum(), it.name[..])).map(it => Visits(it)),
     fates: finished.fates,
   }
 }
 
-fn Tally.new(fates: [Fate]) -> Tally {
-  Tally {
+fn Turnout.new(fates: [Fate]) -> Turnout {
+  Turnout {
     arrived: fates.count(fate => fate is :arrived(_)),
     no_road: fates.count(fate => fate is :stayed_home(:no_road)),
     out_of_range: fates.count(fate => fate is :stayed_home(:out_of_range)),
@@ -64,13 +71,13 @@ fn Tally.new(fates: [Fate]) -> Tally {
   }
 }
 
-pub fn Tally.stayed_home(self) -> Int { @no_road + @out_of_range + @long_lines }
+pub fn Turnout.stayed_home(self) -> Int { @no_road + @out_of_range + @long_lines }
 
-spec fn Tally.headcount(self) -> Int { @arrived + @no_road + @out_of_range + @long_lines }
+spec fn Turnout.headcount(self) -> Int { @arrived + @no_road + @out_of_range + @long_lines }
 
-fn tally_pairs(outcomes: [Outcome]) -> List<Pair> {
+fn count_pairs(outcomes: [Outcome]) -> List<Pair> {
   claim every pair in result {
-    pair.tally.headcount()
+    pair.turnout.headcount()
       == outcomes.count(it => it.is_between(pair.one, pair.other) and it.fate is not :on_the_way)
   }
 
@@ -78,7 +85,7 @@ fn tally_pairs(outcomes: [Outcome]) -> List<Pair> {
   for k, one in Town.all {
     for other in Town.all[k + 1..] {
       between = outcomes.filter(it => it.is_between(one, other))
-      pairs.push(Pair { one, other, tally: Tally(between.map(it => it.fate)) })
+      pairs.push(Pair { one, other, turnout: Turnout(between.map(it => it.fate)) })
     }
   }
 
@@ -93,8 +100,8 @@ fn Outcome.is_over_patience(self) -> Bool {
   @fate is :arrived(journey) and journey.ticks_in_line * clock.tick_seconds > @wish.patience
 }
 
-fn Waits.new(ticks: [Size]) -> Waits {
-  Waits {
+fn WaitSummary.new(ticks: [Size]) -> WaitSummary {
+  WaitSummary {
     average: average_minutes(ticks.sum(), ticks.size),
     longest: if ticks.max() is some(most) { average_minutes(most, 1) } else { none },
   }
@@ -105,7 +112,7 @@ fn Visits.new(ledger: Ledger) -> Visits {
     name: ledger.name,
     plugs: ledger.plugs,
     served: ledger.waits.size,
-    waits: Waits(ledger.waits),
+    waits: WaitSummary(ledger.waits),
     longest_lines: ledger.longest_lines,
   }
 }

@@ -5,16 +5,16 @@ import ../world/holiday { Traveler }
 import ../world/network { Network }
 import ../world/opening
 
-const nobody = Waits { average: none, longest: none }
+const nobody = WaitSummary { average: none, longest: none }
 
 expect [-15, -14, -4, 4, 5, 14, 15].map(ticks => average_minutes(ticks, 1) else 99)
   == [-2, -1, 0, 0, 1, 1, 2]
 
 test "the five on the opening map" {
   found = Findings(finished(opening.build(), five()))
-  expect found.everyone == Tally { arrived: 4, no_road: 1, out_of_range: 0, long_lines: 0 }
+  expect found.everyone == Turnout { arrived: 4, no_road: 1, out_of_range: 0, long_lines: 0 }
   expect found.average_trip == 4 * 60 + 28 and found.over_patience == 0
-  expect found.in_line == Waits { average: 3, longest: 12 }
+  expect found.in_line == WaitSummary { average: 3, longest: 12 }
   expect found.oases[0] == Visits {
     name: "Tamarisk",
     plugs: 3,
@@ -28,14 +28,14 @@ test "the five on the opening map" {
   for it in rest {
     expect it.longest_lines == [0, 0, 0, 0, 0]
     if it.name == "Halfway" {
-      expect it.served == 4 and it.waits == Waits { average: 0, longest: 0 }
+      expect it.served == 4 and it.waits == WaitSummary { average: 0, longest: 0 }
     } else {
       expect it.served == 0 and it.waits == nobody
     }
   }
 
-  busy = found.pairs.filter(it => it.tally.arrived + it.tally.stayed_home() > 0)
-  expect busy.map(it => (it.one, it.other, it.tally.arrived, it.tally.no_road))
+  busy = found.pairs.filter(it => it.turnout.arrived + it.turnout.stayed_home() > 0)
+  expect busy.map(it => (it.one, it.other, it.turnout.arrived, it.turnout.no_road))
     == [(:santa_brisa, :last_chance, 0, 1), (:santa_brisa, :lucky_palms, 4, 0)]
 }
 
@@ -61,15 +61,15 @@ test "on the opening map, just those going to or from Last Chance have no road" 
   for pair in found.pairs {
     towns = [pair.one, pair.other]
     wanted = wishes.count(it => towns.has(it.from) and towns.has(it.to))
-    expect pair.tally.arrived + pair.tally.stayed_home() == wanted
-    expect pair.tally.no_road == if towns.has(:last_chance) { wanted } else { 0 }
+    expect pair.turnout.arrived + pair.turnout.stayed_home() == wanted
+    expect pair.turnout.no_road == if towns.has(:last_chance) { wanted } else { 0 }
   }
 
-  expect found.everyone == Tally {
-    arrived: found.pairs.sum(it => it.tally.arrived),
-    no_road: found.pairs.sum(it => it.tally.no_road),
-    out_of_range: found.pairs.sum(it => it.tally.out_of_range),
-    long_lines: found.pairs.sum(it => it.tally.long_lines),
+  expect found.everyone == Turnout {
+    arrived: found.pairs.sum(it => it.turnout.arrived),
+    no_road: found.pairs.sum(it => it.turnout.no_road),
+    out_of_range: found.pairs.sum(it => it.turnout.out_of_range),
+    long_lines: found.pairs.sum(it => it.turnout.long_lines),
   }
 }
 
@@ -86,7 +86,7 @@ test "oases are ranked by their time in line in all, and not by the average" {
 test "with no roads, everyone stays home and there are no times" {
   found = findings_of(Network())
   expect found.kilometers == 0 and found.oases.is_empty() and found.plugs == 0
-  expect found.everyone == Tally { arrived: 0, no_road: 1000, out_of_range: 0, long_lines: 0 }
+  expect found.everyone == Turnout { arrived: 0, no_road: 1000, out_of_range: 0, long_lines: 0 }
   expect found.average_trip is none and found.in_line == nobody and found.over_patience == 0
 }
 

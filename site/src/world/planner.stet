@@ -34,7 +34,7 @@ pub fn Stage.ends_with(self, model: Model) -> Int { @leave_with - @route.effort 
 pub data Plan { stages: List<Stage>, seconds: Int }
 
 // The wait that's posted at each node that has a charger, in seconds.
-pub type Waits = Map<NodeId, Int>
+pub type PostedWaits = Map<NodeId, Int>
 
 pub type Step = Int where 1 <= it <= 100 and 100 % it == 0
 
@@ -87,7 +87,7 @@ spec fn follows_on(option: Option, options: [Option]) -> Bool {
 // The quickest plan that the driver can bear, in which every charge ends at a multiple of `step`
 // percent. This is Dijkstra's algorithm over places and levels, but it also keeps a slower way to
 // one if that has less waiting. A step of 100 is a driver who always fills up.
-pub fn quickest(atlas: Atlas, waits: Waits, request: Request, step: Step = 5) -> Plan? {
+pub fn quickest(atlas: Atlas, waits: PostedWaits, request: Request, step: Step = 5) -> Plan? {
   claim if result is some(plan) and request.patience is some(limit) { plan.waiting() <= limit }
 
   var search = Search { request, step }
@@ -109,7 +109,7 @@ pub fn quickest(atlas: Atlas, waits: Waits, request: Request, step: Step = 5) ->
   none
 }
 
-fn Search.offer_drives(edit self, atlas: Atlas, waits: Waits, index: Size) {
+fn Search.offer_drives(edit self, atlas: Atlas, waits: PostedWaits, index: Size) {
   (start, model) = (@options[index], @request.model)
   for choice, route in atlas.routes_from(start.node) {
     level = start.level - route.effort * model.appetite
@@ -128,7 +128,7 @@ fn Search.offer_drives(edit self, atlas: Atlas, waits: Waits, index: Size) {
 }
 
 // If there's a charger here, this offers to wait for a plug, hook up and take the first step.
-fn Search.offer_stop(edit self, waits: Waits, arrival: Option) {
+fn Search.offer_stop(edit self, waits: PostedWaits, arrival: Option) {
   proved require follows_on(arrival, @options)
 
   wait = waits.get(arrival.node) else return

@@ -16,7 +16,7 @@ fn highway(posts: [Int]) -> Atlas {
 }
 
 // The waits at the places between the two ends, in minutes.
-fn posted(minutes: [Int]) -> Waits {
+fn posted(minutes: [Int]) -> PostedWaits {
   Map.of(List.filled_by(minutes.size, k => k), k => (k + 1, minutes[k] * 60))
 }
 

@@ -1,8 +1,8 @@
 // A card for each oasis in a report, with a chart of its longest line in each hour.
-import ../rules/clock { ticks_per_hour }
-import ../trial/findings { Visits }
+import ../../rules/clock { ticks_per_hour }
+import ../../trial/findings { Visits }
+import ../words
 import ./scale { Scale }
-import ./words
 
 pub view Lines(oases: [Visits], shared: Scale) {
   if oases.is_empty() { <p class="none">"This map has no oases."</p> }

@@ -1,15 +1,15 @@
 // The report of a trial, or of two side by side.
-import ../trial/comparison { Comparison }
-import ../trial/findings { Findings }
+import ../../trial/comparison { Comparison }
+import ../../trial/findings { Findings }
+import ../popup { Popup }
+import ../trials { Tried }
 import ./differences { Differences }
 import ./lines { Lines }
 import ./pairs { Pairs }
-import ./popup { Popup }
 import ./scale { Scale }
 import ./totals { Heading, Total }
-import ./trials { Tried }
 
-pub view Verdict() {
+pub view Report() {
   if trials.tried is [only] {
     <Popup title="{only.source.title()}, on trial" is_wide={true}>
       <p class="lead">"The same 1,000 travelers make every trial, on a Friday from midnight."</p>

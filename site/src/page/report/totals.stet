@@ -1,6 +1,6 @@
 // The totals in a report, and how they're written.
-import ../trial/findings { Findings }
-import ./words
+import ../../trial/findings { Findings }
+import ../words
 
 pub table Heading | title: Str {
   built           | "What's built"

@@ -1,7 +1,7 @@
 // The table of who arrived and who stayed home, for each pair of towns.
 import fields
 import extra/data_table
-import ../trial/findings { Pair }
+import ../../trial/findings { Pair }
 
 data Row { towns: Text, arrived: Int, no_road: Int, out_of_range: Int, long_lines: Int }
 
@@ -10,10 +10,10 @@ Row is fields.Fields
 fn Row.new(pair: Pair) -> Row {
   Row {
     towns: "{pair.one.title} – {pair.other.title}",
-    arrived: pair.tally.arrived,
-    no_road: pair.tally.no_road,
-    out_of_range: pair.tally.out_of_range,
-    long_lines: pair.tally.long_lines,
+    arrived: pair.turnout.arrived,
+    no_road: pair.turnout.no_road,
+    out_of_range: pair.turnout.out_of_range,
+    long_lines: pair.turnout.long_lines,
   }
 }
 

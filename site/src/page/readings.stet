@@ -1,5 +1,5 @@
-// What the page says about the desert. It's taken a few times a second, so that the views don't
-// have to look at every car on every frame.
+// The live figures for the panel and the signs. They're taken a few times a second, so that the
+// views don't have to look at every car on every frame.
 import ../world/desert { Desert }
 import ../world/oasis { Oasis, Site }
 import ../world/regrets { Gap }
@@ -8,7 +8,7 @@ import ./words
 
 const most_gaps = 5
 
-pub data Report {
+pub data Readings {
   time: Text = "",
   driving: Int = 0,
   charging: Int = 0,
@@ -27,12 +27,12 @@ pub type Crowding = clear | busy | jammed
 // The wait that's posted at an oasis.
 pub data Sign { key name: Text, site: Site, wait: Text, crowding: Crowding }
 
-pub fn Report.new(desert: Desert, followed: Int?) -> Report {
+pub fn Readings.new(desert: Desert, followed: Int?) -> Readings {
   oases = desert.network.oases
   waiting = oases.sum(it => it.charger.line.size)
   var gaps = desert.regrets.gaps()
   gaps.truncate(most_gaps)
-  Report {
+  Readings {
     time: words.day_and_time(desert.now),
     driving: desert.traffic.legs.size,
     charging: oases.sum(it => it.charger.headcount()) - waiting,

@@ -1,8 +1,8 @@
 // The scale that all the charts of lines in a report share.
-import ../rules/clock { ticks_per_hour }
-import ../trial/findings { Visits }
-import ../world/holiday
-import ./words
+import ../../rules/clock { ticks_per_hour }
+import ../../trial/findings { Visits }
+import ../../world/holiday
+import ../words
 
 // The most that a chart has room for.
 pub data Scale { cars: Int, hours: Int }

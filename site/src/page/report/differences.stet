@@ -1,7 +1,7 @@
 // The table of two maps' totals, and the differences between them.
 import fields
 import extra/data_table
-import ../trial/findings { Findings }
+import ../../trial/findings { Findings }
 import ./totals { Total }
 
 data Row { total: Text, first: Text, second: Text, difference: Text }

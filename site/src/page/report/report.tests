@@ -1,15 +1,68 @@
 import test_tabs { BrowserTab, becomes_true, css, wait }
-import ../fixtures/places { sweetwater, tamarisk, two_palms }
-import ../fixtures/travelers { findings_of }
-import ../fixtures/visitor {
+import ../../fixtures/places { sweetwater, tamarisk, two_palms }
+import ../../fixtures/travelers { findings_of }
+import ../../fixtures/visitor {
   choose_beginning, come_back, compare, delete_map, open_desert, open_quiet_desert, press_times,
   read_report, save_map, use_tool,
 }
-import ../world/opening
-import ./trials { expect_cards }
-import ./words
+import ../../trial/findings { Visits }
+import ../../world/opening
+import ../words
 
 with test_tabs
+
+fn percent_at(tab: BrowserTab, target: Str, attribute: Str) -> F64 {
+  tab.attribute(target, attribute)?.replace("%", "").to_float() else panic("it's a percentage")
+}
+
+// Reads the bars of the card that `card` selects by its chart's marks, as hours and cars.
+fn read_chart(tab: BrowserTab, card: Str) -> List<(Int, Int)> {
+  top = tab.texts(css("{card} .cars text"))[2].to_float() else panic("a mark is a number")
+  expect percent_at(tab, css("{card} .cars text:nth-of-type(3)"), "y") == 0
+  expect percent_at(tab, css("{card} .cars text:nth-of-type(1)"), "y") == 100
+  saturday = percent_at(tab, css("{card} .hours text", text: "Sat"), "x")
+  List.filled_by(tab.count(css("{card} rect")), k => {
+    bar = css("{card} rect:nth-of-type({k + 1})")
+    (x, y) = (percent_at(tab, bar, "x"), percent_at(tab, bar, "y"))
+    expect (y + percent_at(tab, bar, "height") - 100).abs() < 0.01 and y >= 0
+    ((x / saturday * 24).round().to_int_clamped(), ((1 - y / 100) * top).round().to_int_clamped())
+  })
+}
+
+// Each of the cards that `list` selects has the right figures and chart.
+fn expect_cards(tab: BrowserTab, list: Str, oases: [Visits]) {
+  expect tab.texts(css("{list} h4")) == oases.map(it => it.name)
+  expect tab.texts(css("{list} .plugs")) == oases.map(it => it.plugs.with_noun("plug", "plugs"))
+  for k, oasis in oases {
+    card = "{list} li:nth-of-type({k + 1})"
+    waits = [oasis.waits.average, oasis.waits.longest].map(words.minutes_or_dash)
+    expect tab.texts(css("{card} dd")) == ["{oasis.served}"] + waits
+    var bars = List<(Int, Int)>()
+    for hour, cars in oasis.longest_lines {
+      if cars > 0 { bars.push((hour, cars)) }
+    }
+
+    expect read_chart(tab, card) == bars
+  }
+}
+
+test "the report has each oasis with its chart, and each pair of towns, and fits a phone" {
+  set_time_limit(480s)
+  (tab, found) = (open_desert(), findings_of(opening.build()))
+  tab.click("Try this map")
+  read_report(tab)
+  expect_cards(tab, ".oases", found.oases)
+  expect Set.of(tab.texts(css(".oases svg .cars, .oases svg .hours"))).size == 2
+  expect tab.texts(css(".pairs tbody tr")) == found.pairs.map(it => {
+    counts =
+      "{it.turnout.arrived} {it.turnout.no_road} {it.turnout.out_of_range} {it.turnout.long_lines}"
+    "{it.one.title} – {it.other.title} {counts}"
+  })
+
+  tab.resize(360, 700)
+  wait(500ms)
+  expect not ["dialog", ".pairs"].any(part => tab.overflows_horizontally(css(part)))
+}
 
 fn column(tab: BrowserTab, number: Int) -> List<Text> {
   tab.texts(css(".differences tbody tr > :nth-child({number})"))
@@ -56,7 +109,7 @@ test "two reports stand side by side on one scale, and say which map has changed
   expect_cards(tab, right, second.oases)
   expect Set.of(tab.texts(css(".oases svg .cars, .oases svg .hours"))).size == 2
   arrived = tab.texts(css(".pairs tbody tr > :nth-child(2)"))
-  expect arrived == (first.pairs + second.pairs).map(it => "{it.tally.arrived}")
+  expect arrived == (first.pairs + second.pairs).map(it => "{it.turnout.arrived}")
 
   for (width, height) in [(1336, 700), (844, 390), (360, 700)] {
     tab.resize(width, height)
@@ -113,14 +166,4 @@ test "keys alone can save a map, compare the opening map with itself, and read t
   sentences = tab.texts(css(".sentences li"))
   expect sentences[..2].all(it => it.starts_with("Nobody"))
   expect sentences[2].contains("no quicker or slower") and column(tab, 4).all(it => it == "same")
-}
-
-test "a damaged map can't be compared" {
-  set_time_limit(480s)
-  tab = open_desert()
-  tab.store_file("maps/Torn", [255, 0])
-  come_back(tab)
-  compare(tab, "The opening map", "“Torn”")
-  expect tab.is_visible("The map “Torn” is damaged, or breaks the limits.")
-  expect tab.count(css(".trial")) == 0 and tab.is_visible("Compare them")
 }
