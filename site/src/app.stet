@@ -4,16 +4,16 @@ import widgets/shortcuts
 import widgets/toasts
 import widgets/tooltips
 import ./page/commands
-import ./page/echoes
-import ./page/game
-import ./page/help { Help }
-import ./page/library
-import ./page/map { DesertMap }
-import ./page/maps { Maps }
-import ./page/panel { Panel }
-import ./page/picker { Picker }
+import ./page/dialogs/echoes
+import ./page/dialogs/help { Help }
+import ./page/game/game
+import ./page/map/desert_map { DesertMap }
+import ./page/panel/panel { Panel }
 import ./page/report/report { Report }
-import ./page/shelf
+import ./page/saving/map_names
+import ./page/saving/map_store
+import ./page/saving/maps_dialog { MapsDialog }
+import ./page/trials/compare_dialog { CompareDialog }
 import ./rules/battery { Battery }
 import ./rules/charger { Charger }
 import ./rules/leg { Leg }
@@ -28,12 +28,12 @@ claim never uses Battery.new except [Desert.consider]
 
 // A saved map is replaced or deleted only if the user agrees.
 claim before Storage.set_file(_, file) {
-  dialog.confirm returned true or (file is not none and shelf.has_name returned false)
+  dialog.confirm returned true or (file is not none and map_names.has_name returned false)
 }
 
 // The desert is replaced only if its map can be had again, or the user agrees to lose it.
 claim before game.restart(_) {
-  library.has_copy_of returned true or dialog.confirm returned true
+  map_store.has_copy_of returned true or dialog.confirm returned true
 }
 
 view Page() {
@@ -48,8 +48,8 @@ view Page() {
     <Panel/>
     match commands.shown {
       some(:help) => <Help/>
-      some(:maps) => <Maps/>
-      some(:picker) => <Picker/>
+      some(:maps) => <MapsDialog/>
+      some(:compare) => <CompareDialog/>
       some(:report) => <Report/>
       none => {}
     }

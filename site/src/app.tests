@@ -9,8 +9,8 @@ import ./fixtures/visitor {
 }
 import ./land/terrain
 import ./land/towns { Town }
-import ./page/story
-import ./page/tools { Tool }
+import ./page/game/tools { Tool }
+import ./page/panel/story
 import ./scene/fleet { Fleet }
 import ./scene/forecourt
 import ./scene/ghosts

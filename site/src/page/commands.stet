@@ -1,12 +1,12 @@
 // What the keys do.
 import widgets/shortcuts { Command }
 import widgets/toasts
-import ./game
-import ./session { Pace }
-import ./tools { Tool }
-import ./trials { Source }
+import ./game/game
+import ./game/session { Pace }
+import ./game/tools { Tool }
+import ./trials/trials { Source }
 
-pub type Dialog = help | maps | picker | report
+pub type Dialog = help | maps | compare | report
 
 pub type Action = choose(Tool) | toggle_pause | slower | faster | follow | try_map | open(Dialog)
 
@@ -22,7 +22,7 @@ pub const all: List<Command<Action>> = Tool.all.map(tool => Command {
     Command { id: Action.follow, label: "Follow a driver", keys: "f" },
     Command { id: Action.open(:maps), label: "Save or open a map", keys: "m" },
     Command { id: Action.try_map, label: "Try this map", keys: "t" },
-    Command { id: Action.open(:picker), label: "Compare two maps", keys: "c" },
+    Command { id: Action.open(:compare), label: "Compare two maps", keys: "c" },
     Command { id: Action.open(:report), label: "Read the report", keys: "r" },
     Command { id: Action.open(:help), label: "How it works", keys: "?" },
   ]

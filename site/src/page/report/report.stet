@@ -1,8 +1,8 @@
 // The report of a trial, or of two side by side.
 import ../../trial/comparison { Comparison }
 import ../../trial/findings { Findings }
-import ../popup { Popup }
-import ../trials { Tried }
+import ../dialogs/popup { Popup }
+import ../trials/trials { Tried }
 import ./differences { Differences }
 import ./lines { Lines }
 import ./pairs { Pairs }

@@ -1,26 +1,0 @@
-// The buttons that choose a tool.
-import icons { Icon }
-import ./game
-import ./tools { Tool }
-
-table icon_for(tool: Tool) -> icons.Drawing {
-  :highway => icons.route
-  :charger => icons.plug_zap
-  :wind    => icons.wind
-  :look    => icons.hand
-  :erase   => icons.eraser
-  :calm    => icons.feather
-  :unplug  => icons.unplug
-}
-
-pub view Toolbox() {
-  <div class="tools" role="group" aria-label="Tools">
-    for tool in Tool.all {
-      <button class="plain" aria-pressed={tool == game.tool} on.click={game.set_tool(tool)}>
-        <Icon name={icon_for(tool)}/>
-        {tool.title}
-      </button>
-    }
-  </div>
-  <p class="hint">{game.tool.hint}</p>
-}
