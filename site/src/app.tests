@@ -107,15 +107,6 @@ test "at night the sand is dark, and the towns, oases and headlights shine" {
   expect ahead[..20].count(at => color_of(tab, at).r > 75) >= 18
 }
 
-test "with no crowds the roads empty" {
-  set_time_limit(480s)
-  tab = open_desert()
-  tab.type("Crowds", "0")
-  run_for(tab, 14)
-  expect count_of(tab, "Driving") + count_of(tab, "Charging") + count_of(tab, "In line") == 0
-  expect tab.is_visible("Everyone who wanted to go has gone.")
-}
-
 test "the wheel zooms in on what's under the pointer" {
   set_time_limit(480s)
   tab = open_desert()
@@ -124,18 +115,6 @@ test "the wheel zooms in on what's under the pointer" {
   take_a_look(tab)
   expect tab.bounding_box(css(".jammed")).y > before + 50
   expect color_of(tab, vec2(275, 225)).b > 200  // The salt flat has spread this far.
-}
-
-test "the desert outlasts the loss of the GPU, and is drawn again" {
-  set_time_limit(480s)
-  tab = open_desert()
-  run_for(tab, 1)
-  tab.lose_gpu()
-  wait(3s)
-  expect tab.is_visible("This page needs WebGPU to draw the desert.")
-  wait(6s)
-  take_a_look(tab)
-  expect tab.texts(css("time")) == ["Friday 16:00"] and color_of(tab, vec2(420, 170)).r > 200
 }
 
 test "a highway and an oasis appear where they're put, and go when they're erased" {

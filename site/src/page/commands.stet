@@ -3,6 +3,7 @@ import widgets/shortcuts { Command }
 import widgets/toasts
 import ./game/game
 import ./game/session { Pace }
+import ./game/settings
 import ./game/tools { Tool }
 import ./trials/trials { Source }
 
@@ -40,10 +41,10 @@ pub fn put_on_trial(sources: [Source]) {
 
 pub fn run(chosen: Action) {
   match chosen {
-    :choose(tool) => game.set_tool(tool)
-    :toggle_pause => game.set_pace(if game.pace == :paused { :normal } else { :paused })
-    :slower => game.set_pace(Pace.all.get(Int(game.pace) - 1) else return)
-    :faster => game.set_pace(Pace.all.get(Int(game.pace) + 1) else return)
+    :choose(tool) => settings.set_tool(tool)
+    :toggle_pause => settings.set_pace(if settings.pace == :paused { :normal } else { :paused })
+    :slower => settings.set_pace(Pace.all.get(Int(settings.pace) - 1) else return)
+    :faster => settings.set_pace(Pace.all.get(Int(settings.pace) + 1) else return)
     :follow => game.give(:follow_anyone)
     :try_map => put_on_trial([:on_screen])
     :open(:report) if trials.tried.is_empty() =>

@@ -1,3 +1,4 @@
+import shading { vec2 }
 import test_tabs { BrowserTab, css, open_blank_tab, wait }
 import ../../fixtures/places { two_palms }
 import ../../fixtures/visitor {

@@ -6,9 +6,11 @@ import ../../land/towns { Town }
 import ../../world/oasis
 import ../dialogs/echoes
 import ../game/game
+import ../game/settings
 import ./camera { Camera }
 import ./label_layout { Post }
 import ./marker
+import ./picture
 
 pub view DesertMap() {
   var pointers = gestures.Pointers.new()
@@ -25,7 +27,7 @@ pub view DesertMap() {
   var is_only_showing = false
 
   fn hover(event: PointerEvent) {
-    game.hover_at(if event.touch { none } else { :mouse(event.x, event.y) })
+    picture.hover_at(if event.touch { none } else { :mouse(event.x, event.y) })
   }
 
   fn press(event: PointerEvent) {
@@ -39,17 +41,23 @@ pub view DesertMap() {
   fn move(event: PointerEvent) {
     hover(event)
     motion = @pointers.move(event) else return
-    if not (@is_using_tool and game.tool.draws()) { return game.move_camera(motion) }
-    (from, to) = game.camera.trim_stroke(
-      game.camera.to_desert(motion.x - motion.dx, motion.y - motion.dy),
-      game.camera.to_desert(motion.x, motion.y),
+    if not (@is_using_tool and settings.tool.draws()) { return picture.move_camera(motion) }
+    (from, to) = picture.camera.trim_stroke(
+      picture.camera.to_desert(motion.x - motion.dx, motion.y - motion.dy),
+      picture.camera.to_desert(motion.x, motion.y),
     ) else return
-    game.give(:drag(game.tool, from, to))
+    game.give(:drag(settings.tool, from, to))
   }
 
   fn lift(event: PointerEvent) {
     is_tap = @pointers.lift(event) and @is_using_tool
-    game.give(if is_tap { :tap(game.tool, game.camera.to_desert(event.x, event.y)) } else { :lift })
+    game.give(
+      if is_tap {
+        :tap(settings.tool, picture.camera.to_desert(event.x, event.y))
+      } else {
+        :lift
+      }
+    )
   }
 
   fn cancel(event: PointerEvent) {
@@ -60,28 +68,28 @@ pub view DesertMap() {
   // An arrow moves the marker, and drags it while Shift is held.
   fn press_key(event: KeyEvent) {
     if event.ctrl or event.alt or event.meta { return }
-    from = @aim else game.camera.center
-    window = game.camera.window
-    step = marker.step(from, event.key, game.camera)
+    from = @aim else picture.camera.center
+    window = picture.camera.window
+    step = marker.step(from, event.key, picture.camera)
     is_click = event.key is "Enter" | " "
 
     // A key uses the tool only where the user can see the marker, and the ring is at it.
-    is_shown = game.hover == :marker(from) and marker.is_in_view(from, game.camera)
+    is_shown = picture.hover == :marker(from) and marker.is_in_view(from, picture.camera)
     uses_tool = is_click or (event.shift and step is not none)
     @is_only_showing = uses_tool and (not is_shown or (event.repeat and @is_only_showing))
     if @is_only_showing {
       aim_at(from)
     } else if step is some(to) {
-      game.give(if event.shift { :drag(game.tool, from, to) } else { :lift })
+      game.give(if event.shift { :drag(settings.tool, from, to) } else { :lift })
       aim_at(to)
     } else if is_click {
       game.give(:lift)
-      game.give(:tap(game.tool, from))
+      game.give(:tap(settings.tool, from))
       aim_at(from)
     } else {
       zoom = gestures.key(event, F64(window.x), F64(window.y)) else return
-      pixel = game.camera.to_window(from)
-      game.move_camera(Motion { ..zoom, x: F64(pixel.x), y: F64(pixel.y) })
+      pixel = picture.camera.to_window(from)
+      picture.move_camera(Motion { ..zoom, x: F64(pixel.x), y: F64(pixel.y) })
       aim_at(from)
     }
 
@@ -90,36 +98,36 @@ pub view DesertMap() {
 
   fn aim_at(at: Vec2) {
     (@aim, @is_aiming) = (at, true)
-    game.move_camera(marker.pan_to_show(at, game.camera))
-    game.hover_at(:marker(at))
+    picture.move_camera(marker.pan_to_show(at, picture.camera))
+    picture.hover_at(:marker(at))
   }
 
   // This ends a drag's use of the tool too, since a dialog may have opened over the map.
   fn lose_focus() {
-    if @is_aiming { game.hover_at(none) }
+    if @is_aiming { picture.hover_at(none) }
     (@is_aiming, @is_using_tool) = (false, false)
     game.give(:lift)
   }
 
-  <div class="map" class.far={label_layout.is_far(game.camera)}>
+  <div class="map" class.far={label_layout.is_far(picture.camera)}>
     <canvas
-      class={game.tool.name}
+      class={settings.tool.name}
       role="application"
       tabindex="0"
       aria-label="A desert with towns, highways, oases and electric cars"
-      on.mount={game.draw_on(element)}
+      on.mount={picture.draw_on(element)}
       on.pointerdown={press(event)}
       on.pointermove={move(event)}
       on.pointerup={lift(event)}
-      on.pointerleave={game.hover_at(none)}
+      on.pointerleave={picture.hover_at(none)}
       on.contextmenu.prevent={}
       on.pointercancel={cancel(event)}
       on.keydown={press_key(event)}
       on.keyup={if event.key == "Shift" and @is_aiming { game.give(:lift) }}
       on.blur={lose_focus()}
-      on.wheel.prevent={game.move_camera(gestures.wheel(event, always_zooms: true))}
+      on.wheel.prevent={picture.move_camera(gestures.wheel(event, always_zooms: true))}
     ></canvas>
-    if game.has_gpu == false {
+    if picture.has_gpu == false {
       <p class="alert">"This page needs WebGPU to draw the desert."</p>
     } else {
       <Labels/>
@@ -131,7 +139,7 @@ pub view DesertMap() {
 view Labels() {
   // These two change far less often than the readings and the camera do.
   live posts = game.readings.signs.map(sign => Post { name: sign.name, site: sign.site })
-  live unpanned = Camera { window: game.camera.window, zoom: game.camera.zoom }
+  live unpanned = Camera { window: picture.camera.window, zoom: picture.camera.zoom }
   live places = label_layout.place_signs(@posts, @unpanned)
 
   <svg class="tethers" aria-hidden="true">
@@ -150,14 +158,14 @@ view Labels() {
 
 // A line from the curb of an oasis to its sign.
 view Tether(pond: Vec2, sign: Vec2) {
-  live from = game.camera.to_window(pond + (sign - pond).normalize_or_zero() * oasis.radius)
-  live to = game.camera.to_window(sign)
+  live from = picture.camera.to_window(pond + (sign - pond).normalize_or_zero() * oasis.radius)
+  live to = picture.camera.to_window(sign)
 
   <path d="M {@from.x} {@from.y} L {@to.x} {@to.y}"/>
 }
 
 view Pinned(at: Vec2, children: view()) {
-  live pixel = game.camera.to_window(at)
+  live pixel = picture.camera.to_window(at)
 
   <div class="pinned" style.left="{@pixel.x}px" style.top="{@pixel.y}px">children()</div>
 }

@@ -3,6 +3,7 @@ import icons { Icon }
 import ../commands
 import ../game/game
 import ../game/session { Pace }
+import ../game/settings
 import ./bench { Bench }
 import ./card { Card }
 import ./toolbox { Toolbox }
@@ -40,8 +41,8 @@ pub view Panel() {
         min="0"
         max="300"
         step="10"
-        value={game.crowds}
-        on.input={game.set_crowds(value)}
+        value={settings.crowds}
+        on.input={settings.set_crowds(value)}
       />
     </label>
     <Card/>
@@ -58,8 +59,8 @@ view Clock() {
           class="icon small"
           aria-label={pace.title}
           data-tip={pace.title}
-          aria-pressed={pace == game.pace}
-          on.click={game.set_pace(pace)}
+          aria-pressed={pace == settings.pace}
+          on.click={settings.set_pace(pace)}
         >
           <Icon name={icon_for(pace)}/>
         </button>

@@ -1,6 +1,6 @@
 // The buttons that choose a tool.
 import icons { Icon }
-import ../game/game
+import ../game/settings
 import ../game/tools { Tool }
 
 table icon_for(tool: Tool) -> icons.Drawing {
@@ -16,11 +16,11 @@ table icon_for(tool: Tool) -> icons.Drawing {
 pub view Toolbox() {
   <div class="tools" role="group" aria-label="Tools">
     for tool in Tool.all {
-      <button class="plain" aria-pressed={tool == game.tool} on.click={game.set_tool(tool)}>
+      <button class="plain" aria-pressed={tool == settings.tool} on.click={settings.set_tool(tool)}>
         <Icon name={icon_for(tool)}/>
         {tool.title}
       </button>
     }
   </div>
-  <p class="hint">{game.tool.hint}</p>
+  <p class="hint">{settings.tool.hint}</p>
 }

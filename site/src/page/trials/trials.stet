@@ -8,6 +8,7 @@ import ../../trial/trial { Trial }
 import ../../world/blueprint { Blueprint }
 import ../../world/holiday
 import ../game/game
+import ../game/settings
 import ../saving/map_store
 import ../words
 
@@ -65,8 +66,8 @@ action run(entrants: List<Entrant>) {
 
   // These are the only ways to the desert on screen.
   claim never uses game.give
-  claim never uses game.set_crowds
-  claim never uses game.set_pace
+  claim never uses settings.set_crowds
+  claim never uses settings.set_pace
   claim never uses game.begin_again
   claim never uses game.open
 
