@@ -7,6 +7,7 @@ import ./page/commands
 import ./page/dialogs/echoes
 import ./page/dialogs/help { Help }
 import ./page/game/game
+import ./page/game/leaving { LeavingGuard }
 import ./page/map/desert_map { DesertMap }
 import ./page/panel/panel { Panel }
 import ./page/report/report { Report }
@@ -36,6 +37,9 @@ claim before game.restart(_) {
   map_store.has_copy_of returned true or dialog.confirm returned true
 }
 
+// Nothing goes around that.
+claim never uses game.play except [game.first_visit, game.restart]
+
 view Page() {
   var keys = shortcuts.Listener()
 
@@ -53,6 +57,7 @@ view Page() {
       some(:report) => <Report/>
       none => {}
     }
+    <LeavingGuard/>
     <dialog.ConfirmDialog/>
     <toasts.ToastList/>
     <tooltips.Tooltips/>

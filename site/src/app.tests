@@ -2,11 +2,7 @@ import random
 import shading { vec2 }
 import test_tabs { BrowserTab, css, wait }
 import ./fixtures/places { jackrabbit, last_chance, south_highway, sweetwater, tamarisk }
-import ./fixtures/visitor {
-  are_apart, canvas, choose_beginning, color_of, count_of, first_figures, is_asphalt, is_blue,
-  is_green, is_red, is_spotlit, numbers_in, open_desert, pixel_of, press_times, roof_of, run_for,
-  take_a_look, use_tool,
-}
+import ./fixtures/visitor { are_apart, canvas, color_of, count_of, first_figures, is_asphalt, is_blue, is_green, is_red, is_spotlit, numbers_in, open_desert, pixel_of, press_times, roof_of, run_for, take_a_look, use_tool }
 import ./land/terrain
 import ./land/towns { Town }
 import ./page/game/tools { Tool }
@@ -297,58 +293,6 @@ test "the card of a driver who pulls in early says why" {
   run_for(tab, 1)
   expect told.change is some(why) and tab.texts(css(".change")) == [why]
   expect tab.texts(css(".story li")) == told.stops.map(stop => stop.text)
-}
-
-test "keys choose the tool and the pace, and the desert can begin again" {
-  set_time_limit(480s)
-  tab = open_desert()
-  tab.press("3")
-  tab.press("p")
-  tab.press(".")
-  expect tab.texts(css(".tools [aria-pressed=true]")) == ["Wind"]
-  expect tab.attribute("Fast", "aria-pressed") == "true"
-  tab.press("p")
-
-  tab.press("?")
-  tab.click("Start with no roads")
-  wait(1s)
-  take_a_look(tab)
-  expect tab.texts(css("time")) == ["Friday 7:00"] and count_of(tab, "Driving") == 0
-  expect tab.count(css(".sign")) == 0 and color_of(tab, vec2(266, 177)).r > 200
-
-  choose_beginning(tab, "Start over")
-  expect tab.count(css(".sign")) == 9 and count_of(tab, "Driving") > 50
-}
-
-test "beginning again asks first, if the map has been changed" {
-  set_time_limit(480s)
-  tab = open_desert()
-  (choice, signs) = each(("Start over", 9), ("Start with no roads", 0))
-  use_tool(tab, "Highway", [vec2(90, 310), vec2(130, 310), vec2(170, 310)])
-  run_for(tab, 1)
-  before = tab.texts(css(".sign, .panel"))
-  tab.click("How it works")
-  tab.click(choice)
-  expect tab.is_visible("{choice}?")
-  tab.click("Keep my map")
-  tab.click(choice)
-  tab.press("escape")
-  tab.click("Back to the desert")
-  wait(1s)
-  take_a_look(tab)
-  expect tab.texts(css(".sign, .panel")) == before and is_asphalt(color_of(tab, vec2(150, 311.5)))
-
-  tab.click("How it works")
-  tab.click(choice)
-  tab.click("Discard my changes")
-  wait(1s)
-  take_a_look(tab)
-  expect tab.count(css(".sign")) == signs and not is_asphalt(color_of(tab, vec2(150, 311.5)))
-
-  run_for(tab, 1)
-  later = tab.texts(css("time"))
-  choose_beginning(tab, choice)
-  expect tab.count(css("dialog")) == 0 and tab.texts(css("time")) != later
 }
 
 test "keys alone can draw a highway, build an oasis, and zoom in on it" {

@@ -2,7 +2,7 @@
 import widgets/dialog
 import widgets/shortcuts
 import ../commands
-import ../game/game { Beginning }
+import ../game/beginnings { Beginning }
 
 pub view Help() {
   <dialog.Dialog class="help" aria-label="How it works" on.close={commands.close_dialog()}>
@@ -29,7 +29,7 @@ pub view Help() {
     <shortcuts.Sheet commands={commands.all}/>
     <footer class="row">
       for beginning in Beginning.all {
-        <button on.click={if await game.begin_again(beginning) { commands.close_dialog() }}>
+        <button on.click={if await beginnings.begin_again(beginning) { commands.close_dialog() }}>
           {beginning.title}
         </button>
       }

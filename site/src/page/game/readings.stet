@@ -1,13 +1,16 @@
 // The live figures for the panel and the signs. They're taken a few times a second, so that the
 // views don't have to look at every car on every frame.
-import ../../world/desert { Desert }
+import ../../world/desert
 import ../../world/oasis { Oasis, Site }
 import ../../world/regrets { Gap }
 import ../panel/story { Story }
 import ../words
+import ./session { Session }
 
 const most_gaps = 5
 
+// `story` is that of the driver who's being followed. `times_chosen` is the session's count, which
+// is here so that the card can scroll into view each time that it goes up.
 pub data Readings {
   time: Text = "",
   driving: Int = 0,
@@ -20,6 +23,7 @@ pub data Readings {
   signs: List<Sign> = [],
   gaps: List<Gap> = [],
   story: Story? = none,
+  times_chosen: Int = 0,
 }
 
 pub type Crowding = clear | busy | jammed
@@ -27,7 +31,8 @@ pub type Crowding = clear | busy | jammed
 // The wait that's posted at an oasis.
 pub data Sign { key name: Text, site: Site, wait: Text, crowding: Crowding }
 
-pub fn Readings.new(desert: Desert, followed: Int?) -> Readings {
+pub fn Readings.new(session: Session) -> Readings {
+  desert = session.desert
   oases = desert.network.oases
   waiting = oases.sum(it => it.charger.line.size)
   var gaps = desert.regrets.gaps()
@@ -43,7 +48,8 @@ pub fn Readings.new(desert: Desert, followed: Int?) -> Readings {
     stranded: desert.traffic.stranded,
     signs: oases.map(sign_for),
     gaps,
-    story: if followed is some(id) { story.tell(desert, id) } else { none },
+    story: if session.followed is some(id) { story.tell(desert, id) } else { none },
+    times_chosen: session.times_chosen,
   }
 }
 

@@ -23,14 +23,15 @@ pub type Order =
   | follow_anyone
   | stop_following
 
-// `choices` goes up whenever the user chooses a driver, even the one who's being followed.
+// `times_chosen` counts the user's choices of a driver. The card scrolls into view at each, and
+// `followed` couldn't tell it that the same driver had been chosen again.
 // `unspent` is the part of a tick that's due. It starts at a half, so that on a 60 Hz screen a
 // frame that's a little early or late still gets exactly one tick.
 pub unique type Session {
   pub readonly desert: Desert,
   pub readonly fleet: Fleet,
   pub readonly followed: Int? = none,
-  pub readonly choices: Int = 0,
+  pub readonly times_chosen: Int = 0,
   pen: Pen? = none,
   unspent: F64 = 0.5,
 }
@@ -75,7 +76,7 @@ pub fn Session.obey(edit self, order: Order) fails Refusal {
 
 fn Session.choose(edit self, car: Int?) {
   @followed = car
-  if car is not none { @choices += 1 }
+  if car is not none { @times_chosen += 1 }
 }
 
 fn Session.draw_highway(edit self, from: Vec2, to: Vec2) {

@@ -9,7 +9,7 @@ const chart_height = 70
 pub view Card() {
   task come_into_view {
     run while game.readings.story is not none
-    restart on game.choices
+    restart on game.readings.times_chosen
 
     Window.scroll_into_view("story-top")
   }

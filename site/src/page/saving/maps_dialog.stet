@@ -4,6 +4,7 @@ import widgets/toasts
 import ../commands
 import ../dialogs/echoes
 import ../dialogs/popup { Popup }
+import ../game/beginnings
 import ../game/game
 import ../trials/trials { Source }
 import ./map_names { Entry }
@@ -73,7 +74,7 @@ view SaveForm() {
 
 fn open(name: Str) {
   map = map_store.fetch(name) else return
-  if await game.open(name, map) { commands.close_dialog() }
+  if await beginnings.open(name, map) { commands.close_dialog() }
 }
 
 view Saved(entry: Entry) {

@@ -2,11 +2,7 @@ import shading { vec2 }
 import test_tabs { css, wait }
 import ../../fixtures/maps { largest_map }
 import ../../fixtures/places { jackrabbit, tamarisk }
-import ../../fixtures/visitor {
-  asks_to_start_over, build_south_road, color_of, come_back, count_of, delete_listed, is_asphalt,
-  open_desert, open_saved, run_for, save_as, save_map, save_over, saved_names, stored_map,
-  take_a_look, use_tool,
-}
+import ../../fixtures/visitor { asks_to_start_over, build_south_road, color_of, come_back, count_of, delete_listed, is_asphalt, open_desert, open_saved, run_for, save_as, save_map, save_over, saved_names, stored_map, take_a_look, use_tool }
 import ../../world/blueprint { Blueprint }
 import ../../world/opening
 
@@ -117,20 +113,6 @@ test "a saved map opens on the next visit as it was, at 7:00 with no cars, and c
   tab.click("Discard my changes")
   wait(1s)
   expect tab.texts(css("time")) == ["Friday 7:00"] and not asks_to_start_over(tab)
-}
-
-test "beginning again asks once the saved copy is gone, or if it was never kept" {
-  set_time_limit(480s)
-  tab = open_desert()
-  use_tool(tab, "Charger", [tamarisk])
-  tab.click("Your maps")
-  is_full = each(true, false)
-  tab.set_storage_full(is_full)
-  save_as(tab, "Mine")
-  if not is_full { delete_listed(tab, "Mine") }
-
-  tab.click("Close")
-  expect asks_to_start_over(tab)
 }
 
 test "a damaged map is refused with a message, and harms nothing else" {

@@ -7,6 +7,7 @@ import ../../trial/findings { Findings }
 import ../../trial/trial { Trial }
 import ../../world/blueprint { Blueprint }
 import ../../world/holiday
+import ../game/beginnings
 import ../game/game
 import ../game/settings
 import ../saving/map_store
@@ -68,8 +69,9 @@ action run(entrants: List<Entrant>) {
   claim never uses game.give
   claim never uses settings.set_crowds
   claim never uses settings.set_pace
-  claim never uses game.begin_again
-  claim never uses game.open
+  claim never uses beginnings.begin_again
+  claim never uses beginnings.open
+  claim never uses game.restart
 
   (@trying, @percent_done) = (entrants.map(it => it.source), 0)
   var done = List<Tried>()

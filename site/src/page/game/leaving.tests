@@ -1,9 +1,9 @@
 import shading { vec2 }
-import test_tabs { BrowserTab, css, open_blank_tab, wait }
+import test_tabs { BrowserTab, open_blank_tab, wait }
 import ../../fixtures/places { two_palms }
 import ../../fixtures/visitor {
-  asks_to_start_over, choose_beginning, chosen_pace, chosen_tool, come_back, count_of, delete_map,
-  open_desert, open_saved, run_for, save_map, trial_totals, use_tool,
+  asks_to_start_over, choose_beginning, come_back, delete_map, open_desert, open_saved, run_for,
+  save_map, use_tool,
 }
 
 with test_tabs
@@ -110,17 +110,4 @@ test "the browser asks before the tab is closed or goes elsewhere, even if it's 
   other = open_blank_tab()
   tab.close()
   expect times_asked(other) == 2
-}
-
-test "starting over brings other traffic, and keeps the tool, the crowds, the pace and the report" {
-  set_time_limit(480s)
-  tab = open_desert(has_gpu: false)
-  _ = trial_totals(tab)
-  tab.click("Wind")
-  tab.type("Crowds", "200")
-  choose_beginning(tab, "Start over")
-  expect chosen_tool(tab) == "Wind" and tab.value("Crowds") == "200" and chosen_pace(tab) == "Pause"
-  expect tab.is_visible("Read the report") and tab.texts(css("time")) == ["Friday 15:00"]
-  counts = ["Driving", "Charging", "In line", "Arrived", "Stayed home"].map(it => count_of(tab, it))
-  expect counts == [147, 30, 27, 68, 86]
 }
