@@ -5,8 +5,6 @@ canvas:focus-visible { outline-offset: -3px; }
 canvas.look { cursor: grab; }
 .alert { position: absolute; inset: 1rem 1rem auto; }
 
-.pinned { position: absolute; translate: -50% -50%; width: max-content; pointer-events: none; }
-
 .marker {
   width: 10px;
   height: 10px;
@@ -14,35 +12,3 @@ canvas.look { cursor: grab; }
   background: white;
   outline: 2px solid var(--night);
 }
-
-.tethers { position: absolute; inset: 0; width: 100%; height: 100%; pointer-events: none; }
-.tethers path { stroke: var(--cream); stroke-width: 1.5; stroke-linecap: round; filter: drop-shadow(0 0 1px var(--night)); }
-
-/* label_layout.stet has the most room that a name or a sign can take. */
-.town {
-  font: bold 15px var(--font-heading);
-  letter-spacing: 0.04em;
-  color: #fffaf0;
-  text-shadow: 0 0 2px #3a1c14, 0 0 3px #3a1c14, 0 1px 2px #3a1c14, 0 0 9px #3a1c14;
-}
-
-.sign {
-  display: grid;
-  margin: 0;
-  padding: 2px 6px;
-  border-radius: 5px;
-  font-size: 12px;
-  line-height: 1.15;
-  font-variant-numeric: tabular-nums;
-  text-align: center;
-  background: rgb(31 24 35 / 0.85);
-}
-
-.sign span { font-size: 10px; }
-.clear b { color: var(--green); }
-.busy b { color: var(--yellow); }
-.jammed { color: white; background: rgb(190 30 30 / 0.92); }
-
-.far .town { font-size: 10px; }
-.far .sign { padding: 0 3px; font-size: 9px; }
-.far .sign span { display: none; }

@@ -1,16 +1,15 @@
-// The canvas, with the names and signs that float over it.
+// The canvas, and what a mouse or a finger does on it.
 import browser
 import shading { Vec2 }
 import extra/gestures { Motion }
-import ../../land/towns { Town }
-import ../../world/oasis
 import ../dialogs/echoes
 import ../game/game
 import ../game/settings
-import ./camera { Camera }
-import ./label_layout { Post }
+import ./label_layout
+import ./labels { Labels }
 import ./marker
 import ./picture
+import ./pinned { Pinned }
 
 pub view DesertMap() {
   var pointers = gestures.Pointers.new()
@@ -134,38 +133,4 @@ pub view DesertMap() {
       if @is_aiming and @aim is some(at) { <Pinned at={at}><div class="marker"></div></Pinned> }
     }
   </div>
-}
-
-view Labels() {
-  // These two change far less often than the readings and the camera do.
-  live posts = game.readings.signs.map(sign => Post { name: sign.name, site: sign.site })
-  live unpanned = Camera { window: picture.camera.window, zoom: picture.camera.zoom }
-  live places = label_layout.place_signs(@posts, @unpanned)
-
-  <svg class="tethers" aria-hidden="true">
-    for k, post in @posts key post.name { <Tether pond={post.site.center} sign={@places[k]}/> }
-  </svg>
-  for town in Town.all {
-    <Pinned at={label_layout.place_of_name(town)}><b class="town">{town.title}</b></Pinned>
-  }
-
-  for k, sign in game.readings.signs {
-    <Pinned at={@places[k]}>
-      <p class="sign {sign.crowding.name}"><span>"{sign.name} "</span><b>{sign.wait}</b></p>
-    </Pinned>
-  }
-}
-
-// A line from the curb of an oasis to its sign.
-view Tether(pond: Vec2, sign: Vec2) {
-  live from = picture.camera.to_window(pond + (sign - pond).normalize_or_zero() * oasis.radius)
-  live to = picture.camera.to_window(sign)
-
-  <path d="M {@from.x} {@from.y} L {@to.x} {@to.y}"/>
-}
-
-view Pinned(at: Vec2, children: view()) {
-  live pixel = picture.camera.to_window(at)
-
-  <div class="pinned" style.left="{@pixel.x}px" style.top="{@pixel.y}px">children()</div>
 }

@@ -20,7 +20,7 @@ pub fn is_far(view: Camera) -> Bool { view.pixels_per_kilometer() < 1.5 }
 
 pub fn place_of_name(town: Town) -> Vec2 { town.at() - vec2(0, town.radius() + 4) }
 
-// These two are in CSS pixels. They go with the styles, and leave room for a wide typeface.
+// These two are in CSS pixels. They go with labels.css, and leave room for a wide typeface.
 fn size_of_name(town: Town, view: Camera) -> Vec2 {
   vec2(F32(town.title.size) * 0.66, 1.2) * if is_far(view) { 10 } else { 15 }
 }
