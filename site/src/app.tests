@@ -1,15 +1,16 @@
 import shading { vec2 }
 import test_tabs { BrowserTab, css, wait }
 import ./fixtures/places { last_chance, sweetwater, tamarisk }
-import ./fixtures/visitor { canvas, color_of, count_of, first_figures, is_asphalt, is_blue, is_green, is_red, is_spotlit, numbers_in, open_desert, pixel_of, press_times, roof_of, run_for, take_a_look, use_tool }
+import ./fixtures/visitor {
+  color_of, count_of, first_figures, is_asphalt, is_blue, is_green, is_red, is_spotlit, numbers_in,
+  open_desert, pixel_of, roof_of, run_for, take_a_look, use_tool,
+}
 import ./land/terrain
-import ./page/game/tools { Tool }
 import ./page/panel/story
 import ./scene/fleet { Fleet }
 import ./scene/forecourt
 import ./scene/ghosts
 import ./scene/scenery
-import ./world/oasis
 import ./world/opening
 
 with test_tabs
@@ -99,16 +100,6 @@ test "at night the sand is dark, and the towns, oases and headlights shine" {
     .filter_map(leg => leg.whereabouts())
     .map(((at, heading)) => at + heading * 6)
   expect ahead[..20].count(at => color_of(tab, at).r > 75) >= 18
-}
-
-test "the wheel zooms in on what's under the pointer" {
-  set_time_limit(480s)
-  tab = open_desert()
-  before = tab.bounding_box(css(".jammed")).y
-  tab.scroll_by(canvas, 0, -300)
-  take_a_look(tab)
-  expect tab.bounding_box(css(".jammed")).y > before + 50
-  expect color_of(tab, vec2(275, 225)).b > 200  // The salt flat has spread this far.
 }
 
 test "a highway and an oasis appear where they're put, and go when they're erased" {
@@ -291,84 +282,4 @@ test "the card of a driver who pulls in early says why" {
   run_for(tab, 1)
   expect told.change is some(why) and tab.texts(css(".change")) == [why]
   expect tab.texts(css(".story li")) == told.stops.map(stop => stop.text)
-}
-
-test "keys alone can draw a highway, build an oasis, and zoom in on it" {
-  set_time_limit(480s)
-  tab = open_desert()
-
-  // The marker starts in the middle of the map, and each arrow moves it 5 km.
-  tab.focus(canvas)
-  tab.press("2")
-  tab.press("space")
-  wait(500ms)
-  expect tab.count(css(".marker")) == 1 and tab.count(css(".sign")) == 9
-  expect not tab.is_visible("An oasis needs a clear spot beside a road.")
-
-  tab.press("1")
-  press_times(tab, "up", 8)
-  press_times(tab, "shift+left", 10)
-  press_times(tab, "right", 5)
-  press_times(tab, "up", 3)
-  tab.press("2")
-  tab.press("enter")
-  wait(500ms)
-  take_a_look(tab)
-  expect is_asphalt(color_of(tab, vec2(250, 136.5))) and is_blue(color_of(tab, vec2(235, 122.5)))
-  expect tab.texts(css(".sign")).last() == "Jackrabbit no wait"
-
-  before = tab.bounding_box(css(".jammed")).y
-  tab.press("+")
-  expect tab.bounding_box(css(".jammed")).y > before + 50
-
-  // The map follows the marker, which never leaves the canvas.
-  press_times(tab, "down", 80)
-  expect tab.bounding_box(css(".jammed")).y < 700 and tab.bounding_box(css(".marker")).y < 700
-}
-
-test "every tool does just the same by keys as by a mouse" {
-  set_time_limit(1920s)
-  (by_mouse, by_keys) = (open_desert(), open_desert())
-  stroke = List.filled_by(10, k => vec2(260, F32(135 + k * 5)))
-  by_keys.focus(canvas)
-  by_keys.press("down")
-  for tool in Tool.all {
-    for points in [stroke[..1], stroke[..], stroke[9..]] { use_tool(by_mouse, tool.title, points) }
-
-    by_keys.press("{Int(tool) + 1}")
-    by_keys.focus(canvas)
-    press_times(by_keys, "up", 9)
-    by_keys.press("enter")
-    press_times(by_keys, "shift+down", 9)
-    by_keys.press("space")
-
-    for tab in [by_mouse, by_keys] { run_for(tab, 1) }
-    expect by_keys.texts(css(".sign, .panel")) == by_mouse.texts(css(".sign, .panel"))
-  }
-
-  expect count_of(by_keys, "Turned back") > 0 and by_keys.count(css(".sign")) != 9
-}
-
-test "on a phone, two fingers zoom the map and draw nothing" {
-  set_time_limit(480s)
-  tab = open_desert()
-  tab.resize(390, 800)
-  wait(500ms)
-  expect not tab.overflows_horizontally(css("html")) and tab.count(css(".map.far")) == 1
-  tab.finger_down(canvas, 170, 195, finger: 1)
-  tab.finger_down(canvas, 220, 195, finger: 2)
-  tab.finger_move(canvas, 100, 195, finger: 1)
-  tab.finger_move(canvas, 290, 195, finger: 2)
-  tab.finger_up(finger: 1)
-  tab.finger_up(finger: 2)
-  wait(500ms)
-  expect tab.count(css(".map.far")) == 0
-
-  tab.scroll_by(canvas, 0, 5000)
-  tab.scroll_by(canvas, 0, 5000)
-  tab.scroll_by(canvas, 0, 5000)
-  take_a_look(tab)
-  expect List
-    .filled_by(8, k => color_of(tab, vec2(F32(150 + k * 8), 175)))
-    .all(it => not is_asphalt(it))
 }

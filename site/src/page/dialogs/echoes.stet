@@ -16,7 +16,10 @@ var clicks: List<Click> = []
 // A dialog that's still open at a key press wasn't closed by a click.
 task hear_keys {
   loop {
-    if await Window.wait_for_input(false) { @clicks.retain(has_closed_its_dialog) }
+    // This waits for the next key, pointer press or scroll, anywhere on the page. The page's own
+    // handler wouldn't do, since a keydown never leaves a dialog. Escape still closes the dialog.
+    was_key = await Window.wait_for_input(takes_escape: false)
+    if was_key { @clicks.retain(has_closed_its_dialog) }
   }
 }
 

@@ -28,7 +28,10 @@ pub fn Camera.to_desert(self, x: F64, y: F64) -> Vec2 {
 
 // A drag can leave the canvas. This cuts off what would be over a part of the map that isn't shown.
 pub fn Camera.trim_stroke(self, from: Vec2, to: Vec2) -> (Vec2, Vec2)? {
+  // At a zoom of 1 the whole map is shown, so there's nothing hidden to protect. A stroke that
+  // strays off the canvas is left whole, and a highway then follows it along the desert's edge.
   if @zoom == 1 { return (from, to) }
+
   (start, span) = (@to_window(from), @to_window(to) - @to_window(from))
   var first: F32 = 0, last: F32 = 1
   for (at, along, size) in [(start.x, span.x, @window.x), (start.y, span.y, @window.y)] {

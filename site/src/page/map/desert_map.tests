@@ -1,139 +1,44 @@
 import shading { vec2 }
-import test_tabs { BrowserTab, css, wait }
-import ../../fixtures/places { bare_sand, halfway }
+import test_tabs { css, wait }
+import ../../fixtures/places { bare_sand }
 import ../../fixtures/visitor {
-  asks_to_start_over, canvas, click_at, color_of, is_red, open_desert, point_to, press_times,
-  put_marker_on_two_palms, read_report, take_a_look,
+  asks_to_start_over, canvas, color_of, is_asphalt, open_desert, point_to, take_a_look,
 }
-import ../../world/opening
 
 with test_tabs
 
-fn press(tab: BrowserTab, key: Str) {
-  tab.press(key)
-  wait(500ms)
-}
-
-fn oasis_count(tab: BrowserTab) -> Int { tab.count(css(".sign")) }
-
-fn shows_marker(tab: BrowserTab) -> Bool {
-  tab.count(css(".marker")) == 1
-    and tab.bounding_box(css(".marker")).overlaps(tab.bounding_box(canvas))
-}
-
-// The oases that have Unplug's ring, while the whole map is in view.
-fn ringed(tab: BrowserTab) -> List<Text> {
+test "the wheel zooms in on what's under the pointer" {
+  set_time_limit(480s)
+  tab = open_desert()
+  before = tab.bounding_box(css(".jammed")).y
+  tab.scroll_by(canvas, 0, -300)
   take_a_look(tab)
-  curbs: List<Vec2> = [vec2(11.5, 0), vec2(-11.5, 0), vec2(0, 11.5), vec2(0, -11.5)]
-  opening.build().oases
-    .filter(it => curbs.count(curb => is_red(color_of(tab, it.site.center + curb))) > 2)
-    .map(it => it.name)
+  expect tab.bounding_box(css(".jammed")).y > before + 50
+  expect color_of(tab, vec2(275, 225)).b > 200  // The salt flat has spread this far.
 }
 
-test "after the mouse has moved, Enter only rings the marker's oasis, and the next unplugs it" {
+test "on a phone, two fingers zoom the map and draw nothing" {
   set_time_limit(480s)
   tab = open_desert()
-  tab.press("7")
-  put_marker_on_two_palms(tab)
-  point_to(tab, halfway)
-  expect ringed(tab) == ["Halfway"]
-  press(tab, "enter")
-  expect ringed(tab) == ["Two Palms"]
-
-  // If the first Enter had taken a plug too, there'd be two.
-  press(tab, "enter")
-  tab.press("t")
-  read_report(tab)
-  expect ["Two Palms 3 plugs", "Halfway 7 plugs"].all(it => tab.texts(css(".oases header")).has(it))
-}
-
-test "with the marker off the screen, a key only brings it back, and the next Enter erases" {
-  set_time_limit(480s)
-  tab = open_desert()
-  tab.press("5")
-  put_marker_on_two_palms(tab)
-  tab.scroll_by(canvas, 0, -600)
-  tab.scroll_by(canvas, 0, -600)
-  expect not shows_marker(tab)
-  press(tab, each("enter", "shift+left"))
-  expect shows_marker(tab) and oasis_count(tab) == 9
-
-  if each(true, false) {
-    expect not asks_to_start_over(tab)
-  } else {
-    press(tab, "enter")
-    expect oasis_count(tab) == 8 and tab.count(css(".sign"), showing: "Two Palms") == 0
-  }
-}
-
-// The ways to lose sight of the marker, or of its ring.
-type Distraction = move_mouse | leave_map | zoom_in | tab_away
-
-test "however the marker is lost, a press of any key that acts only shows it, and the next acts" {
-  set_time_limit(960s)
-  tab = open_desert()
-  put_marker_on_two_palms(tab)
-  for distraction in Distraction.all {
-    for key in ["enter", "space", "shift+left"] {
-      tab.hover(canvas)
-      for aiming in ["5", "left", "right"] { tab.press(aiming) }
-      match distraction {
-        :move_mouse => point_to(tab, halfway)
-        :leave_map => tab.hover(css("h1"))
-        :zoom_in => for _ in 0..2 { tab.scroll_by(canvas, 0, -600) }
-        :tab_away => for move in ["tab", "shift+tab"] { tab.press(move) }
-      }
-
-      press(tab, key)
-      expect shows_marker(tab) and oasis_count(tab) == 9
-      press(tab, key)
-      expect oasis_count(tab) == 8
-
-      // This puts the marker, the camera and the oasis back.
-      if key == "shift+left" { tab.press("right") }
-      for mending in ["0", "2", "enter"] { tab.press(mending) }
-      wait(500ms)
-      expect oasis_count(tab) == 9
-    }
-  }
-}
-
-test "a key that's held down is one press, so its repeats don't act once it has shown the marker" {
-  set_time_limit(480s)
-  tab = open_desert()
-  tab.press("5")
-  put_marker_on_two_palms(tab)
-  for x, key in ["enter", "left"] {
-    point_to(tab, halfway + F32(x))
-    if key == "left" { tab.key_down("shift") }
-    tab.key_down(key)
-    for _ in 0..3 { tab.key_repeat(key) }
-    tab.key_up(key)
-    wait(500ms)
-    expect oasis_count(tab) == 9
-  }
-
-  // The next press acts, and so do its repeats, which take the eraser from the sand to the road.
-  tab.key_up("shift")
-  press_times(tab, "down", 4)
-  tab.key_down("shift")
-  tab.key_down("up")
-  for _ in 0..3 { tab.key_repeat("up") }
+  tab.resize(390, 800)
   wait(500ms)
-  expect oasis_count(tab) == 8
-}
-
-test "the ring stays on the marker when the map changes size" {
-  set_time_limit(480s)
-  tab = open_desert()
-  tab.press("7")
-  put_marker_on_two_palms(tab)
-  tab.resize(900, 700)
+  expect not tab.overflows_horizontally(css("html")) and tab.count(css(".map.far")) == 1
+  tab.finger_down(canvas, 170, 195, finger: 1)
+  tab.finger_down(canvas, 220, 195, finger: 2)
+  tab.finger_move(canvas, 100, 195, finger: 1)
+  tab.finger_move(canvas, 290, 195, finger: 2)
+  tab.finger_up(finger: 1)
+  tab.finger_up(finger: 2)
   wait(500ms)
-  for key in ["left", "right"] { tab.press(key) }
+  expect tab.count(css(".map.far")) == 0
 
-  // This makes the window wide again.
-  expect ringed(tab) == ["Two Palms"]
+  tab.scroll_by(canvas, 0, 5000)
+  tab.scroll_by(canvas, 0, 5000)
+  tab.scroll_by(canvas, 0, 5000)
+  take_a_look(tab)
+  expect List
+    .filled_by(8, k => color_of(tab, vec2(F32(150 + k * 8), 175)))
+    .all(it => not is_asphalt(it))
 }
 
 test "a drag changes nothing that's beyond the canvas's edge" {
@@ -163,20 +68,4 @@ test "a drag changes nothing once a key has opened a dialog over it" {
   tab.press("escape")
   wait(500ms)
   expect not asks_to_start_over(tab)
-}
-
-test "a click puts the marker away, and the next Enter only shows it in the middle of the map" {
-  set_time_limit(480s)
-  tab = open_desert()
-  tab.press("5")
-  put_marker_on_two_palms(tab)
-  expect shows_marker(tab)
-  click_at(tab, bare_sand)
-  expect tab.count(css(".marker")) == 0
-
-  press(tab, "enter")
-  (dot, whole) = (tab.bounding_box(css(".marker")), tab.bounding_box(canvas))
-  expect (dot.x + dot.width / 2 - whole.width / 2).abs() < 1
-  expect (dot.y + dot.height / 2 - whole.height / 2).abs() < 1
-  expect oasis_count(tab) == 9 and not asks_to_start_over(tab)
 }

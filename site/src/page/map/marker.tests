@@ -11,3 +11,15 @@ test "wherever the marker is, in any window and at any zoom, it can be brought i
   view.follow(pan_to_show(at, view))
   expect is_in_view(at, view)
 }
+
+test "a key acts only at a marker that's ringed and in view, unless its own press showed that" {
+  (view, near, far) = (Camera { window: vec2(1040, 700), zoom: 4 }, vec2(260, 175), vec2(10, 10))
+  for (at, is_repeat, expected) in [
+    (near, false, [false, false, false, true, true]),
+    (near, true, [false, false, false, false, true]),
+    (far, false, [false, false, false, false, false]),
+  ] {
+    markers = [Marker.absent, :hidden(at), :unringed(at), :just_shown(at), :ready(at)]
+    expect markers.map(it => it.lets_key_act(is_repeat, view)) == expected
+  }
+}

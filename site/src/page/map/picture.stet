@@ -2,11 +2,12 @@
 import browser
 import gpu
 import graphics
-import shading { Vec2, vec2 }
+import shading { vec2 }
 import extra/gestures { Motion }
 import ../../scene/scene { Scene, Subject }
 import ../game/session { Session }
 import ../game/settings
+import ./aim
 import ./camera { Camera }
 
 pub var canvas: HTMLCanvasElement? = none
@@ -17,14 +18,6 @@ pub var has_gpu: Bool? = none
 
 // What the GPU keeps from frame to frame. If there's none, the next frame makes it.
 var scene: Scene? = none
-
-// A mouse rests on a pixel of the canvas, and the marker on a place in the desert.
-pub type Hover = mouse(x: F64, y: F64) | marker(Vec2)
-
-// What the tool's ring follows.
-pub var hover: Hover? = none
-
-pub fn hover_at(place: Hover?) { @hover = place }
 
 pub fn draw_on(element: HTMLCanvasElement) { @canvas = element }
 
@@ -60,9 +53,8 @@ fn draw(element: HTMLCanvasElement, session: Session, now: F64) {
 
   // An F32 has few digits, so the shaders' clock starts again every hour.
   seconds = F32((now / 1000).floor_mod(3600))
-  cursor = match @hover {
-    some(:mouse(x, y)) => settings.tool.cursor(@camera.to_desert(x, y), session.desert.network)
-    some(:marker(at)) => settings.tool.cursor(at, session.desert.network)
+  cursor = match aim.ring_at() {
+    some(at) => settings.tool.cursor(at, session.desert.network)
     none => none
   }
 

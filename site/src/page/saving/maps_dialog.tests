@@ -2,7 +2,11 @@ import shading { vec2 }
 import test_tabs { css, wait }
 import ../../fixtures/maps { largest_map }
 import ../../fixtures/places { jackrabbit, tamarisk }
-import ../../fixtures/visitor { asks_to_start_over, build_south_road, color_of, come_back, count_of, delete_listed, is_asphalt, open_desert, open_saved, run_for, save_as, save_map, save_over, saved_names, stored_map, take_a_look, use_tool }
+import ../../fixtures/visitor {
+  asks_to_start_over, build_south_road, color_of, come_back, count_of, delete_listed, is_asphalt,
+  open_desert, open_saved, run_for, save_as, save_map, save_over, saved_names, stored_map,
+  take_a_look, use_tool,
+}
 import ../../world/blueprint { Blueprint }
 import ../../world/opening
 
