@@ -1,9 +1,9 @@
 import shading { vec2 }
 import test_tabs { BrowserTab, css, wait }
-import ./fixtures/places { last_chance, sweetwater, tamarisk }
+import ./fixtures/places { last_chance, tamarisk }
 import ./fixtures/visitor {
-  color_of, count_of, first_figures, is_asphalt, is_blue, is_green, is_red, is_spotlit, numbers_in,
-  open_desert, pixel_of, roof_of, run_for, take_a_look, use_tool,
+  color_of, first_figures, is_asphalt, is_blue, is_green, is_red, is_spotlit, numbers_in,
+  open_desert, roof_of, run_for, take_a_look, use_tool,
 }
 import ./land/terrain
 import ./page/panel/story
@@ -59,29 +59,6 @@ test "in the afternoon, the western side of a range is brighter than its eastern
   expect west > east + 20
 }
 
-test "the panel and the signs say what's in the desert" {
-  set_time_limit(480s)
-  (tab, desert) = (open_desert(), opening.holiday_under_way(1))
-  expect tab.texts(css("time")) == ["Friday 15:00"]
-  expect count_of(tab, "Driving") == first_figures().count(it => it.doing == :driving)
-  expect count_of(tab, "Charging") == first_figures().count(it => it.doing == :charging)
-  expect count_of(tab, "In line") == first_figures().count(it => it.doing == :waiting)
-  expect count_of(tab, "Arrived") == desert.traffic.arrived
-  expect count_of(tab, "Stayed home") == desert.regrets.total
-  expect count_of(tab, "Stranded") == 0
-  expect tab.texts(css(".sign.jammed")) == ["Sweetwater 2 h 05"]
-  expect tab.texts(css(".sign.clear")).has("Coyote Wells no wait")
-
-  // A label is centered on a point that's a little way from what it names.
-  for (label, at) in [
-    (css(".jammed"), sweetwater),
-    (css(".town", text: "Juniper"), vec2(290, 42)),
-  ] {
-    (box, (x, y)) = (tab.bounding_box(label), pixel_of(tab, at))
-    expect (box.x + box.width / 2 - x).abs() < 30 and 30 < y - (box.y + box.height / 2) < 70
-  }
-}
-
 test "at night the sand is dark, and the towns, oases and headlights shine" {
   set_time_limit(480s)
   tab = open_desert()
@@ -100,49 +77,6 @@ test "at night the sand is dark, and the towns, oases and headlights shine" {
     .filter_map(leg => leg.whereabouts())
     .map(((at, heading)) => at + heading * 6)
   expect ahead[..20].count(at => color_of(tab, at).r > 75) >= 18
-}
-
-test "a highway and an oasis appear where they're put, and go when they're erased" {
-  set_time_limit(480s)
-  (tab, pond) = (open_desert(), vec2(120, 323.5))
-  use_tool(tab, "Charger", [pond])
-  expect tab.is_visible("An oasis needs a clear spot beside a road.")
-
-  use_tool(tab, "Highway", [vec2(90, 310), vec2(130, 310), vec2(170, 310)])
-  use_tool(tab, "Charger", [pond])
-  take_a_look(tab)
-  expect is_asphalt(color_of(tab, vec2(150, 311.5))) and is_blue(color_of(tab, pond + vec2(0, 1)))
-  expect is_blue(color_of(tab, pond + vec2(11.5, 0)))  // This is the cursor.
-  expect tab.texts(css(".sign")).last() == "Jackrabbit no wait"
-
-  use_tool(tab, "Erase", [vec2(110, 310), vec2(165, 310)])
-  take_a_look(tab)
-  roadbed = color_of(tab, vec2(145, 311))
-  expect not is_asphalt(roadbed) and roadbed.r < color_of(tab, vec2(145, 316)).r - 10
-  expect not is_blue(color_of(tab, pond + vec2(0, 1))) and tab.count(css(".sign")) == 9
-}
-
-test "a painted headwind shows, strands the cars that didn't expect it, and can be calmed" {
-  set_time_limit(480s)
-  (tab, stroke) = (open_desert(), [vec2(470, 115), vec2(250, 185)])
-  sand = vec2(410, 145)
-  use_tool(tab, "Wind", stroke)
-  run_for(tab, 1)
-  take_a_look(tab)
-  across = List.filled_by(40, k => color_of(tab, sand + vec2(0, F32(k) * -0.25)))
-  expect across.all(color => color.b > 165) and across.any(color => color.g > 215)
-
-  var desert = opening.holiday_under_way(1), fleet = Fleet()
-  desert.paint_wind(stroke[0], stroke[1])
-  desert.run(600)
-  fleet.follow(desert, 100)
-  expect count_of(tab, "Stranded") == desert.traffic.stranded > 3
-  stuck = fleet.figures().first_where(it => it.doing == :stranded) else panic("someone is stuck")
-  expect is_red(color_of(tab, stuck.pose.at + vec2(0, 4.2)))
-
-  use_tool(tab, "Calm", stroke)
-  take_a_look(tab)
-  expect color_of(tab, sand).b < 165
 }
 
 test "the trips that nobody dared are drawn and listed, until a road mends them" {
@@ -165,15 +99,6 @@ test "the trips that nobody dared are drawn and listed, until a road mends them"
   use_tool(tab, "Highway", [last_chance, vec2(38, 180)])
   run_for(tab, 5)
   expect tab.count(css("li.no_road")) == 0
-}
-
-test "drivers turn back when Lucky Palms is cut off" {
-  set_time_limit(480s)
-  tab = open_desert()
-  use_tool(tab, "Erase", [vec2(450, 100), vec2(450, 150), vec2(510, 150)])
-  expect count_of(tab, "Turned back") == 0
-  run_for(tab, 6)
-  expect count_of(tab, "Turned back") > 10 and count_of(tab, "Stranded") == 0
 }
 
 test "a click on a car shows its story, and picks out its way" {

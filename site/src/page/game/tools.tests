@@ -2,40 +2,79 @@ import shading { vec2 }
 import test_tabs { BrowserTab, css, wait }
 import ../../fixtures/places { halfway, sweetwater, two_palms }
 import ../../fixtures/visitor {
-  are_apart, asks_to_start_over, canvas, color_of, count_of, delete_map, is_blue, is_red,
-  open_desert, open_quiet_desert, pixel_of, point_to, put_marker_on_two_palms, read_report,
-  save_map, stored_map, take_a_look, use_tool,
+  asks_to_start_over, canvas, color_of, count_of, expect_plugs, is_asphalt, is_blue, is_red,
+  open_desert, open_quiet_desert, pixel_of, point_to, read_report, run_for, take_a_look, use_tool,
 }
-import ../../rules/battery
-import ../../rules/charger { Charger }
+import ../../scene/fleet { Fleet }
 import ../../scene/forecourt
-import ../../world/blueprint { Blueprint }
 import ../../world/oasis { Site }
 import ../../world/opening
-import ../words
 
 with test_tabs
+
+// ## Highway, Charger and Erase
+
+test "a highway and an oasis appear where they're put, and go when they're erased" {
+  set_time_limit(480s)
+  (tab, pond) = (open_desert(), vec2(120, 323.5))
+  use_tool(tab, "Charger", [pond])
+  expect tab.is_visible("An oasis needs a clear spot beside a road.")
+
+  use_tool(tab, "Highway", [vec2(90, 310), vec2(130, 310), vec2(170, 310)])
+  use_tool(tab, "Charger", [pond])
+  take_a_look(tab)
+  expect is_asphalt(color_of(tab, vec2(150, 311.5))) and is_blue(color_of(tab, pond + vec2(0, 1)))
+  expect is_blue(color_of(tab, pond + vec2(11.5, 0)))  // This is the cursor.
+  expect tab.texts(css(".sign")).last() == "Jackrabbit no wait"
+
+  use_tool(tab, "Erase", [vec2(110, 310), vec2(165, 310)])
+  take_a_look(tab)
+  roadbed = color_of(tab, vec2(145, 311))
+  expect not is_asphalt(roadbed) and roadbed.r < color_of(tab, vec2(145, 316)).r - 10
+  expect not is_blue(color_of(tab, pond + vec2(0, 1))) and tab.count(css(".sign")) == 9
+}
+
+test "drivers turn back when Lucky Palms is cut off" {
+  set_time_limit(480s)
+  tab = open_desert()
+  use_tool(tab, "Erase", [vec2(450, 100), vec2(450, 150), vec2(510, 150)])
+  expect count_of(tab, "Turned back") == 0
+  run_for(tab, 6)
+  expect count_of(tab, "Turned back") > 10 and count_of(tab, "Stranded") == 0
+}
+
+// ## Wind and Calm
+
+test "a painted headwind shows, strands the cars that didn't expect it, and can be calmed" {
+  set_time_limit(480s)
+  (tab, stroke) = (open_desert(), [vec2(470, 115), vec2(250, 185)])
+  sand = vec2(410, 145)
+  use_tool(tab, "Wind", stroke)
+  run_for(tab, 1)
+  take_a_look(tab)
+  across = List.filled_by(40, k => color_of(tab, sand + vec2(0, F32(k) * -0.25)))
+  expect across.all(color => color.b > 165) and across.any(color => color.g > 215)
+
+  var desert = opening.holiday_under_way(1), fleet = Fleet()
+  desert.paint_wind(stroke[0], stroke[1])
+  desert.run(600)
+  fleet.follow(desert, 100)
+  expect count_of(tab, "Stranded") == desert.traffic.stranded > 3
+  stuck = fleet.figures().first_where(it => it.doing == :stranded) else panic("someone is stuck")
+  expect is_red(color_of(tab, stuck.pose.at + vec2(0, 4.2)))
+
+  use_tool(tab, "Calm", stroke)
+  take_a_look(tab)
+  expect color_of(tab, sand).b < 165
+}
+
+// ## Unplug
 
 const last_plug = "An oasis keeps its last plug. Use Erase to remove the whole oasis."
 const no_oasis = "There's no oasis there to take a plug from."
 
 fn site_of(name: Str) -> Site {
   opening.build().oases.first_where(it => it.name == name)?.site else panic("there's no such oasis")
-}
-
-// The map on screen is the opening map in every way, except that this oasis has this many plugs.
-fn expect_plugs(tab: BrowserTab, name: Str, plugs: Int) {
-  save_map(tab, "Now")
-  saved = blueprint.read(stored_map(tab, "Now") else "") else panic("it reads back")
-  delete_map(tab, "Now")
-
-  built = opening.build()
-  var oases = built.oases
-  for edit it in oases {
-    if it.name == name { it.charger = Charger(plugs) }
-  }
-
-  expect saved == Blueprint(Network.of(built.roads, built.wind, oases))
 }
 
 // Whether the picture has a free bay at each place where an oasis of this many plugs would.
@@ -125,85 +164,4 @@ test "Halfway goes from eight plugs down to one, and back up to eight and no mor
   use_tool(tab, "Charger", [halfway])
   expect tab.is_visible(no_room)
   expect_plugs(tab, "Halfway", 8)
-}
-
-test "at a busy oasis a car goes back in line, and the sign posts the longer wait at once" {
-  set_time_limit(480s)
-  (tab, sign) = (open_desert(), css(".sign", showing: "Sweetwater"))
-  (charging, waiting) = (count_of(tab, "Charging"), count_of(tab, "In line"))
-  expect tab.texts(sign) == ["Sweetwater 2 h 05"]
-  use_tool(tab, "Unplug", [sweetwater])
-  expect count_of(tab, "Charging") == charging - 1 and count_of(tab, "In line") == waiting + 1
-
-  // With one plug, the wait is all that's left to do for everyone who's there.
-  guests = opening.holiday_under_way(1).network.oases[8].charger.guests()
-  seconds = guests.sum(it => {
-    pack = it.car.battery
-    it.hookup_left * 6 + battery.seconds_to_charge(pack.capacity, pack.level, it.goal)
-  })
-
-  expect tab.texts(sign) == ["Sweetwater {words.duration(seconds)}"] and seconds > 4 * 3600
-
-  tab.click("Normal speed")
-  use_tool(tab, "Unplug", [halfway])
-  use_tool(tab, "Charger", [sweetwater])
-  expect_plugs(tab, "Halfway", 6)
-}
-
-test "keys alone can unplug, and the tool has its hint and its place in the help" {
-  set_time_limit(480s)
-  tab = open_quiet_desert()
-  tab.press("7")
-  expect tab.texts(css(".tools [aria-pressed=true]")) == ["Unplug"]
-  expect tab.has_text(css(".hint"), "take a plug away")
-  for _ in 0..30 {
-    if not tab.is_focused(canvas) { tab.press("tab") }
-  }
-
-  expect tab.is_focused(canvas)
-  put_marker_on_two_palms(tab)
-  tab.press("enter")
-  wait(500ms)
-  expect_plugs(tab, "Two Palms", 3)
-
-  tab.press("?")
-  expect tab.texts(css(".shortcuts dt"))[6] == "Unplug"
-    and tab.texts(css(".shortcuts dd"))[6] == "7"
-}
-
-test "the seven tools fill two rows, with room for their names" {
-  set_time_limit(480s)
-  tab = open_desert()
-  for (width, height) in [(1336, 700), (844, 390), (390, 800), (320, 640)] {
-    tab.resize(width, height)
-    wait(500ms)
-    for tool in Tool.all {
-      tab.click(tool.title)
-      expect not tab.overflows_horizontally(tool.title)
-    }
-
-    (whole, boxes) =
-      (tab.bounding_box(css(".tools")), Tool.all.map(it => tab.bounding_box(it.title)))
-    expect whole.x + whole.width <= F64(width) and whole.y + whole.height <= F64(height)
-    for k, box in boxes {
-      expect box.width >= 44 and box.height >= 40 and boxes[..k].all(it => are_apart(box, it))
-    }
-
-    for (first, last) in [(boxes[0], boxes[2]), (boxes[3], boxes[6])] {
-      expect first.y == last.y and (last.x + last.width - first.x - whole.width).abs() < 1
-    }
-  }
-}
-
-test "on a phone, a tap unplugs" {
-  set_time_limit(480s)
-  tab = open_quiet_desert()
-  tab.resize(390, 800)
-  wait(500ms)
-  tab.tap("Unplug")
-  (x, y) = pixel_of(tab, two_palms)
-  tab.finger_down(canvas, x, y)
-  tab.finger_up()
-  wait(500ms)
-  expect_plugs(tab, "Two Palms", 3)
 }

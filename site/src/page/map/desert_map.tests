@@ -1,8 +1,9 @@
 import shading { vec2 }
 import test_tabs { css, wait }
-import ../../fixtures/places { bare_sand }
+import ../../fixtures/places { bare_sand, two_palms }
 import ../../fixtures/visitor {
-  asks_to_start_over, canvas, color_of, is_asphalt, open_desert, point_to, take_a_look,
+  asks_to_start_over, canvas, color_of, expect_plugs, is_asphalt, open_desert, open_quiet_desert,
+  pixel_of, point_to, take_a_look,
 }
 
 with test_tabs
@@ -68,4 +69,17 @@ test "a drag changes nothing once a key has opened a dialog over it" {
   tab.press("escape")
   wait(500ms)
   expect not asks_to_start_over(tab)
+}
+
+test "on a phone, a tap unplugs" {
+  set_time_limit(480s)
+  tab = open_quiet_desert()
+  tab.resize(390, 800)
+  wait(500ms)
+  tab.tap("Unplug")
+  (x, y) = pixel_of(tab, two_palms)
+  tab.finger_down(canvas, x, y)
+  tab.finger_up()
+  wait(500ms)
+  expect_plugs(tab, "Two Palms", 3)
 }

@@ -2,9 +2,9 @@ import shading { vec2 }
 import test_tabs { BrowserTab, css, wait }
 import ../../fixtures/places { bare_sand, halfway }
 import ../../fixtures/visitor {
-  asks_to_start_over, canvas, click_at, color_of, count_of, is_asphalt, is_blue, is_red,
-  open_desert, point_to, press_times, put_marker_on_two_palms, read_report, run_for, take_a_look,
-  use_tool,
+  asks_to_start_over, canvas, click_at, color_of, count_of, expect_plugs, is_asphalt, is_blue,
+  is_red, open_desert, open_quiet_desert, point_to, press_times, put_marker_on_two_palms,
+  read_report, run_for, take_a_look, use_tool,
 }
 import ../../world/opening
 import ../game/tools { Tool }
@@ -208,4 +208,25 @@ test "every tool does just the same by keys as by a mouse" {
   }
 
   expect count_of(by_keys, "Turned back") > 0 and by_keys.count(css(".sign")) != 9
+}
+
+test "keys alone can unplug, and the tool has its hint and its place in the help" {
+  set_time_limit(480s)
+  tab = open_quiet_desert()
+  tab.press("7")
+  expect tab.texts(css(".tools [aria-pressed=true]")) == ["Unplug"]
+  expect tab.has_text(css(".hint"), "take a plug away")
+  for _ in 0..30 {
+    if not tab.is_focused(canvas) { tab.press("tab") }
+  }
+
+  expect tab.is_focused(canvas)
+  put_marker_on_two_palms(tab)
+  tab.press("enter")
+  wait(500ms)
+  expect_plugs(tab, "Two Palms", 3)
+
+  tab.press("?")
+  expect tab.texts(css(".shortcuts dt"))[6] == "Unplug"
+    and tab.texts(css(".shortcuts dd"))[6] == "7"
 }
