@@ -7,6 +7,9 @@
   --font-heading: Georgia, "Times New Roman", serif;
   --night: #1f1823;
   --raised: #2e2533;
+  --hovered: #43364a;
+  --button-fill: #4b3d53;
+  --rim: #5a4a5e;
   --cream: #fbefdc;
   --sand: #f6bd7c;
   --faint: #bfaeb0;
@@ -30,7 +33,7 @@ main {
   main { height: 100dvh; grid-template: "map" min(100vw, 62dvh) "panel" minmax(0, 1fr) / 100%; }
 }
 
-/* A toast stays over the panel, where it is never in the way of a tool. */
+/* A toast is narrow enough to fit over the panel. On a small phone it can cover the tools. */
 .toasts { max-width: 272px; }
 
 h2 { margin: 0 0 8px; font: 600 14px var(--font-sans); }

@@ -5,13 +5,13 @@
   --foreground: var(--cream);
   --muted: var(--raised);
   --muted-foreground: var(--faint);
-  --secondary: #4b3d53;
-  --accent: #43364a;
-  --border: #43364a;
+  --secondary: var(--button-fill);
+  --accent: var(--hovered);
+  --border: var(--hovered);
   width: 460px;
   padding-top: 0;
   scroll-padding-top: 64px;
-  border-color: #5a4a5e;
+  border-color: var(--rim);
   color: var(--cream);
   background: var(--night);
 }

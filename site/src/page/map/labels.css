@@ -3,10 +3,11 @@
 
 /* label_layout.stet has the most room that a name or a sign can take. */
 .town {
+  --halo: #3a1c14;
   font: bold 15px var(--font-heading);
   letter-spacing: 0.04em;
   color: #fffaf0;
-  text-shadow: 0 0 2px #3a1c14, 0 0 3px #3a1c14, 0 1px 2px #3a1c14, 0 0 9px #3a1c14;
+  text-shadow: 0 0 2px var(--halo), 0 0 3px var(--halo), 0 1px 2px var(--halo), 0 0 9px var(--halo);
 }
 
 .sign {
@@ -18,7 +19,7 @@
   line-height: 1.15;
   font-variant-numeric: tabular-nums;
   text-align: center;
-  background: rgb(31 24 35 / 0.85);
+  background: color-mix(in srgb, var(--night) 85%, transparent);
 }
 
 .sign span { font-size: 10px; }

@@ -1,4 +1,4 @@
-.bench { --secondary: #4b3d53; --muted: var(--night); }
+.bench { --secondary: var(--button-fill); --muted: var(--night); }
 .doors { display: grid; grid-template-columns: repeat(3, 1fr); gap: 4px; }
 
 .doors button {
@@ -6,13 +6,13 @@
   justify-items: center;
   gap: 3px;
   padding: 7px 0 6px;
-  border: 1px solid #5a4a5e;
+  border: 1px solid var(--rim);
   border-radius: 6px;
   font-size: 12px;
 }
 
 .doors button :global(svg) { width: 17px; height: 17px; color: var(--sand); }
-.doors button:hover { background: #43364a; }
+.doors button:hover { background: var(--hovered); }
 
 .trial { display: flex; align-items: center; gap: 10px; margin-top: 4px; padding: 7px 7px 7px 10px; border-radius: 6px; background: var(--raised); }
 .trial div { flex: 1; min-width: 0; }

@@ -7,7 +7,7 @@
   overflow-y: auto;
 }
 
-h1 { margin: 0; font-size: 16px; line-height: 1.2; color: #f6bd7c; }
+h1 { margin: 0; font-size: 16px; line-height: 1.2; color: var(--sand); }
 
 header, .clock { display: flex; align-items: center; justify-content: space-between; }
 time { font-size: 15px; font-weight: 600; font-variant-numeric: tabular-nums; }

@@ -15,7 +15,7 @@ button {
 
 button:nth-child(-n + 3) { grid-column: span 4; }
 button :global(svg) { flex: none; width: 16px; height: 16px; }
-button:hover { background: #43364a; }
-button[aria-pressed="true"] { font-weight: 600; color: var(--night); background: #f6bd7c; }
+button:hover { background: var(--hovered); }
+button[aria-pressed="true"] { font-weight: 600; color: var(--night); background: var(--sand); }
 
 .hint { min-height: 2.7em; margin: -6px 0 -4px; font-size: 12px; line-height: 1.35; color: var(--faint); }
