@@ -1,4 +1,4 @@
-// What the keys do.
+// What the panel's buttons and the page's shortcuts do. The map's own keys are in map/keys.stet.
 import widgets/shortcuts { Command }
 import widgets/toasts
 import ./game/game

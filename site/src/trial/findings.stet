@@ -53,7 +53,7 @@ pub fn Findings.new(finished: Trial) -> Findings {
     kilometers: (built.roads.links().sum(link => link.meters()) + 500) / 1000,
     plugs: built.oases.sum(it => it.charger.plugs.size),
     everyone: Turnout(finished.fates),
-    pairs: count_pairs(outcomes),
+    pairs: tally_pairs(outcomes),
     average_trip: average_minutes(journeys.sum(it => it.ticks), journeys.size),
     in_line: WaitSummary(journeys.map(it => it.ticks_in_line)),
     over_patience: outcomes.count(it => it.is_over_patience()),
@@ -75,7 +75,7 @@ pub fn Turnout.stayed_home(self) -> Int { @no_road + @out_of_range + @long_lines
 
 spec fn Turnout.headcount(self) -> Int { @arrived + @no_road + @out_of_range + @long_lines }
 
-fn count_pairs(outcomes: [Outcome]) -> List<Pair> {
+fn tally_pairs(outcomes: [Outcome]) -> List<Pair> {
   claim every pair in result {
     pair.turnout.headcount()
       == outcomes.count(it => it.is_between(pair.one, pair.other) and it.fate is not :on_the_way)
